@@ -1,0 +1,16 @@
+# Notes
+
+## Open questions
+- **Is the mechanism chosen for each run, or once for all of them?** For each run. Scores of different runs can't be compared, and runs at different pressures may foul in different ways.
+- **Were laws with more parameters meant too, such as blocking followed by a cake?** Only the four that SPEC.md names are fitted. On any one run they have the same number of parameters, so the score's penalty never changes their order.
+- **Which viscosity turns a flux into a resistance?** SPEC.md gives a run none. A run may state one, and otherwise it's that of water at 20 °C. It scales the resistance and nothing else.
+- **Where does a run begin?** At its first timestamp, so that a clock and a totalizer needn't start at zero. The volume at that moment is fitted like any other parameter, so a run of volumes needs four points where a run of fluxes needs three.
+
+## Rules that must always hold
+1. A run whose timestamps don't strictly increase is refused, and a sound run never is.
+2. A run with fewer points than a law's parameters plus one is rejected for that law, with the reason.
+3. A fit with a negative resistance or rate constant is marked rejected, and is never chosen.
+4. The chosen mechanism has the lowest score of the accepted fits, and there's no choice exactly when none is accepted.
+5. An accepted fit is the least-squares fit of its law, and its residuals, standard errors and score are that curve's.
+6. A choice is never called well supported when another law fits about as well, or better.
+7. No run, however odd, crashes or hangs the program that passed it in.
