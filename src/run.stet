@@ -1,0 +1,68 @@
+// A constant-pressure run as the caller measured it, and what makes one unusable.
+
+// What a run's readings are.
+pub table Quantity | parameter_count: Int {
+  // The flow through a square meter of membrane, in m/s. Divide L/(m² h) by 3.6 million.
+  flux             | 2
+  // The filtrate so far, in m³, counted from any zero. That zero is the third parameter.
+  volume           | 3
+}
+
+// The time may be counted from any zero, such as the start of the run or of 1970.
+pub data Point { time_ms: Int, reading: F64 }
+
+pub data Run {
+  quantity: Quantity,
+  points: List<Point>,
+  area_m2: F64,
+  // The pressure across the membrane.
+  pressure_pa: F64,
+  // The filtrate's viscosity, which only scales the resistance. The default is water's at 20 °C.
+  viscosity_pa_s: F64 = 1.002e-3,
+}
+
+// Why a run was refused. A number is the index of the first point that has the fault.
+pub type InvalidRun =
+  | time_not_increasing(Int)
+  | reading_not_finite(Int)
+  | bad_area
+  | bad_pressure
+  | bad_viscosity
+
+InvalidRun is Shown {
+  fn text(self) -> Text {
+    match self {
+      :time_not_increasing(at) => "the timestamp at index {at} isn't later than the one before it"
+      :reading_not_finite(at) => "the reading at index {at} isn't a finite number"
+      :bad_area => "the membrane area must be finite and above zero"
+      :bad_pressure => "the pressure must be finite and above zero"
+      :bad_viscosity => "the viscosity must be finite and above zero"
+    }
+  }
+}
+
+// Readings may be negative and volumes may fall, since a noisy meter gives both.
+pub spec fn Run.is_sound(self) -> Bool {
+  (every at in 1..@points.size { @points[at - 1].time_ms < @points[at].time_ms })
+    and (every point in @points { point.reading.is_finite() })
+    and 0.0 < @area_m2 < F64.infinity()
+    and 0.0 < @pressure_pa < F64.infinity()
+    and 0.0 < @viscosity_pa_s < F64.infinity()
+}
+
+pub fn validate(run: Run) fails InvalidRun {
+  claim succeeds == run.is_sound()
+
+  if not is_positive(run.area_m2) { fail :bad_area }
+  if not is_positive(run.pressure_pa) { fail :bad_pressure }
+  if not is_positive(run.viscosity_pa_s) { fail :bad_viscosity }
+  for at in 1..run.points.size {
+    if run.points[at].time_ms <= run.points[at - 1].time_ms { fail :time_not_increasing(at) }
+  }
+
+  if run.points.find_where(point => not point.reading.is_finite()) is some(at) {
+    fail :reading_not_finite(at)
+  }
+}
+
+fn is_positive(number: F64) -> Bool { number.is_finite() and number > 0.0 }
