@@ -2,9 +2,11 @@
 
 pub module
 
+import ./src/laws
 import ./src/run
 
 pub type Run = run.Run
 pub type Point = run.Point
 pub type Quantity = run.Quantity
 pub type InvalidRun = run.InvalidRun
+pub type Mechanism = laws.Mechanism

@@ -1,0 +1,50 @@
+// Hermia's four laws of fouling at constant pressure.
+//
+// Each solves dJ/dt = -k J^(1 + order), for a flux J that starts at 1. So in every law, k is the
+// fraction of the flux that's lost per unit of time at the start. It's called the decline here.
+
+import extra/dual { Elementary }
+
+// The order is 2 - n, where n is Hermia's exponent. A law's rate constant is its decline divided by
+// the initial flux to the power `flux_power`, as in Bolton, LaCasse and Kuriyel (2006).
+pub table Mechanism     | order: F64 | flux_power: Int | rate_unit: Str {
+  // Each particle plugs a pore.
+  complete_blocking     | 0.0        | 0               | "1/s"
+  // Deposits narrow the pores.
+  standard_blocking     | 0.5        | 1               | "1/m"
+  // Particles plug pores, or land on particles that already do.
+  intermediate_blocking | 1.0        | 1               | "1/m"
+  // A growing layer covers the membrane.
+  cake_filtration       | 2.0        | 2               | "s/m²"
+}
+
+// In these functions, `fouling` is the decline times the time that has passed.
+
+// A flux that rises becomes infinite after some time, and the formulas mean nothing from then on.
+pub fn holds_at(law: Mechanism, fouling: F64) -> Bool { 1.0 + law.order * fouling > 0.0 }
+
+// Returns the flux as a fraction of the initial flux.
+pub fn flux<T: Elementary>(law: Mechanism, fouling: T) -> T {
+  match law {
+    :complete_blocking => (-fouling).exp()
+    :standard_blocking => (1.0 + 0.5 * fouling).powi(-2)
+    :intermediate_blocking => 1.0 / (1.0 + fouling)
+    :cake_filtration => 1.0 / (1.0 + 2.0 * fouling).sqrt()
+  }
+}
+
+// Returns the filtrate so far, as a fraction of what the initial flux would have passed.
+pub fn mean_flux<T: Elementary>(law: Mechanism, fouling: T) -> T {
+  // Two of the formulas are 0/0 at zero, and near it their derivatives are lost to rounding. Their
+  // series are exact to the last digit there.
+  x = fouling
+  is_slight = x.real().abs() < 1e-4
+  match law {
+    :complete_blocking if is_slight => 1.0 - x * (1.0 / 2.0 - x * (1.0 / 6.0 - x / 24.0))
+    :complete_blocking => -(-x).expm1() / x
+    :standard_blocking => 1.0 / (1.0 + 0.5 * x)
+    :intermediate_blocking if is_slight => 1.0 - x * (1.0 / 2.0 - x * (1.0 / 3.0 - x / 4.0))
+    :intermediate_blocking => x.log1p() / x
+    :cake_filtration => 2.0 / (1.0 + (1.0 + 2.0 * x).sqrt())
+  }
+}

@@ -1,0 +1,42 @@
+import extra/dual
+
+// These are on both sides of each switch between a series and a formula.
+const foulings = [-0.4, -1.01e-4, -0.99e-4, 0.0, 1e-12, 0.99e-4, 1.01e-4, 0.3, 5.0, 200.0]
+
+test "every law starts at the initial flux" {
+  law = each(Mechanism.all)
+  expect flux(law, 0.0) == 1.0 and mean_flux(law, 0.0) == 1.0
+}
+
+test "each flux solves Hermia's equation, dJ/dt = -J^(3 - n)" {
+  (law, n) = each(
+    (Mechanism.complete_blocking, 2.0),
+    (Mechanism.standard_blocking, 1.5),
+    (Mechanism.intermediate_blocking, 1.0),
+    (Mechanism.cake_filtration, 0.0),
+  )
+  fouling = each(foulings)
+  slope = dual.derivative(x => flux(law, x), fouling)
+  expect (slope / flux(law, fouling).pow(3.0 - n)).is_near(-1.0, 1e-13)
+}
+
+test "the filtrate grows at the rate of the flux" {
+  law = each(Mechanism.all)
+  fouling = each(foulings)
+  expect dual.derivative(x => x * mean_flux(law, x), fouling).is_near(flux(law, fouling), 1e-14)
+}
+
+test "the derivative survives where there's almost no fouling" {
+  law = each(Mechanism.all)
+  expect dual.derivative(x => mean_flux(law, x), each(-1e-15, 0.0, 1e-15)).is_near(-0.5, 1e-14)
+}
+
+test holds_at {
+  :complete_blocking, -50.0    => true
+  :standard_blocking, -1.9     => true
+  :standard_blocking, -2.0     => false
+  :intermediate_blocking, -0.9 => true
+  :intermediate_blocking, -1.0 => false
+  :cake_filtration, -0.4       => true
+  :cake_filtration, -0.5       => false
+}
