@@ -1,0 +1,84 @@
+// Linear least squares in up to three unknowns.
+//
+// Each row is rotated into the triangle of a QR factorization as it arrives. So no rows are stored,
+// and nearly parallel columns keep the digits that the normal equations would lose.
+
+// Entries past the number of unknowns are ignored in an argument, and zero in a result.
+pub type Row = [F64; 3]
+pub type Unknowns = Int where 1 <= it <= 3
+
+// A column whose own part is a smaller fraction of it than this can't be told from rounding.
+const least_independence = 1e-12
+
+pub type LeastSquares {
+  unknowns: Unknowns,
+  triangle: [Row; 3] = [[0.0; 3]; 3],
+  rotated_targets: Row = [0.0; 3],
+  // The sum of the squared residuals that the solution leaves.
+  pub readonly leftover: F64 = 0.0,
+}
+
+pub fn LeastSquares.new(unknowns: Unknowns) -> LeastSquares { LeastSquares { unknowns } }
+
+// Asks that the row times the solution be near the target.
+pub fn LeastSquares.add(edit self, row: Row, target: F64) {
+  var entries = copy row, rest = target
+  for i in 0..@unknowns {
+    if entries[i] == 0.0 { continue }
+    length = @triangle[i][i].hypot(entries[i])
+    cosine = @triangle[i][i] / length
+    sine = entries[i] / length
+    for j in i..@unknowns { rotate(edit @triangle[i][j], edit entries[j], cosine, sine) }
+    rotate(edit @rotated_targets[i], edit rest, cosine, sine)
+  }
+
+  @leftover += rest * rest
+}
+
+fn rotate(edit x: F64, edit y: F64, cosine: F64, sine: F64) {
+  turned = cosine * x + sine * y
+  y = cosine * y - sine * x
+  x = turned
+}
+
+// Returns none if the rows don't determine every unknown.
+pub fn LeastSquares.solution(self) -> Row? {
+  if not @is_determined() { return none }
+  var solution = [0.0; 3]
+  for i in reverse 0..@unknowns {
+    var rest = @rotated_targets[i]
+    for j in i + 1..@unknowns { rest -= @triangle[i][j] * solution[j] }
+    solution[i] = rest / @triangle[i][i]
+  }
+
+  solution
+}
+
+// Returns how much of the targets' sum of squares the solution accounts for.
+pub fn LeastSquares.explained(self) -> F64 { sum_of_squares(@rotated_targets) }
+
+// Returns the standard error of `weights` times the solution, if each target's own is 1. It's
+// infinite if the rows don't determine every unknown.
+pub fn LeastSquares.standard_error(self, weights: Row) -> F64 {
+  if not @is_determined() { return F64.infinity() }
+  var parts = [0.0; 3]
+  for i in 0..@unknowns {
+    var rest = weights[i]
+    for j in 0..i { rest -= @triangle[j][i] * parts[j] }
+    parts[i] = rest / @triangle[i][i]
+  }
+
+  sum_of_squares(parts).sqrt()
+}
+
+fn LeastSquares.is_determined(self) -> Bool {
+  for i in 0..@unknowns {
+    column = [@triangle[0][i], @triangle[1][i], @triangle[2][i]]
+    is_independent = column[i] > least_independence * sum_of_squares(column).sqrt()
+    if not is_independent { return false }
+  }
+
+  true
+}
+
+fn sum_of_squares(row: Row) -> F64 { row[0] * row[0] + row[1] * row[1] + row[2] * row[2] }
