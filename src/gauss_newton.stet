@@ -1,0 +1,135 @@
+// Finds the parameters with which a law best fits a run, by Gauss-Newton.
+//
+// The tolerances here assume that times go from 0 to 1, and that the largest reading is about 1.
+
+import extra/dual { Dual, Elementary }
+import ./laws { Mechanism }
+import ./least_squares { LeastSquares }
+import ./run { Quantity }
+
+// Most fits take fewer than ten steps. This stops one whose best curve is a limit that it never
+// reaches, such as a cake on a membrane that has no resistance.
+const max_steps = 200
+const max_halvings = 40
+
+// A fit has converged when a step would lower the root mean square of its residuals by no more than
+// this fraction of it plus this amount. Smaller gains can't be told from rounding.
+const relative_tolerance = 1e-11
+const absolute_tolerance = 1e-14
+
+// The flux, its decline and the filtrate volume at time 0. A run of fluxes leaves the volume at 0.
+pub data Parameters<T: Float> { flux: T, decline: T, volume: T }
+pub Parameters is vector
+
+// A number with its derivatives over the three parameters.
+pub type Sloped = Dual<F64, 3>
+
+pub fn Parameters.as_variables(self) -> Parameters<Sloped> {
+  [flux, decline, volume] = Dual.variables([@flux.real(), @decline.real(), @volume.real()])
+  Parameters { flux, decline, volume }
+}
+
+pub data Sample { time: F64, reading: F64 }
+pub data Problem { law: Mechanism, quantity: Quantity, samples: [Sample] }
+
+// Where the search ended, and the Jacobian there.
+pub data Minimum { parameters: Parameters<F64>, linearized: LeastSquares, has_converged: Bool }
+
+pub fn Problem.minimize(self) -> Minimum {
+  var parameters = @starting_point(), linearized = @linearize(parameters)
+  for _ in 0..max_steps {
+    [flux, decline, volume] = linearized.solution() else break
+    if @has_converged(linearized) {
+      return Minimum { parameters, linearized, has_converged: true }
+    }
+
+    step = Parameters { flux, decline, volume }
+    parameters = @take_step(parameters, step, linearized) else break
+    linearized = @linearize(parameters)
+  }
+
+  Minimum { parameters, linearized, has_converged: false }
+}
+
+// Returns each reading less the law's value for it.
+pub fn Problem.residuals(self, parameters: Parameters<F64>) -> List<F64> {
+  @samples.map(sample => sample.reading - @predict(parameters, sample.time))
+}
+
+fn Problem.predict<T: Elementary>(self, parameters: Parameters<T>, time: F64) -> T {
+  fouling = parameters.decline * time
+  match @quantity {
+    :flux => parameters.flux * laws.flux(@law, fouling)
+    :volume => parameters.volume + parameters.flux * time * laws.mean_flux(@law, fouling)
+  }
+}
+
+// Gauss-Newton only finds the nearest minimum, and a decline may be of any size. So this tries no
+// decline, and then ever faster ones until the fouling is over well before the second sample.
+fn Problem.starting_point(self) -> Parameters<F64> {
+  first_time = @samples.get(1)?.time else panic("a fit has at least three samples")
+  var (best, least) = @best_with_decline(0.0) else panic("the samples span some time")
+  for power in -1..64 {
+    decline = (4.0).powi(power)
+    if decline * first_time > 1e3 { break }
+    if @best_with_decline(decline) is some((parameters, squares)) and squares < least {
+      best = parameters
+      least = squares
+    }
+  }
+
+  best
+}
+
+// Once the decline is fixed, a law is linear in its other parameters. This returns the best of
+// those, and the sum of the squared residuals.
+fn Problem.best_with_decline(self, decline: F64) -> (Parameters<F64>, F64)? {
+  unit_curve = Parameters { flux: 1.0, decline, volume: 0.0 }
+  var system = LeastSquares.new(@quantity.parameter_count - 1)
+  for sample in @samples {
+    system.add([@predict(unit_curve, sample.time), 1.0, 0.0], sample.reading)
+  }
+
+  [flux, volume, _] = try system.solution()
+  (Parameters { flux, decline, volume }, system.leftover)
+}
+
+// Returns the linear problem whose solution is the Gauss-Newton step.
+fn Problem.linearize(self, parameters: Parameters<F64>) -> LeastSquares {
+  variables = parameters.as_variables()
+  var system = LeastSquares.new(@quantity.parameter_count)
+  for sample in @samples {
+    predicted = @predict(variables, sample.time)
+    system.add(predicted.d, sample.reading - predicted.v)
+  }
+
+  system
+}
+
+fn Problem.has_converged(self, linearized: LeastSquares) -> Bool {
+  count = F64(@samples.size)
+  now = ((linearized.explained() + linearized.leftover) / count).sqrt()
+  after_step = (linearized.leftover / count).sqrt()
+  now - after_step <= relative_tolerance * now + absolute_tolerance
+}
+
+// Halves the step until it gains a quarter of what the linear problem promises. If any gain would
+// do, a law that fits badly could overshoot back and forth until it ran out of steps.
+fn Problem.take_step(
+  self,
+  from: Parameters<F64>,
+  step: Parameters<F64>,
+  linearized: LeastSquares,
+) -> Parameters<F64>? {
+  before = linearized.explained() + linearized.leftover
+  for halvings in 0..max_halvings {
+    fraction = (0.5).powi(halvings)
+    next = from + step * fraction
+    if not laws.holds_at(@law, next.decline) { continue }
+    promised = fraction * (2.0 - fraction) * linearized.explained()
+    after = @residuals(next).sum(residual => residual * residual)
+    if before - after >= 0.25 * promised { return next }
+  }
+
+  none
+}

@@ -1,0 +1,61 @@
+import random
+
+fn samples_of(law: Mechanism, quantity: Quantity, truth: Parameters<F64>) -> List<Sample> {
+  problem = Problem { law, quantity, samples: [] }
+  List
+    .filled_by(41, i => F64(i) / 40.0)
+    .map(time => Sample { time, reading: problem.predict(truth, time) })
+}
+
+fn squares(problem: Problem, parameters: Parameters<F64>) -> F64 {
+  problem.residuals(parameters).sum(residual => residual * residual)
+}
+
+test "each law recovers its own parameters, from a rising flux to a collapsing one" {
+  law = each(Mechanism.all)
+  quantity = each(Quantity.all)
+  decline = each(-0.45, -0.01, 1e-5, 0.1, 2.0, 30.0, 300.0)
+  truth = Parameters { flux: 0.9, decline, volume: if quantity == :volume { 0.1 } else { 0.0 } }
+  samples = samples_of(law, quantity, truth)
+  minimum = Problem { law, quantity, samples }.minimize()
+  error = minimum.parameters - truth
+  expect minimum.has_converged
+  expect error.flux.abs() < 1e-8 and error.volume.abs() < 1e-8
+  expect (error.decline / decline).abs() < 1e-6
+}
+
+test "a steady flux has no decline at all, and not a rounding error of either sign" {
+  law = each(Mechanism.all)
+  quantity = each(Quantity.all)
+  samples = samples_of(law, quantity, Parameters { flux: 0.7, decline: 0.0, volume: 0.0 })
+  minimum = Problem { law, quantity, samples }.minimize()
+  expect minimum.has_converged and minimum.parameters.decline == 0.0
+}
+
+test "any law reaches a minimum on a noisy curve of any other" (
+  source: Mechanism,
+  law: Mechanism,
+  quantity: Quantity,
+  seed: Int,
+) {
+  var rng = random.new(seed)
+  truth = Parameters { flux: 1.0, decline: 3.0 * rng.float(), volume: 0.0 }
+  var samples = samples_of(source, quantity, truth)
+  for edit sample in samples { sample.reading += 0.003 * rng.normal() }
+  problem = Problem { law, quantity, samples }
+  minimum = problem.minimize()
+  expect minimum.has_converged
+
+  least = squares(problem, minimum.parameters)
+  for _ in 0..20 {
+    nudge = Parameters { flux: rng.normal(), decline: rng.normal(), volume: rng.normal() }
+    expect squares(problem, minimum.parameters + nudge * 1e-4) > least
+  }
+}
+
+test "a search doesn't converge when nothing flows, since any decline would fit" {
+  law = each(Mechanism.all)
+  quantity = each(Quantity.all)
+  samples = samples_of(law, quantity, Parameters { flux: 0.0, decline: 0.0, volume: 0.0 })
+  expect not Problem { law, quantity, samples }.minimize().has_converged
+}
