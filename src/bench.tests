@@ -1,0 +1,77 @@
+// A simulated test cell, and a plain model of a fit. It uses the published formulas in SI units,
+// and shares no arithmetic with the package.
+
+import random
+import ./laws { Mechanism }
+import ./run { Point, Quantity, Run }
+
+pub const area_m2 = 0.002
+pub const pressure_pa = 1e5
+pub const viscosity_pa_s = 1.002e-3
+
+pub data Curve { law: Mechanism, resistance: F64, rate_constant: F64, initial_volume: F64 = 0.0 }
+
+// Returns a curve that starts at 2e-4 m/s. At a severity of 1, its first slope would take it to
+// zero in an hour.
+pub fn curve(law: Mechanism, severity: F64) -> Curve {
+  flux = 2e-4
+  rate_constant = severity / 3600.0 / match law {
+    :complete_blocking => 1.0
+    :standard_blocking | :intermediate_blocking => flux
+    :cake_filtration => flux * flux
+  }
+
+  Curve { law, resistance: pressure_pa / (viscosity_pa_s * flux), rate_constant }
+}
+
+pub fn Curve.reading(self, quantity: Quantity, t: F64) -> F64 {
+  j = pressure_pa / (viscosity_pa_s * @resistance)
+  k = @rate_constant
+  match quantity {
+    :flux => match @law {
+      :complete_blocking => j * (-k * t).exp()
+      :standard_blocking => j / (1.0 + k * j * t / 2.0).powi(2)
+      :intermediate_blocking => j / (1.0 + k * j * t)
+      :cake_filtration => j / (1.0 + 2.0 * k * j * j * t).sqrt()
+    }
+    :volume => @initial_volume
+      + area_m2 * match @law {
+        :complete_blocking => j / k * (1.0 - (-k * t).exp())
+        :standard_blocking => j * t / (1.0 + k * j * t / 2.0)
+        :intermediate_blocking => (1.0 + k * j * t).ln() / k
+        :cake_filtration => ((1.0 + 2.0 * k * j * j * t).sqrt() - 1.0) / (k * j)
+      }
+  }
+}
+
+// Returns readings that are spread over an hour.
+pub fn Curve.run(self, quantity: Quantity, count: Size = 61) -> Run {
+  points = List.filled_by(count, i => {
+    time_ms = i * 3_600_000 / max(count - 1, 1)
+    Point { time_ms, reading: @reading(quantity, F64(time_ms) / 1000.0) }
+  })
+
+  Run { quantity, points, area_m2, pressure_pa }
+}
+
+pub fn Curve.residuals(self, run: Run) -> List<F64> {
+  run.points.map(point => point.reading - @reading(run.quantity, F64(point.time_ms) / 1000.0))
+}
+
+pub fn Curve.squares(self, run: Run) -> F64 { @residuals(run).sum(residual => residual * residual) }
+
+// Adds normal noise, whose standard deviation is a fraction of the largest reading.
+pub fn with_noise(take run: Run, fraction: F64, seed: Int) -> Run {
+  var noisy = take run, rng = random.new(seed), largest = 0.0
+  for point in noisy.points { largest = max(largest, point.reading.abs()) }
+  for edit point in noisy.points { point.reading += fraction * largest * rng.normal() }
+  noisy
+}
+
+// Returns a run with a reading each minute.
+pub fn run_of(quantity: Quantity, readings: [F64]) -> Run {
+  points = List.filled_by(readings.size, i => Point { time_ms: i * 60_000, reading: readings[i] })
+  Run { quantity, points, area_m2, pressure_pa }
+}
+
+pub fn is_close(a: F64, b: F64, fraction: F64) -> Bool { (a - b).abs() <= fraction * b.abs() }

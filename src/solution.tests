@@ -1,0 +1,83 @@
+import ./bench { Curve, is_close }
+import ./run { Quantity }
+
+fn curve_of(law: Mechanism, solution: Solution) -> Curve {
+  Curve {
+    law,
+    resistance: solution.resistance.value,
+    rate_constant: solution.rate_constant.value,
+    initial_volume: solution.initial_volume?.value else 0.0,
+  }
+}
+
+test "an exact run gives back its resistance and rate constant" {
+  law = each(Mechanism.all)
+  quantity = each(Quantity.all)
+  truth = bench.curve(law, each(0.05, 2.0, 40.0))
+  solution = solve(truth.run(quantity), law)
+  expect solution.has_converged and solution.score.is_finite()
+  expect is_close(solution.resistance.value, truth.resistance, 1e-9)
+  expect is_close(solution.rate_constant.value, truth.rate_constant, 1e-8)
+  expect is_close(solution.initial_flux.value, 2e-4, 1e-9)
+  expect (solution.initial_volume is none) == (quantity == :flux)
+}
+
+test "the residuals and the score are those of the reported curve" (
+  source: Mechanism,
+  law: Mechanism,
+  quantity: Quantity,
+  seed: Int,
+) {
+  run = bench.with_noise(bench.curve(source, 2.0).run(quantity), 0.005, seed)
+  solution = solve(run, law)
+  reported = curve_of(law, solution)
+  expect solution.residuals.size == 61
+  for at, residual in reported.residuals(run) {
+    expect solution.residuals[at].is_near(residual, 1e-15)
+  }
+
+  penalty = if quantity == :flux { 4.0 } else { 6.0 }
+  expect solution.score.is_near(61.0 * (reported.squares(run) / 61.0).ln() + penalty, 1e-8)
+}
+
+test "standard errors match the scatter of repeated runs" {
+  law = each(Mechanism.all)
+  quantity = each(Quantity.all)
+  truth = bench.curve(law, 2.0)
+
+  // With so few points, an error that ignored the fitted parameters would be 15% to 30% too small.
+  exact = truth.run(quantity, 7)
+  solutions = List.filled_by(600, seed => solve(bench.with_noise(exact, 0.002, seed), law))
+  expect matches_scatter(solutions.map(found => found.resistance), truth.resistance)
+  expect matches_scatter(solutions.map(found => found.rate_constant), truth.rate_constant)
+  expect matches_scatter(solutions.map(found => found.initial_flux), 2e-4)
+  if quantity == :volume {
+    expect matches_scatter(solutions.filter_map(found => found.initial_volume), 0.0)
+  }
+}
+
+fn matches_scatter(estimates: [Estimate], truth: F64) -> Bool {
+  reported = estimates.sum(estimate => estimate.standard_error.powi(2)).sqrt()
+  actual = estimates.sum(estimate => (estimate.value - truth).powi(2)).sqrt()
+  is_close(reported, actual, 0.1)
+}
+
+test "neither the clock nor the totalizer has to start at zero" {
+  law = each(Mechanism.all)
+  start_ms = each(1_800_000_000_000, Int.min_value(), Int.max_value() - 3_600_000)
+  truth = Curve { ..bench.curve(law, 2.0), initial_volume: 75.0 }
+  var run = truth.run(:volume)
+  for edit point in run.points { point.time_ms += start_ms }
+  found = curve_of(law, solve(run, law))
+  expect is_close(found.resistance, truth.resistance, 1e-8)
+  expect is_close(found.rate_constant, truth.rate_constant, 1e-8)
+  expect is_close(found.initial_volume, 75.0, 1e-14)
+}
+
+test "the pressure and the viscosity only scale the resistance" {
+  run = bench.with_noise(bench.curve(:cake_filtration, 2.0).run(:volume), 0.005, 1)
+  plain = solve(run, :cake_filtration)
+  scaled = solve(Run { ..run, pressure_pa: 3e5, viscosity_pa_s: 2.004e-3 }, :cake_filtration)
+  expect is_close(scaled.resistance.value, 1.5 * plain.resistance.value, 1e-14)
+  expect Solution { ..scaled, resistance: plain.resistance } == plain
+}
