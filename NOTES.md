@@ -14,3 +14,7 @@
 5. An accepted fit is the least-squares fit of its law, and its residuals, standard errors and score are that curve's.
 6. A choice is never called well supported when another law fits about as well, or better.
 7. No run, however odd, crashes or hangs the program that passed it in.
+
+## Other rules
+- A rate constant of exactly zero isn't negative, so a steady flux is accepted by every law.
+- A fit with several faults is rejected for the first of these: its resistance, its rate constant, not converging, a number out of range.

@@ -1,0 +1,64 @@
+// Fits one law to a run, and decides whether the result is accepted.
+
+import ./laws { Mechanism }
+import ./run { Run }
+import ./solution { Estimate, Solution }
+
+// A fit is accepted if it has no rejection. A rejected one keeps its solution, to show what went
+// wrong, unless there were too few points to find one.
+pub data Fit { mechanism: Mechanism, solution: Solution?, rejection: Rejection? }
+
+pub type Rejection =
+  // This holds the number of points that the law needs.
+  | too_few_points(Int)
+  | negative_resistance
+  | negative_rate_constant
+  | not_converged
+  | out_of_range
+
+Rejection is Shown {
+  fn text(self) -> Text {
+    match self {
+      :too_few_points(needed) => "the law needs at least {needed} points"
+      :negative_resistance => "the resistance is negative, so the filtrate flows backward"
+      :negative_rate_constant => "the rate constant is negative, so the flux is rising"
+      :not_converged => "the readings don't settle on one best curve"
+      :out_of_range => "a result is too large or too small for a float"
+    }
+  }
+}
+
+pub fn Fit.is_accepted(self) -> Bool { @rejection is none }
+
+pub fn Fit.of(run: Run, mechanism: Mechanism) -> Fit {
+  needed = run.quantity.parameter_count + 1
+  if run.points.size < needed {
+    return Fit { mechanism, solution: none, rejection: :too_few_points(needed) }
+  }
+
+  found = solution.solve(run, mechanism)
+  rejection = judge(found)
+  Fit { mechanism, solution: found, rejection }
+}
+
+// Returns the first reason to reject a solution, if there is one.
+fn judge(found: Solution) -> Rejection? {
+  if found.resistance.value < 0.0 { return :negative_resistance }
+  if found.rate_constant.value < 0.0 { return :negative_rate_constant }
+  if not found.has_converged { return :not_converged }
+  if not is_in_range(found) { return :out_of_range }
+  none
+}
+
+fn is_in_range(found: Solution) -> Bool {
+  is_finite(found.resistance)
+    and is_finite(found.rate_constant)
+    and is_finite(found.initial_flux)
+    and (found.initial_volume.map(is_finite) else true)
+    and found.residuals.all(residual => residual.is_finite())
+    and found.score.is_finite()
+}
+
+fn is_finite(estimate: Estimate) -> Bool {
+  estimate.value.is_finite() and estimate.standard_error.is_finite()
+}
