@@ -18,3 +18,5 @@
 ## Other rules
 - A rate constant of exactly zero isn't negative, so a steady flux is accepted by every law.
 - A fit with several faults is rejected for the first of these: its resistance, its rate constant, not converging, a number out of range.
+- If scores tie, the first law in the order complete, standard, intermediate, cake is chosen, and the support is inconclusive.
+- Residuals under 1e-12 of the largest flux, or of the largest change in volume, count as that much in the score. So a perfect fit has a finite score, and perfect fits tie.

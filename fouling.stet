@@ -2,6 +2,7 @@
 
 pub module
 
+import ./src/choice
 import ./src/fit
 import ./src/laws
 import ./src/run
@@ -16,3 +17,21 @@ pub type Fit = fit.Fit
 pub type Rejection = fit.Rejection
 pub type Solution = solution.Solution
 pub type Estimate = solution.Estimate
+pub type Choice = choice.Choice
+pub type Rival = choice.Rival
+pub type Support = choice.Support
+
+pub data Analysis {
+  // There's one for each mechanism, in the order of `Mechanism.all`.
+  fits: List<Fit>,
+  // This is none if every fit was rejected.
+  choice: Choice?,
+}
+
+// Fits every law to a run, and chooses the accepted fit with the lowest score.
+pub fn analyze(measured: Run) -> Analysis fails InvalidRun {
+  run.validate(measured)
+  fits = Mechanism.all.map(mechanism => Fit.of(measured, mechanism))
+  chosen = choice.choose(fits)
+  Analysis { fits, choice: chosen }
+}

@@ -26,6 +26,8 @@ pub data Solution {
   residuals: List<F64>,
   // Akaike's criterion, n ln(RSS / n) + 2p. Lower is better, among fits of the same run.
   score: F64,
+  // The number of points less the number of parameters.
+  degrees_of_freedom: Int,
   has_converged: Bool,
 }
 
@@ -43,12 +45,12 @@ pub fn solve(run: Run, law: Mechanism) -> Solution {
   residuals = problem.residuals(minimum.parameters)
 
   count = F64(samples.size)
-  parameter_count = F64(run.quantity.parameter_count)
+  degrees_of_freedom = samples.size - run.quantity.parameter_count
   squares = residuals.sum(residual => residual * residual)
   scatter = max((squares / count).sqrt(), smallest_scatter)
   errors = Errors {
     linearized: minimum.linearized,
-    of_reading: (squares / (count - parameter_count)).sqrt(),
+    of_reading: (squares / F64(degrees_of_freedom)).sqrt(),
   }
 
   fitted = minimum.parameters.as_variables()
@@ -72,7 +74,9 @@ pub fn solve(run: Run, law: Mechanism) -> Solution {
       :volume => errors.estimate(fitted.volume + scale.zero / scale.reading, scale.reading)
     },
     residuals: residuals.map(residual => residual * scale.reading),
-    score: 2.0 * count * (scatter.ln() + scale.reading.ln()) + 2.0 * parameter_count,
+    score: 2.0 * count * (scatter.ln() + scale.reading.ln())
+      + 2.0 * F64(run.quantity.parameter_count),
+    degrees_of_freedom,
     has_converged: minimum.has_converged,
   }
 }

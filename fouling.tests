@@ -1,0 +1,47 @@
+import ./src/bench
+
+test "the law that made a noisy run is chosen, with strong support" (
+  law: Mechanism,
+  quantity: Quantity,
+  seed: Int,
+) {
+  analysis = analyze(bench.with_noise(bench.curve(law, 3.0).run(quantity), 0.001, seed))
+  expect analysis.fits.map(each_fit => each_fit.mechanism) == Mechanism.all
+  expect analysis.choice?.mechanism == law and analysis.choice?.support == :strong
+}
+
+test "a run whose timestamps repeat is refused" {
+  var measured = bench.curve(:cake_filtration, 1.0).run(:volume)
+  measured.points[9].time_ms = measured.points[8].time_ms
+  expect analyze(measured) fails :time_not_increasing(9)
+}
+
+test "a run that's too short, or whose flux rises, has four rejected fits and no choice" {
+  readings: List<F64> = each([], [2e-4, 1e-4], [1e-4, 2e-4, 3e-4, 4e-4])
+  analysis = analyze(bench.run_of(:flux, readings))
+  expect analysis.fits.count(each_fit => not each_fit.is_accepted()) == 4
+  expect analysis.choice is none
+}
+
+test "a steady flux supports no mechanism over another" {
+  readings = List.filled_by(each(4..40), i => 0.1 * F64(i))
+  expect analyze(bench.run_of(:volume, readings)).choice?.support == :inconclusive
+  expect analyze(bench.run_of(:flux, readings.map(_ => 0.1))).choice?.support == :inconclusive
+}
+
+// On the shortest of these runs, the lead alone would give strong support to a wrong law in 8% to
+// 19% of cases.
+test "luck seldom gives a wrong law strong support, even in a short run" {
+  quantity = each(Quantity.all)
+  count = quantity.parameter_count + each(1, 2, 3, 10)
+  var misled = 0
+  for seed in 0..400 {
+    law = Mechanism.all[seed % 4]
+    noise = if quantity == :flux { 0.02 } else { 0.002 }
+    measured = bench.with_noise(bench.curve(law, 1.0).run(quantity, count), noise, seed)
+    chosen = analyze(measured).choice else continue
+    if chosen.support == :strong and chosen.mechanism != law { misled += 1 }
+  }
+
+  expect misled <= 4
+}

@@ -1,0 +1,53 @@
+// Chooses among the fits of one run, and says how strongly the run supports that choice.
+
+import ./fit { Fit }
+import ./laws { Mechanism }
+import ./solution { Solution }
+
+pub type Support = inconclusive | weak | moderate | strong
+
+// The best-scoring of the other laws. `lead` is its score less the chosen one's.
+//
+// A rejected fit can be the rival, and then the lead may be negative. Its law can't be chosen, but
+// a choice isn't well supported just because a curve that fits as well was ruled out.
+pub data Rival { mechanism: Mechanism, lead: F64 }
+
+// There's a rival unless no other law has a finite score.
+pub data Choice { mechanism: Mechanism, score: F64, rival: Rival?, support: Support }
+
+// Returns the accepted fit with the lowest score, or the first of them if there's a tie.
+pub fn choose(fits: [Fit]) -> Choice? {
+  best = try lowest_scoring(fits, fit => fit.is_accepted())
+  mechanism = best.mechanism
+  score = best.solution.score
+  other = lowest_scoring(fits, fit => fit.mechanism != mechanism)
+    else return Choice { mechanism, score, rival: none, support: :inconclusive }
+
+  rival = Rival { mechanism: other.mechanism, lead: other.solution.score - score }
+  Choice { mechanism, score, rival, support: support_for(rival.lead, best.solution) }
+}
+
+data Candidate { mechanism: Mechanism, solution: read Solution }
+
+fn lowest_scoring(fits: [Fit], competes: fn(Fit) -> Bool) -> Candidate? {
+  var best: Candidate? = none
+  for fit in fits {
+    found = fit.solution else continue
+    if not found.score.is_finite() or not competes(fit) { continue }
+    if best is some(leader) and leader.solution.score <= found.score { continue }
+    best = Candidate { mechanism: fit.mechanism, solution: found }
+  }
+
+  best
+}
+
+// The thresholds are Kass and Raftery's, which are meant for long runs. In a short one, a wrong
+// law often passes close to every point by luck. So the lead only counts for the points that
+// weren't used up by the parameters.
+fn support_for(lead: F64, chosen: Solution) -> Support {
+  evidence = lead * (F64(chosen.degrees_of_freedom) / F64(chosen.residuals.size))
+  if evidence >= 10.0 { return :strong }
+  if evidence >= 6.0 { return :moderate }
+  if evidence >= 2.0 { return :weak }
+  :inconclusive
+}

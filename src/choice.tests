@@ -1,0 +1,79 @@
+import ./fit { Rejection }
+import ./solution { Estimate }
+
+// Returns a fit of four points, two of which are spare.
+fn scoring(mechanism: Mechanism, score: F64, rejection: Rejection? = none) -> Fit {
+  one = Estimate { value: 1.0, standard_error: 0.1 }
+  found = Solution {
+    resistance: one,
+    rate_constant: one,
+    initial_flux: one,
+    initial_volume: none,
+    residuals: [0.0, 0.0, 0.0, 0.0],
+    score,
+    degrees_of_freedom: 2,
+    has_converged: true,
+  }
+
+  Fit { mechanism, solution: found, rejection }
+}
+
+test "the lowest score is chosen, and the next lowest is its rival" {
+  fits = [
+    scoring(:complete_blocking, 5.0),
+    scoring(:standard_blocking, -10.0),
+    scoring(:intermediate_blocking, -40.0),
+    scoring(:cake_filtration, 0.0),
+  ]
+
+  expect choose(fits) == Choice {
+    mechanism: :intermediate_blocking,
+    score: -40.0,
+    rival: Rival { mechanism: :standard_blocking, lead: 30.0 },
+    support: :strong,
+  }
+}
+
+test "a tie goes to the first law, and is inconclusive" {
+  chosen = choose([scoring(:standard_blocking, 1.0), scoring(:cake_filtration, 1.0)])
+  expect chosen?.mechanism == :standard_blocking and chosen?.support == :inconclusive
+}
+
+test "a rejected fit isn't chosen, but its better score makes the choice inconclusive" {
+  fits = [
+    scoring(:complete_blocking, -99.0, :negative_resistance),
+    scoring(:standard_blocking, 0.0),
+    scoring(:cake_filtration, 99.0),
+  ]
+
+  expect choose(fits) == Choice {
+    mechanism: :standard_blocking,
+    score: 0.0,
+    rival: Rival { mechanism: :complete_blocking, lead: -99.0 },
+    support: :inconclusive,
+  }
+}
+
+test "there's no choice if no fit is accepted" {
+  expect choose([]) is none
+  expect choose(Mechanism.all.map(law => scoring(law, -99.0, :negative_rate_constant))) is none
+}
+
+test "a score that isn't a number is no rival" {
+  fits = [scoring(:complete_blocking, F64.nan(), :out_of_range), scoring(:cake_filtration, 1.0)]
+  expect choose(fits)
+    == Choice { mechanism: :cake_filtration, score: 1.0, rival: none, support: :inconclusive }
+}
+
+fn support_with_half_the_points_spare(lead: F64) -> Support? {
+  choose([scoring(:complete_blocking, lead), scoring(:cake_filtration, 0.0)])?.support
+}
+
+test support_with_half_the_points_spare {
+  3.9  => :inconclusive
+  4.0  => :weak
+  11.9 => :weak
+  12.0 => :moderate
+  19.9 => :moderate
+  20.0 => :strong
+}
