@@ -35,3 +35,13 @@ pub fn analyze(measured: Run) -> Analysis fails InvalidRun {
   chosen = choice.choose(fits)
   Analysis { fits, choice: chosen }
 }
+
+pub type Outcome = analyzed(Analysis) | refused(InvalidRun)
+
+// Analyzes each run by itself, so that one bad run doesn't cost the others their results.
+pub fn analyze_all(runs: [Run]) -> List<Outcome> { runs.map(outcome_of) }
+
+fn outcome_of(measured: Run) -> Outcome {
+  analysis = analyze(measured) catch fault { return :refused(fault) }
+  :analyzed(analysis)
+}

@@ -1,3 +1,4 @@
+import random
 import ./src/bench
 
 test "the law that made a noisy run is chosen, with strong support" (
@@ -44,4 +45,58 @@ test "luck seldom gives a wrong law strong support, even in a short run" {
   }
 
   expect misled <= 4
+}
+
+test "each of several runs gets its own outcome, even if one is refused" {
+  cake = bench.curve(:cake_filtration, 2.0).run(:volume)
+  plugged = bench.curve(:complete_blocking, 2.0).run(:flux)
+  expect analyze_all([cake, Run { ..cake, area_m2: 0.0 }, plugged])
+    == [:analyzed(analyze(cake)), :refused(:bad_area), :analyzed(analyze(plugged))]
+  expect analyze_all([]).is_empty()
+}
+
+type Spare = Int where 1 <= it <= 30
+
+test "no curve that a plain search finds is closer than an accepted fit" (
+  source: Mechanism,
+  quantity: Quantity,
+  spare: Spare,
+  seed: Int,
+) {
+  var rng = random.new(seed)
+  truth = bench.curve(source, (10.0).pow(5.0 * rng.float() - 2.0))
+  noise = (10.0).pow(3.0 * rng.float() - 4.0)
+  measured = bench.with_noise(truth.run(quantity, quantity.parameter_count + spare), noise, seed)
+  for each_fit in analyze(measured).fits {
+    if each_fit.is_accepted() and each_fit.solution is some(found) {
+      squares = found.residuals.sum(residual => residual * residual)
+      expect squares <= bench.least_squares_by_search(measured, each_fit.mechanism) * (1.0 + 1e-9)
+    }
+  }
+}
+
+test "any run is refused or analyzed, and an accepted fit has only finite numbers" (
+  quantity: Quantity,
+  points: List<Point>,
+  area_m2: F64,
+  pressure_pa: F64,
+) {
+  var ordered = points.sorted_by(point => point.time_ms)
+  ordered.dedup_by(point => point.time_ms)
+  measured = Run {
+    quantity,
+    points: ordered,
+    area_m2: area_m2.abs(),
+    pressure_pa: pressure_pa.abs(),
+  }
+
+  analysis = analyze(measured) catch _ { return }
+  for each_fit in analysis.fits {
+    if each_fit.is_accepted() {
+      expect each_fit.solution is some(found)
+        and found.resistance.value > 0.0
+        and found.rate_constant.standard_error.is_finite()
+        and found.residuals.size == ordered.size
+    }
+  }
 }

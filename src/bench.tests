@@ -1,6 +1,7 @@
 // A simulated test cell, and a plain model of a fit. It uses the published formulas in SI units,
 // and shares no arithmetic with the package.
 
+import math
 import random
 import ./laws { Mechanism }
 import ./run { Point, Quantity, Run }
@@ -75,3 +76,32 @@ pub fn run_of(quantity: Quantity, readings: [F64]) -> Run {
 }
 
 pub fn is_close(a: F64, b: F64, fraction: F64) -> Bool { (a - b).abs() <= fraction * b.abs() }
+
+// Returns the least sum of squares of any curve on a fine grid of severities, from 0.001 to 10,000.
+// A severity fixes a curve's shape, so its height and its zero come from a straight-line fit.
+pub fn least_squares_by_search(run: Run, law: Mechanism) -> F64 {
+  readings = run.points.map(point => point.reading)
+  var least = F64.infinity()
+  for step in -120..=160 {
+    shape = curve(law, (10.0).pow(F64(step) / 40.0))
+    values = run.points.map(point => shape.reading(run.quantity, F64(point.time_ms) / 1000.0))
+    squares = match run.quantity {
+      :flux => unexplained(values, readings)
+      :volume => unexplained(centered(values), centered(readings))
+    }
+
+    least = least.min_ignoring_nan(squares)
+  }
+
+  least
+}
+
+fn centered(values: [F64]) -> List<F64> {
+  mean = values.sum() / F64(values.size)
+  values.map(value => value - mean)
+}
+
+fn unexplained(xs: [F64], ys: [F64]) -> F64 {
+  slope = math.dot(xs, ys) / math.dot(xs, xs)
+  math.sum_of_pairs(xs, ys, (x, y) => (y - slope * x).powi(2))
+}
