@@ -7,7 +7,7 @@ import ./laws { Mechanism }
 import ./least_squares { LeastSquares }
 import ./run { Quantity }
 
-// Most fits take fewer than ten steps. This stops one whose best curve is a limit that it never
+// Most fits take fewer than ten steps. These stop one whose best curve is a limit that it never
 // reaches, such as a cake on a membrane that has no resistance.
 const max_steps = 200
 const max_halvings = 40
@@ -35,8 +35,22 @@ pub data Problem { law: Mechanism, quantity: Quantity, samples: [Sample] }
 // Where the search ended, and the Jacobian there.
 pub data Minimum { parameters: Parameters<F64>, linearized: LeastSquares, has_converged: Bool }
 
+// Gauss-Newton only finds the nearest minimum, and unevenly spaced samples can have several. So
+// this surveys the declines, descends from each dip, and keeps the lowest result.
 pub fn Problem.minimize(self) -> Minimum {
-  var parameters = @starting_point(), linearized = @linearize(parameters)
+  trials = @survey()
+  var minima = List<Minimum>()
+  for at, trial in trials {
+    if trials.get(at - 1) is some(slower) and slower.squares <= trial.squares { continue }
+    if trials.get(at + 1) is some(faster) and faster.squares < trial.squares { continue }
+    minima.push(@descend(trial.parameters))
+  }
+
+  minima.min_by(minimum => minimum.linearized.total()) else panic("a survey has a lowest trial")
+}
+
+fn Problem.descend(self, start: Parameters<F64>) -> Minimum {
+  var parameters = start, linearized = @linearize(parameters)
   for _ in 0..max_steps {
     [flux, decline, volume] = linearized.solution() else break
     if @has_converged(linearized) {
@@ -64,26 +78,25 @@ fn Problem.predict<T: Elementary>(self, parameters: Parameters<T>, time: F64) ->
   }
 }
 
-// Gauss-Newton only finds the nearest minimum, and a decline may be of any size. So this tries no
-// decline, and then ever faster ones until the fouling is over well before the second sample.
-fn Problem.starting_point(self) -> Parameters<F64> {
+// A curve, and the sum of its squared residuals.
+data Trial { parameters: Parameters<F64>, squares: F64 }
+
+// Tries no decline, and then ever faster ones until the fouling is over well before the second
+// sample. With a gap of 2 between them in place of √2, it would step over some narrow dips.
+fn Problem.survey(self) -> List<Trial> {
   first_time = @samples.get(1)?.time else panic("a fit has at least three samples")
-  var (best, least) = @best_with_decline(0.0) else panic("the samples span some time")
-  for power in -1..64 {
-    decline = (4.0).powi(power)
-    if decline * first_time > 1e3 { break }
-    if @best_with_decline(decline) is some((parameters, squares)) and squares < least {
-      best = parameters
-      least = squares
-    }
+  var declines: List<F64> = [0.0]
+  for step in -2..160 {
+    decline = (0.5 * F64(step)).exp2()
+    if decline * first_time > 100.0 { break }
+    declines.push(decline)
   }
 
-  best
+  declines.filter_map(decline => @best_with_decline(decline))
 }
 
-// Once the decline is fixed, a law is linear in its other parameters. This returns the best of
-// those, and the sum of the squared residuals.
-fn Problem.best_with_decline(self, decline: F64) -> (Parameters<F64>, F64)? {
+// Once the decline is fixed, a law is linear in its other parameters. This finds the best of those.
+fn Problem.best_with_decline(self, decline: F64) -> Trial? {
   unit_curve = Parameters { flux: 1.0, decline, volume: 0.0 }
   var system = LeastSquares.new(@quantity.parameter_count - 1)
   for sample in @samples {
@@ -91,7 +104,7 @@ fn Problem.best_with_decline(self, decline: F64) -> (Parameters<F64>, F64)? {
   }
 
   [flux, volume, _] = try system.solution()
-  (Parameters { flux, decline, volume }, system.leftover)
+  Trial { parameters: Parameters { flux, decline, volume }, squares: system.leftover }
 }
 
 // Returns the linear problem whose solution is the Gauss-Newton step.
@@ -108,7 +121,7 @@ fn Problem.linearize(self, parameters: Parameters<F64>) -> LeastSquares {
 
 fn Problem.has_converged(self, linearized: LeastSquares) -> Bool {
   count = F64(@samples.size)
-  now = ((linearized.explained() + linearized.leftover) / count).sqrt()
+  now = (linearized.total() / count).sqrt()
   after_step = (linearized.leftover / count).sqrt()
   now - after_step <= relative_tolerance * now + absolute_tolerance
 }
@@ -121,14 +134,19 @@ fn Problem.take_step(
   step: Parameters<F64>,
   linearized: LeastSquares,
 ) -> Parameters<F64>? {
-  before = linearized.explained() + linearized.leftover
   for halvings in 0..max_halvings {
     fraction = (0.5).powi(halvings)
     next = from + step * fraction
     if not laws.holds_at(@law, next.decline) { continue }
     promised = fraction * (2.0 - fraction) * linearized.explained()
-    after = @residuals(next).sum(residual => residual * residual)
-    if before - after >= 0.25 * promised { return next }
+    goal = linearized.total() - 0.25 * promised
+    if @residuals(next).sum(residual => residual * residual) <= goal { return next }
+
+    // Under heavy fouling the good curves lie in a narrow, bent valley, and a straight step of any
+    // useful length leaves it. Refitting the linear parameters goes back down to its floor.
+    if @best_with_decline(next.decline) is some(refitted) and refitted.squares <= goal {
+      return refitted.parameters
+    }
   }
 
   none

@@ -24,8 +24,10 @@ pub fn LeastSquares.new(unknowns: Unknowns) -> LeastSquares { LeastSquares { unk
 pub fn LeastSquares.add(edit self, row: Row, target: F64) {
   var entries = copy row, rest = target
   for i in 0..@unknowns {
-    if entries[i] == 0.0 { continue }
-    length = @triangle[i][i].hypot(entries[i])
+    // An entry whose square underflows would give a wrong length, and counts as zero.
+    square = entries[i] * entries[i]
+    if square < F64.smallest_normal() { continue }
+    length = (@triangle[i][i] * @triangle[i][i] + square).sqrt()
     cosine = @triangle[i][i] / length
     sine = entries[i] / length
     for j in i..@unknowns { rotate(edit @triangle[i][j], edit entries[j], cosine, sine) }
@@ -56,6 +58,9 @@ pub fn LeastSquares.solution(self) -> Row? {
 
 // Returns how much of the targets' sum of squares the solution accounts for.
 pub fn LeastSquares.explained(self) -> F64 { sum_of_squares(@rotated_targets) }
+
+// Returns the targets' whole sum of squares.
+pub fn LeastSquares.total(self) -> F64 { @explained() + @leftover }
 
 // Returns the standard error of `weights` times the solution, if each target's own is 1. It's
 // infinite if the rows don't determine every unknown.

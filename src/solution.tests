@@ -1,5 +1,5 @@
 import ./bench { Curve, is_close }
-import ./run { Quantity }
+import ./run { Point, Quantity }
 
 fn curve_of(law: Mechanism, solution: Solution) -> Curve {
   Curve {
@@ -80,4 +80,54 @@ test "the pressure and the viscosity only scale the resistance" {
   scaled = solve(Run { ..run, pressure_pa: 3e5, viscosity_pa_s: 2.004e-3 }, :cake_filtration)
   expect is_close(scaled.resistance.value, 1.5 * plain.resistance.value, 1e-14)
   expect Solution { ..scaled, resistance: plain.resistance } == plain
+}
+
+// These were worked out apart from the package, with 60 digits, by normal equations in R and K.
+test "a run of volumes has the same results as in another program" {
+  (law, resistance, resistance_error, rate, rate_error, score) = each(
+    (Mechanism.complete_blocking, 6.381476e11, 2.190219e10, 4.269814e-4, 3.251517e-5, -225.087874),
+    (Mechanism.standard_blocking, 6.084188e11, 1.841368e10, 3.388753, 0.1448373, -230.033498),
+    (Mechanism.intermediate_blocking, 5.758687e11, 1.389597e10, 4.348521, 0.1612316, -237.184093),
+    (Mechanism.cake_filtration, 4.980998e11, 1.281748e9, 41748.70, 97.76600, -285.590676),
+  )
+  milliliters = [0.0, 66.6, 117.8, 160.7, 198.9, 233.1, 264.8, 293.9, 321.5]
+  points = List.filled_by(9, i => Point { time_ms: i * 300_000, reading: milliliters[i] * 1e-6 })
+  found = solve(Run { quantity: :volume, points, area_m2: 13.4e-4, pressure_pa: 1e5 }, law)
+  expect is_close(found.resistance.value, resistance, 1e-5)
+  expect is_close(found.resistance.standard_error, resistance_error, 1e-5)
+  expect is_close(found.rate_constant.value, rate, 1e-5)
+  expect is_close(found.rate_constant.standard_error, rate_error, 1e-5)
+  expect found.score.is_near(score, 1e-5)
+}
+
+test "uneven timestamps are fitted, even when the fouling is over in a moment of the run" {
+  law = each(Mechanism.all)
+  quantity = each(Quantity.all)
+  truth = bench.curve(law, 1e5)
+  points = [0, 1, 10, 30, 100, 1000, 60_000, 86_400_000].map(time_ms => Point {
+    time_ms,
+    reading: truth.reading(quantity, F64(time_ms) / 1000.0),
+  })
+
+  found = solve(Run { ..truth.run(quantity), points }, law)
+  expect found.has_converged
+  expect is_close(found.resistance.value, truth.resistance, 1e-6)
+  expect is_close(found.rate_constant.value, truth.rate_constant, 1e-6)
+}
+
+test "the lower of two minima is found, though its dip is narrow" {
+  points = [
+    (0, -8.528e-11),
+    (1235, 4.741e-7),
+    (570_749, 1.15334e-5),
+    (798_980, 1.17019e-5),
+    (799_342, 1.17009e-5),
+    (1_760_143, 1.19401e-5),
+    (1_761_585, 1.19401e-5),
+    (1_768_022, 1.19424e-5),
+  ].map(((time_ms, reading)) => Point { time_ms, reading })
+
+  run = Run { ..bench.run_of(:volume, []), points }
+  found = curve_of(:complete_blocking, solve(run, :complete_blocking))
+  expect found.squares(run) <= bench.least_squares_by_search(run, :complete_blocking)
 }
