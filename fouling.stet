@@ -2,6 +2,8 @@
 
 pub module
 
+must only panic explicitly
+
 import ./src/choice
 import ./src/fit
 import ./src/laws
@@ -30,6 +32,10 @@ pub data Analysis {
 
 // Fits every law to a run, and chooses the accepted fit with the lowest score.
 pub fn analyze(measured: Run) -> Analysis fails InvalidRun {
+  claim terminates
+  claim succeeds == measured.is_sound()
+  claim if succeeds { is_right_for(result, measured) }
+
   run.validate(measured)
   fits = Mechanism.all.map(mechanism => Fit.of(measured, mechanism))
   chosen = choice.choose(fits)
@@ -39,9 +45,49 @@ pub fn analyze(measured: Run) -> Analysis fails InvalidRun {
 pub type Outcome = analyzed(Analysis) | refused(InvalidRun)
 
 // Analyzes each run by itself, so that one bad run doesn't cost the others their results.
-pub fn analyze_all(runs: [Run]) -> List<Outcome> { runs.map(outcome_of) }
+pub fn analyze_all(runs: [Run]) -> List<Outcome> {
+  claim terminates
+  claim result.size == runs.size
+  claim every at, outcome in result { is_outcome_for(outcome, runs[at]) }
+
+  runs.map(outcome_of)
+}
 
 fn outcome_of(measured: Run) -> Outcome {
+  claim is_outcome_for(result, measured)
+
   analysis = analyze(measured) catch fault { return :refused(fault) }
   :analyzed(analysis)
+}
+
+// The claims above are written in terms of these definitions, which are never compiled.
+
+spec fn is_outcome_for(outcome: Outcome, measured: Run) -> Bool {
+  match outcome {
+    :analyzed(analysis) => measured.is_sound() and is_right_for(analysis, measured)
+    :refused(_) => not measured.is_sound()
+  }
+}
+
+spec fn is_right_for(analysis: Analysis, measured: Run) -> Bool {
+  analysis.fits.size == Mechanism.all.size
+    and (every at, each_fit in analysis.fits {
+      each_fit.mechanism == Mechanism.all[at] and each_fit.is_fairly_judged(measured)
+    })
+    and choice.is_lowest_accepted(analysis.choice, analysis.fits)
+    and (if analysis.choice is some(chosen) { choice.is_not_overstated(chosen, analysis.fits) })
+    and never_advises_the_impossible(analysis)
+}
+
+// This is the harm to rule out, whatever is marked accepted: a membrane is cleaned for a mechanism
+// whose fit has a negative number in it, or no number at all.
+spec fn never_advises_the_impossible(analysis: Analysis) -> Bool {
+  chosen = analysis.choice else return true
+  every each_fit in analysis.fits {
+    if each_fit.mechanism == chosen.mechanism {
+      each_fit.solution is some(found)
+        and 0.0 <= found.resistance.value < F64.infinity()
+        and 0.0 <= found.rate_constant.value < F64.infinity()
+    }
+  }
 }

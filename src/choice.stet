@@ -17,6 +17,13 @@ pub data Choice { mechanism: Mechanism, score: F64, rival: Rival?, support: Supp
 
 // Returns the accepted fit with the lowest score, or the first of them if there's a tie.
 pub fn choose(fits: [Fit]) -> Choice? {
+  proved require every fit in fits {
+    if fit.rejection is none { has_score(fit) }
+  }
+
+  claim is_lowest_accepted(result, fits)
+  claim if result is some(chosen) { is_not_overstated(chosen, fits) }
+
   best = try lowest_scoring(fits, fit => fit.is_accepted())
   mechanism = best.mechanism
   score = best.solution.score
@@ -24,12 +31,26 @@ pub fn choose(fits: [Fit]) -> Choice? {
     else return Choice { mechanism, score, rival: none, support: :inconclusive }
 
   rival = Rival { mechanism: other.mechanism, lead: other.solution.score - score }
-  Choice { mechanism, score, rival, support: support_for(rival.lead, best.solution) }
+  is_ahead = score < other.solution.score
+  support = if is_ahead { support_for(rival.lead, best.solution) } else { Support.inconclusive }
+  Choice { mechanism, score, rival, support }
 }
 
 data Candidate { mechanism: Mechanism, solution: read Solution }
 
-fn lowest_scoring(fits: [Fit], competes: fn(Fit) -> Bool) -> Candidate? {
+fn lowest_scoring(fits: [Fit], competes: pure fn(Fit) -> Bool) -> Candidate? {
+  claim every fit in fits {
+    if competes(fit) and fit.solution is some(found) and found.score.is_finite() {
+      result is some(lowest) and lowest.solution.score <= found.score
+    }
+  }
+
+  claim if result is some(lowest) {
+    any fit in fits {
+      competes(fit) and is_scored(fit, lowest.mechanism, lowest.solution.score)
+    }
+  }
+
   var best: Candidate? = none
   for fit in fits {
     found = fit.solution else continue
@@ -50,4 +71,33 @@ fn support_for(lead: F64, chosen: Solution) -> Support {
   if evidence >= 6.0 { return :moderate }
   if evidence >= 2.0 { return :weak }
   :inconclusive
+}
+
+// The claims above are written in terms of these definitions, which are never compiled.
+
+pub spec fn is_lowest_accepted(choice: Choice?, fits: [Fit]) -> Bool {
+  chosen = choice else return every fit in fits { fit.rejection is not none }
+  (any fit in fits {
+    fit.rejection is none and is_scored(fit, chosen.mechanism, chosen.score)
+  })
+    and every fit in fits {
+      if fit.rejection is none { fit.solution is some(found) and chosen.score <= found.score }
+    }
+}
+
+// If a choice has any support, every other law scores worse, even one that was rejected.
+pub spec fn is_not_overstated(chosen: Choice, fits: [Fit]) -> Bool {
+  chosen.support == :inconclusive or every fit in fits {
+    if fit.mechanism != chosen.mechanism
+        and fit.solution is some(found)
+        and found.score.is_finite() {
+      found.score > chosen.score
+    }
+  }
+}
+
+spec fn has_score(fit: Fit) -> Bool { fit.solution is some(found) and found.score.is_finite() }
+
+spec fn is_scored(fit: Fit, mechanism: Mechanism, score: F64) -> Bool {
+  fit.mechanism == mechanism and fit.solution is some(found) and found.score == score
 }

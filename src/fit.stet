@@ -31,6 +31,8 @@ Rejection is Shown {
 pub fn Fit.is_accepted(self) -> Bool { @rejection is none }
 
 pub fn Fit.of(run: Run, mechanism: Mechanism) -> Fit {
+  claim result.mechanism == mechanism and result.is_fairly_judged(run)
+
   needed = run.quantity.parameter_count + 1
   if run.points.size < needed {
     return Fit { mechanism, solution: none, rejection: :too_few_points(needed) }
@@ -61,4 +63,29 @@ fn is_in_range(found: Solution) -> Bool {
 
 fn is_finite(estimate: Estimate) -> Bool {
   estimate.value.is_finite() and estimate.standard_error.is_finite()
+}
+
+// Says that a fit is rejected when it should be, for a reason that's true, and otherwise accepted.
+pub spec fn Fit.is_fairly_judged(self, run: Run) -> Bool {
+  needed = match run.quantity {
+    :flux => 3
+    :volume => 4
+  }
+
+  if run.points.size < needed {
+    return @rejection is some(:too_few_points(n)) and n == needed
+  }
+
+  found = @solution else return false
+  resistance = found.resistance.value
+  rate_constant = found.rate_constant.value
+  match @rejection {
+    none =>
+      resistance >= 0.0 and rate_constant >= 0.0 and found.has_converged and is_in_range(found)
+    some(:too_few_points(_)) => false
+    some(:negative_resistance) => resistance < 0.0
+    some(:negative_rate_constant) => rate_constant < 0.0
+    some(:not_converged) => not found.has_converged
+    some(:out_of_range) => not is_in_range(found)
+  }
 }

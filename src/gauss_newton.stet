@@ -38,6 +38,8 @@ pub data Minimum { parameters: Parameters<F64>, linearized: LeastSquares, has_co
 // Gauss-Newton only finds the nearest minimum, and unevenly spaced samples can have several. So
 // this surveys the declines, descends from each dip, and keeps the lowest result.
 pub fn Problem.minimize(self) -> Minimum {
+  require @samples.size > @quantity.parameter_count
+
   trials = @survey()
   var minima = List<Minimum>()
   for at, trial in trials {
@@ -46,6 +48,7 @@ pub fn Problem.minimize(self) -> Minimum {
     minima.push(@descend(trial.parameters))
   }
 
+  // The trial with no decline is never missing, since the samples span some time.
   minima.min_by(minimum => minimum.linearized.total()) else panic("a survey has a lowest trial")
 }
 
@@ -84,7 +87,9 @@ data Trial { parameters: Parameters<F64>, squares: F64 }
 // Tries no decline, and then ever faster ones until the fouling is over well before the second
 // sample. With a gap of 2 between them in place of √2, it would step over some narrow dips.
 fn Problem.survey(self) -> List<Trial> {
-  first_time = @samples.get(1)?.time else panic("a fit has at least three samples")
+  require @samples.size >= 2
+
+  first_time = @samples[1].time
   var declines: List<F64> = [0.0]
   for step in -2..160 {
     decline = (0.5 * F64(step)).exp2()

@@ -27,7 +27,7 @@ pub data Solution {
   // Akaike's criterion, n ln(RSS / n) + 2p. Lower is better, among fits of the same run.
   score: F64,
   // The number of points less the number of parameters.
-  degrees_of_freedom: Int,
+  degrees_of_freedom: Size,
   has_converged: Bool,
 }
 
