@@ -37,7 +37,7 @@ pub fn analyze(measured: Run) -> Analysis fails InvalidRun {
   claim if succeeds { is_right_for(result, measured) }
 
   run.validate(measured)
-  fits = Mechanism.all.map(mechanism => Fit.of(measured, mechanism))
+  fits = Mechanism.all.map(mechanism => fit.fit_law(measured, mechanism))
   chosen = choice.choose(fits)
   Analysis { fits, choice: chosen }
 }

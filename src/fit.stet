@@ -30,7 +30,7 @@ Rejection is Shown {
 
 pub fn Fit.is_accepted(self) -> Bool { @rejection is none }
 
-pub fn Fit.of(run: Run, mechanism: Mechanism) -> Fit {
+pub fn fit_law(run: Run, mechanism: Mechanism) -> Fit {
   claim result.mechanism == mechanism and result.is_fairly_judged(run)
 
   needed = run.quantity.parameter_count + 1
