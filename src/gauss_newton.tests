@@ -46,7 +46,8 @@ test "any law reaches a minimum on a noisy curve of any other" (
   minimum = problem.minimize()
   expect minimum.has_converged
 
-  least = squares(problem, minimum.parameters)
+  // The search stops when a step would gain under 2e-11 of the squares, so a little may be left.
+  least = squares(problem, minimum.parameters) * (1.0 - 1e-10)
   for _ in 0..20 {
     nudge = Parameters { flux: rng.normal(), decline: rng.normal(), volume: rng.normal() }
     expect squares(problem, minimum.parameters + nudge * 1e-4) > least
