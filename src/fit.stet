@@ -65,7 +65,7 @@ fn is_finite(estimate: Estimate) -> Bool {
   estimate.value.is_finite() and estimate.standard_error.is_finite()
 }
 
-// Says that a fit is rejected when it should be, for a reason that's true, and otherwise accepted.
+// Says that a fit is rejected for the first of its faults, and accepted if it has none.
 pub spec fn Fit.is_fairly_judged(self, run: Run) -> Bool {
   needed = match run.quantity {
     :flux => 3
@@ -73,19 +73,33 @@ pub spec fn Fit.is_fairly_judged(self, run: Run) -> Bool {
   }
 
   if run.points.size < needed {
-    return @rejection is some(:too_few_points(n)) and n == needed
+    return @solution is none and @rejection is some(:too_few_points(n)) and n == needed
   }
 
   found = @solution else return false
-  resistance = found.resistance.value
-  rate_constant = found.rate_constant.value
+  flows_backward = found.resistance.value < 0.0
+  is_negative = flows_backward or found.rate_constant.value < 0.0
   match @rejection {
-    none =>
-      resistance >= 0.0 and rate_constant >= 0.0 and found.has_converged and is_in_range(found)
+    none => not is_negative and found.has_converged and has_only_finite_numbers(found)
     some(:too_few_points(_)) => false
-    some(:negative_resistance) => resistance < 0.0
-    some(:negative_rate_constant) => rate_constant < 0.0
-    some(:not_converged) => not found.has_converged
-    some(:out_of_range) => not is_in_range(found)
+    some(:negative_resistance) => flows_backward
+    some(:negative_rate_constant) => is_negative and not flows_backward
+    some(:not_converged) => not is_negative and not found.has_converged
+    some(:out_of_range) =>
+      not is_negative and found.has_converged and not has_only_finite_numbers(found)
   }
+}
+
+// This shares nothing with `is_in_range`, so that a number which that leaves out fails the proof.
+spec fn has_only_finite_numbers(found: Solution) -> Bool {
+  is_known(found.resistance)
+    and is_known(found.rate_constant)
+    and is_known(found.initial_flux)
+    and (if found.initial_volume is some(volume) { is_known(volume) })
+    and (every residual in found.residuals { residual.is_finite() })
+    and found.score.is_finite()
+}
+
+spec fn is_known(estimate: Estimate) -> Bool {
+  estimate.value.is_finite() and estimate.standard_error.is_finite()
 }

@@ -57,6 +57,42 @@ test "a negative rate constant that underflows isn't accepted as zero" {
   expect fit_law(run, :cake_filtration).rejection == :out_of_range
 }
 
-test "a rejection gives its reason in words" {
-  expect "{Rejection.too_few_points(4)}" == "the law needs at least 4 points"
+fn sound_solution() -> Solution {
+  solution.solve(bench.curve(:cake_filtration, 1.0).run(:volume), :cake_filtration)
+}
+
+test "a solution with several faults is rejected for the first of them" {
+  var found = sound_solution()
+  expect judge(found) is none
+  found.score = F64.nan()
+  expect judge(found) == :out_of_range
+  found.has_converged = false
+  expect judge(found) == :not_converged
+  found.rate_constant.value = -1e-300
+  expect judge(found) == :negative_rate_constant
+  found.resistance.value = -1e-300
+  expect judge(found) == :negative_resistance
+}
+
+test "any one number that isn't finite puts a solution out of range" {
+  bad = each(F64.nan(), F64.infinity())
+  estimate =
+    each(Estimate { value: bad, standard_error: 1.0 }, Estimate { value: 1.0, standard_error: bad })
+  sound = sound_solution()
+  expect judge(Solution { ..sound, resistance: estimate }) == :out_of_range
+  expect judge(Solution { ..sound, rate_constant: estimate }) == :out_of_range
+  expect judge(Solution { ..sound, initial_flux: estimate }) == :out_of_range
+  expect judge(Solution { ..sound, initial_volume: estimate }) == :out_of_range
+  expect judge(Solution { ..sound, residuals: [0.0, bad, 0.0] }) == :out_of_range
+  expect judge(Solution { ..sound, score: bad }) == :out_of_range
+}
+
+fn reason_in_words(rejection: Rejection) -> Text { "{rejection}" }
+
+test reason_in_words {
+  :too_few_points(4)      => "the law needs at least 4 points"
+  :negative_resistance    => "the resistance is negative, so the filtrate flows backward"
+  :negative_rate_constant => "the rate constant is negative, so the flux is rising"
+  :not_converged          => "the readings don't settle on one best curve"
+  :out_of_range           => "a result is too large or too small for a float"
 }
