@@ -75,7 +75,11 @@ spec fn is_right_for(analysis: Analysis, measured: Run) -> Bool {
       each_fit.mechanism == Mechanism.all[at] and each_fit.is_fairly_judged(measured)
     })
     and choice.is_lowest_accepted(analysis.choice, analysis.fits)
-    and (if analysis.choice is some(chosen) { choice.is_not_overstated(chosen, analysis.fits) })
+    and (if analysis.choice is some(chosen) {
+      choice.is_first_of_a_tie(chosen, analysis.fits)
+        and choice.has_right_rival(chosen, analysis.fits)
+        and choice.is_not_overstated(chosen, analysis.fits)
+    })
     and never_advises_the_impossible(analysis)
 }
 

@@ -22,6 +22,8 @@ pub fn choose(fits: [Fit]) -> Choice? {
   }
 
   claim is_lowest_accepted(result, fits)
+  claim if result is some(chosen) { is_first_of_a_tie(chosen, fits) }
+  claim if result is some(chosen) { has_right_rival(chosen, fits) }
   claim if result is some(chosen) { is_not_overstated(chosen, fits) }
 
   best = try lowest_scoring(fits, fit => fit.is_accepted())
@@ -36,7 +38,7 @@ pub fn choose(fits: [Fit]) -> Choice? {
   Choice { mechanism, score, rival, support }
 }
 
-data Candidate { mechanism: Mechanism, solution: read Solution }
+data Candidate { at: Size, mechanism: Mechanism, solution: read Solution }
 
 fn lowest_scoring(fits: [Fit], competes: pure fn(Fit) -> Bool) -> Candidate? {
   claim every fit in fits {
@@ -46,17 +48,24 @@ fn lowest_scoring(fits: [Fit], competes: pure fn(Fit) -> Bool) -> Candidate? {
   }
 
   claim if result is some(lowest) {
-    any fit in fits {
-      competes(fit) and is_scored(fit, lowest.mechanism, lowest.solution.score)
-    }
+    lowest.at < fits.size
+      and competes(fits[lowest.at])
+      and fits[lowest.at].mechanism == lowest.mechanism
+      and identical(fits[lowest.at].solution, some(lowest.solution))
+      and lowest.solution.score.is_finite()
+      and every fit in fits[..lowest.at] {
+        if competes(fit) and fit.solution is some(found) and found.score.is_finite() {
+          lowest.solution.score < found.score
+        }
+      }
   }
 
   var best: Candidate? = none
-  for fit in fits {
+  for at, fit in fits {
     found = fit.solution else continue
     if not found.score.is_finite() or not competes(fit) { continue }
     if best is some(leader) and leader.solution.score <= found.score { continue }
-    best = Candidate { mechanism: fit.mechanism, solution: found }
+    best = Candidate { at, mechanism: fit.mechanism, solution: found }
   }
 
   best
@@ -83,6 +92,39 @@ pub spec fn is_lowest_accepted(choice: Choice?, fits: [Fit]) -> Bool {
     and every fit in fits {
       if fit.rejection is none { fit.solution is some(found) and chosen.score <= found.score }
     }
+}
+
+pub spec fn is_first_of_a_tie(chosen: Choice, fits: [Fit]) -> Bool {
+  any at, fit in fits {
+    is_scored(fit, chosen.mechanism, chosen.score) and every earlier in fits[..at] {
+      if earlier.rejection is none {
+        earlier.solution is some(found) and found.score > chosen.score
+      }
+    }
+  }
+}
+
+// The rival is the other law with the lowest finite score, whether or not it was accepted.
+pub spec fn has_right_rival(chosen: Choice, fits: [Fit]) -> Bool {
+  rival = chosen.rival
+    else return chosen.support == :inconclusive
+      and every fit in fits { fit.mechanism == chosen.mechanism or not has_score(fit) }
+
+  rival.mechanism != chosen.mechanism and any fit in fits {
+    fit.mechanism == rival.mechanism
+      and fit.solution is some(found)
+      and found.score.is_finite()
+      and identical(rival.lead, found.score - chosen.score)
+      and others_score_at_least(found.score, chosen, fits)
+  }
+}
+
+spec fn others_score_at_least(score: F64, chosen: Choice, fits: [Fit]) -> Bool {
+  every fit in fits {
+    if fit.mechanism != chosen.mechanism and has_score(fit) {
+      fit.solution is some(found) and found.score >= score
+    }
+  }
 }
 
 // If a choice has any support, every other law scores worse, even one that was rejected.
