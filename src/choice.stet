@@ -21,9 +21,14 @@ pub fn choose(fits: [Fit]) -> Choice? {
     if fit.rejection is none { has_score(fit) }
   }
 
+  proved require every fit in fits {
+    if fit.solution is some(found) { 0 < found.degrees_of_freedom <= found.residuals.size }
+  }
+
   claim is_lowest_accepted(result, fits)
   claim if result is some(chosen) { is_first_of_a_tie(chosen, fits) }
   claim if result is some(chosen) { has_right_rival(chosen, fits) }
+  claim if result is some(chosen) { is_graded_by_lead(chosen, fits) }
   claim if result is some(chosen) { is_not_overstated(chosen, fits) }
 
   best = try lowest_scoring(fits, fit => fit.is_accepted())
@@ -33,6 +38,16 @@ pub fn choose(fits: [Fit]) -> Choice? {
     else return Choice { mechanism, score, rival: none, support: :inconclusive }
 
   rival = Rival { mechanism: other.mechanism, lead: other.solution.score - score }
+  prove every fit in fits {
+    if fit.mechanism != mechanism and fit.solution is some(found) and found.score.is_finite() {
+      found.score - score >= rival.lead
+    }
+  } by {
+    if fit.solution is some(found) {
+      lead_grows_with_score(found.score, other.solution.score, score)
+    }
+  }
+
   is_ahead = score < other.solution.score
   support = if is_ahead { support_for(rival.lead, best.solution) } else { Support.inconclusive }
   Choice { mechanism, score, rival, support }
@@ -75,7 +90,14 @@ fn lowest_scoring(fits: [Fit], competes: pure fn(Fit) -> Bool) -> Candidate? {
 // law often passes close to every point by luck. So the lead only counts for the points that
 // weren't used up by the parameters.
 fn support_for(lead: F64, chosen: Solution) -> Support {
-  evidence = lead * (F64(chosen.degrees_of_freedom) / F64(chosen.residuals.size))
+  proved require 0 < chosen.degrees_of_freedom <= chosen.residuals.size
+
+  claim result == :inconclusive or lead >= least_lead(result)
+
+  spare = F64(chosen.degrees_of_freedom) / F64(chosen.residuals.size)
+  prove 0.0 <= spare <= 1.0
+  evidence = lead * spare
+  proof discount_never_adds(lead, spare)
   if evidence >= 10.0 { return :strong }
   if evidence >= 6.0 { return :moderate }
   if evidence >= 2.0 { return :weak }
@@ -127,14 +149,46 @@ spec fn others_score_at_least(score: F64, chosen: Choice, fits: [Fit]) -> Bool {
   }
 }
 
-// If a choice has any support, every other law scores worse, even one that was rejected.
+// This is README.md's table of grades.
+pub spec fn is_graded_by_lead(chosen: Choice, fits: [Fit]) -> Bool {
+  rival = chosen.rival else return true
+  any fit in fits {
+    fit.mechanism == chosen.mechanism
+      and fit.solution is some(found)
+      and is_grade_of(
+        chosen.support,
+        rival.lead * (F64(found.degrees_of_freedom) / F64(found.residuals.size)),
+      )
+  }
+}
+
+spec fn is_grade_of(support: Support, evidence: F64) -> Bool {
+  match support {
+    :inconclusive => not (evidence >= 2.0)
+    :weak => 2.0 <= evidence < 6.0
+    :moderate => 6.0 <= evidence < 10.0
+    :strong => 10.0 <= evidence
+  }
+}
+
+// This is the harm to rule out, however the grades are worked out: a choice is said to have support
+// while another law, even a rejected one, fits about as well or better.
 pub spec fn is_not_overstated(chosen: Choice, fits: [Fit]) -> Bool {
   chosen.support == :inconclusive or every fit in fits {
     if fit.mechanism != chosen.mechanism
         and fit.solution is some(found)
         and found.score.is_finite() {
-      found.score > chosen.score
+      found.score > chosen.score and found.score - chosen.score >= least_lead(chosen.support)
     }
+  }
+}
+
+spec fn least_lead(support: Support) -> F64 {
+  match support {
+    :inconclusive => -F64.infinity()
+    :weak => 2.0
+    :moderate => 6.0
+    :strong => 10.0
   }
 }
 
@@ -142,4 +196,16 @@ spec fn has_score(fit: Fit) -> Bool { fit.solution is some(found) and found.scor
 
 spec fn is_scored(fit: Fit, mechanism: Mechanism, score: F64) -> Bool {
   fit.mechanism == mechanism and fit.solution is some(found) and found.score == score
+}
+
+// These two say that rounding keeps floats in order.
+
+proof fn discount_never_adds(lead: F64, fraction: F64) {
+  claim if 0.0 <= fraction <= 1.0 and lead * fraction >= 2.0 { lead >= lead * fraction }
+}
+
+proof fn lead_grows_with_score(higher: F64, lower: F64, chosen: F64) {
+  claim if chosen.is_finite() and lower.is_finite() and higher.is_finite() and higher >= lower {
+    higher - chosen >= lower - chosen
+  }
 }

@@ -38,6 +38,8 @@ data Scale { seconds: F64, zero: F64, reading: F64 }
 pub fn solve(run: Run, law: Mechanism) -> Solution {
   require run.points.size > run.quantity.parameter_count
 
+  claim result.has_shape_of(run)
+
   scale = Scale.of(run)
   samples = scale.samples(run)
   problem = Problem { law, quantity: run.quantity, samples }
@@ -124,4 +126,12 @@ fn Errors.estimate(self, scaled: Sloped, unit: F64) -> Estimate {
   // A value that's too small for a float mustn't pass for zero, since it may be negative.
   has_vanished = value == 0.0 and scaled.v != 0.0
   Estimate { value: if has_vanished { F64.nan() } else { value }, standard_error: error }
+}
+
+// Says that a solution accounts for every point, and for the parameters that its run has.
+pub spec fn Solution.has_shape_of(self, run: Run) -> Bool {
+  @residuals.size == run.points.size and match run.quantity {
+    :flux => @degrees_of_freedom == run.points.size - 2 and @initial_volume is none
+    :volume => @degrees_of_freedom == run.points.size - 3 and @initial_volume is not none
+  }
 }
