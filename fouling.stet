@@ -34,6 +34,7 @@ pub data Analysis {
 pub fn analyze(measured: Run) -> Analysis fails InvalidRun {
   claim terminates
   claim succeeds == measured.is_sound()
+  claim if fails InvalidRun(fault) { measured.has_fault(fault) }
   claim if succeeds { is_right_for(result, measured) }
 
   run.validate(measured)
@@ -65,7 +66,7 @@ fn outcome_of(measured: Run) -> Outcome {
 spec fn is_outcome_for(outcome: Outcome, measured: Run) -> Bool {
   match outcome {
     :analyzed(analysis) => measured.is_sound() and is_right_for(analysis, measured)
-    :refused(_) => not measured.is_sound()
+    :refused(fault) => not measured.is_sound() and measured.has_fault(fault)
   }
 }
 

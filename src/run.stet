@@ -50,8 +50,24 @@ pub spec fn Run.is_sound(self) -> Bool {
     and 0.0 < @viscosity_pa_s < F64.infinity()
 }
 
+// Says that a run really has a fault, and that an index is the first point with it.
+pub spec fn Run.has_fault(self, fault: InvalidRun) -> Bool {
+  match fault {
+    :time_not_increasing(at) => 1 <= at < @points.size
+      and @points[at].time_ms <= @points[at - 1].time_ms
+      and every earlier in 1..at { @points[earlier - 1].time_ms < @points[earlier].time_ms }
+    :reading_not_finite(at) => 0 <= at < @points.size
+      and not @points[at].reading.is_finite()
+      and every point in @points[..at] { point.reading.is_finite() }
+    :bad_area => not (0.0 < @area_m2 < F64.infinity())
+    :bad_pressure => not (0.0 < @pressure_pa < F64.infinity())
+    :bad_viscosity => not (0.0 < @viscosity_pa_s < F64.infinity())
+  }
+}
+
 pub fn validate(run: Run) fails InvalidRun {
   claim succeeds == run.is_sound()
+  claim if fails InvalidRun(fault) { run.has_fault(fault) }
 
   if not is_positive(run.area_m2) { fail :bad_area }
   if not is_positive(run.pressure_pa) { fail :bad_pressure }

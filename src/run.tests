@@ -31,7 +31,12 @@ test "the area, the pressure and the viscosity must be finite and above zero" {
   expect validate(Run { ..run, viscosity_pa_s: bad }) fails :bad_viscosity
 }
 
-test "a refusal names the point at fault" {
-  expect "{InvalidRun.time_not_increasing(2)}"
-    == "the timestamp at index 2 isn't later than the one before it"
+fn fault_in_words(fault: InvalidRun) -> Text { "{fault}" }
+
+test fault_in_words {
+  :time_not_increasing(2) => "the timestamp at index 2 isn't later than the one before it"
+  :reading_not_finite(5)  => "the reading at index 5 isn't a finite number"
+  :bad_area               => "the membrane area must be finite and above zero"
+  :bad_pressure           => "the pressure must be finite and above zero"
+  :bad_viscosity          => "the viscosity must be finite and above zero"
 }
