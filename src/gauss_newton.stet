@@ -3,7 +3,7 @@
 // The tolerances here assume that times go from 0 to 1, and that the largest reading is about 1.
 
 import extra/dual { Dual, Elementary }
-import ./laws { Mechanism }
+import ./laws { Mechanism, stays_finite }
 import ./least_squares { LeastSquares }
 import ./run { Quantity }
 
@@ -40,9 +40,13 @@ pub data Minimum { parameters: Parameters<F64>, linearized: LeastSquares, has_co
 pub fn Problem.minimize(self) -> Minimum {
   require @samples.size > @quantity.parameter_count
 
+  claim @is_truly_reported(result)
+
   trials = @survey()
   var minima = List<Minimum>()
   for at, trial in trials {
+    invariant every minimum in minima { @is_truly_reported(minimum) }
+
     if trials.get(at - 1) is some(slower) and slower.squares <= trial.squares { continue }
     if trials.get(at + 1) is some(faster) and faster.squares < trial.squares { continue }
     minima.push(@descend(trial.parameters))
@@ -53,6 +57,10 @@ pub fn Problem.minimize(self) -> Minimum {
 }
 
 fn Problem.descend(self, start: Parameters<F64>) -> Minimum {
+  proved require stays_finite(@law, start.decline)
+
+  claim @is_truly_reported(result)
+
   var parameters = start, linearized = @linearize(parameters)
   for _ in 0..max_steps {
     [flux, decline, volume] = linearized.solution() else break
@@ -89,11 +97,15 @@ data Trial { parameters: Parameters<F64>, squares: F64 }
 fn Problem.survey(self) -> List<Trial> {
   require @samples.size >= 2
 
+  claim every trial in result { stays_finite(@law, trial.parameters.decline) }
+
   first_time = @samples[1].time
   var declines: List<F64> = [0.0]
   for step in -2..160 {
+    invariant every tried in declines { stays_finite(@law, tried) }
+
     decline = (0.5 * F64(step)).exp2()
-    if decline * first_time > 100.0 { break }
+    if decline * first_time > 100.0 or not laws.holds_at(@law, decline) { break }
     declines.push(decline)
   }
 
@@ -102,6 +114,8 @@ fn Problem.survey(self) -> List<Trial> {
 
 // Once the decline is fixed, a law is linear in its other parameters. This finds the best of those.
 fn Problem.best_with_decline(self, decline: F64) -> Trial? {
+  claim if result is some(trial) { identical(trial.parameters.decline, decline) }
+
   unit_curve = Parameters { flux: 1.0, decline, volume: 0.0 }
   var system = LeastSquares.new(@quantity.parameter_count - 1)
   for sample in @samples {
@@ -139,6 +153,8 @@ fn Problem.take_step(
   step: Parameters<F64>,
   linearized: LeastSquares,
 ) -> Parameters<F64>? {
+  claim if result is some(next) { stays_finite(@law, next.decline) }
+
   for halvings in 0..max_halvings {
     fraction = (0.5).powi(halvings)
     next = from + step * fraction
@@ -155,4 +171,17 @@ fn Problem.take_step(
   }
 
   none
+}
+
+// Says that a minimum is a curve of the law, with its own Jacobian. If it's called converged, the
+// samples determine its parameters, and one more step would gain next to nothing.
+spec fn Problem.is_truly_reported(self, minimum: Minimum) -> Bool {
+  count = F64(@samples.size)
+  now = (minimum.linearized.total() / count).sqrt()
+  after_step = (minimum.linearized.leftover / count).sqrt()
+  stays_finite(@law, minimum.parameters.decline)
+    and identical(minimum.linearized, @linearize(minimum.parameters))
+    and if minimum.has_converged {
+      minimum.linearized.solution() is not none and now - after_step <= 1e-11 * now + 1e-14
+    }
 }

@@ -60,3 +60,27 @@ test "a search doesn't converge when nothing flows, since any decline would fit"
   samples = samples_of(law, quantity, Parameters { flux: 0.0, decline: 0.0, volume: 0.0 })
   expect not Problem { law, quantity, samples }.minimize().has_converged
 }
+
+fn evenly_spaced(readings: [F64]) -> List<Sample> {
+  last = F64(readings.size - 1)
+  List.filled_by(readings.size, i => Sample { time: F64(i) / last, reading: readings[i] })
+}
+
+// No flux is negative, so a faster decline always comes closer to the second reading.
+test "a descent that stops short of a minimum hasn't converged, though it has a next step" {
+  samples = evenly_spaced([1.0, -0.01, 0.01, 0.0])
+  problem = Problem { law: each(Mechanism.all), quantity: :flux, samples }
+  minimum = problem.descend(Parameters { flux: 1.0, decline: 10.0, volume: 0.0 })
+  expect minimum.linearized.solution() is not none
+  expect not minimum.has_converged
+}
+
+test "a step doesn't cross the pole of a law, though the formula fits better beyond it" {
+  law = each(Mechanism.standard_blocking, Mechanism.intermediate_blocking)
+  beyond = Parameters { flux: 0.1, decline: -1.3 / law.order, volume: 0.0 }
+  samples = samples_of(law, :flux, beyond)
+  problem = Problem { law, quantity: :flux, samples }
+  from = Parameters { ..beyond, decline: 0.0 }
+  next = problem.take_step(from, beyond - from, problem.linearize(from))
+  expect next is some(parameters) and parameters.decline * law.order > -1.0
+}

@@ -21,7 +21,21 @@ pub table Mechanism     | order: F64 | flux_power: Int | rate_unit: Str {
 // In these functions, `fouling` is the decline times the time that has passed.
 
 // A flux that rises becomes infinite after some time, and the formulas mean nothing from then on.
-pub fn holds_at(law: Mechanism, fouling: F64) -> Bool { 1.0 + law.order * fouling > 0.0 }
+pub fn holds_at(law: Mechanism, fouling: F64) -> Bool {
+  claim if result { stays_finite(law, fouling) }
+
+  1.0 + law.order * fouling > 0.0
+}
+
+// Says that a rising flux hasn't reached the pole of its formula in `flux`.
+pub spec fn stays_finite(law: Mechanism, fouling: F64) -> Bool {
+  match law {
+    :complete_blocking => true
+    :standard_blocking => fouling > -2.0
+    :intermediate_blocking => fouling > -1.0
+    :cake_filtration => fouling > -0.5
+  }
+}
 
 // Returns the flux as a fraction of the initial flux.
 pub fn flux<T: Elementary>(law: Mechanism, fouling: T) -> T {
