@@ -30,6 +30,13 @@ test "a steady flux supports no mechanism over another" {
   expect analyze(bench.run_of(:flux, readings.map(_ => 0.1))).choice?.support == :inconclusive
 }
 
+// The laws' curves differ here by about 1e-9 of the readings.
+test "exact readings tell the laws apart, even if there's hardly any fouling" {
+  law = each(Mechanism.all)
+  chosen = analyze(bench.curve(law, 3e-4).run(each(Quantity.all))).choice
+  expect chosen?.mechanism == law and chosen?.support == :strong
+}
+
 // On the shortest of these runs, the lead alone would give strong support to a wrong law in 8% to
 // 19% of cases.
 test "luck seldom gives a wrong law strong support, even in a short run" {

@@ -40,6 +40,25 @@ test "the residuals and the score are those of the reported curve" (
   expect solution.score.is_near(61.0 * (reported.squares(run) / 61.0).ln() + penalty, 1e-8)
 }
 
+test "a perfect fit scores as if its residuals were 1e-12 of the largest flux or change in volume" {
+  law = each(Mechanism.all)
+  (run, largest, penalty) = each(
+    (bench.run_of(:flux, [3e-4, 3e-4, 3e-4, 3e-4, 3e-4]), 3e-4, 4.0),
+    (bench.run_of(:volume, [100.0, 102.0, 104.0, 106.0, 108.0]), 8.0, 6.0),
+  )
+  expect solve(run, law).score.is_near(5.0 * (1e-12 * largest).powi(2).ln() + penalty, 1e-9)
+}
+
+test "residuals that are just over 1e-12 of the largest flux count in full" {
+  law = each(Mechanism.all)
+  var run = bench.curve(law, 2.0).run(:flux)
+  for at, edit point in run.points {
+    point.reading += 2e-4 * if at % 2 == 0 { 2e-12 } else { -2e-12 }
+  }
+
+  expect solve(run, law).score.is_near(61.0 * (2e-4 * 2e-12).powi(2).ln() + 4.0, 0.2)
+}
+
 test "standard errors match the scatter of repeated runs" {
   law = each(Mechanism.all)
   quantity = each(Quantity.all)
