@@ -37,6 +37,14 @@ test "exact readings tell the laws apart, even if there's hardly any fouling" {
   expect chosen?.mechanism == law and chosen?.support == :strong
 }
 
+test "a cake on a membrane with no resistance isn't chosen, and leaves no other law any support" {
+  analysis = analyze(bench.run_of(:volume, List.filled_by(each(5, 9, 60), i => F64(i).sqrt())))
+  expect analysis.fits[Int(Mechanism.cake_filtration)].rejection == :not_converged
+  expect analysis.choice is some(chosen)
+    and chosen.rival?.mechanism == :cake_filtration
+    and chosen.support == :inconclusive
+}
+
 // On the shortest of these runs, the lead alone would give strong support to a wrong law in 8% to
 // 19% of cases.
 test "luck seldom gives a wrong law strong support, even in a short run" {

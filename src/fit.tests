@@ -46,6 +46,33 @@ test "a run in which nothing flows is rejected, with infinite standard errors" {
   expect fit.solution?.rate_constant.standard_error == F64.infinity()
 }
 
+// Any faster decline would fit better, so a rate constant would only say where the search stopped.
+test "a flow that stops before the second point is rejected by every law" {
+  run = each(
+    bench.run_of(:flux, [1e-4, 0.0, 0.0, 0.0]),
+    bench.run_of(:flux, [1e-4, -1e-6, 1e-6, 0.0]),
+    bench.run_of(:volume, [0.0, 1.0, 1.0, 1.0, 1.0]),
+  )
+  expect fit_law(run, each(Mechanism.all)).rejection == :not_converged
+}
+
+test "a search that levels off on its way to a limit isn't accepted" {
+  run = bench.run_of(:flux, [1e-4, 0.0, 1e-6, 0.0, 0.0, 0.0, 0.0, 0.0])
+  expect fit_law(run, :complete_blocking).rejection == :not_converged
+}
+
+test "a flow that has all but stopped by the second point is still accepted" {
+  law = each(Mechanism.all)
+  run = bench.run_of(:flux, [1e-4, 1e-13, 0.0, 0.0])
+  expect fit_law(run, law).is_accepted()
+}
+
+test "a cake is rejected when the volume levels off faster than any cake allows" {
+  run = bench.run_of(:volume, [0.0, 0.8, 0.95, 0.99, 1.0, 1.0])
+  expect fit_law(run, :cake_filtration).rejection == :not_converged
+  expect fit_law(run, :complete_blocking).is_accepted()
+}
+
 test "a resistance that overflows is rejected" {
   law = each(Mechanism.all)
   run = Run { ..bench.curve(law, 1.0).run(:flux), pressure_pa: 1e308 }

@@ -17,6 +17,9 @@ const max_halvings = 40
 const relative_tolerance = 1e-11
 const absolute_tolerance = 1e-14
 
+// This is so fast that a law's curve stands for its limit, in which the fouling takes no time.
+const limiting_decline = 1e100
+
 // The flux, its decline and the filtrate volume at time 0. A run of fluxes leaves the volume at 0.
 pub data Parameters<T: Float> { flux: T, decline: T, volume: T }
 pub Parameters is vector
@@ -53,7 +56,29 @@ pub fn Problem.minimize(self) -> Minimum {
   }
 
   // The trial with no decline is never missing, since the samples span some time.
-  minima.min_by(minimum => minimum.linearized.total()) else panic("a survey has a lowest trial")
+  lowest =
+    minima.min_by(minimum => minimum.linearized.total()) else panic("a survey has a lowest trial")
+
+  @unless_limit_is_as_close(lowest)
+}
+
+// A descent toward the limit gains less and less, until it looks as if it has converged. So a curve
+// only counts as a minimum if it's closer than the limit. If the limit is the closer one, it's
+// returned, since a rejected law's score still counts against the support for another.
+fn Problem.unless_limit_is_as_close(self, minimum: Minimum) -> Minimum {
+  proved require @is_truly_reported(minimum)
+
+  claim @is_truly_reported(result)
+
+  limit = @best_with_decline(limiting_decline) else return minimum
+  squares = minimum.linearized.total()
+  if not @is_negligible_gain(limit.squares, squares) { return minimum }
+  if @is_negligible_gain(squares, limit.squares) {
+    return Minimum { ..minimum, has_converged: false }
+  }
+
+  parameters = limit.parameters
+  Minimum { parameters, linearized: @linearize(parameters), has_converged: false }
 }
 
 fn Problem.descend(self, start: Parameters<F64>) -> Minimum {
@@ -64,7 +89,7 @@ fn Problem.descend(self, start: Parameters<F64>) -> Minimum {
   var parameters = start, linearized = @linearize(parameters)
   for _ in 0..max_steps {
     [flux, decline, volume] = linearized.solution() else break
-    if @has_converged(linearized) {
+    if @is_negligible_gain(linearized.total(), linearized.leftover) {
       return Minimum { parameters, linearized, has_converged: true }
     }
 
@@ -138,11 +163,12 @@ fn Problem.linearize(self, parameters: Parameters<F64>) -> LeastSquares {
   system
 }
 
-fn Problem.has_converged(self, linearized: LeastSquares) -> Bool {
+// Compares two sums of squared residuals. A loss is a negligible gain too.
+fn Problem.is_negligible_gain(self, squares_before: F64, squares_after: F64) -> Bool {
   count = F64(@samples.size)
-  now = (linearized.total() / count).sqrt()
-  after_step = (linearized.leftover / count).sqrt()
-  now - after_step <= relative_tolerance * now + absolute_tolerance
+  before = (squares_before / count).sqrt()
+  after = (squares_after / count).sqrt()
+  before - after <= relative_tolerance * before + absolute_tolerance
 }
 
 // Halves the step until it gains a quarter of what the linear problem promises. If any gain would

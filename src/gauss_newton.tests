@@ -84,3 +84,12 @@ test "a step doesn't cross the pole of a law, though the formula fits better bey
   next = problem.take_step(from, beyond - from, problem.linearize(from))
   expect next is some(parameters) and parameters.decline * law.order > -1.0
 }
+
+test "a curve gives way to its law's limit, if the limit is closer" {
+  samples = evenly_spaced([1.0, 0.0, 0.0, 0.0])
+  problem = Problem { law: each(Mechanism.all), quantity: :flux, samples }
+  parameters = Parameters { flux: 1.0, decline: 3.0, volume: 0.0 }
+  loose = Minimum { parameters, linearized: problem.linearize(parameters), has_converged: false }
+  kept = problem.unless_limit_is_as_close(loose)
+  expect not kept.has_converged and squares(problem, kept.parameters) < 1e-30
+}
