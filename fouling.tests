@@ -45,6 +45,12 @@ test "a cake on a membrane with no resistance isn't chosen, and leaves no other 
     and chosen.support == :inconclusive
 }
 
+test "a falling curve isn't accepted when the law's closest curve is a rising one" {
+  analysis = analyze(bench.run_of(:flux, [1.0, 0.2, 0.1, 0.1, 0.1, 0.1, 0.1, 1.05]))
+  expect analysis.fits.all(each_fit => each_fit.rejection == :negative_rate_constant)
+  expect analysis.choice is none
+}
+
 // On the shortest of these runs, the lead alone would give strong support to a wrong law in 8% to
 // 19% of cases.
 test "luck seldom gives a wrong law strong support, even in a short run" {
@@ -82,10 +88,67 @@ test "no curve that a plain search finds is closer than an accepted fit" (
   truth = bench.curve(source, (10.0).pow(5.0 * rng.float() - 2.0))
   noise = (10.0).pow(3.0 * rng.float() - 4.0)
   measured = bench.with_noise(truth.run(quantity, quantity.parameter_count + spare), noise, seed)
+  expect_no_closer_curve(measured)
+}
+
+// The last reading may have been taken during a backwash, and a loose wire gives only noise.
+type Trouble = no_trouble | last_reading_jumps | only_noise | coarse_meter
+
+test "nor is one closer when the timestamps are uneven, or the readings are poor" (
+  source: Mechanism,
+  quantity: Quantity,
+  spare: Spare,
+  trouble: Trouble,
+  seed: Int,
+) {
+  var rng = random.new(seed), points = List<Point>(), time_ms = 0
+  truth = bench.curve(source, (10.0).pow(4.0 * rng.float() - 1.0))
+  for _ in 0..quantity.parameter_count + spare {
+    points.push(Point { time_ms, reading: truth.reading(quantity, F64(time_ms) / 1000.0) })
+    time_ms += (1 + rng.below(9)) * (10).pow(2 + rng.below(4))
+  }
+
+  largest = max(points[0].reading, points[points.size - 1].reading)
+  count = points.size
+  for at, edit point in points {
+    point.reading += 0.01 * largest * rng.normal()
+    match trouble {
+      :no_trouble => {}
+      :last_reading_jumps => if at == count - 1 { point.reading += 4.0 * largest * rng.float() }
+      :only_noise => point.reading = largest * rng.normal()
+      :coarse_meter => point.reading = (3.0 * point.reading / largest).round() * largest / 3.0
+    }
+  }
+
+  expect_no_closer_curve(Run { ..truth.run(quantity), points })
+}
+
+test "a rising curve isn't lost when the search for it overflows" {
+  points = [
+    (0, -2.536e-7),
+    (50_000, 1.3636e-5),
+    (90_000, 1.9614e-5),
+    (90_200, 1.9791e-5),
+    (490_200, 3.6514e-5),
+    (990_200, 4.0442e-5),
+    (1_890_200, 4.2461e-5),
+    (1_960_200, 4.1304e-5),
+    (1_961_100, 4.2272e-5),
+    (1_961_600, 4.1993e-5),
+    (1_962_600, 1.51013e-4),
+  ].map(((time_ms, reading)) => Point { time_ms, reading })
+
+  expect analyze(Run { ..bench.run_of(:volume, []), points }).choice is none
+}
+
+fn expect_no_closer_curve(measured: Run) {
+  // An exact fit is left with rounding, which another curve may have less of.
+  rounding = 1e-26 * measured.points.sum(point => point.reading * point.reading)
   for each_fit in analyze(measured).fits {
     if each_fit.is_accepted() and each_fit.solution is some(found) {
       squares = found.residuals.sum(residual => residual * residual)
-      expect squares <= bench.least_squares_by_search(measured, each_fit.mechanism) * (1.0 + 1e-9)
+      expect squares
+        <= bench.least_squares_by_search(measured, each_fit.mechanism) * (1.0 + 1e-9) + rounding
     }
   }
 }

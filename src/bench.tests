@@ -77,13 +77,29 @@ pub fn run_of(quantity: Quantity, readings: [F64]) -> Run {
 
 pub fn is_close(a: F64, b: F64, fraction: F64) -> Bool { (a - b).abs() <= fraction * b.abs() }
 
-// Returns the least sum of squares of any curve on a fine grid of severities, from 0.001 to 10,000.
-// A severity fixes a curve's shape, so its height and its zero come from a straight-line fit.
+// Returns the severities of a fine grid of curves that fall or rise, over a run that starts at 0.
+fn severities(run: Run, law: Mechanism) -> List<F64> {
+  hours = F64(run.points[run.points.size - 1].time_ms) / 3.6e6
+  falling = List.filled_by(481, step => (10.0).pow(F64(step) / 40.0 - 3.0))
+
+  // Three laws have a pole, which these come ever closer to. The fourth would overflow.
+  rising = falling.map(speed => match law {
+    :complete_blocking => -min(speed, 256.0)
+    :standard_blocking => -speed / (1.0 + speed / 2.0)
+    :intermediate_blocking => -speed / (1.0 + speed)
+    :cake_filtration => -speed / (1.0 + speed * 2.0)
+  })
+
+  (falling + rising).map(severity => severity / hours)
+}
+
+// Returns the least sum of squares of any curve on the grid. A severity fixes a curve's shape, so
+// its height and its zero come from a straight-line fit.
 pub fn least_squares_by_search(run: Run, law: Mechanism) -> F64 {
   readings = run.points.map(point => point.reading)
   var least = F64.infinity()
-  for step in -120..=160 {
-    shape = curve(law, (10.0).pow(F64(step) / 40.0))
+  for severity in severities(run, law) {
+    shape = curve(law, severity)
     values = run.points.map(point => shape.reading(run.quantity, F64(point.time_ms) / 1000.0))
     squares = match run.quantity {
       :flux => unexplained(values, readings)

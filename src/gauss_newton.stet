@@ -38,28 +38,51 @@ pub data Problem { law: Mechanism, quantity: Quantity, samples: [Sample] }
 // Where the search ended, and the Jacobian there.
 pub data Minimum { parameters: Parameters<F64>, linearized: LeastSquares, has_converged: Bool }
 
-// Gauss-Newton only finds the nearest minimum, and unevenly spaced samples can have several. So
-// this surveys the declines, descends from each dip, and keeps the lowest result.
+// Gauss-Newton only finds the nearest minimum, and samples that are uneven or noisy can have
+// several. So this surveys the declines, descends from each dip, and keeps the lowest result.
 pub fn Problem.minimize(self) -> Minimum {
   require @samples.size > @quantity.parameter_count
 
   claim @is_truly_reported(result)
 
-  trials = @survey()
+  // The trial with no decline is never missing, since the samples span some time.
+  var lowest = @descend_from_dips(:falling) else panic("a survey has a lowest trial")
+  if not @rules_out_rising(lowest) and @descend_from_dips(:rising) is some(rising) {
+    is_no_closer = @is_negligible_gain(@squares(lowest.parameters), @squares(rising.parameters))
+    if not is_no_closer { lowest = rising }
+  }
+
+  @unless_limit_is_as_close(lowest)
+}
+
+type Trend = falling | rising
+
+fn Problem.descend_from_dips(self, trend: Trend) -> Minimum? {
+  require @samples.size >= 2
+
+  claim if result is some(lowest) { @is_truly_reported(lowest) }
+
+  trials = @survey(trend)
   var minima = List<Minimum>()
   for at, trial in trials {
     invariant every minimum in minima { @is_truly_reported(minimum) }
 
+    // Both surveys begin with the steady curve, and the falling one has dealt with it.
+    if trend == :rising and at == 0 { continue }
     if trials.get(at - 1) is some(slower) and slower.squares <= trial.squares { continue }
     if trials.get(at + 1) is some(faster) and faster.squares < trial.squares { continue }
     minima.push(@descend(trial.parameters))
   }
 
-  // The trial with no decline is never missing, since the samples span some time.
-  lowest =
-    minima.min_by(minimum => minimum.linearized.total()) else panic("a survey has a lowest trial")
+  minima.min_by(minimum => @squares(minimum.parameters))
+}
 
-  @unless_limit_is_as_close(lowest)
+// This saves a run with clear fouling the second survey. No rising curve is nearer to a falling one
+// than the best steady curve is. So by the triangle inequality, none can beat a falling curve whose
+// residuals are a third of the steady curve's.
+fn Problem.rules_out_rising(self, minimum: Minimum) -> Bool {
+  steady = @best_with_decline(0.0) else return false
+  minimum.parameters.decline >= 0.0 and 9.0 * @squares(minimum.parameters) <= steady.squares
 }
 
 // A descent toward the limit gains less and less, until it looks as if it has converged. So a curve
@@ -71,7 +94,7 @@ fn Problem.unless_limit_is_as_close(self, minimum: Minimum) -> Minimum {
   claim @is_truly_reported(result)
 
   limit = @best_with_decline(limiting_decline) else return minimum
-  squares = minimum.linearized.total()
+  squares = @squares(minimum.parameters)
   if not @is_negligible_gain(limit.squares, squares) { return minimum }
   if @is_negligible_gain(squares, limit.squares) {
     return Minimum { ..minimum, has_converged: false }
@@ -106,6 +129,10 @@ pub fn Problem.residuals(self, parameters: Parameters<F64>) -> List<F64> {
   @samples.map(sample => sample.reading - @predict(parameters, sample.time))
 }
 
+fn Problem.squares(self, parameters: Parameters<F64>) -> F64 {
+  @residuals(parameters).sum(residual => residual * residual)
+}
+
 fn Problem.predict<T: Elementary>(self, parameters: Parameters<T>, time: F64) -> T {
   fouling = parameters.decline * time
   match @quantity {
@@ -119,18 +146,25 @@ data Trial { parameters: Parameters<F64>, squares: F64 }
 
 // Tries no decline, and then ever faster ones until the fouling is over well before the second
 // sample. With a gap of 2 between them in place of √2, it would step over some narrow dips.
-fn Problem.survey(self) -> List<Trial> {
+//
+// A rising curve is a falling one with time reversed, so its fouling is crowded into the last gap.
+fn Problem.survey(self, trend: Trend) -> List<Trial> {
   require @samples.size >= 2
 
   claim every trial in result { stays_finite(@law, trial.parameters.decline) }
 
-  first_time = @samples[1].time
+  gap = match trend {
+    :falling => @samples[1].time
+    :rising => 1.0 - @samples[@samples.size - 2].time
+  }
+
   var declines: List<F64> = [0.0]
   for step in -2..160 {
     invariant every tried in declines { stays_finite(@law, tried) }
 
-    decline = (0.5 * F64(step)).exp2()
-    if decline * first_time > 100.0 or not laws.holds_at(@law, decline) { break }
+    speed = (0.5 * F64(step)).exp2()
+    decline = if trend == :falling { speed } else { -speed / (1.0 + @law.order * speed) }
+    if speed * gap > 100.0 or not laws.holds_at(@law, decline) { break }
     declines.push(decline)
   }
 
@@ -187,7 +221,7 @@ fn Problem.take_step(
     if not laws.holds_at(@law, next.decline) { continue }
     promised = fraction * (2.0 - fraction) * linearized.explained()
     goal = linearized.total() - 0.25 * promised
-    if @residuals(next).sum(residual => residual * residual) <= goal { return next }
+    if @squares(next) <= goal { return next }
 
     // Under heavy fouling the good curves lie in a narrow, bent valley, and a straight step of any
     // useful length leaves it. Refitting the linear parameters goes back down to its floor.

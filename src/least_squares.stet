@@ -28,6 +28,9 @@ pub fn LeastSquares.add(edit self, row: Row, target: F64) {
     square = entries[i] * entries[i]
     if square < F64.smallest_normal() { continue }
     length = (@triangle[i][i] * @triangle[i][i] + square).sqrt()
+
+    // An infinite length would make the cosine and the sine zero, and erase the earlier rows.
+    if length == F64.infinity() { @triangle[i][i] = F64.nan() }
     cosine = @triangle[i][i] / length
     sine = entries[i] / length
     for j in i..@unknowns { rotate(edit @triangle[i][j], edit entries[j], cosine, sine) }

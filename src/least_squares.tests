@@ -39,3 +39,9 @@ test "fewer rows than unknowns determine nothing" {
   system.add([1.0, 2.0, 0.0], 3.0)
   expect system.solution() is none
 }
+
+test "a column whose length overflows determines nothing, and doesn't lose its earlier rows" {
+  var system = LeastSquares.new(1)
+  for target in [5.0, 5.0, 1.0] { system.add([1e154, 0.0, 0.0], target) }
+  expect system.solution() is none
+}
