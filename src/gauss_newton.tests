@@ -93,3 +93,11 @@ test "a curve gives way to its law's limit, if the limit is closer" {
   kept = problem.unless_limit_is_as_close(loose)
   expect not kept.has_converged and squares(problem, kept.parameters) < 1e-30
 }
+
+// Two timestamps can be as little as 5e-20 of a run apart.
+test "a survey goes on until the fouling is over within the first gap, however short" {
+  gap = each(0.3, 1e-6, 5e-20)
+  samples = [0.0, gap, 1.0].map(time => Sample { time, reading: 1.0 - time })
+  trials = Problem { law: each(Mechanism.all), quantity: :flux, samples }.survey(:falling)
+  expect trials.last() is some(fastest) and fastest.parameters.decline * gap > 50.0
+}

@@ -1,7 +1,9 @@
 import extra/dual
 
 // These are on both sides of each switch between a series and a formula.
-const foulings = [-0.4, -1.01e-4, -0.99e-4, 0.0, 1e-12, 0.99e-4, 1.01e-4, 0.3, 5.0, 200.0]
+const foulings = [
+  -0.4, -1.01e-4, -0.99e-4, 0.0, 1e-12, 0.99e-4, 1.01e-4, 2e-3, 0.05, 0.3, 5.0, 200.0,
+]
 
 test "every law starts at the initial flux" {
   law = each(Mechanism.all)
@@ -39,4 +41,8 @@ test holds_at {
   :intermediate_blocking, -1.0 => false
   :cake_filtration, -0.4       => true
   :cake_filtration, -0.5       => false
+}
+
+test "each rate constant has the unit that README.md gives" {
+  expect Mechanism.all.map(law => "{law.rate_unit}") == ["1/s", "1/m", "1/m", "s/m²"]
 }

@@ -45,3 +45,20 @@ test "a column whose length overflows determines nothing, and doesn't lose its e
   for target in [5.0, 5.0, 1.0] { system.add([1e154, 0.0, 0.0], target) }
   expect system.solution() is none
 }
+
+fn is_determined_by_columns_that_differ_by(difference: F64) -> Bool {
+  var system = LeastSquares.new(2)
+  for sign in [1.0, -1.0] { system.add([1.0, 1.0 + sign * difference, 0.0], 1.0) }
+  system.solution() is not none
+}
+
+test is_determined_by_columns_that_differ_by {
+  1e-11 => true
+  1e-13 => false
+}
+
+test "an entry whose square underflows leaves its whole target unexplained" {
+  var system = LeastSquares.new(1)
+  system.add([3e-162, 0.0, 0.0], 2.0)
+  expect system.leftover == 4.0 and system.explained() == 0.0
+}

@@ -101,6 +101,29 @@ test "the pressure and the viscosity only scale the resistance" {
   expect Solution { ..scaled, resistance: plain.resistance } == plain
 }
 
+test "the area means nothing to a flux, and twice the area passes twice the volume" {
+  law = each(Mechanism.all)
+  fluxes = bench.with_noise(bench.curve(law, 2.0).run(:flux), 0.005, 1)
+  expect solve(Run { ..fluxes, area_m2: 35.0 }, law) == solve(fluxes, law)
+
+  volumes = bench.with_noise(bench.curve(law, 2.0).run(:volume), 0.005, 1)
+  var doubled = Run { ..volumes, area_m2: 2.0 * volumes.area_m2 }
+  for edit point in doubled.points { point.reading *= 2.0 }
+  expect solve(doubled, law).resistance == solve(volumes, law).resistance
+  expect solve(doubled, law).rate_constant == solve(volumes, law).rate_constant
+}
+
+// A rejected fit can be the rival, so its score matters too.
+test "a backward flow is fitted as closely as the same flow forward, however small it is" {
+  law = each(Mechanism.all)
+  var forward = bench.with_noise(bench.curve(law, 2.0).run(each(Quantity.all)), 0.005, 1)
+  factor = each(1.0, 1e-20)
+  for edit point in forward.points { point.reading *= factor }
+  var backward = copy forward
+  for edit point in backward.points { point.reading = -point.reading }
+  expect solve(backward, law).score.is_near(solve(forward, law).score, 1e-6)
+}
+
 // These were worked out apart from the package, with 60 digits, by normal equations in R and K.
 test "a run of volumes has the same results as in another program" {
   (law, resistance, resistance_error, rate, rate_error, score) = each(
