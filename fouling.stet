@@ -6,6 +6,7 @@ must only panic explicitly
 
 import ./src/choice
 import ./src/fit
+import ./src/gauss_newton
 import ./src/laws
 import ./src/run
 import ./src/solution
@@ -33,6 +34,7 @@ pub data Analysis {
 // Fits every law to a run, and chooses the accepted fit with the lowest score.
 pub fn analyze(measured: Run) -> Analysis fails InvalidRun {
   claim terminates
+  claim never panics except [gauss_newton.survey_is_empty]
   claim succeeds == measured.is_sound()
   claim if fails InvalidRun(fault) { measured.has_fault(fault) }
   claim if succeeds { is_right_for(result, measured) }
@@ -48,6 +50,7 @@ pub type Outcome = analyzed(Analysis) | refused(InvalidRun)
 // Analyzes each run by itself, so that one bad run doesn't cost the others their results.
 pub fn analyze_all(runs: [Run]) -> List<Outcome> {
   claim terminates
+  claim never panics except [gauss_newton.survey_is_empty]
   claim result.size == runs.size
   claim every at, outcome in result { is_outcome_for(outcome, runs[at]) }
 

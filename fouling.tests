@@ -178,3 +178,27 @@ test "any run is refused or analyzed, and an accepted fit has only finite number
     }
   }
 }
+
+test "a sound run at the limits of its numbers is analyzed" {
+  earliest = Int.min_value()
+  latest = Int.max_value()
+  times_ms = each(
+    [0, 1, 2, 3],
+    [earliest, earliest + 1, earliest + 2, latest],
+    [earliest, latest - 2, latest - 1, latest],
+    [earliest, -1, 0, latest],
+  )
+  most = F64.max_value()
+  readings = each(
+    [0.0, 0.0, 0.0, 0.0],
+    [1.0, 0.5, 0.4, 0.1],
+    [most, most, most, most],
+    [-most, 0.0, most, -most],
+    [0.0, 5e-324, 1e-323, 1e-323],
+    [5e-324, 1.0, 1e-200, most],
+  )
+  size = each(5e-324, 1.0, most)
+  points = List.filled_by(4, i => Point { time_ms: times_ms[i], reading: readings[i] })
+  measured = Run { quantity: each(Quantity.all), points, area_m2: size, pressure_pa: size }
+  expect analyze(measured).fits.all(each_fit => each_fit.solution?.residuals.size == 4)
+}

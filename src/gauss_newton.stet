@@ -45,8 +45,7 @@ pub fn Problem.minimize(self) -> Minimum {
 
   claim @is_truly_reported(result)
 
-  // The trial with no decline is never missing, since the samples span some time.
-  var lowest = @descend_from_dips(:falling) else panic("a survey has a lowest trial")
+  var lowest = @descend_from_dips(:falling) else survey_is_empty()
   if not @rules_out_rising(lowest) and @descend_from_dips(:rising) is some(rising) {
     is_no_closer = @is_negligible_gain(@squares(lowest.parameters), @squares(rising.parameters))
     if not is_no_closer { lowest = rising }
@@ -54,6 +53,10 @@ pub fn Problem.minimize(self) -> Minimum {
 
   @unless_limit_is_as_close(lowest)
 }
+
+// The trial with no decline is never missing, since the samples span some time. That isn't proved,
+// so this is the one panic that the package's claims allow.
+pub fn survey_is_empty() -> never { panic("a survey has a lowest trial") }
 
 type Trend = falling | rising
 
