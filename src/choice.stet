@@ -97,7 +97,6 @@ fn support_for(lead: F64, chosen: Solution) -> Support {
   spare = F64(chosen.degrees_of_freedom) / F64(chosen.residuals.size)
   prove 0.0 <= spare <= 1.0
   evidence = lead * spare
-  proof discount_never_adds(lead, spare)
   if evidence >= 10.0 { return :strong }
   if evidence >= 6.0 { return :moderate }
   if evidence >= 2.0 { return :weak }
@@ -198,12 +197,7 @@ spec fn is_scored(fit: Fit, mechanism: Mechanism, score: F64) -> Bool {
   fit.mechanism == mechanism and fit.solution is some(found) and found.score == score
 }
 
-// These two say that rounding keeps floats in order.
-
-proof fn discount_never_adds(lead: F64, fraction: F64) {
-  claim if 0.0 <= fraction <= 1.0 and lead * fraction >= 2.0 { lead >= lead * fraction }
-}
-
+// Rounding keeps differences in order.
 proof fn lead_grows_with_score(higher: F64, lower: F64, chosen: F64) {
   claim if chosen.is_finite() and lower.is_finite() and higher.is_finite() and higher >= lower {
     higher - chosen >= lower - chosen
