@@ -59,15 +59,28 @@ Support only compares the four laws, and like the standard errors, it assumes th
 ## What's proved
 
 For every run, in `analyze` and `analyze_all`:
-- A run is refused exactly when it has one of the faults listed above. Any other gets one fit for each law.
-- A fit is rejected for too few points exactly when it has fewer than p + 1.
-- A fit that reports a negative resistance or rate constant is rejected, and the chosen mechanism's are finite and not negative.
-- The chosen mechanism is an accepted fit with the lowest score, and there's no choice exactly when no fit is accepted.
-- The support is inconclusive whenever another law has a finite score that's as low.
-- The call ends, and no index or integer goes out of range.
+- A run is refused exactly when it has one of the faults listed above. The reason is a fault that it has, and an index is the first point with that fault. Any other run gets one fit for each law.
+- A fit is rejected for too few points exactly when it has fewer than p + 1. Any other has a solution, with a residual for each point.
+- That fit is accepted exactly when its resistance and rate constant aren't negative, it's marked as converged, and all of its numbers are finite. Otherwise its rejection is the first of those that fails.
+- The chosen mechanism is the first accepted fit with the lowest score, and there's no choice exactly when no fit is accepted. Its resistance and rate constant are finite and not negative.
+- The rival is the other law with the lowest finite score, the lead is the difference in score, and the support follows the table above. So `weak`, `moderate` and `strong` mean that every other finite score is worse by at least 2, 6 and 10.
+- The call ends, no index or integer goes out of range, and it can only panic at the one check named below.
+
+Those proofs take a solution's numbers as they come. Of the search that finds them, which works in scaled units, it's proved that:
+- It never returns a rising curve that reaches its formula's pole during the run.
+- It only says that it converged if the linear problem at the curve that it returns has a solution, and promises next to no gain. Setting up and solving that problem is only tested.
+
+## What's checked on every call
+
+The search must have a place to start, and panics if it has none. No run is known to cause that, and the tests include the most extreme timestamps and readings.
 
 ## What's only tested
 
-The numbers themselves, and so that a good run's fits are accepted. The tests compare the laws with Hermia's differential equation, the fits with known curves and a plain search, and the standard errors with the scatter of repeated runs and with another program. They also cover the rival and the grades of support. All of the test data is synthetic. The search for each law's best curve isn't proved to find it, and one assumption in it, that it has a place to start, is checked on every call.
+The numbers themselves, including the step from the search's result to SI units, and so that a good run's fits are accepted. All of the test data is synthetic. The tests cover:
+- The laws, against Hermia's differential equation.
+- That an accepted fit is its law's closest curve, against known curves and a plain search of falling and rising ones, with uneven timestamps and poor readings too. NOTES.md gives one known exception.
+- That a law whose best curve is only a limit is rejected.
+- The residuals and the score, against the reported curve, and the floor under a perfect fit's score.
+- The standard errors, against the scatter of repeated runs and another program.
 
-Time and memory grow about in step with the points. A run of 100,000 takes about a second, or a few if a law doesn't converge.
+Time and memory grow about in step with the points. A run of 100,000 takes about a second, or a few if a law doesn't converge. One whose fouling barely stands out from its noise takes about twice as long as a clear one.
