@@ -51,6 +51,14 @@ test "a falling curve isn't accepted when the law's closest curve is a rising on
   expect analysis.choice is none
 }
 
+test "a backwash in the last second of an hour's cake isn't taken for complete blocking" {
+  var measured = bench.curve(:cake_filtration, 2.0).run(:flux, 3601)
+  measured.points[3600].reading = 40.0 * measured.points[0].reading
+  analysis = analyze(measured)
+  expect analysis.choice is none
+  expect analysis.fits.all(each_fit => each_fit.rejection == :negative_rate_constant)
+}
+
 // On the shortest of these runs, the lead alone would give strong support to a wrong law in 8% to
 // 19% of cases.
 test "luck seldom gives a wrong law strong support, even in a short run" {
