@@ -131,6 +131,30 @@ test "nor is one closer when the timestamps are uneven, or the readings are poor
   expect_no_closer_curve(Run { ..truth.run(quantity), points })
 }
 
+// The closest curve may then do nearly all of its rising or falling within that one gap.
+test "nor when a wild reading is only a moment from its neighbor, at either end of the run" (
+  source: Mechanism,
+  quantity: Quantity,
+  spare: Spare,
+  is_last: Bool,
+  seed: Int,
+) {
+  var rng = random.new(seed)
+  truth = bench.curve(source, (10.0).pow(3.0 * rng.float() - 1.0))
+  count = quantity.parameter_count + spare
+  var measured = bench.with_noise(truth.run(quantity, count), 0.01, seed)
+  largest = max(measured.points[0].reading, measured.points[count - 1].reading)
+  gap_ms = (10).pow(rng.below(5))
+  if is_last {
+    measured.points[count - 2].time_ms = 3_600_000 - gap_ms
+  } else {
+    measured.points[1].time_ms = gap_ms
+  }
+
+  measured.points[if is_last { count - 1 } else { 0 }].reading += 3.0 * largest * rng.normal()
+  expect_no_closer_curve(measured)
+}
+
 test "a rising curve isn't lost when the search for it overflows" {
   points = [
     (0, -2.536e-7),

@@ -77,39 +77,42 @@ pub fn run_of(quantity: Quantity, readings: [F64]) -> Run {
 
 pub fn is_close(a: F64, b: F64, fraction: F64) -> Bool { (a - b).abs() <= fraction * b.abs() }
 
-// Returns the severities of a fine grid of curves that fall or rise, over a run that starts at 0.
-fn severities(run: Run, law: Mechanism) -> List<F64> {
-  hours = F64(run.points[run.points.size - 1].time_ms) / 3.6e6
-  falling = List.filled_by(481, step => (10.0).pow(F64(step) / 40.0 - 3.0))
-
-  // Three laws have a pole, which these come ever closer to. The fourth would overflow.
-  rising = falling.map(speed => match law {
-    :complete_blocking => -min(speed, 256.0)
-    :standard_blocking => -speed / (1.0 + speed / 2.0)
-    :intermediate_blocking => -speed / (1.0 + speed)
-    :cake_filtration => -speed / (1.0 + speed * 2.0)
-  })
-
-  (falling + rising).map(severity => severity / hours)
-}
-
-// Returns the least sum of squares of any curve on the grid. A severity fixes a curve's shape, so
-// its height and its zero come from a straight-line fit.
+// Returns the least sum of squares of any curve on a fine grid of those that fall or rise, over a
+// run that starts at 0.
 pub fn least_squares_by_search(run: Run, law: Mechanism) -> F64 {
-  readings = run.points.map(point => point.reading)
+  seconds = run.points.map(point => F64(point.time_ms) / 1000.0)
+  last = seconds[seconds.size - 1]
+  seconds_left = seconds.map(t => last - t)
   var least = F64.infinity()
-  for severity in severities(run, law) {
-    shape = curve(law, severity)
-    values = run.points.map(point => shape.reading(run.quantity, F64(point.time_ms) / 1000.0))
-    squares = match run.quantity {
-      :flux => unexplained(values, readings)
-      :volume => unexplained(centered(values), centered(readings))
+  for step in 0..=480 {
+    speed = (10.0).pow(F64(step) / 40.0 - 3.0)
+
+    // Three laws have a pole, which these come ever closer to. The fourth would overflow.
+    rise = match law {
+      :complete_blocking => -min(speed, 256.0)
+      :standard_blocking => -speed / (1.0 + speed / 2.0)
+      :intermediate_blocking => -speed / (1.0 + speed)
+      :cake_filtration => -speed / (1.0 + speed * 2.0)
     }
 
-    least = least.min_ignoring_nan(squares)
+    // A falling curve that's read from the run's end rises too, and never overflows.
+    for (severity, times) in [(speed, seconds), (rise, seconds), (speed, seconds_left)] {
+      shape = curve(law, severity * 3600.0 / last)
+      values = times.map(t => shape.reading(run.quantity, t))
+      least = least.min_ignoring_nan(squares_with_shape(run, values))
+    }
   }
 
   least
+}
+
+// Once a curve's shape is fixed, its height and its zero come from a straight-line fit.
+fn squares_with_shape(run: Run, values: [F64]) -> F64 {
+  readings = run.points.map(point => point.reading)
+  match run.quantity {
+    :flux => unexplained(values, readings)
+    :volume => unexplained(centered(values), centered(readings))
+  }
 }
 
 fn centered(values: [F64]) -> List<F64> {
