@@ -5,7 +5,6 @@
 - **Were laws with more parameters meant too, such as blocking followed by a cake?** Only the four that SPEC.md names are fitted. On any one run they have the same number of parameters, so the score's penalty never changes their order.
 - **Which viscosity turns a flux into a resistance?** SPEC.md gives a run none. A run may state one, and otherwise it's that of water at 20 °C. It scales the resistance and nothing else.
 - **Where does a run begin?** At its first timestamp, so that a clock and a totalizer needn't start at zero. The volume at that moment is fitted like any other parameter, so a run of volumes needs four points where a run of fluxes needs three.
-- **What if a law's closest curve rises too steeply for a float?** Complete blocking is only surveyed up to a flux that grows about 1e111-fold during the run. If only a steeper curve would beat its best falling one, which takes a wild last reading, the falling one is still accepted. That's a known exception to rule 5.
 
 ## Rules that must always hold
 1. A run whose timestamps don't strictly increase is refused, and a sound run never is.
@@ -18,7 +17,7 @@
 
 ## Other rules
 - A rate constant of exactly zero isn't negative, so a steady flux is accepted by every law.
-- A law is rejected if its closest curve is a rising one, even when a falling curve comes nearly as close. So a last reading that's far too high, as in a backwash, can leave a run with no choice.
+- A law is rejected if its closest curve is a rising one, even when a falling curve comes nearly as close. So a last reading that's far too high, as in a backwash, can leave a run with no choice. If the rise is too steep for a float, the rejected fit has an initial flux of zero and an infinite resistance.
 - A fit with several faults is rejected for the first of these: its resistance, its rate constant, not converging, a number out of range.
 - If scores tie, the first law in the order complete, standard, intermediate, cake is chosen, and the support is inconclusive.
 - Residuals under 1e-12 of the largest flux, or of the largest change in volume, count as that much in the score. So a perfect fit has a finite score, and perfect fits tie.

@@ -76,9 +76,9 @@ The search must have a place to start, and panics if it has none. No run is know
 
 ## What's only tested
 
-The numbers themselves, including the step from the search's result to SI units, and so that a good run's fits are accepted. All of the test data is synthetic. The tests cover:
+The numbers themselves, including the steps that turn the search's result into SI units at the run's first point, and so that a good run's fits are accepted. All of the test data is synthetic. The tests cover:
 - The laws, against Hermia's differential equation.
-- That an accepted fit is its law's closest curve, against known curves and a plain search of falling and rising ones, with uneven timestamps and poor readings too. NOTES.md gives one known exception.
+- That an accepted fit is its law's closest curve, against known curves and a plain search of falling and rising ones, with uneven timestamps and poor readings too.
 - That a law whose best curve is only a limit is rejected.
 - The residuals and the score, against the reported curve, and the floor under a perfect fit's score.
 - The standard errors, against the scatter of repeated runs and another program.

@@ -20,6 +20,16 @@ test "a rising flux is rejected, and its fit still shows the negative rate const
   expect fit.solution is some(found) and found.rate_constant.value < 0.0
 }
 
+test "a rise that's too steep for a float keeps its rate constant, and starts from no flux" {
+  readings = List.filled_by(1001, i => 1e-4 * F64(i - 1000).exp())
+  fit = fit_law(bench.run_of(:flux, readings), :complete_blocking)
+  expect fit.rejection == :negative_rate_constant
+  expect fit.solution is some(found)
+    and bench.is_close(found.rate_constant.value, -1.0 / 60.0, 1e-9)
+    and found.initial_flux.value == 0.0
+    and found.resistance.value == F64.infinity()
+}
+
 test "a flow that goes backward is rejected for its negative resistance" {
   law = each(Mechanism.all)
   var run = bench.curve(law, 1.0).run(each(Quantity.all))

@@ -20,64 +20,99 @@ const absolute_tolerance = 1e-14
 // This is so fast that a law's curve stands for its limit, in which the fouling takes no time.
 const limiting_decline = 1e100
 
-// The flux, its decline and the filtrate volume at time 0. A run of fluxes leaves the volume at 0.
+// A rising curve is a falling one that's read backward, from the end of the run. Read forward, a
+// steep one would start with a flux that's too small for a float, or end too near its pole.
+pub table Direction | origin: F64 {
+  forward           | 0.0
+  backward          | 1.0
+}
+
+// The flux, its decline and the filtrate volume at the origin. A run of fluxes leaves the volume
+// at 0.
 pub data Parameters<T: Float> { flux: T, decline: T, volume: T }
 pub Parameters is vector
 
 // A number with its derivatives over the three parameters.
 pub type Sloped = Dual<F64, 3>
 
-pub fn Parameters.as_variables(self) -> Parameters<Sloped> {
+fn Parameters.as_variables(self) -> Parameters<Sloped> {
   [flux, decline, volume] = Dual.variables([@flux.real(), @decline.real(), @volume.real()])
   Parameters { flux, decline, volume }
 }
 
 pub data Sample { time: F64, reading: F64 }
-pub data Problem { law: Mechanism, quantity: Quantity, samples: [Sample] }
 
-// Where the search ended, and the Jacobian there.
-pub data Minimum { parameters: Parameters<F64>, linearized: LeastSquares, has_converged: Bool }
+pub data Problem {
+  law: Mechanism,
+  quantity: Quantity,
+  samples: [Sample],
+  direction: Direction = :forward,
+}
+
+// Where the search ended, and the residuals and the Jacobian there.
+pub data Minimum {
+  direction: Direction,
+  parameters: Parameters<F64>,
+  residuals: List<F64>,
+  linearized: LeastSquares,
+  has_converged: Bool,
+}
+
+pub fn Minimum.squares(self) -> F64 { sum_of_squares(@residuals) }
+
+// Returns the curve's parameters when it's read forward, with their derivatives over its own.
+pub fn Minimum.read_forward(self, law: Mechanism) -> Parameters<Sloped> {
+  own = @parameters.as_variables()
+  match @direction {
+    :forward => own
+    :backward => Parameters {
+      flux: own.flux * laws.flux(law, own.decline),
+      decline: -own.decline / (1.0 + law.order * own.decline),
+      volume: own.volume - own.flux * laws.mean_flux(law, own.decline),
+    }
+  }
+}
 
 // Gauss-Newton only finds the nearest minimum, and samples that are uneven or noisy can have
 // several. So this surveys the declines, descends from each dip, and keeps the lowest result.
 pub fn Problem.minimize(self) -> Minimum {
-  require @samples.size > @quantity.parameter_count
+  require @samples.size > @quantity.parameter_count and @direction == :forward
 
   claim @is_truly_reported(result)
 
-  var lowest = @descend_from_dips(:falling) else survey_is_empty()
-  if not @rules_out_rising(lowest) and @descend_from_dips(:rising) is some(rising) {
-    is_no_closer = @is_negligible_gain(@squares(lowest.parameters), @squares(rising.parameters))
-    if not is_no_closer { lowest = rising }
+  var lowest = @unless_limit_is_as_close(@descend_from_dips() else survey_is_empty())
+  if @rules_out_rising(lowest) { return lowest }
+
+  backward = Problem { ..self, direction: :backward }
+  if backward.descend_from_dips() is some(rising) {
+    if not @is_negligible_gain(lowest.squares(), rising.squares()) { lowest = rising }
   }
 
-  @unless_limit_is_as_close(lowest)
+  backward.unless_limit_is_as_close(lowest)
 }
 
 // The trial with no decline is never missing, since the samples span some time. That isn't proved,
 // so this is the one panic that the package's claims allow.
 pub fn survey_is_empty() -> never { panic("a survey has a lowest trial") }
 
-type Trend = falling | rising
-
-fn Problem.descend_from_dips(self, trend: Trend) -> Minimum? {
+fn Problem.descend_from_dips(self) -> Minimum? {
   require @samples.size >= 2
 
   claim if result is some(lowest) { @is_truly_reported(lowest) }
 
-  trials = @survey(trend)
+  trials = @survey()
   var minima = List<Minimum>()
   for at, trial in trials {
     invariant every minimum in minima { @is_truly_reported(minimum) }
 
-    // Both surveys begin with the steady curve, and the falling one has dealt with it.
-    if trend == :rising and at == 0 { continue }
+    // Both surveys begin with the steady curve, and the forward one has dealt with it.
+    if @direction == :backward and at == 0 { continue }
     if trials.get(at - 1) is some(slower) and slower.squares <= trial.squares { continue }
     if trials.get(at + 1) is some(faster) and faster.squares < trial.squares { continue }
     minima.push(@descend(trial.parameters))
   }
 
-  minima.min_by(minimum => @squares(minimum.parameters))
+  minima.min_by(minimum => minimum.squares())
 }
 
 // This saves a run with clear fouling the second survey. No rising curve is nearer to a falling one
@@ -85,7 +120,7 @@ fn Problem.descend_from_dips(self, trend: Trend) -> Minimum? {
 // residuals are a third of the steady curve's.
 fn Problem.rules_out_rising(self, minimum: Minimum) -> Bool {
   steady = @best_with_decline(0.0) else return false
-  minimum.parameters.decline >= 0.0 and 9.0 * @squares(minimum.parameters) <= steady.squares
+  minimum.parameters.decline >= 0.0 and 9.0 * minimum.squares() <= steady.squares
 }
 
 // A descent toward the limit gains less and less, until it looks as if it has converged. So a curve
@@ -97,14 +132,13 @@ fn Problem.unless_limit_is_as_close(self, minimum: Minimum) -> Minimum {
   claim @is_truly_reported(result)
 
   limit = @best_with_decline(limiting_decline) else return minimum
-  squares = @squares(minimum.parameters)
+  squares = minimum.squares()
   if not @is_negligible_gain(limit.squares, squares) { return minimum }
   if @is_negligible_gain(squares, limit.squares) {
     return Minimum { ..minimum, has_converged: false }
   }
 
-  parameters = limit.parameters
-  Minimum { parameters, linearized: @linearize(parameters), has_converged: false }
+  @stop_at(limit.parameters, @linearize(limit.parameters), has_converged: false)
 }
 
 fn Problem.descend(self, start: Parameters<F64>) -> Minimum {
@@ -116,7 +150,7 @@ fn Problem.descend(self, start: Parameters<F64>) -> Minimum {
   for _ in 0..max_steps {
     [flux, decline, volume] = linearized.solution() else break
     if @is_negligible_gain(linearized.total(), linearized.leftover) {
-      return Minimum { parameters, linearized, has_converged: true }
+      return @stop_at(parameters, linearized, has_converged: true)
     }
 
     step = Parameters { flux, decline, volume }
@@ -124,50 +158,56 @@ fn Problem.descend(self, start: Parameters<F64>) -> Minimum {
     linearized = @linearize(parameters)
   }
 
-  Minimum { parameters, linearized, has_converged: false }
+  @stop_at(parameters, linearized, has_converged: false)
+}
+
+fn Problem.stop_at(
+  self,
+  parameters: Parameters<F64>,
+  linearized: LeastSquares,
+  has_converged: Bool,
+) -> Minimum {
+  residuals = @residuals(parameters)
+  Minimum { direction: @direction, parameters, residuals, linearized, has_converged }
 }
 
 // Returns each reading less the law's value for it.
-pub fn Problem.residuals(self, parameters: Parameters<F64>) -> List<F64> {
+fn Problem.residuals(self, parameters: Parameters<F64>) -> List<F64> {
   @samples.map(sample => sample.reading - @predict(parameters, sample.time))
 }
 
-fn Problem.squares(self, parameters: Parameters<F64>) -> F64 {
-  @residuals(parameters).sum(residual => residual * residual)
-}
+fn sum_of_squares(residuals: [F64]) -> F64 { residuals.sum(residual => residual * residual) }
 
 fn Problem.predict<T: Elementary>(self, parameters: Parameters<T>, time: F64) -> T {
-  fouling = parameters.decline * time
+  offset = time - @direction.origin
+  fouling = parameters.decline * offset.abs()
   match @quantity {
     :flux => parameters.flux * laws.flux(@law, fouling)
-    :volume => parameters.volume + parameters.flux * time * laws.mean_flux(@law, fouling)
+    :volume => parameters.volume + parameters.flux * offset * laws.mean_flux(@law, fouling)
   }
 }
 
 // A curve, and the sum of its squared residuals.
 data Trial { parameters: Parameters<F64>, squares: F64 }
 
-// Tries no decline, and then ever faster ones until the fouling is over well before the second
-// sample. With a gap of 2 between them in place of √2, it would step over some narrow dips.
-//
-// A rising curve is a falling one with time reversed, so its fouling is crowded into the last gap.
-fn Problem.survey(self, trend: Trend) -> List<Trial> {
+// Tries no decline, and then ever faster ones until the fouling is over well within the gap at the
+// origin. With a factor of 2 between them in place of √2, it would step over some narrow dips.
+fn Problem.survey(self) -> List<Trial> {
   require @samples.size >= 2
 
   claim every trial in result { stays_finite(@law, trial.parameters.decline) }
 
-  gap = match trend {
-    :falling => @samples[1].time
-    :rising => 1.0 - @samples[@samples.size - 2].time
+  gap = match @direction {
+    :forward => @samples[1].time
+    :backward => 1.0 - @samples[@samples.size - 2].time
   }
 
   var declines: List<F64> = [0.0]
   for step in -2..160 {
     invariant every tried in declines { stays_finite(@law, tried) }
 
-    speed = (0.5 * F64(step)).exp2()
-    decline = if trend == :falling { speed } else { -speed / (1.0 + @law.order * speed) }
-    if speed * gap > 100.0 or not laws.holds_at(@law, decline) { break }
+    decline = (0.5 * F64(step)).exp2()
+    if decline * gap > 100.0 or not laws.holds_at(@law, decline) { break }
     declines.push(decline)
   }
 
@@ -224,7 +264,7 @@ fn Problem.take_step(
     if not laws.holds_at(@law, next.decline) { continue }
     promised = fraction * (2.0 - fraction) * linearized.explained()
     goal = linearized.total() - 0.25 * promised
-    if @squares(next) <= goal { return next }
+    if sum_of_squares(@residuals(next)) <= goal { return next }
 
     // Under heavy fouling the good curves lie in a narrow, bent valley, and a straight step of any
     // useful length leaves it. Refitting the linear parameters goes back down to its floor.
@@ -239,11 +279,13 @@ fn Problem.take_step(
 // Says that a minimum is a curve of the law, with its own Jacobian. If it's called converged, the
 // samples determine its parameters, and one more step would gain next to nothing.
 spec fn Problem.is_truly_reported(self, minimum: Minimum) -> Bool {
+  its_problem = Problem { ..self, direction: minimum.direction }
   count = F64(@samples.size)
   now = (minimum.linearized.total() / count).sqrt()
   after_step = (minimum.linearized.leftover / count).sqrt()
   stays_finite(@law, minimum.parameters.decline)
-    and identical(minimum.linearized, @linearize(minimum.parameters))
+    and minimum.residuals.size == @samples.size
+    and identical(minimum.linearized, its_problem.linearize(minimum.parameters))
     and if minimum.has_converged {
       minimum.linearized.solution() is not none and now - after_step <= 1e-11 * now + 1e-14
     }

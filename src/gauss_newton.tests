@@ -54,6 +54,26 @@ test "any law reaches a minimum on a noisy curve of any other" (
   }
 }
 
+test "a curve that's found backward is reported as if it had been found forward" {
+  law = each(Mechanism.all)
+  quantity = each(Quantity.all)
+  truth = Parameters { flux: 0.9, decline: each(-0.4, 0.4), volume: 0.1 }
+  var samples = samples_of(law, quantity, truth), rng = random.new(1)
+  for edit sample in samples { sample.reading += 0.003 * rng.normal() }
+  [forward, backward] = Direction.all.map(direction => {
+    minimum = Problem { law, quantity, samples, direction }.descend(truth * 0.1)
+    expect minimum.has_converged
+    found = minimum.read_forward(law)
+    [found.flux, found.decline, found.volume][..quantity.parameter_count].map(
+      parameter => (parameter.v, minimum.linearized.standard_error(parameter.d))
+    )
+  }) else panic("there are two directions")
+
+  for at, (value, error) in forward {
+    expect backward[at].0.is_near(value, 1e-6) and backward[at].1.is_near(error, 1e-4 * error)
+  }
+}
+
 test "a search doesn't converge when nothing flows, since any decline would fit" {
   law = each(Mechanism.all)
   quantity = each(Quantity.all)
@@ -89,7 +109,7 @@ test "a curve gives way to its law's limit, if the limit is closer" {
   samples = evenly_spaced([1.0, 0.0, 0.0, 0.0])
   problem = Problem { law: each(Mechanism.all), quantity: :flux, samples }
   parameters = Parameters { flux: 1.0, decline: 3.0, volume: 0.0 }
-  loose = Minimum { parameters, linearized: problem.linearize(parameters), has_converged: false }
+  loose = problem.stop_at(parameters, problem.linearize(parameters), has_converged: false)
   kept = problem.unless_limit_is_as_close(loose)
   expect not kept.has_converged and squares(problem, kept.parameters) < 1e-30
 }
@@ -98,6 +118,6 @@ test "a curve gives way to its law's limit, if the limit is closer" {
 test "a survey goes on until the fouling is over within the first gap, however short" {
   gap = each(0.3, 1e-6, 5e-20)
   samples = [0.0, gap, 1.0].map(time => Sample { time, reading: 1.0 - time })
-  trials = Problem { law: each(Mechanism.all), quantity: :flux, samples }.survey(:falling)
+  trials = Problem { law: each(Mechanism.all), quantity: :flux, samples }.survey()
   expect trials.last() is some(fastest) and fastest.parameters.decline * gap > 50.0
 }

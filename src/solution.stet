@@ -42,20 +42,18 @@ pub fn solve(run: Run, law: Mechanism) -> Solution {
 
   scale = Scale.of(run)
   samples = scale.samples(run)
-  problem = Problem { law, quantity: run.quantity, samples }
-  minimum = problem.minimize()
-  residuals = problem.residuals(minimum.parameters)
+  minimum = Problem { law, quantity: run.quantity, samples }.minimize()
 
   count = F64(samples.size)
   degrees_of_freedom = samples.size - run.quantity.parameter_count
-  squares = residuals.sum(residual => residual * residual)
+  squares = minimum.squares()
   scatter = max((squares / count).sqrt(), smallest_scatter)
   errors = Errors {
     linearized: minimum.linearized,
     of_reading: (squares / F64(degrees_of_freedom)).sqrt(),
   }
 
-  fitted = minimum.parameters.as_variables()
+  fitted = minimum.read_forward(law)
   flux_unit = match run.quantity {
     :flux => scale.reading
     :volume => scale.reading / scale.seconds / run.area_m2
@@ -75,7 +73,7 @@ pub fn solve(run: Run, law: Mechanism) -> Solution {
       :flux => none
       :volume => errors.estimate(fitted.volume + scale.zero / scale.reading, scale.reading)
     },
-    residuals: residuals.map(residual => residual * scale.reading),
+    residuals: minimum.residuals.map(residual => residual * scale.reading),
     score: 2.0 * count * (scatter.ln() + scale.reading.ln())
       + 2.0 * F64(run.quantity.parameter_count),
     degrees_of_freedom,
