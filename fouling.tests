@@ -59,6 +59,16 @@ test "a backwash in the last second of an hour's cake isn't taken for complete b
   expect analysis.fits.all(each_fit => each_fit.rejection == :negative_rate_constant)
 }
 
+// A logger wrote 0 before it first heard from the totalizer. Intermediate blocking comes closest,
+// with an initial flux that's far too large for a float.
+test "a jump to the second volume gives no support to a law that another one beats" {
+  liters = [0.0, 100_066.6, 100_117.8, 100_160.7, 100_198.9, 100_233.1, 100_264.8, 100_293.9]
+  analysis = analyze(bench.run_of(:volume, liters.map(volume => volume * 1e-3)))
+  expect analysis.choice is some(chosen)
+    and chosen.rival?.mechanism == :intermediate_blocking
+    and chosen.support == :inconclusive
+}
+
 // On the shortest of these runs, the lead alone would give strong support to a wrong law in 8% to
 // 19% of cases.
 test "luck seldom gives a wrong law strong support, even in a short run" {
