@@ -96,7 +96,7 @@ test "each of several runs gets its own outcome, even if one is refused" {
 
 type Spare = Int where 1 <= it <= 30
 
-test "no curve that a plain search finds is closer than an accepted fit" (
+test "no curve that a plain search finds is closer than a law's fit" (
   source: Mechanism,
   quantity: Quantity,
   spare: Spare,
@@ -109,8 +109,15 @@ test "no curve that a plain search finds is closer than an accepted fit" (
   expect_no_closer_curve(measured)
 }
 
-// The last reading may have been taken during a backwash, and a loose wire gives only noise.
-type Trouble = no_trouble | last_reading_jumps | only_noise | coarse_meter
+// The last reading may have been taken during a backwash, and a loose wire gives only noise. A
+// logger writes 0 when it has no reading, which is far from the others if a totalizer is old.
+type Trouble =
+  | no_trouble
+  | last_reading_jumps
+  | only_noise
+  | coarse_meter
+  | first_reading_missing
+  | last_reading_missing
 
 test "nor is one closer when the timestamps are uneven, or the readings are poor" (
   source: Mechanism,
@@ -128,6 +135,7 @@ test "nor is one closer when the timestamps are uneven, or the readings are poor
 
   largest = max(points[0].reading, points[points.size - 1].reading)
   count = points.size
+  earlier_total = largest * (10.0).pow(6.0 * rng.float() - 1.0)
   for at, edit point in points {
     point.reading += 0.01 * largest * rng.normal()
     match trouble {
@@ -135,6 +143,16 @@ test "nor is one closer when the timestamps are uneven, or the readings are poor
       :last_reading_jumps => if at == count - 1 { point.reading += 4.0 * largest * rng.float() }
       :only_noise => point.reading = largest * rng.normal()
       :coarse_meter => point.reading = (3.0 * point.reading / largest).round() * largest / 3.0
+      :first_reading_missing => point.reading = if at == 0 {
+        0.0
+      } else {
+        point.reading + earlier_total
+      }
+      :last_reading_missing => point.reading = if at == count - 1 {
+        0.0
+      } else {
+        point.reading + earlier_total
+      }
     }
   }
 
@@ -187,7 +205,8 @@ fn expect_no_closer_curve(measured: Run) {
   // An exact fit is left with rounding, which another curve may have less of.
   rounding = 1e-26 * measured.points.sum(point => point.reading * point.reading)
   for each_fit in analyze(measured).fits {
-    if each_fit.is_accepted() and each_fit.solution is some(found) {
+    // A rejected fit counts too, since its score can decide the support for another.
+    if each_fit.solution is some(found) {
       squares = found.residuals.sum(residual => residual * residual)
       expect squares
         <= bench.least_squares_by_search(measured, each_fit.mechanism) * (1.0 + 1e-9) + rounding

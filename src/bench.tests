@@ -101,6 +101,15 @@ pub fn least_squares_by_search(run: Run, law: Mechanism) -> F64 {
       values = times.map(t => shape.reading(run.quantity, t))
       least = least.min_ignoring_nan(squares_with_shape(run, values))
     }
+
+    // This volume is ln(1 + K J t), which goes on changing shape after K J is too large for a
+    // float.
+    if law == :intermediate_blocking and run.quantity == :volume {
+      for times in [seconds, seconds_left] {
+        values = times.map(t => if t == 0.0 { 0.0 } else { 50.0 + speed + t.ln() })
+        least = least.min_ignoring_nan(squares_with_shape(run, values))
+      }
+    }
   }
 
   least
