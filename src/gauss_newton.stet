@@ -2,9 +2,10 @@
 //
 // The tolerances here assume that times go from 0 to 1, and that the largest reading is about 1.
 
+import math
 import extra/dual { Dual, Elementary }
 import ./laws { Mechanism, stays_finite }
-import ./least_squares { LeastSquares }
+import ./least_squares { LeastSquares, Row }
 import ./run { Quantity }
 
 // Most fits take fewer than ten steps. These stop one whose best curve is a limit that it never
@@ -131,14 +132,51 @@ fn Problem.unless_limit_is_as_close(self, minimum: Minimum) -> Minimum {
 
   claim @is_truly_reported(result)
 
-  limit = @best_with_decline(limiting_decline) else return minimum
-  squares = minimum.squares()
-  if not @is_negligible_gain(limit.squares, squares) { return minimum }
-  if @is_negligible_gain(squares, limit.squares) {
+  limit = @limit() else return minimum
+  if not @is_negligible_gain(limit.squares(), minimum.squares()) { return minimum }
+  if @is_negligible_gain(minimum.squares(), limit.squares()) {
     return Minimum { ..minimum, has_converged: false }
   }
 
-  @stop_at(limit.parameters, @linearize(limit.parameters), has_converged: false)
+  limit
+}
+
+// Returns the curve at `limiting_decline`, with the residuals of the closest curve that's at least
+// that fast.
+fn Problem.limit(self) -> Minimum? {
+  claim if result is some(limit) { @is_truly_reported(limit) and not limit.has_converged }
+
+  parameters = (try @best_with_decline(limiting_decline)).parameters
+  var limit = @stop_at(parameters, @linearize(parameters), has_converged: false)
+
+  // The other curves no longer change shape by now, but this one grows as the logarithm of the
+  // fouling. A faster decline adds a jump at the origin, and in the end leaves only the jump.
+  if @law == :intermediate_blocking and @quantity == :volume {
+    for has_growth in [true, false] {
+      residuals = @residuals_with_jump(has_growth) else continue
+      if sum_of_squares(residuals) < limit.squares() { limit.residuals = residuals }
+    }
+  }
+
+  limit
+}
+
+// Fits a volume that jumps at the origin, and may grow as intermediate blocking's does at
+// `limiting_decline`. Returns none if the jump opposes the growth, which is a slower curve.
+fn Problem.residuals_with_jump(self, has_growth: Bool) -> List<F64>? {
+  claim if result is some(residuals) { residuals.size == @samples.size }
+
+  var system = LeastSquares.new(if has_growth { 3 } else { 2 })
+  for sample in @samples { system.add(@jump_terms(sample.time), sample.reading) }
+  weights = try system.solution()
+  [_, jump, growth] = weights
+  if jump * growth < 0.0 { return none }
+  @samples.map(sample => sample.reading - math.dot(weights, @jump_terms(sample.time)))
+}
+
+fn Problem.jump_terms(self, time: F64) -> Row {
+  elapsed = (time - @direction.origin).abs()
+  [1.0, if elapsed == 0.0 { 0.0 } else { 1.0 }, (limiting_decline * elapsed).log1p()]
 }
 
 fn Problem.descend(self, start: Parameters<F64>) -> Minimum {
