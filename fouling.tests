@@ -30,6 +30,13 @@ test "a steady flux supports no mechanism over another" {
   expect analyze(bench.run_of(:flux, readings.map(_ => 0.1))).choice?.support == :inconclusive
 }
 
+test "a steady liter a minute on a plant's totalizer isn't called a rising flux" {
+  volumes = [12_345.6, 12_345.601, 12_345.602, 12_345.603, 12_345.604, 12_345.605, 12_345.606]
+  for each_fit in analyze(bench.run_of(:volume, volumes)).fits {
+    expect each_fit.rejection is none and each_fit.solution?.rate_constant.value == 0.0
+  }
+}
+
 // The laws' curves differ here by about 1e-9 of the readings.
 test "exact readings tell the laws apart, even if there's hardly any fouling" {
   law = each(Mechanism.all)
