@@ -37,6 +37,38 @@ test "a steady liter a minute on a plant's totalizer isn't called a rising flux"
   }
 }
 
+table Severity | value: F64 {
+  steady       | 0.0
+  slight       | 1e-6
+  clear        | 2.0
+}
+
+// At a slight severity, the laws' curves differ by less than a perfect fit's residuals, so they
+// tie.
+test "where a totalizer starts doesn't change the verdict on exact readings" (
+  source: Mechanism,
+  severity: Severity,
+  spare: Spare,
+  seed: Int,
+) {
+  var rng = random.new(seed)
+  earlier_total = (10.0).pow(6.0 * rng.float() - 2.0)
+  var measured = bench.curve(source, severity.value).run(:volume, 3 + spare)
+  for edit point in measured.points {
+    // The formulas of the bench lose digits when there's hardly any fouling.
+    t = F64(point.time_ms) / 3.6e6
+    if severity != :clear { point.reading = 1e-3 * t * (1.0 - 0.5 * severity.value * t) }
+  }
+
+  from_zero = analyze(measured)
+  for edit point in measured.points { point.reading += earlier_total }
+  shifted = analyze(measured)
+  expect shifted.fits.map(each_fit => each_fit.rejection)
+    == from_zero.fits.map(each_fit => each_fit.rejection)
+  expect shifted.choice?.mechanism == from_zero.choice?.mechanism
+  expect shifted.choice?.support == from_zero.choice?.support
+}
+
 // The laws' curves differ here by about 1e-9 of the readings.
 test "exact readings tell the laws apart, even if there's hardly any fouling" {
   law = each(Mechanism.all)
