@@ -20,5 +20,5 @@
 - A law is rejected if its closest curve is a rising one, even when a falling curve comes nearly as close. So a last reading that's far too high, as in a backwash, can leave a run with no choice. If the rise is too steep for a float, the rejected fit has an initial flux of zero and an infinite resistance.
 - A fit with several faults is rejected for the first of these: its resistance, its rate constant, not converging, a number out of range.
 - If scores tie, the first law in the order complete, standard, intermediate, cake is chosen, and the support is inconclusive.
-- Residuals under 1e-12 of the largest flux, or of the largest change in volume, count as that much in the score. So a perfect fit has a finite score, and perfect fits tie.
+- Residuals under 1e-12 of the largest flux, or of the largest change in volume, count as that much in the score. So do residuals under 2⁻⁵¹ of the first volume, which are only the rounding of a totalizer's readings, and aren't fitted any further. So a perfect fit has a finite score, and perfect fits tie.
 - A law whose best curve is only a limit is rejected as not converged, and keeps the last curve that was tried, or the limit if that's closer. A decline of 1e100 times the initial flux per run counts as the limit, and so does any faster one: the residuals and the score are those of the closest such curve, and the parameters mean nothing. That happens to cake filtration when the volume levels off faster than any cake allows, and to every law when nothing flows or the flow has stopped by the second point.

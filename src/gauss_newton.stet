@@ -47,6 +47,8 @@ pub data Problem {
   law: Mechanism,
   quantity: Quantity,
   samples: [Sample],
+  // How far a reading may be off just from having been a float.
+  rounding: F64 = 0.0,
   direction: Direction = :forward,
 }
 
@@ -278,12 +280,13 @@ fn Problem.linearize(self, parameters: Parameters<F64>) -> LeastSquares {
   system
 }
 
-// Compares two sums of squared residuals. A loss is a negligible gain too.
+// Compares two sums of squared residuals. A loss is a negligible gain too, and so is any gain on
+// residuals that are only the readings' rounding.
 fn Problem.is_negligible_gain(self, squares_before: F64, squares_after: F64) -> Bool {
   count = F64(@samples.size)
   before = (squares_before / count).sqrt()
   after = (squares_after / count).sqrt()
-  before - after <= relative_tolerance * before + absolute_tolerance
+  before <= @rounding or before - after <= relative_tolerance * before + absolute_tolerance
 }
 
 // Halves the step until it gains a quarter of what the linear problem promises. If any gain would
@@ -315,7 +318,8 @@ fn Problem.take_step(
 }
 
 // Says that a minimum is a curve of the law, with its own Jacobian. If it's called converged, the
-// samples determine its parameters, and one more step would gain next to nothing.
+// samples determine its parameters, and one more step would gain next to nothing, or
+// only fit the readings' rounding.
 spec fn Problem.is_truly_reported(self, minimum: Minimum) -> Bool {
   its_problem = Problem { ..self, direction: minimum.direction }
   count = F64(@samples.size)
@@ -325,6 +329,7 @@ spec fn Problem.is_truly_reported(self, minimum: Minimum) -> Bool {
     and minimum.residuals.size == @samples.size
     and identical(minimum.linearized, its_problem.linearize(minimum.parameters))
     and if minimum.has_converged {
-      minimum.linearized.solution() is not none and now - after_step <= 1e-11 * now + 1e-14
+      minimum.linearized.solution() is not none
+        and (now - after_step <= 1e-11 * now + 1e-14 or now <= @rounding)
     }
 }

@@ -42,12 +42,12 @@ pub fn solve(run: Run, law: Mechanism) -> Solution {
 
   scale = Scale.of(run)
   samples = scale.samples(run)
-  minimum = Problem { law, quantity: run.quantity, samples }.minimize()
+  minimum = Problem { law, quantity: run.quantity, samples, rounding: scale.rounding() }.minimize()
 
   count = F64(samples.size)
   degrees_of_freedom = samples.size - run.quantity.parameter_count
   squares = minimum.squares()
-  scatter = max((squares / count).sqrt(), smallest_scatter)
+  scatter = max((squares / count).sqrt(), max(smallest_scatter, scale.rounding()))
   errors = Errors {
     linearized: minimum.linearized,
     of_reading: (squares / F64(degrees_of_freedom)).sqrt(),
@@ -98,6 +98,10 @@ fn Scale.of(run: Run) -> Scale {
     reading: if largest == 0.0 { 1.0 } else { largest },
   }
 }
+
+// Taking away a totalizer's zero doesn't bring back the digits that it cost each reading. This
+// allows for a reading that was rounded a few times, as when its unit was converted.
+fn Scale.rounding(self) -> F64 { 2.0 * F64.epsilon() * (@zero / @reading).abs() }
 
 fn Scale.samples(self, run: Run) -> List<Sample> {
   require run.points.size > 0

@@ -49,6 +49,12 @@ test "a perfect fit scores as if its residuals were 1e-12 of the largest flux or
   expect solve(run, law).score.is_near(5.0 * (1e-12 * largest).powi(2).ln() + penalty, 1e-9)
 }
 
+test "on an old totalizer, a perfect fit scores as if its residuals were 2⁻⁵¹ of the first volume" {
+  run = bench.run_of(:volume, List.filled_by(5, i => 1e6 + F64(i)))
+  expected = 5.0 * (1e6 * (-51.0).exp2()).powi(2).ln() + 6.0
+  expect solve(run, each(Mechanism.all)).score.is_near(expected, 1e-9)
+}
+
 test "residuals that are just over 1e-12 of the largest flux count in full" {
   law = each(Mechanism.all)
   var run = bench.curve(law, 2.0).run(:flux)
