@@ -38,13 +38,27 @@ test "any law reaches a minimum on a noisy curve of any other" (
   quantity: Quantity,
   seed: Int,
 ) {
+  expect_minimum(source, law, quantity, seed)
+}
+
+test "a cake reaches its limit instead, if noise makes plugged pores level off fast enough" {
+  expect_minimum(:complete_blocking, :cake_filtration, :volume, 262_400)
+}
+
+fn expect_minimum(source: Mechanism, law: Mechanism, quantity: Quantity, seed: Int) {
   var rng = random.new(seed)
   truth = Parameters { flux: 1.0, decline: 3.0 * rng.float(), volume: 0.0 }
   var samples = samples_of(source, quantity, truth)
   for edit sample in samples { sample.reading += 0.003 * rng.normal() }
   problem = Problem { law, quantity, samples }
   minimum = problem.minimize()
-  expect minimum.has_converged
+  if not minimum.has_converged {
+    expect (source, law, quantity) == (:complete_blocking, :cake_filtration, :volume)
+    limit = problem.best_with_decline(1e100) else panic("a square root isn't a constant")
+    expect minimum.squares().is_near(limit.squares, 1e-10 * limit.squares)
+    expect problem.survey().all(trial => trial.squares > limit.squares)
+    return
+  }
 
   // The search stops when a step would gain under 2e-11 of the squares, so a little may be left.
   least = squares(problem, minimum.parameters) * (1.0 - 1e-10)
