@@ -318,8 +318,8 @@ fn Problem.take_step(
 }
 
 // Says that a minimum is a curve of the law, with its own Jacobian. If it's called converged, the
-// samples determine its parameters, and one more step would gain next to nothing, or
-// only fit the readings' rounding.
+// residuals are that curve's, the samples determine its parameters, and one more step would gain
+// next to nothing or only fit the readings' rounding.
 spec fn Problem.is_truly_reported(self, minimum: Minimum) -> Bool {
   its_problem = Problem { ..self, direction: minimum.direction }
   count = F64(@samples.size)
@@ -329,7 +329,8 @@ spec fn Problem.is_truly_reported(self, minimum: Minimum) -> Bool {
     and minimum.residuals.size == @samples.size
     and identical(minimum.linearized, its_problem.linearize(minimum.parameters))
     and if minimum.has_converged {
-      minimum.linearized.solution() is not none
+      identical(minimum.residuals, its_problem.residuals(minimum.parameters))
+        and minimum.linearized.solution() is not none
         and (now - after_step <= 1e-11 * now + 1e-14 or now <= @rounding)
     }
 }
