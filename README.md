@@ -67,8 +67,8 @@ For every run, in `analyze` and `analyze_all`:
 - The call ends, no index or integer goes out of range, and it can only panic at the one check named below.
 
 Those proofs take a solution's numbers as they come. Of the search that finds them, which works in scaled units, it's proved that:
-- It never returns a rising curve that reaches its formula's pole during the run.
-- It only says that it converged if the linear problem at the curve that it returns has a solution, and promises next to no gain. Setting up and solving that problem is only tested.
+- It never returns a curve that reaches its formula's pole during the run. It reads a steep rise backward, from the run's end, and this is proved for the curve as it's read.
+- It only says that it converged if the residuals are those of the curve that it returns, and the linear problem there has a solution. That solution must promise next to no gain, unless the residuals are already within the readings' rounding. Working out the residuals, the rounding and that problem is only tested.
 
 ## What's checked on every call
 
@@ -78,9 +78,10 @@ The search must have a place to start, and panics if it has none. No run is know
 
 The numbers themselves, including the steps that turn the search's result into SI units at the run's first point, and so that a good run's fits are accepted. All of the test data is synthetic. The tests cover:
 - The laws, against Hermia's differential equation.
-- That an accepted fit is its law's closest curve, against known curves and a plain search of falling and rising ones, with uneven timestamps and poor readings too.
+- That a fit, accepted or not, is its law's closest curve, against known curves and a plain search of falling and rising ones, with uneven timestamps and poor readings too. The support relies on this.
+- That where a totalizer starts doesn't change the verdict.
 - That a law whose best curve is only a limit is rejected.
 - The residuals and the score, against the reported curve, and the floor under a perfect fit's score.
 - The standard errors, against the scatter of repeated runs and another program.
 
-Time and memory grow about in step with the points. A run of 100,000 takes about a second, or a few if a law doesn't converge. One whose fouling barely stands out from its noise takes about twice as long as a clear one.
+Time and memory grow about in step with the points. A run of 100,000 takes about a second, or a few if a law doesn't converge. One whose fouling barely stands out from its noise takes about twice as long as a clear one. One that's nothing but noise can take ten seconds, and now and then several times that.
