@@ -77,6 +77,13 @@ pub fn run_of(quantity: Quantity, readings: [F64]) -> Run {
 
 pub fn is_close(a: F64, b: F64, fraction: F64) -> Bool { (a - b).abs() <= fraction * b.abs() }
 
+// This is README.md's formula, for a fit that isn't perfect.
+pub fn drift(residuals: [F64]) -> F64 {
+  var products = 0.0
+  for at in 1..residuals.size { products += residuals[at - 1] * residuals[at] }
+  max(products / residuals.sum(residual => residual * residual), 0.0)
+}
+
 // Returns the least sum of squares of any curve on a fine grid of those that fall or rise, over a
 // run that starts at 0.
 pub fn least_squares_by_search(run: Run, law: Mechanism) -> F64 {

@@ -12,8 +12,15 @@ pub type Support = inconclusive | weak | moderate | strong
 // a choice isn't well supported just because a curve that fits as well was ruled out.
 pub data Rival { mechanism: Mechanism, lead: F64 }
 
-// There's a rival unless no other law has a finite score.
-pub data Choice { mechanism: Mechanism, score: F64, rival: Rival?, support: Support }
+pub data Choice {
+  mechanism: Mechanism,
+  score: F64,
+  // There's a rival unless no other law has a finite score.
+  rival: Rival?,
+  // How much each of the chosen fit's residuals repeats the one before it, from 0 to nearly 1.
+  drift: F64,
+  support: Support,
+}
 
 // Returns the accepted fit with the lowest score, or the first of them if there's a tie.
 pub fn choose(fits: [Fit]) -> Choice? {
@@ -34,8 +41,9 @@ pub fn choose(fits: [Fit]) -> Choice? {
   best = try lowest_scoring(fits, fit => fit.is_accepted())
   mechanism = best.mechanism
   score = best.solution.score
+  drift = best.solution.drift
   other = lowest_scoring(fits, fit => fit.mechanism != mechanism)
-    else return Choice { mechanism, score, rival: none, support: :inconclusive }
+    else return Choice { mechanism, score, rival: none, drift, support: :inconclusive }
 
   rival = Rival { mechanism: other.mechanism, lead: other.solution.score - score }
   prove every fit in fits {
@@ -50,7 +58,7 @@ pub fn choose(fits: [Fit]) -> Choice? {
 
   is_ahead = score < other.solution.score
   support = if is_ahead { support_for(rival.lead, best.solution) } else { Support.inconclusive }
-  Choice { mechanism, score, rival, support }
+  Choice { mechanism, score, rival, drift, support }
 }
 
 data Candidate { at: Size, mechanism: Mechanism, solution: read Solution }

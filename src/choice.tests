@@ -11,6 +11,7 @@ fn scoring(mechanism: Mechanism, score: F64, rejection: Rejection? = none) -> Fi
     initial_volume: none,
     residuals: [0.0, 0.0, 0.0, 0.0],
     score,
+    drift: 0.0,
     degrees_of_freedom: 2,
     has_converged: true,
   }
@@ -30,6 +31,7 @@ test "the lowest score is chosen, and the next lowest is its rival" {
     mechanism: :intermediate_blocking,
     score: -40.0,
     rival: Rival { mechanism: :standard_blocking, lead: 30.0 },
+    drift: 0.0,
     support: :strong,
   }
 }
@@ -50,6 +52,7 @@ test "a rejected fit isn't chosen, but its better score makes the choice inconcl
     mechanism: :standard_blocking,
     score: 0.0,
     rival: Rival { mechanism: :complete_blocking, lead: -99.0 },
+    drift: 0.0,
     support: :inconclusive,
   }
 }
@@ -61,8 +64,22 @@ test "there's no choice if no fit is accepted" {
 
 test "a score that isn't a number is no rival" {
   fits = [scoring(:complete_blocking, F64.nan(), :out_of_range), scoring(:cake_filtration, 1.0)]
-  expect choose(fits)
-    == Choice { mechanism: :cake_filtration, score: 1.0, rival: none, support: :inconclusive }
+  expect choose(fits) == Choice {
+    mechanism: :cake_filtration,
+    score: 1.0,
+    rival: none,
+    drift: 0.0,
+    support: :inconclusive,
+  }
+}
+
+fn drifting(fit: Fit, drift: F64) -> Fit {
+  Fit { ..fit, solution: fit.solution.map(found => Solution { ..found, drift }) }
+}
+
+test "a choice reports the drift of its own fit, with a rival or without" {
+  other = drifting(scoring(:complete_blocking, each(50.0, F64.nan()), :not_converged), 0.75)
+  expect choose([other, drifting(scoring(:cake_filtration, 1.0), 0.25)])?.drift == 0.25
 }
 
 fn support_with_half_the_points_spare(lead: F64) -> Support? {

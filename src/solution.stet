@@ -1,5 +1,6 @@
 // A law's best curve for a run, in the run's own units.
 
+import math
 import ./gauss_newton { Problem, Sample, Sloped }
 import ./laws { Mechanism }
 import ./least_squares { LeastSquares }
@@ -26,6 +27,8 @@ pub data Solution {
   residuals: List<F64>,
   // Akaike's criterion, n ln(RSS / n) + 2p. Lower is better, among fits of the same run.
   score: F64,
+  // How much each residual repeats the one before it, from 0 for fresh errors to nearly 1.
+  drift: F64,
   // The number of points less the number of parameters.
   degrees_of_freedom: Size,
   has_converged: Bool,
@@ -47,7 +50,8 @@ pub fn solve(run: Run, law: Mechanism) -> Solution {
   count = F64(samples.size)
   degrees_of_freedom = samples.size - run.quantity.parameter_count
   squares = minimum.squares()
-  scatter = max((squares / count).sqrt(), max(smallest_scatter, scale.rounding()))
+  scatter = (squares / count).sqrt()
+  floor = max(smallest_scatter, scale.rounding())
   errors = Errors {
     linearized: minimum.linearized,
     of_reading: (squares / F64(degrees_of_freedom)).sqrt(),
@@ -74,11 +78,21 @@ pub fn solve(run: Run, law: Mechanism) -> Solution {
       :volume => errors.estimate(fitted.volume + scale.zero / scale.reading, scale.reading)
     },
     residuals: minimum.residuals.map(residual => residual * scale.reading),
-    score: 2.0 * count * (scatter.ln() + scale.reading.ln())
+    score: 2.0 * count * (max(scatter, floor).ln() + scale.reading.ln())
       + 2.0 * F64(run.quantity.parameter_count),
+    drift: if scatter <= floor { 0.0 } else { drift_of(minimum.residuals) },
     degrees_of_freedom,
     has_converged: minimum.has_converged,
   }
+}
+
+// Give this the scaled residuals. In the readings' own unit, a float may not hold their squares.
+fn drift_of(residuals: [F64]) -> F64 {
+  require residuals.size > 0
+
+  neighbors = math.dot(residuals[..residuals.size - 1], residuals[1..])
+  correlation = neighbors / math.dot(residuals, residuals)
+  if correlation > 0.0 { correlation } else { 0.0 }
 }
 
 fn Scale.of(run: Run) -> Scale {

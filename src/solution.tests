@@ -179,3 +179,49 @@ test "the lower of two minima is found, though its dip is narrow" {
   found = curve_of(:complete_blocking, solve(run, :complete_blocking))
   expect found.squares(run) <= bench.least_squares_by_search(run, :complete_blocking)
 }
+
+test "the drift is the neighbors' products over all the squares, or 0 if that's negative" {
+  expect drift_of([1.0, 1.0, -1.0, -1.0]) == 0.25
+  expect drift_of([2.0, 2.0, 2.0, 2.0]) == 0.75
+  expect drift_of([1.0, 0.0, 0.0, 1.0]) == 0.0
+  expect drift_of([1.0, -1.0, 1.0, -1.0]) == 0.0
+}
+
+test "the drift is that of the reported curve's residuals, whatever the time between them" (
+  source: Mechanism,
+  law: Mechanism,
+  quantity: Quantity,
+  seed: Int,
+) {
+  var run = bench.with_noise(bench.curve(source, 2.0).run(quantity), 0.005, seed)
+  run.points.remove_range(10, 30)
+  found = solve(run, law)
+  expect found.drift.is_near(bench.drift(curve_of(law, found).residuals(run)), 1e-9)
+}
+
+test "the drift is the same in any unit, even if a float can't hold the residuals' squares" {
+  law = each(Mechanism.all)
+  var run = bench.curve(law, 2.0).run(each(Quantity.all))
+  for at, edit point in run.points { point.reading *= 1.0 + 0.01 * (0.5 * F64(at)).cos() }
+  plain = solve(run, law).drift
+  unit = each(1e-290, 1e-160, 1e-20, 1e20, 1e160, 1e300)
+  for edit point in run.points { point.reading *= unit }
+  expect plain > 0.5 and solve(run, law).drift.is_near(plain, 1e-6)
+}
+
+// The wave's root mean square is about 0.7 of its height. So at 1.2 times the floor, its crests are
+// over the floor while the fit is still perfect.
+test "a wave in the residuals is only drift if it's over the score's floor" {
+  law = each(Mechanism.all)
+  truth = bench.curve(law, 2.0)
+  (exact, floor) = each(
+    (truth.run(:flux), 1e-12 * 2e-4),
+    (truth.run(:volume), 1e-12 * truth.reading(:volume, 3600.0)),
+    (Curve { ..truth, initial_volume: 1e4 }.run(:volume), 1e4 * (-51.0).exp2()),
+  )
+  (height, is_perfect) = each((0.0, true), (1.2, true), (1.7, false))
+  var run = copy exact
+  for at, edit point in run.points { point.reading += height * floor * (0.5 * F64(at)).cos() }
+  drift = solve(run, law).drift
+  expect if is_perfect { drift == 0.0 } else { drift > 0.7 }
+}
