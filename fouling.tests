@@ -1,3 +1,4 @@
+import math
 import random
 import ./src/bench
 
@@ -123,6 +124,100 @@ test "luck seldom gives a wrong law strong support, even in a short run" {
   }
 
   expect misled <= 4
+}
+
+const river_milliliters = [0.0, 66.6, 117.8, 160.7, 198.9, 233.1, 264.8, 293.9, 321.5]
+
+// Returns the choice for a run on README.md's test cell.
+fn choice_for(quantity: Quantity, seconds_apart: Int, readings: [F64]) -> Choice {
+  points = List.filled_by(readings.size, i => Point {
+    time_ms: i * seconds_apart * 1000,
+    reading: readings[i],
+  })
+
+  measured = Run { quantity, points, area_m2: 13.4e-4, pressure_pa: 100_000.0 }
+  analyze(measured).choice else panic("no law was accepted")
+}
+
+fn lead_of(chosen: Choice) -> F64 { chosen.rival?.lead else panic("the choice has no rival") }
+
+test "README.md's example has no drift, and strong support" {
+  chosen = choice_for(:volume, 300, river_milliliters.map(volume => volume * 1e-6))
+  expect chosen.mechanism == :cake_filtration and lead_of(chosen).is_near(48.41, 0.005)
+  expect chosen.drift == 0.0 and chosen.support == :strong
+}
+
+// The law that made these is complete blocking.
+test "volumes that were summed from a noisy meter give the wrong law only weak support" {
+  milliliters = [
+    0.0, 40.0, 78.7, 119.5, 157.2, 193.9, 230.1, 264.8, 298.7, 332.9, 365.6, 398.6, 430.2, 460.2,
+    489.9, 519.3, 547.4, 576.2, 604.2, 632.3, 658.9, 685.3, 711.7, 737.6, 762.0,
+  ]
+
+  chosen = choice_for(:volume, 150, milliliters.map(volume => volume * 1e-6))
+  expect chosen.mechanism == :intermediate_blocking and lead_of(chosen).is_near(12.07, 0.005)
+  expect chosen.drift.is_near(0.339, 0.0005) and chosen.support == :weak
+}
+
+// Returns the choice for an hour of fluxes that swing once about a curve, as with the temperature.
+fn choice_with_swing(swing: F64, fraction_left: fn(F64) -> F64) -> Choice {
+  fluxes = List.filled_by(601, i => {
+    t = 6.0 * F64(i)
+    2e-4 * fraction_left(t) * (1.0 + swing * (math.tau * t / 3600.0).cos())
+  })
+
+  choice_for(:flux, 6, fluxes)
+}
+
+test "a slow swing on slight fouling is inconclusive, though a wrong law leads by far" {
+  chosen = choice_with_swing(0.005, t => (-5e-5 * t).exp())
+  expect chosen.mechanism == :cake_filtration and lead_of(chosen).is_near(648.5, 0.05)
+  expect chosen.drift.is_near(0.9991, 0.00005) and chosen.support == :inconclusive
+}
+
+test "a thick cake keeps strong support through a small swing, and loses a grade to a larger one" {
+  (swing, drift, graded, support) =
+    each((0.005, 0.9935, 12.36, Support.strong), (0.02, 0.9934, 7.34, Support.moderate))
+  chosen = choice_with_swing(swing, t => 1.0 / (1.0 + t / 300.0).sqrt())
+  expect chosen.mechanism == :cake_filtration and chosen.support == support
+  expect chosen.drift.is_near(drift, 0.00005)
+  evidence = lead_of(chosen) * 599.0 / 601.0 * (1.0 - chosen.drift) / (1.0 + chosen.drift)
+  expect evidence.is_near(graded, 0.005)
+}
+
+data StrongChoices { right: Int = 0, wrong: Int = 0 }
+
+// Analyzes 400 runs, from the four laws alike, in which the flux falls to a fraction of its start.
+fn strong_choices(fraction_left: F64, measure: fn(bench.Curve, Int) -> Run) -> StrongChoices {
+  var strong = StrongChoices {}
+  for seed in 0..400 {
+    law = Mechanism.all[seed % 4]
+    chosen = analyze(measure(bench.curve_falling_to(law, fraction_left), seed)).choice else continue
+    if chosen.support != :strong { continue }
+    if chosen.mechanism == law { strong.right += 1 } else { strong.wrong += 1 }
+  }
+
+  strong
+}
+
+fn summed_volumes(truth: bench.Curve, seed: Int) -> Run {
+  bench.with_summed_noise(truth.run(:volume, 601), 0.02, seed)
+}
+
+test "errors that add up seldom give a wrong law strong support, when the fouling is mild" {
+  set_time_limit(120s)
+  expect strong_choices(5.0 / 6.0, summed_volumes).wrong < 20
+}
+
+test "errors that add up still leave the right law strong support, when the fouling is heavy" {
+  set_time_limit(120s)
+  expect strong_choices(0.3, summed_volumes).right > 380
+}
+
+test "independent errors leave the right law strong support" {
+  set_time_limit(120s)
+  strong = strong_choices(0.5, (truth, seed) => bench.with_noise(truth.run(:flux, 301), 0.01, seed))
+  expect strong.right > 380
 }
 
 test "each of several runs gets its own outcome, even if one is refused" {

@@ -25,6 +25,18 @@ pub fn curve(law: Mechanism, severity: F64) -> Curve {
   Curve { law, resistance: pressure_pa / (viscosity_pa_s * flux), rate_constant }
 }
 
+// Returns a curve whose flux falls to a fraction of its start in an hour.
+pub fn curve_falling_to(law: Mechanism, fraction: F64) -> Curve {
+  severity = match law {
+    :complete_blocking => -fraction.ln()
+    :standard_blocking => 2.0 * (1.0 / fraction.sqrt() - 1.0)
+    :intermediate_blocking => 1.0 / fraction - 1.0
+    :cake_filtration => (1.0 / fraction.powi(2) - 1.0) / 2.0
+  }
+
+  curve(law, severity)
+}
+
 pub fn Curve.reading(self, quantity: Quantity, t: F64) -> F64 {
   j = pressure_pa / (viscosity_pa_s * @resistance)
   k = @rate_constant
@@ -66,6 +78,17 @@ pub fn with_noise(take run: Run, fraction: F64, seed: Int) -> Run {
   var noisy = take run, rng = random.new(seed), largest = 0.0
   for point in noisy.points { largest = max(largest, point.reading.abs()) }
   for edit point in noisy.points { point.reading += fraction * largest * rng.normal() }
+  noisy
+}
+
+// Sums a run's volumes again from a flow meter, whose error is normal and a fraction of each step.
+pub fn with_summed_noise(run: Run, fraction: F64, seed: Int) -> Run {
+  var noisy = copy run, rng = random.new(seed)
+  for at in 1..run.points.size {
+    step = run.points[at].reading - run.points[at - 1].reading
+    noisy.points[at].reading = noisy.points[at - 1].reading + step * (1.0 + fraction * rng.normal())
+  }
+
   noisy
 }
 

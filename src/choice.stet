@@ -29,7 +29,9 @@ pub fn choose(fits: [Fit]) -> Choice? {
   }
 
   proved require every fit in fits {
-    if fit.solution is some(found) { 0 < found.degrees_of_freedom <= found.residuals.size }
+    if fit.solution is some(found) {
+      0 < found.degrees_of_freedom <= found.residuals.size and found.drift >= 0.0
+    }
   }
 
   claim is_lowest_accepted(result, fits)
@@ -96,15 +98,18 @@ fn lowest_scoring(fits: [Fit], competes: pure fn(Fit) -> Bool) -> Candidate? {
 
 // The thresholds are Kass and Raftery's, which are meant for long runs. In a short one, a wrong
 // law often passes close to every point by luck. So the lead only counts for the points that
-// weren't used up by the parameters.
+// weren't used up by the parameters. Nor is a point fresh evidence if it repeats the error of the
+// one before it, so the lead is discounted for the drift too.
 fn support_for(lead: F64, chosen: Solution) -> Support {
   proved require 0 < chosen.degrees_of_freedom <= chosen.residuals.size
+  proved require chosen.drift >= 0.0
 
   claim result == :inconclusive or lead >= least_lead(result)
 
   spare = F64(chosen.degrees_of_freedom) / F64(chosen.residuals.size)
   prove 0.0 <= spare <= 1.0
-  evidence = lead * spare
+  fresh = (1.0 - chosen.drift) / (1.0 + chosen.drift)
+  evidence = lead * spare * fresh
   if evidence >= 10.0 { return :strong }
   if evidence >= 6.0 { return :moderate }
   if evidence >= 2.0 { return :weak }
@@ -164,7 +169,8 @@ pub spec fn is_graded_by_lead(chosen: Choice, fits: [Fit]) -> Bool {
       and fit.solution is some(found)
       and is_grade_of(
         chosen.support,
-        rival.lead * (F64(found.degrees_of_freedom) / F64(found.residuals.size)),
+        rival.lead * (F64(found.degrees_of_freedom) / F64(found.residuals.size))
+          * ((1.0 - chosen.drift) / (1.0 + chosen.drift)),
       )
   }
 }

@@ -94,3 +94,19 @@ test support_with_half_the_points_spare {
   19.9 => :moderate
   20.0 => :strong
 }
+
+// A drift of 0.6 leaves a quarter of the evidence. The rival's own drift doesn't count.
+fn support_with_drift_too(lead: F64) -> Support? {
+  rival = drifting(scoring(:complete_blocking, lead, :not_converged), 0.9)
+  choose([rival, drifting(scoring(:cake_filtration, 0.0), 0.6)])?.support
+}
+
+test support_with_drift_too {
+  -99.0 => :inconclusive
+  15.9  => :inconclusive
+  16.0  => :weak
+  47.9  => :weak
+  48.0  => :moderate
+  79.9  => :moderate
+  80.0  => :strong
+}

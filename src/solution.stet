@@ -144,9 +144,10 @@ fn Errors.estimate(self, scaled: Sloped, unit: F64) -> Estimate {
   Estimate { value: if has_vanished { F64.nan() } else { value }, standard_error: error }
 }
 
-// Says that a solution accounts for every point, and for the parameters that its run has.
+// Says that a solution accounts for every point, and for the parameters that its run has, and that
+// its drift isn't negative.
 pub spec fn Solution.has_shape_of(self, run: Run) -> Bool {
-  @residuals.size == run.points.size and match run.quantity {
+  @residuals.size == run.points.size and @drift >= 0.0 and match run.quantity {
     :flux => @degrees_of_freedom == run.points.size - 2 and @initial_volume is none
     :volume => @degrees_of_freedom == run.points.size - 3 and @initial_volume is not none
   }
