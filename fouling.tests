@@ -144,7 +144,27 @@ fn lead_of(chosen: Choice) -> F64 { chosen.rival?.lead else panic("the choice ha
 test "README.md's example has no drift, and strong support" {
   chosen = choice_for(:volume, 300, river_milliliters.map(volume => volume * 1e-6))
   expect chosen.mechanism == :cake_filtration and lead_of(chosen).is_near(48.41, 0.005)
-  expect chosen.drift == 0.0 and chosen.support == :strong
+  expect chosen.drift == 0.0 and not chosen.missed_start and chosen.support == :strong
+}
+
+test "a first volume of 0 on an old totalizer misses the start, and is inconclusive" {
+  var volumes = river_milliliters.map(volume => (volume + 10_000.0) * 1e-6)
+  volumes[0] = 0.0
+  chosen = choice_for(:volume, 300, volumes)
+  expect chosen.mechanism == :intermediate_blocking and lead_of(chosen).is_near(16.05, 0.005)
+  expect chosen.drift.is_near(0.319, 0.0005)
+  expect chosen.missed_start and chosen.support == :inconclusive
+}
+
+test "exact blocking is inconclusive if it's nine tenths over in the first minute, but no cake is" {
+  (law, growth, power, missed_start, support) = each(
+    (Mechanism.intermediate_blocking, 8.0, 1.0, false, Support.strong),
+    (Mechanism.intermediate_blocking, 10.0, 1.0, true, Support.inconclusive),
+    (Mechanism.cake_filtration, 399.0, 0.5, false, Support.strong),
+  )
+  chosen = choice_for(:flux, 60, List.filled_by(31, i => 2e-4 / (1.0 + growth * F64(i)).pow(power)))
+  expect chosen.mechanism == law and chosen.drift == 0.0
+  expect chosen.missed_start == missed_start and chosen.support == support
 }
 
 // The law that made these is complete blocking.
@@ -157,6 +177,7 @@ test "volumes that were summed from a noisy meter give the wrong law only weak s
   chosen = choice_for(:volume, 150, milliliters.map(volume => volume * 1e-6))
   expect chosen.mechanism == :intermediate_blocking and lead_of(chosen).is_near(12.07, 0.005)
   expect chosen.drift.is_near(0.339, 0.0005) and chosen.support == :weak
+  expect not chosen.missed_start
 }
 
 // Returns the choice for an hour of fluxes that swing once about a curve, as with the temperature.
@@ -173,6 +194,7 @@ test "a slow swing on slight fouling is inconclusive, though a wrong law leads b
   chosen = choice_with_swing(0.005, t => (-5e-5 * t).exp())
   expect chosen.mechanism == :cake_filtration and lead_of(chosen).is_near(648.5, 0.05)
   expect chosen.drift.is_near(0.9991, 0.00005) and chosen.support == :inconclusive
+  expect not chosen.missed_start
 }
 
 test "a thick cake keeps strong support through a small swing, and loses a grade to a larger one" {
@@ -180,7 +202,7 @@ test "a thick cake keeps strong support through a small swing, and loses a grade
     each((0.005, 0.9935, 12.36, Support.strong), (0.02, 0.9934, 7.34, Support.moderate))
   chosen = choice_with_swing(swing, t => 1.0 / (1.0 + t / 300.0).sqrt())
   expect chosen.mechanism == :cake_filtration and chosen.support == support
-  expect chosen.drift.is_near(drift, 0.00005)
+  expect chosen.drift.is_near(drift, 0.00005) and not chosen.missed_start
   evidence = lead_of(chosen) * 599.0 / 601.0 * (1.0 - chosen.drift) / (1.0 + chosen.drift)
   expect evidence.is_near(graded, 0.005)
 }
@@ -193,6 +215,7 @@ fn strong_choices(fraction_left: F64, measure: fn(bench.Curve, Int) -> Run) -> S
   for seed in 0..400 {
     law = Mechanism.all[seed % 4]
     chosen = analyze(measure(bench.curve_falling_to(law, fraction_left), seed)).choice else continue
+    expect not chosen.missed_start
     if chosen.support != :strong { continue }
     if chosen.mechanism == law { strong.right += 1 } else { strong.wrong += 1 }
   }
@@ -333,6 +356,43 @@ test "a rising curve isn't lost when the search for it overflows" {
   ].map(((time_ms, reading)) => Point { time_ms, reading })
 
   expect analyze(Run { ..bench.run_of(:volume, []), points }).choice is none
+}
+
+// This works out README.md's rules again, in SI units, from nothing but the reported curve.
+test "a choice's drift, missed start and support follow from its fit, on rough runs too" (
+  source: Mechanism,
+  quantity: Quantity,
+  spare: Spare,
+  has_wild_start: Bool,
+  seed: Int,
+) {
+  var rng = random.new(seed)
+  truth = bench.curve(source, (10.0).pow(4.0 * rng.float() - 1.0))
+  count = quantity.parameter_count + spare
+  var measured = bench.with_summed_noise(truth.run(quantity, count), 0.02, seed)
+  if has_wild_start {
+    measured.points[0].reading += 3.0 * measured.points[1].reading * rng.normal()
+  }
+
+  analysis = analyze(measured)
+  chosen = analysis.choice else return
+  law = chosen.mechanism
+  found = analysis.fits[Int(law)].solution else panic("a chosen fit has a solution")
+  fitted = bench.Curve {
+    law,
+    resistance: found.resistance.value,
+    rate_constant: found.rate_constant.value,
+  }
+
+  second_flux = fitted.reading(:flux, F64(measured.points[1].time_ms) / 1000.0)
+  expect chosen.missed_start
+    == (law != :cake_filtration and second_flux < found.initial_flux.value / 10.0)
+
+  drift = bench.drift(measured, found.residuals)
+  expect chosen.drift.is_near(drift, 1e-9)
+  evidence = lead_of(chosen) * F64(spare) / F64(count) * (1.0 - drift) / (1.0 + drift)
+  grade = if chosen.missed_start { 0 } else { [2.0, 6.0, 10.0].count(least => evidence >= least) }
+  expect chosen.support == Support.all[grade]
 }
 
 fn expect_no_closer_curve(measured: Run) {

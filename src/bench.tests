@@ -100,11 +100,17 @@ pub fn run_of(quantity: Quantity, readings: [F64]) -> Run {
 
 pub fn is_close(a: F64, b: F64, fraction: F64) -> Bool { (a - b).abs() <= fraction * b.abs() }
 
-// This is README.md's formula, for a fit that isn't perfect.
-pub fn drift(residuals: [F64]) -> F64 {
+// Returns the drift of a fit's residuals, by README.md's formula and the floor in NOTES.md.
+pub fn drift(run: Run, residuals: [F64]) -> F64 {
+  zero = if run.quantity == :volume { run.points[0].reading } else { 0.0 }
+  var floor = (-51.0).exp2() * zero.abs()
+  for point in run.points { floor = max(floor, 1e-12 * (point.reading - zero).abs()) }
+  squares = residuals.sum(residual => residual * residual)
+  if squares <= F64(residuals.size) * floor * floor { return 0.0 }
+
   var products = 0.0
   for at in 1..residuals.size { products += residuals[at - 1] * residuals[at] }
-  max(products / residuals.sum(residual => residual * residual), 0.0)
+  max(products / squares, 0.0)
 }
 
 // Returns the least sum of squares of any curve on a fine grid of those that fall or rise, over a

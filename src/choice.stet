@@ -19,6 +19,9 @@ pub data Choice {
   rival: Rival?,
   // How much each of the chosen fit's residuals repeats the one before it, from 0 to nearly 1.
   drift: F64,
+  // The chosen fit is a blocking law's, and has under a tenth of its initial flux left at the
+  // second point. The support is then inconclusive.
+  missed_start: Bool,
   support: Support,
 }
 
@@ -44,8 +47,15 @@ pub fn choose(fits: [Fit]) -> Choice? {
   mechanism = best.mechanism
   score = best.solution.score
   drift = best.solution.drift
-  other = lowest_scoring(fits, fit => fit.mechanism != mechanism)
-    else return Choice { mechanism, score, rival: none, drift, support: :inconclusive }
+  missed_start = best.solution.missed_start
+  other = lowest_scoring(fits, fit => fit.mechanism != mechanism) else return Choice {
+    mechanism,
+    score,
+    rival: none,
+    drift,
+    missed_start,
+    support: :inconclusive,
+  }
 
   rival = Rival { mechanism: other.mechanism, lead: other.solution.score - score }
   prove every fit in fits {
@@ -60,7 +70,7 @@ pub fn choose(fits: [Fit]) -> Choice? {
 
   is_ahead = score < other.solution.score
   support = if is_ahead { support_for(rival.lead, best.solution) } else { Support.inconclusive }
-  Choice { mechanism, score, rival, drift, support }
+  Choice { mechanism, score, rival, drift, missed_start, support }
 }
 
 data Candidate { at: Size, mechanism: Mechanism, solution: read Solution }
@@ -106,6 +116,7 @@ fn support_for(lead: F64, chosen: Solution) -> Support {
 
   claim result == :inconclusive or lead >= least_lead(result)
 
+  if chosen.missed_start { return :inconclusive }
   spare = F64(chosen.degrees_of_freedom) / F64(chosen.residuals.size)
   prove 0.0 <= spare <= 1.0
   fresh = (1.0 - chosen.drift) / (1.0 + chosen.drift)
@@ -163,6 +174,7 @@ spec fn others_score_at_least(score: F64, chosen: Choice, fits: [Fit]) -> Bool {
 
 // This is README.md's table of grades.
 pub spec fn is_graded_by_lead(chosen: Choice, fits: [Fit]) -> Bool {
+  if chosen.missed_start { return chosen.support == :inconclusive }
   rival = chosen.rival else return true
   any fit in fits {
     fit.mechanism == chosen.mechanism

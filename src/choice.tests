@@ -12,6 +12,7 @@ fn scoring(mechanism: Mechanism, score: F64, rejection: Rejection? = none) -> Fi
     residuals: [0.0, 0.0, 0.0, 0.0],
     score,
     drift: 0.0,
+    missed_start: false,
     degrees_of_freedom: 2,
     has_converged: true,
   }
@@ -32,6 +33,7 @@ test "the lowest score is chosen, and the next lowest is its rival" {
     score: -40.0,
     rival: Rival { mechanism: :standard_blocking, lead: 30.0 },
     drift: 0.0,
+    missed_start: false,
     support: :strong,
   }
 }
@@ -53,6 +55,7 @@ test "a rejected fit isn't chosen, but its better score makes the choice inconcl
     score: 0.0,
     rival: Rival { mechanism: :complete_blocking, lead: -99.0 },
     drift: 0.0,
+    missed_start: false,
     support: :inconclusive,
   }
 }
@@ -69,6 +72,7 @@ test "a score that isn't a number is no rival" {
     score: 1.0,
     rival: none,
     drift: 0.0,
+    missed_start: false,
     support: :inconclusive,
   }
 }
@@ -109,4 +113,22 @@ test support_with_drift_too {
   48.0  => :moderate
   79.9  => :moderate
   80.0  => :strong
+}
+
+fn missing_start(fit: Fit) -> Fit {
+  Fit { ..fit, solution: fit.solution.map(found => Solution { ..found, missed_start: true }) }
+}
+
+test "a fit that missed the start is still chosen, and is inconclusive whatever its lead" {
+  other = scoring(:cake_filtration, each(1e9, F64.nan()), :not_converged)
+  best = scoring(:standard_blocking, 0.0)
+  plain = choose([best, other]) else panic("one fit is accepted")
+  expect choose([missing_start(best), other])
+    == Choice { ..plain, missed_start: true, support: :inconclusive }
+}
+
+test "a rival that missed the start costs the choice nothing" {
+  chosen =
+    choose([missing_start(scoring(:standard_blocking, 99.0)), scoring(:cake_filtration, 0.0)])
+  expect chosen?.missed_start == false and chosen?.support == :strong
 }

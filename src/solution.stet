@@ -29,6 +29,8 @@ pub data Solution {
   score: F64,
   // How much each residual repeats the one before it, from 0 for fresh errors to nearly 1.
   drift: F64,
+  // This is a blocking law that has under a tenth of its initial flux left at the second point.
+  missed_start: Bool,
   // The number of points less the number of parameters.
   degrees_of_freedom: Size,
   has_converged: Bool,
@@ -81,6 +83,7 @@ pub fn solve(run: Run, law: Mechanism) -> Solution {
     score: 2.0 * count * (max(scatter, floor).ln() + scale.reading.ln())
       + 2.0 * F64(run.quantity.parameter_count),
     drift: if scatter <= floor { 0.0 } else { drift_of(minimum.residuals) },
+    missed_start: misses_start(law, fitted.decline.v * samples[1].time),
     degrees_of_freedom,
     has_converged: minimum.has_converged,
   }
@@ -93,6 +96,17 @@ fn drift_of(residuals: [F64]) -> F64 {
   neighbors = math.dot(residuals[..residuals.size - 1], residuals[1..])
   correlation = neighbors / math.dot(residuals, residuals)
   if correlation > 0.0 { correlation } else { 0.0 }
+}
+
+// `fouling` is the curve's at the second point. A blocking law that has done nearly all of its work
+// by then may only be chasing a wild first reading.
+fn misses_start(law: Mechanism, fouling: F64) -> Bool {
+  match law {
+    :complete_blocking | :standard_blocking | :intermediate_blocking =>
+      laws.flux(law, fouling) < 0.1
+    // A thick slurry really does lose its flux that fast.
+    :cake_filtration => false
+  }
 }
 
 fn Scale.of(run: Run) -> Scale {

@@ -196,7 +196,7 @@ test "the drift is that of the reported curve's residuals, whatever the time bet
   var run = bench.with_noise(bench.curve(source, 2.0).run(quantity), 0.005, seed)
   run.points.remove_range(10, 30)
   found = solve(run, law)
-  expect found.drift.is_near(bench.drift(curve_of(law, found).residuals(run)), 1e-9)
+  expect found.drift.is_near(bench.drift(run, curve_of(law, found).residuals(run)), 1e-9)
 }
 
 test "the drift is the same in any unit, even if a float can't hold the residuals' squares" {
@@ -224,4 +224,26 @@ test "a wave in the residuals is only drift if it's over the score's floor" {
   for at, edit point in run.points { point.reading += height * floor * (0.5 * F64(at)).cos() }
   drift = solve(run, law).drift
   expect if is_perfect { drift == 0.0 } else { drift > 0.7 }
+}
+
+test "a blocking law misses the start if it leaves under a tenth of the flux at the second point" {
+  law = each(Mechanism.all)
+  quantity = each(Quantity.all)
+  (fraction_left, is_under_a_tenth) = each((0.101, false), (0.099, true), (0.001, true))
+  truth = bench.curve_falling_to(law, fraction_left)
+
+  // The gaps are uneven, and the clock doesn't start at zero.
+  points = [0, 3600, 3700, 5000, 9000, 90_000].map(seconds => Point {
+    time_ms: 1_800_000_000_000 + seconds * 1000,
+    reading: truth.reading(quantity, F64(seconds)),
+  })
+
+  found = solve(Run { ..truth.run(quantity), points }, law)
+  expect found.missed_start == (is_under_a_tenth and law != :cake_filtration)
+}
+
+// The search reads this curve backward, as one that falls steeply.
+test "a steep rise doesn't miss the start" {
+  run = bench.run_of(:flux, [1e-8, 1e-6, 1e-4])
+  expect not solve(run, each(Mechanism.all)).missed_start
 }
