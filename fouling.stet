@@ -78,13 +78,17 @@ spec fn is_right_for(analysis: Analysis, measured: Run) -> Bool {
     and (every at, each_fit in analysis.fits {
       each_fit.mechanism == Mechanism.all[at]
         and each_fit.is_fairly_judged(measured)
-        and (if each_fit.solution is some(found) { found.has_shape_of(measured) })
+        and (if each_fit.solution is some(found) {
+          found.has_shape_of(measured) and found.has_possible_warnings(each_fit.mechanism)
+        })
     })
     and choice.is_lowest_accepted(analysis.choice, analysis.fits)
     and (if analysis.choice is some(chosen) {
       choice.is_first_of_a_tie(chosen, analysis.fits)
         and choice.has_right_rival(chosen, analysis.fits)
+        and choice.has_warnings_of_its_fit(chosen, analysis.fits)
         and choice.is_graded_by_lead(chosen, analysis.fits)
+        and choice.is_not_raised_by_warnings(chosen, analysis.fits)
         and choice.is_not_overstated(chosen, analysis.fits)
     })
     and never_advises_the_impossible(analysis)

@@ -40,7 +40,9 @@ pub fn choose(fits: [Fit]) -> Choice? {
   claim is_lowest_accepted(result, fits)
   claim if result is some(chosen) { is_first_of_a_tie(chosen, fits) }
   claim if result is some(chosen) { has_right_rival(chosen, fits) }
+  claim if result is some(chosen) { has_warnings_of_its_fit(chosen, fits) }
   claim if result is some(chosen) { is_graded_by_lead(chosen, fits) }
+  claim if result is some(chosen) { is_not_raised_by_warnings(chosen, fits) }
   claim if result is some(chosen) { is_not_overstated(chosen, fits) }
 
   best = try lowest_scoring(fits, fit => fit.is_accepted())
@@ -112,15 +114,18 @@ fn lowest_scoring(fits: [Fit], competes: pure fn(Fit) -> Bool) -> Candidate? {
 // one before it, so the lead is discounted for the drift too.
 fn support_for(lead: F64, chosen: Solution) -> Support {
   proved require 0 < chosen.degrees_of_freedom <= chosen.residuals.size
-  proved require chosen.drift >= 0.0
+  proved require lead >= 0.0 and chosen.drift >= 0.0
 
   claim result == :inconclusive or lead >= least_lead(result)
+  claim result == :inconclusive or lead * spare_fraction(chosen) >= least_lead(result)
 
   if chosen.missed_start { return :inconclusive }
   spare = F64(chosen.degrees_of_freedom) / F64(chosen.residuals.size)
   prove 0.0 <= spare <= 1.0
   fresh = (1.0 - chosen.drift) / (1.0 + chosen.drift)
+  prove not (fresh > 1.0)
   evidence = lead * spare * fresh
+  proof discount_never_adds(lead * spare, fresh)
   if evidence >= 10.0 { return :strong }
   if evidence >= 6.0 { return :moderate }
   if evidence >= 2.0 { return :weak }
@@ -172,19 +177,32 @@ spec fn others_score_at_least(score: F64, chosen: Choice, fits: [Fit]) -> Bool {
   }
 }
 
+pub spec fn has_warnings_of_its_fit(chosen: Choice, fits: [Fit]) -> Bool {
+  any fit in fits {
+    fit.mechanism == chosen.mechanism
+      and fit.solution is some(found)
+      and identical(chosen.drift, found.drift)
+      and chosen.missed_start == found.missed_start
+  }
+}
+
 // This is README.md's table of grades.
 pub spec fn is_graded_by_lead(chosen: Choice, fits: [Fit]) -> Bool {
   if chosen.missed_start { return chosen.support == :inconclusive }
   rival = chosen.rival else return true
+  if rival.lead <= 0.0 { return chosen.support == :inconclusive }
   any fit in fits {
     fit.mechanism == chosen.mechanism
       and fit.solution is some(found)
       and is_grade_of(
         chosen.support,
-        rival.lead * (F64(found.degrees_of_freedom) / F64(found.residuals.size))
-          * ((1.0 - chosen.drift) / (1.0 + chosen.drift)),
+        rival.lead * spare_fraction(found) * ((1.0 - chosen.drift) / (1.0 + chosen.drift)),
       )
   }
+}
+
+spec fn spare_fraction(found: Solution) -> F64 {
+  F64(found.degrees_of_freedom) / F64(found.residuals.size)
 }
 
 spec fn is_grade_of(support: Support, evidence: F64) -> Bool {
@@ -193,6 +211,17 @@ spec fn is_grade_of(support: Support, evidence: F64) -> Bool {
     :weak => 2.0 <= evidence < 6.0
     :moderate => 6.0 <= evidence < 10.0
     :strong => 10.0 <= evidence
+  }
+}
+
+// Whatever its drift, and whether or not it missed the start, a choice never has more support than
+// its lead and its spare points alone would give it.
+pub spec fn is_not_raised_by_warnings(chosen: Choice, fits: [Fit]) -> Bool {
+  chosen.support == :inconclusive or any fit in fits {
+    fit.mechanism == chosen.mechanism
+      and fit.solution is some(found)
+      and chosen.rival is some(rival)
+      and rival.lead * spare_fraction(found) >= least_lead(chosen.support)
   }
 }
 
@@ -228,4 +257,9 @@ proof fn lead_grows_with_score(higher: F64, lower: F64, chosen: F64) {
   claim if chosen.is_finite() and lower.is_finite() and higher.is_finite() and higher >= lower {
     higher - chosen >= lower - chosen
   }
+}
+
+// Rounding can't make a discounted amount larger than it was.
+proof fn discount_never_adds(amount: F64, factor: F64) {
+  claim if not (amount < 0.0) and not (factor > 1.0) { not (amount * factor > amount) }
 }

@@ -33,6 +33,7 @@ pub fn Fit.is_accepted(self) -> Bool { @rejection is none }
 pub fn fit_law(run: Run, mechanism: Mechanism) -> Fit {
   claim result.mechanism == mechanism and result.is_fairly_judged(run)
   claim if result.solution is some(found) { found.has_shape_of(run) }
+  claim if result.solution is some(found) { found.has_possible_warnings(mechanism) }
 
   needed = run.quantity.parameter_count + 1
   if run.points.size < needed {

@@ -43,7 +43,7 @@ data Scale { seconds: F64, zero: F64, reading: F64 }
 pub fn solve(run: Run, law: Mechanism) -> Solution {
   require run.points.size > run.quantity.parameter_count
 
-  claim result.has_shape_of(run)
+  claim result.has_shape_of(run) and result.has_possible_warnings(law)
 
   scale = Scale.of(run)
   samples = scale.samples(run)
@@ -158,11 +158,15 @@ fn Errors.estimate(self, scaled: Sloped, unit: F64) -> Estimate {
   Estimate { value: if has_vanished { F64.nan() } else { value }, standard_error: error }
 }
 
-// Says that a solution accounts for every point, and for the parameters that its run has, and that
-// its drift isn't negative.
+// Says that a solution accounts for every point, and for the parameters that its run has.
 pub spec fn Solution.has_shape_of(self, run: Run) -> Bool {
-  @residuals.size == run.points.size and @drift >= 0.0 and match run.quantity {
+  @residuals.size == run.points.size and match run.quantity {
     :flux => @degrees_of_freedom == run.points.size - 2 and @initial_volume is none
     :volume => @degrees_of_freedom == run.points.size - 3 and @initial_volume is not none
   }
+}
+
+// A negative drift would add to the support, and a cake never misses the start.
+pub spec fn Solution.has_possible_warnings(self, law: Mechanism) -> Bool {
+  @drift >= 0.0 and not (law == :cake_filtration and @missed_start)
 }
