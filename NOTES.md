@@ -1,25 +1,30 @@
 # Notes
 
 ## Open questions
-There are none.
+- What does "neither rate constant negative" mean for a combined law when the filtrate flows backward? A standard or intermediate constant then has the opposite sign, so the words would ask for a backward flow that grows. For now the curve is the mirror image of a forward one, as it is for a single law. That fit is rejected for its negative resistance, and may show a negative rate constant.
 
 ## Rules that must always hold
 1. A run whose timestamps don't strictly increase is refused, and a sound run never is.
 2. A run with fewer points than a law's parameters plus one is rejected for that law, with the reason.
 3. A fit with a negative resistance or rate constant is marked rejected, and is never chosen.
 4. The chosen mechanism has the lowest score of the accepted fits, and there's no choice exactly when none is accepted.
-5. An accepted fit is the least-squares fit of its law, and its residuals, standard errors and score are that curve's.
-6. A choice is never called well supported when another law fits about as well, or better.
+5. An accepted fit is the least-squares fit of its law, and its residuals, standard errors and score are that curve's. For a combined law, that's among the curves with neither rate constant negative.
+6. A choice is never called well supported when another law fits about as well, or better. The one exception is a combined law that contains the choice, and doesn't score lower.
 7. No run, however odd, crashes or hangs the program that passed it in.
 8. No choice has more support than its lead, discounted for its drift, allows, and one that missed the start is always inconclusive.
-9. Drift and a missed start only ever lower the support. They drop no reading, and change no fit, rejection or score, nor the chosen mechanism, its rival or its lead.
+9. Drift and a missed start only ever lower the support. They drop no reading, and change no fit, rejection or score, nor the chosen mechanism, its rival or its lead. The same goes for the mixture support, as does rule 8.
+10. An accepted combined fit has both rate constants above zero, and is closer to the readings than either of its parts alone.
+11. A mixture is never supported while a single law fits about as well, or better.
+12. A run that doesn't ask for combined laws is fitted, judged and graded by the four single laws alone. Asking changes none of their fits.
 
 ## Other rules
-- A rate constant of exactly zero isn't negative, so a steady flux is accepted by every law.
-- A law is rejected if its closest curve is a rising one, even when a falling curve comes nearly as close. So a last reading that's far too high, as in a backwash, can leave a run with no choice. If the rise is too steep for a float, the rejected fit has an initial flux of zero and an infinite resistance.
-- A fit with several faults is rejected for the first of these: its resistance, its rate constant, not converging, a number out of range.
-- If scores tie, the first law in the order complete, standard, intermediate, cake is chosen, and the support is inconclusive.
+- A rate constant of exactly zero isn't negative, so a steady flux is accepted by every single law. A combined fit with such a constant adds nothing.
+- A single law is rejected if its closest curve is a rising one, even when a falling curve comes nearly as close. So a last reading that's far too high, as in a backwash, can leave a run with no choice. If the rise is too steep for a float, the rejected fit has an initial flux of zero and an infinite resistance.
+- A fit with several faults is rejected for the first of these: its resistance, a rate constant, adding nothing, not converging, a number out of range.
+- If scores tie, the first law in the order complete, standard, intermediate, cake, complete-standard, intermediate-standard, complete-cake, intermediate-cake is chosen. The support is inconclusive, unless the tie is only with a combined law that contains the choice.
 - Residuals under 1e-12 of the largest flux, or of the largest change in volume, count as that much in the score. So do residuals under 2⁻⁵¹ of the first volume, which are only the rounding of a totalizer's readings, and aren't fitted any further. So a perfect fit has a finite score, and perfect fits tie.
 - A fit is perfect, and so has no drift, when the root mean square of its residuals is at or under that floor. That's how the score measures them, so a single residual may be over it.
-- A law whose best curve is only a limit is rejected as not converged, and keeps the last curve that was tried, or the limit if that's closer. That happens to cake filtration when the volume levels off faster than any cake allows, and to every law when nothing flows or the flow has stopped by the second point.
+- A combined fit's gain on a part is how much it lowers the root mean square of the residuals. It only counts if it's over that floor, and over 1e-11 of the part's own root mean square, since less is rounding.
+- A combined fit with no plugging has a plugging share of 0, even if there's no fouling at all.
+- A law whose best curve is only a limit is rejected as not converged, and keeps the last curve that was tried, or the limit if that's closer. That happens to cake filtration when the volume levels off faster than any cake allows, and to every law when nothing flows or the flow has stopped by the second point. A combined law whose limit is no closer than one of its parts is rejected for adding nothing, which comes first.
 - A curve whose first slope would take its flux to zero within 1e-100 of the run counts as the limit. A limit's residuals and score are those of the closest such curve, and its parameters mean nothing.
