@@ -42,7 +42,7 @@ This prints `cake_filtration, strong`. demo/main.stet goes on to print every fit
 | `intermediate_blocking` | J₀ / (1 + K J₀ t) | 1/m |
 | `cake_filtration` | J₀ / √(1 + 2 K J₀² t) | s/m² |
 
-A fit's `solution` has the `resistance` ΔP / (μ J₀), the `rate_constant` K and the `initial_flux` J₀, each with its standard error. Volumes are fitted to the flux's integral plus an `initial_volume`, so a law has p = 2 parameters for fluxes and p = 3 for volumes. The solution also has the `residuals` and the `score`, which is Akaike's criterion for n points, n ln(RSS / n) + 2p. Its `drift` and `missed_start` are what the choice reports if that fit is chosen.
+A fit's `solution` has the `resistance` ΔP / (μ J₀), the `rate_constant` K and the `initial_flux` J₀, each with its standard error. Volumes are fitted to the flux's integral plus an `initial_volume`, so a law has p = 2 parameters for fluxes and p = 3 for volumes. The solution also has the `residuals` and the `score`, which is Schwarz's criterion for n points, n ln(RSS / n) + p ln n. Its `drift` and `missed_start` are what the choice reports if that fit is chosen.
 
 A fit that isn't accepted has a `rejection`, which prints as a sentence: `too_few_points` (under p + 1), `negative_resistance`, `negative_rate_constant`, `not_converged`, or `out_of_range` for a float. It keeps its solution, unless there were too few points.
 

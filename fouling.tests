@@ -145,6 +145,7 @@ test "README.md's example has no drift, and strong support" {
   chosen = choice_for(:volume, 300, river_milliliters.map(volume => volume * 1e-6))
   expect chosen.mechanism == :cake_filtration and lead_of(chosen).is_near(48.41, 0.005)
   expect chosen.drift == 0.0 and not chosen.missed_start and chosen.support == :strong
+  expect chosen.score.is_near(-285.00, 0.005)
 }
 
 test "a first volume of 0 on an old totalizer misses the start, and is inconclusive" {

@@ -25,7 +25,7 @@ pub data Solution {
   initial_volume: Estimate?,
   // Each reading less the curve's value for it, in the reading's unit.
   residuals: List<F64>,
-  // Akaike's criterion, n ln(RSS / n) + 2p. Lower is better, among fits of the same run.
+  // Schwarz's criterion, n ln(RSS / n) + p ln n. Lower is better, among fits of the same run.
   score: F64,
   // How much each residual repeats the one before it, from 0 for fresh errors to nearly 1.
   drift: F64,
@@ -81,7 +81,7 @@ pub fn solve(run: Run, law: Mechanism) -> Solution {
     },
     residuals: minimum.residuals.map(residual => residual * scale.reading),
     score: 2.0 * count * (max(scatter, floor).ln() + scale.reading.ln())
-      + 2.0 * F64(run.quantity.parameter_count),
+      + F64(run.quantity.parameter_count) * count.ln(),
     drift: if scatter <= floor { 0.0 } else { drift_of(minimum.residuals) },
     missed_start: misses_start(law, fitted.decline.v * samples[1].time),
     degrees_of_freedom,

@@ -36,22 +36,22 @@ test "the residuals and the score are those of the reported curve" (
     expect solution.residuals[at].is_near(residual, 1e-15)
   }
 
-  penalty = if quantity == :flux { 4.0 } else { 6.0 }
+  penalty = (61.0).ln() * if quantity == :flux { 2.0 } else { 3.0 }
   expect solution.score.is_near(61.0 * (reported.squares(run) / 61.0).ln() + penalty, 1e-8)
 }
 
 test "a perfect fit scores as if its residuals were 1e-12 of the largest flux or change in volume" {
   law = each(Mechanism.all)
   (run, largest, penalty) = each(
-    (bench.run_of(:flux, [3e-4, 3e-4, 3e-4, 3e-4, 3e-4]), 3e-4, 4.0),
-    (bench.run_of(:volume, [100.0, 102.0, 104.0, 106.0, 108.0]), 8.0, 6.0),
+    (bench.run_of(:flux, [3e-4, 3e-4, 3e-4, 3e-4, 3e-4]), 3e-4, 2.0 * (5.0).ln()),
+    (bench.run_of(:volume, [100.0, 102.0, 104.0, 106.0, 108.0]), 8.0, 3.0 * (5.0).ln()),
   )
   expect solve(run, law).score.is_near(5.0 * (1e-12 * largest).powi(2).ln() + penalty, 1e-9)
 }
 
 test "on an old totalizer, a perfect fit scores as if its residuals were 2⁻⁵¹ of the first volume" {
   run = bench.run_of(:volume, List.filled_by(5, i => 1e6 + F64(i)))
-  expected = 5.0 * (1e6 * (-51.0).exp2()).powi(2).ln() + 6.0
+  expected = 5.0 * (1e6 * (-51.0).exp2()).powi(2).ln() + 3.0 * (5.0).ln()
   expect solve(run, each(Mechanism.all)).score.is_near(expected, 1e-9)
 }
 
@@ -62,7 +62,7 @@ test "residuals that are just over 1e-12 of the largest flux count in full" {
     point.reading += 2e-4 * if at % 2 == 0 { 2e-12 } else { -2e-12 }
   }
 
-  expect solve(run, law).score.is_near(61.0 * (2e-4 * 2e-12).powi(2).ln() + 4.0, 0.2)
+  expect solve(run, law).score.is_near(61.0 * (2e-4 * 2e-12).powi(2).ln() + 2.0 * (61.0).ln(), 0.2)
 }
 
 test "standard errors match the scatter of repeated runs" {
@@ -133,10 +133,10 @@ test "a backward flow is fitted as closely as the same flow forward, however sma
 // These were worked out apart from the package, with 60 digits, by normal equations in R and K.
 test "a run of volumes has the same results as in another program" {
   (law, resistance, resistance_error, rate, rate_error, score) = each(
-    (Mechanism.complete_blocking, 6.381476e11, 2.190219e10, 4.269814e-4, 3.251517e-5, -225.087874),
-    (Mechanism.standard_blocking, 6.084188e11, 1.841368e10, 3.388753, 0.1448373, -230.033498),
-    (Mechanism.intermediate_blocking, 5.758687e11, 1.389597e10, 4.348521, 0.1612316, -237.184093),
-    (Mechanism.cake_filtration, 4.980998e11, 1.281748e9, 41748.70, 97.76600, -285.590676),
+    (Mechanism.complete_blocking, 6.381476e11, 2.190219e10, 4.269814e-4, 3.251517e-5, -224.496200),
+    (Mechanism.standard_blocking, 6.084188e11, 1.841368e10, 3.388753, 0.1448373, -229.441824),
+    (Mechanism.intermediate_blocking, 5.758687e11, 1.389597e10, 4.348521, 0.1612316, -236.592419),
+    (Mechanism.cake_filtration, 4.980998e11, 1.281748e9, 41748.70, 97.76600, -284.999002),
   )
   milliliters = [0.0, 66.6, 117.8, 160.7, 198.9, 233.1, 264.8, 293.9, 321.5]
   points = List.filled_by(9, i => Point { time_ms: i * 300_000, reading: milliliters[i] * 1e-6 })
