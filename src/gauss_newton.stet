@@ -5,7 +5,7 @@
 import math
 import extra/dual { Dual, Elementary }
 import ./laws { Mechanism, stays_finite }
-import ./least_squares { LeastSquares, Row }
+import ./least_squares { LeastSquares }
 import ./run { Quantity }
 
 // Most fits take fewer than ten steps. These stop one whose best curve is a limit that it never
@@ -57,7 +57,7 @@ pub data Minimum {
   direction: Direction,
   parameters: Parameters<F64>,
   residuals: List<F64>,
-  linearized: LeastSquares,
+  linearized: LeastSquares<3>,
   has_converged: Bool,
 }
 
@@ -168,7 +168,7 @@ fn Problem.limit(self) -> Minimum? {
 fn Problem.residuals_with_jump(self, has_growth: Bool) -> List<F64>? {
   claim if result is some(residuals) { residuals.size == @samples.size }
 
-  var system = LeastSquares.new(if has_growth { 3 } else { 2 })
+  var system = LeastSquares<3>.new(if has_growth { 3 } else { 2 })
   for sample in @samples { system.add(@jump_terms(sample.time), sample.reading) }
   weights = try system.solution()
   [_, jump, growth] = weights
@@ -176,7 +176,7 @@ fn Problem.residuals_with_jump(self, has_growth: Bool) -> List<F64>? {
   @samples.map(sample => sample.reading - math.dot(weights, @jump_terms(sample.time)))
 }
 
-fn Problem.jump_terms(self, time: F64) -> Row {
+fn Problem.jump_terms(self, time: F64) -> [F64; 3] {
   elapsed = (time - @direction.origin).abs()
   [1.0, if elapsed == 0.0 { 0.0 } else { 1.0 }, (limiting_decline * elapsed).log1p()]
 }
@@ -204,7 +204,7 @@ fn Problem.descend(self, start: Parameters<F64>) -> Minimum {
 fn Problem.stop_at(
   self,
   parameters: Parameters<F64>,
-  linearized: LeastSquares,
+  linearized: LeastSquares<3>,
   has_converged: Bool,
 ) -> Minimum {
   residuals = @residuals(parameters)
@@ -259,7 +259,7 @@ fn Problem.best_with_decline(self, decline: F64) -> Trial? {
   claim if result is some(trial) { identical(trial.parameters.decline, decline) }
 
   unit_curve = Parameters { flux: 1.0, decline, volume: 0.0 }
-  var system = LeastSquares.new(@quantity.parameter_count - 1)
+  var system = LeastSquares<3>.new(@quantity.parameter_count - 1)
   for sample in @samples {
     system.add([@predict(unit_curve, sample.time), 1.0, 0.0], sample.reading)
   }
@@ -269,9 +269,9 @@ fn Problem.best_with_decline(self, decline: F64) -> Trial? {
 }
 
 // Returns the linear problem whose solution is the Gauss-Newton step.
-fn Problem.linearize(self, parameters: Parameters<F64>) -> LeastSquares {
+fn Problem.linearize(self, parameters: Parameters<F64>) -> LeastSquares<3> {
   variables = parameters.as_variables()
-  var system = LeastSquares.new(@quantity.parameter_count)
+  var system = LeastSquares<3>.new(@quantity.parameter_count)
   for sample in @samples {
     predicted = @predict(variables, sample.time)
     system.add(predicted.d, sample.reading - predicted.v)
@@ -295,7 +295,7 @@ fn Problem.take_step(
   self,
   from: Parameters<F64>,
   step: Parameters<F64>,
-  linearized: LeastSquares,
+  linearized: LeastSquares<3>,
 ) -> Parameters<F64>? {
   claim if result is some(next) { stays_finite(@law, next.decline) }
 

@@ -1,27 +1,30 @@
-// Linear least squares in up to three unknowns.
+// Linear least squares in up to n unknowns.
 //
 // Each row is rotated into the triangle of a QR factorization as it arrives. So no rows are stored,
 // and nearly parallel columns keep the digits that the normal equations would lose.
 
-// Entries past the number of unknowns are ignored in an argument, and zero in a result.
-pub type Row = [F64; 3]
-pub type Unknowns = Int where 1 <= it <= 3
+import arrays
 
 // A column whose own part is a smaller fraction of it than this can't be told from rounding.
 const least_independence = 1e-12
 
-pub type LeastSquares {
-  unknowns: Unknowns,
-  triangle: [Row; 3] = [[0.0; 3]; 3],
-  rotated_targets: Row = [0.0; 3],
+// A row's entries past the number of unknowns are ignored in an argument, and zero in a result.
+pub type LeastSquares<n> {
+  unknowns: Int,
+  triangle: [[F64; n]; n] = [[0.0; n]; n],
+  rotated_targets: [F64; n] = [0.0; n],
   // The sum of the squared residuals that the solution leaves.
   pub readonly leftover: F64 = 0.0,
+} where 1 <= unknowns <= n
+
+pub fn LeastSquares.new(unknowns: Int) -> LeastSquares<n> {
+  require 1 <= unknowns <= n
+
+  LeastSquares { unknowns }
 }
 
-pub fn LeastSquares.new(unknowns: Unknowns) -> LeastSquares { LeastSquares { unknowns } }
-
 // Asks that the row times the solution be near the target.
-pub fn LeastSquares.add(edit self, row: Row, target: F64) {
+pub fn LeastSquares.add(edit self, row: [F64; n], target: F64) {
   var entries = copy row, rest = target
   for i in 0..@unknowns {
     // An entry whose square underflows would give a wrong length, and counts as zero.
@@ -47,9 +50,9 @@ fn rotate(edit x: F64, edit y: F64, cosine: F64, sine: F64) {
 }
 
 // Returns none if the rows don't determine every unknown.
-pub fn LeastSquares.solution(self) -> Row? {
+pub fn LeastSquares.solution(self) -> [F64; n]? {
   if not @is_determined() { return none }
-  var solution = [0.0; 3]
+  var solution = [0.0; n]
   for i in reverse 0..@unknowns {
     var rest = @rotated_targets[i]
     for j in i + 1..@unknowns { rest -= @triangle[i][j] * solution[j] }
@@ -67,9 +70,9 @@ pub fn LeastSquares.total(self) -> F64 { @explained() + @leftover }
 
 // Returns the standard error of `weights` times the solution, if each target's own is 1. It's
 // infinite if the rows don't determine every unknown.
-pub fn LeastSquares.standard_error(self, weights: Row) -> F64 {
+pub fn LeastSquares.standard_error(self, weights: [F64; n]) -> F64 {
   if not @is_determined() { return F64.infinity() }
-  var parts = [0.0; 3]
+  var parts = [0.0; n]
   for i in 0..@unknowns {
     var rest = weights[i]
     for j in 0..i { rest -= @triangle[j][i] * parts[j] }
@@ -81,7 +84,7 @@ pub fn LeastSquares.standard_error(self, weights: Row) -> F64 {
 
 fn LeastSquares.is_determined(self) -> Bool {
   for i in 0..@unknowns {
-    column = [@triangle[0][i], @triangle[1][i], @triangle[2][i]]
+    column = arrays.map(@triangle, row => row[i])
     is_independent = column[i] > least_independence * sum_of_squares(column).sqrt()
     if not is_independent { return false }
   }
@@ -89,4 +92,4 @@ fn LeastSquares.is_determined(self) -> Bool {
   true
 }
 
-fn sum_of_squares(row: Row) -> F64 { row[0] * row[0] + row[1] * row[1] + row[2] * row[2] }
+fn sum_of_squares(row: [F64]) -> F64 { row.sum(entry => entry * entry) }

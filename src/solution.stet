@@ -145,7 +145,7 @@ fn Scale.samples(self, run: Run) -> List<Sample> {
 fn seconds_between(from_ms: Int, to_ms: Int) -> F64 { F64(i128(to_ms) - i128(from_ms)) / 1000.0 }
 
 // How the scatter of the readings carries over to the parameters.
-data Errors { linearized: LeastSquares, of_reading: F64 }
+data Errors { linearized: LeastSquares<3>, of_reading: F64 }
 
 // Converts a function of the scaled parameters to a real unit, with its standard error.
 fn Errors.estimate(self, scaled: Sloped, unit: F64) -> Estimate {
