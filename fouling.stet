@@ -11,6 +11,8 @@ import ./src/laws
 import ./src/run
 import ./src/solution
 
+pub type SingleLaw = laws.SingleLaw
+
 pub type Run = run.Run
 pub type Point = run.Point
 pub type Quantity = run.Quantity
@@ -40,7 +42,7 @@ pub fn analyze(measured: Run) -> Analysis fails InvalidRun {
   claim if succeeds { is_right_for(result, measured) }
 
   run.validate(measured)
-  fits = Mechanism.all.map(mechanism => fit.fit_law(measured, mechanism))
+  fits = laws.SingleLaw.all.map(law => fit.fit_law(measured, law))
   chosen = choice.choose(fits)
   Analysis { fits, choice: chosen }
 }

@@ -1,15 +1,17 @@
 import math
 import random
 import ./src/bench
+import ./src/laws { SingleLaw }
 
 test "the law that made a noisy run is chosen, with strong support" (
-  law: Mechanism,
+  law: SingleLaw,
   quantity: Quantity,
   seed: Int,
 ) {
   analysis = analyze(bench.with_noise(bench.curve(law, 3.0).run(quantity), 0.001, seed))
-  expect analysis.fits.map(each_fit => each_fit.mechanism) == Mechanism.all
-  expect analysis.choice?.mechanism == law and analysis.choice?.support == :strong
+  expect analysis.fits.map(each_fit => each_fit.mechanism)
+    == SingleLaw.all.map(single => single.mechanism)
+  expect analysis.choice?.mechanism == law.mechanism and analysis.choice?.support == :strong
 }
 
 test "a run whose timestamps repeat is refused" {
@@ -47,7 +49,7 @@ table Severity | value: F64 {
 // At a slight severity, the laws' curves differ by less than a perfect fit's residuals, so they
 // tie.
 test "where a totalizer starts doesn't change the verdict on exact readings" (
-  source: Mechanism,
+  source: SingleLaw,
   severity: Severity,
   spare: Spare,
   seed: Int,
@@ -72,9 +74,9 @@ test "where a totalizer starts doesn't change the verdict on exact readings" (
 
 // The laws' curves differ here by about 1e-9 of the readings.
 test "exact readings tell the laws apart, even if there's hardly any fouling" {
-  law = each(Mechanism.all)
+  law = each(SingleLaw.all)
   chosen = analyze(bench.curve(law, 3e-4).run(each(Quantity.all))).choice
-  expect chosen?.mechanism == law and chosen?.support == :strong
+  expect chosen?.mechanism == law.mechanism and chosen?.support == :strong
 }
 
 test "a cake on a membrane with no resistance isn't chosen, and leaves no other law any support" {
@@ -116,11 +118,11 @@ test "luck seldom gives a wrong law strong support, even in a short run" {
   count = quantity.parameter_count + each(1, 2, 3, 10)
   var misled = 0
   for seed in 0..400 {
-    law = Mechanism.all[seed % 4]
+    law = SingleLaw.all[seed % 4]
     noise = if quantity == :flux { 0.02 } else { 0.002 }
     measured = bench.with_noise(bench.curve(law, 1.0).run(quantity, count), noise, seed)
     chosen = analyze(measured).choice else continue
-    if chosen.support == :strong and chosen.mechanism != law { misled += 1 }
+    if chosen.support == :strong and chosen.mechanism != law.mechanism { misled += 1 }
   }
 
   expect misled <= 4
@@ -159,12 +161,12 @@ test "a first volume of 0 on an old totalizer misses the start, and is inconclus
 
 test "exact blocking is inconclusive if it's nine tenths over in the first minute, but no cake is" {
   (law, growth, power, missed_start, support) = each(
-    (Mechanism.intermediate_blocking, 8.0, 1.0, false, Support.strong),
-    (Mechanism.intermediate_blocking, 10.0, 1.0, true, Support.inconclusive),
-    (Mechanism.cake_filtration, 399.0, 0.5, false, Support.strong),
+    (SingleLaw.intermediate_blocking, 8.0, 1.0, false, Support.strong),
+    (SingleLaw.intermediate_blocking, 10.0, 1.0, true, Support.inconclusive),
+    (SingleLaw.cake_filtration, 399.0, 0.5, false, Support.strong),
   )
   chosen = choice_for(:flux, 60, List.filled_by(31, i => 2e-4 / (1.0 + growth * F64(i)).pow(power)))
-  expect chosen.mechanism == law and chosen.drift == 0.0
+  expect chosen.mechanism == law.mechanism and chosen.drift == 0.0
   expect chosen.missed_start == missed_start and chosen.support == support
 }
 
@@ -214,11 +216,11 @@ data StrongChoices { right: Int = 0, wrong: Int = 0 }
 fn strong_choices(fraction_left: F64, measure: fn(bench.Curve, Int) -> Run) -> StrongChoices {
   var strong = StrongChoices {}
   for seed in 0..400 {
-    law = Mechanism.all[seed % 4]
+    law = SingleLaw.all[seed % 4]
     chosen = analyze(measure(bench.curve_falling_to(law, fraction_left), seed)).choice else continue
     expect not chosen.missed_start
     if chosen.support != :strong { continue }
-    if chosen.mechanism == law { strong.right += 1 } else { strong.wrong += 1 }
+    if chosen.mechanism == law.mechanism { strong.right += 1 } else { strong.wrong += 1 }
   }
 
   strong
@@ -255,7 +257,7 @@ test "each of several runs gets its own outcome, even if one is refused" {
 type Spare = Int where 1 <= it <= 30
 
 test "no curve that a plain search finds is closer than a law's fit" (
-  source: Mechanism,
+  source: SingleLaw,
   quantity: Quantity,
   spare: Spare,
   seed: Int,
@@ -278,7 +280,7 @@ type Trouble =
   | last_reading_missing
 
 test "nor is one closer when the timestamps are uneven, or the readings are poor" (
-  source: Mechanism,
+  source: SingleLaw,
   quantity: Quantity,
   spare: Spare,
   trouble: Trouble,
@@ -319,7 +321,7 @@ test "nor is one closer when the timestamps are uneven, or the readings are poor
 
 // The closest curve may then do nearly all of its rising or falling within that one gap.
 test "nor when a wild reading is only a moment from its neighbor, at either end of the run" (
-  source: Mechanism,
+  source: SingleLaw,
   quantity: Quantity,
   spare: Spare,
   is_last: Bool,
@@ -361,7 +363,7 @@ test "a rising curve isn't lost when the search for it overflows" {
 
 // This works out README.md's rules again, in SI units, from nothing but the reported curve.
 test "a choice's drift, missed start and support follow from its fit, on rough runs too" (
-  source: Mechanism,
+  source: SingleLaw,
   quantity: Quantity,
   spare: Spare,
   has_wild_start: Bool,
@@ -377,8 +379,8 @@ test "a choice's drift, missed start and support follow from its fit, on rough r
 
   analysis = analyze(measured)
   chosen = analysis.choice else return
-  law = chosen.mechanism
-  found = analysis.fits[Int(law)].solution else panic("a chosen fit has a solution")
+  law = chosen.mechanism.first
+  found = analysis.fits[Int(chosen.mechanism)].solution else panic("a chosen fit has a solution")
   fitted = bench.Curve {
     law,
     resistance: found.resistance.value,
@@ -404,7 +406,8 @@ fn expect_no_closer_curve(measured: Run) {
     if each_fit.solution is some(found) {
       squares = found.residuals.sum(residual => residual * residual)
       expect squares
-        <= bench.least_squares_by_search(measured, each_fit.mechanism) * (1.0 + 1e-9) + rounding
+        <= bench.least_squares_by_search(measured, each_fit.mechanism.first) * (1.0 + 1e-9)
+          + rounding
     }
   }
 }

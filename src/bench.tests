@@ -3,18 +3,18 @@
 
 import math
 import random
-import ./laws { Mechanism }
+import ./laws { SingleLaw }
 import ./run { Point, Quantity, Run }
 
 pub const area_m2 = 0.002
 pub const pressure_pa = 1e5
 pub const viscosity_pa_s = 1.002e-3
 
-pub data Curve { law: Mechanism, resistance: F64, rate_constant: F64, initial_volume: F64 = 0.0 }
+pub data Curve { law: SingleLaw, resistance: F64, rate_constant: F64, initial_volume: F64 = 0.0 }
 
 // Returns a curve that starts at 2e-4 m/s. At a severity of 1, its first slope would take it to
 // zero in an hour.
-pub fn curve(law: Mechanism, severity: F64) -> Curve {
+pub fn curve(law: SingleLaw, severity: F64) -> Curve {
   flux = 2e-4
   rate_constant = severity / 3600.0 / match law {
     :complete_blocking => 1.0
@@ -26,7 +26,7 @@ pub fn curve(law: Mechanism, severity: F64) -> Curve {
 }
 
 // Returns a curve whose flux falls to a fraction of its start in an hour.
-pub fn curve_falling_to(law: Mechanism, fraction: F64) -> Curve {
+pub fn curve_falling_to(law: SingleLaw, fraction: F64) -> Curve {
   severity = match law {
     :complete_blocking => -fraction.ln()
     :standard_blocking => 2.0 * (1.0 / fraction.sqrt() - 1.0)
@@ -115,7 +115,7 @@ pub fn drift(run: Run, residuals: [F64]) -> F64 {
 
 // Returns the least sum of squares of any curve on a fine grid of those that fall or rise, over a
 // run that starts at 0.
-pub fn least_squares_by_search(run: Run, law: Mechanism) -> F64 {
+pub fn least_squares_by_search(run: Run, law: SingleLaw) -> F64 {
   seconds = run.points.map(point => F64(point.time_ms) / 1000.0)
   last = seconds[seconds.size - 1]
   seconds_left = seconds.map(t => last - t)

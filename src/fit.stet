@@ -1,6 +1,6 @@
 // Fits one law to a run, and decides whether the result is accepted.
 
-import ./laws { Mechanism }
+import ./laws { Mechanism, SingleLaw }
 import ./run { Run }
 import ./solution { Estimate, Solution }
 
@@ -30,17 +30,18 @@ Rejection is Shown {
 
 pub fn Fit.is_accepted(self) -> Bool { @rejection is none }
 
-pub fn fit_law(run: Run, mechanism: Mechanism) -> Fit {
-  claim result.mechanism == mechanism and result.is_fairly_judged(run)
+pub fn fit_law(run: Run, law: SingleLaw) -> Fit {
+  claim result.mechanism == law.mechanism and result.is_fairly_judged(run)
   claim if result.solution is some(found) { found.has_shape_of(run) }
-  claim if result.solution is some(found) { found.has_possible_warnings(mechanism) }
+  claim if result.solution is some(found) { found.has_possible_warnings(law.mechanism) }
 
+  mechanism = law.mechanism
   needed = run.quantity.parameter_count + 1
   if run.points.size < needed {
     return Fit { mechanism, solution: none, rejection: :too_few_points(needed) }
   }
 
-  found = solution.solve(run, mechanism)
+  found = solution.solve(run, law)
   rejection = judge(found)
   Fit { mechanism, solution: found, rejection }
 }

@@ -2,20 +2,21 @@ import ./bench
 import ./run { Quantity }
 
 test "fluxes need three points, and volumes four" {
-  law = each(Mechanism.all)
+  law = each(SingleLaw.all)
   (quantity, needed) = each((Quantity.flux, 3), (Quantity.volume, 4))
   count = each(0..6)
   fit = fit_law(bench.curve(law, 1.0).run(quantity, count), law)
   if count < needed {
-    expect fit == Fit { mechanism: law, solution: none, rejection: :too_few_points(needed) }
+    expect fit
+      == Fit { mechanism: law.mechanism, solution: none, rejection: :too_few_points(needed) }
   } else {
     expect fit.is_accepted()
   }
 }
 
 test "a rising flux is rejected, and its fit still shows the negative rate constant" {
-  law = each(Mechanism.all)
-  fit = fit_law(bench.curve(each(Mechanism.all), -0.3).run(each(Quantity.all)), law)
+  law = each(SingleLaw.all)
+  fit = fit_law(bench.curve(each(SingleLaw.all), -0.3).run(each(Quantity.all)), law)
   expect fit.rejection == :negative_rate_constant
   expect fit.solution is some(found) and found.rate_constant.value < 0.0
 }
@@ -31,7 +32,7 @@ test "a rise that's too steep for a float keeps its rate constant, and starts fr
 }
 
 test "a flow that goes backward is rejected for its negative resistance" {
-  law = each(Mechanism.all)
+  law = each(SingleLaw.all)
   var run = bench.curve(law, 1.0).run(each(Quantity.all))
   for edit point in run.points { point.reading = -point.reading }
   fit = fit_law(run, law)
@@ -44,14 +45,14 @@ test "a steady flux is accepted, since a rate constant of zero isn't negative" {
     bench.run_of(:flux, [1e-4, 1e-4, 1e-4]),
     bench.run_of(:volume, [0.0, 0.1, 0.2, 0.3, 0.4]),
   )
-  fit = fit_law(run, each(Mechanism.all))
+  fit = fit_law(run, each(SingleLaw.all))
   expect fit.is_accepted()
   expect fit.solution?.rate_constant.value == 0.0
 }
 
 test "a run in which nothing flows is rejected, with infinite standard errors" {
   run = each(bench.run_of(:flux, [0.0, 0.0, 0.0]), bench.run_of(:volume, [5.0, 5.0, 5.0, 5.0]))
-  fit = fit_law(run, each(Mechanism.all))
+  fit = fit_law(run, each(SingleLaw.all))
   expect fit.rejection == :not_converged
   expect fit.solution?.rate_constant.standard_error == F64.infinity()
 }
@@ -63,7 +64,7 @@ test "a flow that stops before the second point is rejected by every law" {
     bench.run_of(:flux, [1e-4, -1e-6, 1e-6, 0.0]),
     bench.run_of(:volume, [0.0, 1.0, 1.0, 1.0, 1.0]),
   )
-  expect fit_law(run, each(Mechanism.all)).rejection == :not_converged
+  expect fit_law(run, each(SingleLaw.all)).rejection == :not_converged
 }
 
 test "a search that levels off on its way to a limit isn't accepted" {
@@ -72,7 +73,7 @@ test "a search that levels off on its way to a limit isn't accepted" {
 }
 
 test "a flow that has all but stopped by the second point is still accepted" {
-  law = each(Mechanism.all)
+  law = each(SingleLaw.all)
   run = bench.run_of(:flux, [1e-4, 1e-13, 0.0, 0.0])
   expect fit_law(run, law).is_accepted()
 }
@@ -84,7 +85,7 @@ test "a cake is rejected when the volume levels off faster than any cake allows"
 }
 
 test "a resistance that overflows is rejected" {
-  law = each(Mechanism.all)
+  law = each(SingleLaw.all)
   run = Run { ..bench.curve(law, 1.0).run(:flux), pressure_pa: 1e308 }
   expect fit_law(run, law).rejection == :out_of_range
 }

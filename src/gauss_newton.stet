@@ -4,7 +4,7 @@
 
 import math
 import extra/dual { Dual, Elementary }
-import ./laws { Mechanism, stays_finite }
+import ./laws { SingleLaw, stays_finite }
 import ./least_squares { LeastSquares }
 import ./run { Quantity }
 
@@ -44,7 +44,7 @@ fn Parameters.as_variables(self) -> Parameters<Sloped> {
 pub data Sample { time: F64, reading: F64 }
 
 pub data Problem {
-  law: Mechanism,
+  law: SingleLaw,
   quantity: Quantity,
   samples: [Sample],
   // How far a reading may be off just from having been a float.
@@ -64,7 +64,7 @@ pub data Minimum {
 pub fn Minimum.squares(self) -> F64 { sum_of_squares(@residuals) }
 
 // Returns the curve's parameters when it's read forward, with their derivatives over its own.
-pub fn Minimum.read_forward(self, law: Mechanism) -> Parameters<Sloped> {
+pub fn Minimum.read_forward(self, law: SingleLaw) -> Parameters<Sloped> {
   own = @parameters.as_variables()
   match @direction {
     :forward => own

@@ -1,6 +1,6 @@
 import random
 
-fn samples_of(law: Mechanism, quantity: Quantity, truth: Parameters<F64>) -> List<Sample> {
+fn samples_of(law: SingleLaw, quantity: Quantity, truth: Parameters<F64>) -> List<Sample> {
   problem = Problem { law, quantity, samples: [] }
   List
     .filled_by(41, i => F64(i) / 40.0)
@@ -12,7 +12,7 @@ fn squares(problem: Problem, parameters: Parameters<F64>) -> F64 {
 }
 
 test "each law recovers its own parameters, from a rising flux to a collapsing one" {
-  law = each(Mechanism.all)
+  law = each(SingleLaw.all)
   quantity = each(Quantity.all)
   decline = each(-0.45, -0.01, 1e-5, 0.1, 2.0, 30.0, 300.0)
   truth = Parameters { flux: 0.9, decline, volume: if quantity == :volume { 0.1 } else { 0.0 } }
@@ -25,7 +25,7 @@ test "each law recovers its own parameters, from a rising flux to a collapsing o
 }
 
 test "a steady flux has no decline at all, and not a rounding error of either sign" {
-  law = each(Mechanism.all)
+  law = each(SingleLaw.all)
   quantity = each(Quantity.all)
   samples = samples_of(law, quantity, Parameters { flux: 0.7, decline: 0.0, volume: 0.0 })
   minimum = Problem { law, quantity, samples }.minimize()
@@ -33,8 +33,8 @@ test "a steady flux has no decline at all, and not a rounding error of either si
 }
 
 test "any law reaches a minimum on a noisy curve of any other" (
-  source: Mechanism,
-  law: Mechanism,
+  source: SingleLaw,
+  law: SingleLaw,
   quantity: Quantity,
   seed: Int,
 ) {
@@ -45,7 +45,7 @@ test "a cake reaches its limit instead, if noise makes plugged pores level off f
   expect_minimum(:complete_blocking, :cake_filtration, :volume, 262_400)
 }
 
-fn expect_minimum(source: Mechanism, law: Mechanism, quantity: Quantity, seed: Int) {
+fn expect_minimum(source: SingleLaw, law: SingleLaw, quantity: Quantity, seed: Int) {
   var rng = random.new(seed)
   truth = Parameters { flux: 1.0, decline: 3.0 * rng.float(), volume: 0.0 }
   var samples = samples_of(source, quantity, truth)
@@ -69,7 +69,7 @@ fn expect_minimum(source: Mechanism, law: Mechanism, quantity: Quantity, seed: I
 }
 
 test "a curve that's found backward is reported as if it had been found forward" {
-  law = each(Mechanism.all)
+  law = each(SingleLaw.all)
   quantity = each(Quantity.all)
   truth = Parameters { flux: 0.9, decline: each(-0.4, 0.4), volume: 0.1 }
   var samples = samples_of(law, quantity, truth), rng = random.new(1)
@@ -89,7 +89,7 @@ test "a curve that's found backward is reported as if it had been found forward"
 }
 
 test "a search doesn't converge when nothing flows, since any decline would fit" {
-  law = each(Mechanism.all)
+  law = each(SingleLaw.all)
   quantity = each(Quantity.all)
   samples = samples_of(law, quantity, Parameters { flux: 0.0, decline: 0.0, volume: 0.0 })
   expect not Problem { law, quantity, samples }.minimize().has_converged
@@ -103,14 +103,14 @@ fn evenly_spaced(readings: [F64]) -> List<Sample> {
 // No flux is negative, so a faster decline always comes closer to the second reading.
 test "a descent that stops short of a minimum hasn't converged, though it has a next step" {
   samples = evenly_spaced([1.0, -0.01, 0.01, 0.0])
-  problem = Problem { law: each(Mechanism.all), quantity: :flux, samples }
+  problem = Problem { law: each(SingleLaw.all), quantity: :flux, samples }
   minimum = problem.descend(Parameters { flux: 1.0, decline: 10.0, volume: 0.0 })
   expect minimum.linearized.solution() is not none
   expect not minimum.has_converged
 }
 
 test "a step doesn't cross the pole of a law, though the formula fits better beyond it" {
-  law = each(Mechanism.standard_blocking, Mechanism.intermediate_blocking)
+  law = each(SingleLaw.standard_blocking, SingleLaw.intermediate_blocking)
   beyond = Parameters { flux: 0.1, decline: -1.3 / law.order, volume: 0.0 }
   samples = samples_of(law, :flux, beyond)
   problem = Problem { law, quantity: :flux, samples }
@@ -121,7 +121,7 @@ test "a step doesn't cross the pole of a law, though the formula fits better bey
 
 test "a curve gives way to its law's limit, if the limit is closer" {
   samples = evenly_spaced([1.0, 0.0, 0.0, 0.0])
-  problem = Problem { law: each(Mechanism.all), quantity: :flux, samples }
+  problem = Problem { law: each(SingleLaw.all), quantity: :flux, samples }
   parameters = Parameters { flux: 1.0, decline: 3.0, volume: 0.0 }
   loose = problem.stop_at(parameters, problem.linearize(parameters), has_converged: false)
   kept = problem.unless_limit_is_as_close(loose)
@@ -132,6 +132,6 @@ test "a curve gives way to its law's limit, if the limit is closer" {
 test "a survey goes on until the fouling is over within the first gap, however short" {
   gap = each(0.3, 1e-6, 5e-20)
   samples = [0.0, gap, 1.0].map(time => Sample { time, reading: 1.0 - time })
-  trials = Problem { law: each(Mechanism.all), quantity: :flux, samples }.survey()
+  trials = Problem { law: each(SingleLaw.all), quantity: :flux, samples }.survey()
   expect trials.last() is some(fastest) and fastest.parameters.decline * gap > 50.0
 }

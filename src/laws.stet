@@ -7,28 +7,36 @@ import extra/dual { Elementary }
 
 // The order is 2 - n, where n is Hermia's exponent. A law's rate constant is its decline divided by
 // the initial flux to the power `flux_power`, as in Bolton, LaCasse and Kuriyel (2006).
-pub table Mechanism     | order: F64 | flux_power: Int | rate_unit: Str {
+pub table SingleLaw     | order: F64 | flux_power: Int | mechanism: Mechanism {
   // Each particle plugs a pore.
-  complete_blocking     | 0.0        | 0               | "1/s"
+  complete_blocking     | 0.0        | 0               | :complete_blocking
   // Deposits narrow the pores.
-  standard_blocking     | 0.5        | 1               | "1/m"
+  standard_blocking     | 0.5        | 1               | :standard_blocking
   // Particles plug pores, or land on particles that already do.
-  intermediate_blocking | 1.0        | 1               | "1/m"
+  intermediate_blocking | 1.0        | 1               | :intermediate_blocking
   // A growing layer covers the membrane.
-  cake_filtration       | 2.0        | 2               | "s/m²"
+  cake_filtration       | 2.0        | 2               | :cake_filtration
+}
+
+// What a run can be fitted to, in the order of its fits.
+pub table Mechanism     | first: SingleLaw       | rate_unit: Str {
+  complete_blocking     | :complete_blocking     | "1/s"
+  standard_blocking     | :standard_blocking     | "1/m"
+  intermediate_blocking | :intermediate_blocking | "1/m"
+  cake_filtration       | :cake_filtration       | "s/m²"
 }
 
 // In these functions, `fouling` is the decline times the time that has passed.
 
 // A flux that rises becomes infinite after some time, and the formulas mean nothing from then on.
-pub fn holds_at(law: Mechanism, fouling: F64) -> Bool {
+pub fn holds_at(law: SingleLaw, fouling: F64) -> Bool {
   claim if result { stays_finite(law, fouling) }
 
   1.0 + law.order * fouling > 0.0
 }
 
 // Says that a rising flux hasn't reached the pole of its formula in `flux`.
-pub spec fn stays_finite(law: Mechanism, fouling: F64) -> Bool {
+pub spec fn stays_finite(law: SingleLaw, fouling: F64) -> Bool {
   match law {
     :complete_blocking => true
     :standard_blocking => fouling > -2.0
@@ -38,7 +46,7 @@ pub spec fn stays_finite(law: Mechanism, fouling: F64) -> Bool {
 }
 
 // Returns the flux as a fraction of the initial flux.
-pub fn flux<T: Elementary>(law: Mechanism, fouling: T) -> T {
+pub fn flux<T: Elementary>(law: SingleLaw, fouling: T) -> T {
   match law {
     :complete_blocking => (-fouling).exp()
     :standard_blocking => (1.0 + 0.5 * fouling).powi(-2)
@@ -48,7 +56,7 @@ pub fn flux<T: Elementary>(law: Mechanism, fouling: T) -> T {
 }
 
 // Returns the filtrate so far, as a fraction of what the initial flux would have passed.
-pub fn mean_flux<T: Elementary>(law: Mechanism, fouling: T) -> T {
+pub fn mean_flux<T: Elementary>(law: SingleLaw, fouling: T) -> T {
   // Two of the formulas are 0/0 at zero, and near it their derivatives are lost to rounding. Their
   // series are exact to the last digit there.
   x = fouling

@@ -6,16 +6,16 @@ const foulings = [
 ]
 
 test "every law starts at the initial flux" {
-  law = each(Mechanism.all)
+  law = each(SingleLaw.all)
   expect flux(law, 0.0) == 1.0 and mean_flux(law, 0.0) == 1.0
 }
 
 test "each flux solves Hermia's equation, dJ/dt = -J^(3 - n)" {
   (law, n) = each(
-    (Mechanism.complete_blocking, 2.0),
-    (Mechanism.standard_blocking, 1.5),
-    (Mechanism.intermediate_blocking, 1.0),
-    (Mechanism.cake_filtration, 0.0),
+    (SingleLaw.complete_blocking, 2.0),
+    (SingleLaw.standard_blocking, 1.5),
+    (SingleLaw.intermediate_blocking, 1.0),
+    (SingleLaw.cake_filtration, 0.0),
   )
   fouling = each(foulings)
   slope = dual.derivative(x => flux(law, x), fouling)
@@ -23,13 +23,13 @@ test "each flux solves Hermia's equation, dJ/dt = -J^(3 - n)" {
 }
 
 test "the filtrate grows at the rate of the flux" {
-  law = each(Mechanism.all)
+  law = each(SingleLaw.all)
   fouling = each(foulings)
   expect dual.derivative(x => x * mean_flux(law, x), fouling).is_near(flux(law, fouling), 1e-14)
 }
 
 test "the derivative survives where there's almost no fouling" {
-  law = each(Mechanism.all)
+  law = each(SingleLaw.all)
   expect dual.derivative(x => mean_flux(law, x), each(-1e-15, 0.0, 1e-15)).is_near(-0.5, 1e-14)
 }
 
@@ -45,4 +45,9 @@ test holds_at {
 
 test "each rate constant has the unit that README.md gives" {
   expect Mechanism.all.map(law => "{law.rate_unit}") == ["1/s", "1/m", "1/m", "s/m²"]
+}
+
+test "each single law is the mechanism of the same name" {
+  law = each(SingleLaw.all)
+  expect law.mechanism.name == law.name and law.mechanism.first == law
 }

@@ -2,7 +2,7 @@
 
 import math
 import ./gauss_newton { Problem, Sample, Sloped }
-import ./laws { Mechanism }
+import ./laws { Mechanism, SingleLaw }
 import ./least_squares { LeastSquares }
 import ./run { Run }
 
@@ -40,10 +40,10 @@ pub data Solution {
 // of `reading`. So it behaves the same for a test cell and for a plant.
 data Scale { seconds: F64, zero: F64, reading: F64 }
 
-pub fn solve(run: Run, law: Mechanism) -> Solution {
+pub fn solve(run: Run, law: SingleLaw) -> Solution {
   require run.points.size > run.quantity.parameter_count
 
-  claim result.has_shape_of(run) and result.has_possible_warnings(law)
+  claim result.has_shape_of(run) and result.has_possible_warnings(law.mechanism)
 
   scale = Scale.of(run)
   samples = scale.samples(run)
@@ -100,7 +100,7 @@ fn drift_of(residuals: [F64]) -> F64 {
 
 // `fouling` is the curve's at the second point. A blocking law that has done nearly all of its work
 // by then may only be chasing a wild first reading.
-fn misses_start(law: Mechanism, fouling: F64) -> Bool {
+fn misses_start(law: SingleLaw, fouling: F64) -> Bool {
   match law {
     :complete_blocking | :standard_blocking | :intermediate_blocking =>
       laws.flux(law, fouling) < 0.1

@@ -1,7 +1,7 @@
 import ./bench { Curve, is_close }
 import ./run { Point, Quantity }
 
-fn curve_of(law: Mechanism, solution: Solution) -> Curve {
+fn curve_of(law: SingleLaw, solution: Solution) -> Curve {
   Curve {
     law,
     resistance: solution.resistance.value,
@@ -11,7 +11,7 @@ fn curve_of(law: Mechanism, solution: Solution) -> Curve {
 }
 
 test "an exact run gives back its resistance and rate constant" {
-  law = each(Mechanism.all)
+  law = each(SingleLaw.all)
   quantity = each(Quantity.all)
   truth = bench.curve(law, each(0.05, 2.0, 40.0))
   solution = solve(truth.run(quantity), law)
@@ -23,8 +23,8 @@ test "an exact run gives back its resistance and rate constant" {
 }
 
 test "the residuals and the score are those of the reported curve" (
-  source: Mechanism,
-  law: Mechanism,
+  source: SingleLaw,
+  law: SingleLaw,
   quantity: Quantity,
   seed: Int,
 ) {
@@ -41,7 +41,7 @@ test "the residuals and the score are those of the reported curve" (
 }
 
 test "a perfect fit scores as if its residuals were 1e-12 of the largest flux or change in volume" {
-  law = each(Mechanism.all)
+  law = each(SingleLaw.all)
   (run, largest, penalty) = each(
     (bench.run_of(:flux, [3e-4, 3e-4, 3e-4, 3e-4, 3e-4]), 3e-4, 2.0 * (5.0).ln()),
     (bench.run_of(:volume, [100.0, 102.0, 104.0, 106.0, 108.0]), 8.0, 3.0 * (5.0).ln()),
@@ -52,11 +52,11 @@ test "a perfect fit scores as if its residuals were 1e-12 of the largest flux or
 test "on an old totalizer, a perfect fit scores as if its residuals were 2⁻⁵¹ of the first volume" {
   run = bench.run_of(:volume, List.filled_by(5, i => 1e6 + F64(i)))
   expected = 5.0 * (1e6 * (-51.0).exp2()).powi(2).ln() + 3.0 * (5.0).ln()
-  expect solve(run, each(Mechanism.all)).score.is_near(expected, 1e-9)
+  expect solve(run, each(SingleLaw.all)).score.is_near(expected, 1e-9)
 }
 
 test "residuals that are just over 1e-12 of the largest flux count in full" {
-  law = each(Mechanism.all)
+  law = each(SingleLaw.all)
   var run = bench.curve(law, 2.0).run(:flux)
   for at, edit point in run.points {
     point.reading += 2e-4 * if at % 2 == 0 { 2e-12 } else { -2e-12 }
@@ -66,7 +66,7 @@ test "residuals that are just over 1e-12 of the largest flux count in full" {
 }
 
 test "standard errors match the scatter of repeated runs" {
-  law = each(Mechanism.all)
+  law = each(SingleLaw.all)
   quantity = each(Quantity.all)
   truth = bench.curve(law, 2.0)
 
@@ -88,7 +88,7 @@ fn matches_scatter(estimates: [Estimate], truth: F64) -> Bool {
 }
 
 test "neither the clock nor the totalizer has to start at zero" {
-  law = each(Mechanism.all)
+  law = each(SingleLaw.all)
   start_ms = each(1_800_000_000_000, Int.min_value(), Int.max_value() - 3_600_000)
   truth = Curve { ..bench.curve(law, 2.0), initial_volume: 75.0 }
   var run = truth.run(:volume)
@@ -108,7 +108,7 @@ test "the pressure and the viscosity only scale the resistance" {
 }
 
 test "the area means nothing to a flux, and twice the area passes twice the volume" {
-  law = each(Mechanism.all)
+  law = each(SingleLaw.all)
   fluxes = bench.with_noise(bench.curve(law, 2.0).run(:flux), 0.005, 1)
   expect solve(Run { ..fluxes, area_m2: 35.0 }, law) == solve(fluxes, law)
 
@@ -121,7 +121,7 @@ test "the area means nothing to a flux, and twice the area passes twice the volu
 
 // A rejected fit can be the rival, so its score matters too.
 test "a backward flow is fitted as closely as the same flow forward, however small it is" {
-  law = each(Mechanism.all)
+  law = each(SingleLaw.all)
   var forward = bench.with_noise(bench.curve(law, 2.0).run(each(Quantity.all)), 0.005, 1)
   factor = each(1.0, 1e-20)
   for edit point in forward.points { point.reading *= factor }
@@ -133,10 +133,10 @@ test "a backward flow is fitted as closely as the same flow forward, however sma
 // These were worked out apart from the package, with 60 digits, by normal equations in R and K.
 test "a run of volumes has the same results as in another program" {
   (law, resistance, resistance_error, rate, rate_error, score) = each(
-    (Mechanism.complete_blocking, 6.381476e11, 2.190219e10, 4.269814e-4, 3.251517e-5, -224.496200),
-    (Mechanism.standard_blocking, 6.084188e11, 1.841368e10, 3.388753, 0.1448373, -229.441824),
-    (Mechanism.intermediate_blocking, 5.758687e11, 1.389597e10, 4.348521, 0.1612316, -236.592419),
-    (Mechanism.cake_filtration, 4.980998e11, 1.281748e9, 41748.70, 97.76600, -284.999002),
+    (SingleLaw.complete_blocking, 6.381476e11, 2.190219e10, 4.269814e-4, 3.251517e-5, -224.496200),
+    (SingleLaw.standard_blocking, 6.084188e11, 1.841368e10, 3.388753, 0.1448373, -229.441824),
+    (SingleLaw.intermediate_blocking, 5.758687e11, 1.389597e10, 4.348521, 0.1612316, -236.592419),
+    (SingleLaw.cake_filtration, 4.980998e11, 1.281748e9, 41748.70, 97.76600, -284.999002),
   )
   milliliters = [0.0, 66.6, 117.8, 160.7, 198.9, 233.1, 264.8, 293.9, 321.5]
   points = List.filled_by(9, i => Point { time_ms: i * 300_000, reading: milliliters[i] * 1e-6 })
@@ -149,7 +149,7 @@ test "a run of volumes has the same results as in another program" {
 }
 
 test "uneven timestamps are fitted, even when the fouling is over in a moment of the run" {
-  law = each(Mechanism.all)
+  law = each(SingleLaw.all)
   quantity = each(Quantity.all)
   truth = bench.curve(law, 1e5)
   points = [0, 1, 10, 30, 100, 1000, 60_000, 86_400_000].map(time_ms => Point {
@@ -188,8 +188,8 @@ test "the drift is the neighbors' products over all the squares, or 0 if that's 
 }
 
 test "the drift is that of the reported curve's residuals, whatever the time between them" (
-  source: Mechanism,
-  law: Mechanism,
+  source: SingleLaw,
+  law: SingleLaw,
   quantity: Quantity,
   seed: Int,
 ) {
@@ -200,7 +200,7 @@ test "the drift is that of the reported curve's residuals, whatever the time bet
 }
 
 test "the drift is the same in any unit, even if a float can't hold the residuals' squares" {
-  law = each(Mechanism.all)
+  law = each(SingleLaw.all)
   var run = bench.curve(law, 2.0).run(each(Quantity.all))
   for at, edit point in run.points { point.reading *= 1.0 + 0.01 * (0.5 * F64(at)).cos() }
   plain = solve(run, law).drift
@@ -212,7 +212,7 @@ test "the drift is the same in any unit, even if a float can't hold the residual
 // The wave's root mean square is about 0.7 of its height. So at 1.2 times the floor, its crests are
 // over the floor while the fit is still perfect.
 test "a wave in the residuals is only drift if it's over the score's floor" {
-  law = each(Mechanism.all)
+  law = each(SingleLaw.all)
   truth = bench.curve(law, 2.0)
   (exact, floor) = each(
     (truth.run(:flux), 1e-12 * 2e-4),
@@ -227,7 +227,7 @@ test "a wave in the residuals is only drift if it's over the score's floor" {
 }
 
 test "a blocking law misses the start if it leaves under a tenth of the flux at the second point" {
-  law = each(Mechanism.all)
+  law = each(SingleLaw.all)
   quantity = each(Quantity.all)
   (fraction_left, is_under_a_tenth) = each((0.101, false), (0.099, true), (0.001, true))
   truth = bench.curve_falling_to(law, fraction_left)
@@ -245,5 +245,5 @@ test "a blocking law misses the start if it leaves under a tenth of the flux at 
 // The search reads this curve backward, as one that falls steeply.
 test "a steep rise doesn't miss the start" {
   run = bench.run_of(:flux, [1e-8, 1e-6, 1e-4])
-  expect not solve(run, each(Mechanism.all)).missed_start
+  expect not solve(run, each(SingleLaw.all)).missed_start
 }
