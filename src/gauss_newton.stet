@@ -41,7 +41,9 @@ fn Parameters.as_variables(self) -> Parameters<Sloped> {
   Parameters { flux, decline, volume }
 }
 
-pub data Sample { time: F64, reading: F64 }
+// If another mechanism slows the open pores, `throttle` is the fraction of their flux that it
+// leaves. A run of volumes doesn't use it.
+pub data Sample { time: F64, reading: F64, throttle: F64 = 1.0 }
 
 pub data Problem {
   law: SingleLaw,
@@ -50,6 +52,8 @@ pub data Problem {
   // How far a reading may be off just from having been a float.
   rounding: F64 = 0.0,
   direction: Direction = :forward,
+  // Without this, a search that would go on to a rising curve stops short, and hasn't converged.
+  may_rise: Bool = true,
 }
 
 // Where the search ended, and the residuals and the Jacobian there.
@@ -84,7 +88,7 @@ pub fn Problem.minimize(self) -> Minimum {
   claim @is_truly_reported(result)
 
   var lowest = @unless_limit_is_as_close(@descend_from_dips() else survey_is_empty())
-  if @rules_out_rising(lowest) { return lowest }
+  if not @may_rise or @rules_out_rising(lowest) { return lowest }
 
   backward = Problem { ..self, direction: :backward }
   if backward.descend_from_dips() is some(rising) {
@@ -213,16 +217,16 @@ fn Problem.stop_at(
 
 // Returns each reading less the law's value for it.
 fn Problem.residuals(self, parameters: Parameters<F64>) -> List<F64> {
-  @samples.map(sample => sample.reading - @predict(parameters, sample.time))
+  @samples.map(sample => sample.reading - @predict(parameters, sample))
 }
 
 fn sum_of_squares(residuals: [F64]) -> F64 { residuals.sum(residual => residual * residual) }
 
-fn Problem.predict<T: Elementary>(self, parameters: Parameters<T>, time: F64) -> T {
-  offset = time - @direction.origin
+fn Problem.predict<T: Elementary>(self, parameters: Parameters<T>, sample: Sample) -> T {
+  offset = sample.time - @direction.origin
   fouling = parameters.decline * offset.abs()
   match @quantity {
-    :flux => parameters.flux * laws.flux(@law, fouling)
+    :flux => parameters.flux * sample.throttle * laws.flux(@law, fouling)
     :volume => parameters.volume + parameters.flux * offset * laws.mean_flux(@law, fouling)
   }
 }
@@ -261,7 +265,7 @@ fn Problem.best_with_decline(self, decline: F64) -> Trial? {
   unit_curve = Parameters { flux: 1.0, decline, volume: 0.0 }
   var system = LeastSquares<3>.new(@quantity.parameter_count - 1)
   for sample in @samples {
-    system.add([@predict(unit_curve, sample.time), 1.0, 0.0], sample.reading)
+    system.add([@predict(unit_curve, sample), 1.0, 0.0], sample.reading)
   }
 
   [flux, volume, _] = try system.solution()
@@ -273,7 +277,7 @@ fn Problem.linearize(self, parameters: Parameters<F64>) -> LeastSquares<3> {
   variables = parameters.as_variables()
   var system = LeastSquares<3>.new(@quantity.parameter_count)
   for sample in @samples {
-    predicted = @predict(variables, sample.time)
+    predicted = @predict(variables, sample)
     system.add(predicted.d, sample.reading - predicted.v)
   }
 
@@ -303,6 +307,7 @@ fn Problem.take_step(
     fraction = (0.5).powi(halvings)
     next = from + step * fraction
     if not laws.holds_at(@law, next.decline) { continue }
+    if next.decline < 0.0 and not @may_rise { continue }
     promised = fraction * (2.0 - fraction) * linearized.explained()
     goal = linearized.total() - 0.25 * promised
     if sum_of_squares(@residuals(next)) <= goal { return next }

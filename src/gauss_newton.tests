@@ -4,7 +4,7 @@ fn samples_of(law: SingleLaw, quantity: Quantity, truth: Parameters<F64>) -> Lis
   problem = Problem { law, quantity, samples: [] }
   List
     .filled_by(41, i => F64(i) / 40.0)
-    .map(time => Sample { time, reading: problem.predict(truth, time) })
+    .map(time => Sample { time, reading: problem.predict(truth, Sample { time, reading: 0.0 }) })
 }
 
 fn squares(problem: Problem, parameters: Parameters<F64>) -> F64 {
@@ -30,6 +30,28 @@ test "a steady flux has no decline at all, and not a rounding error of either si
   samples = samples_of(law, quantity, Parameters { flux: 0.7, decline: 0.0, volume: 0.0 })
   minimum = Problem { law, quantity, samples }.minimize()
   expect minimum.has_converged and minimum.parameters.decline == 0.0
+}
+
+test "a search that may not rise stops at the steady curve, and still finds a falling one" {
+  law = each(SingleLaw.all)
+  quantity = each(Quantity.all)
+  decline = each(-0.45, -1e-5, 1e-5, 0.3, 30.0)
+  samples = samples_of(law, quantity, Parameters { flux: 0.9, decline, volume: 0.0 })
+  minimum = Problem { law, quantity, samples, may_rise: false }.minimize()
+  expect minimum.direction == :forward and minimum.has_converged == (decline > 0.0)
+  expect minimum.parameters.decline.is_near(max(decline, 0.0), 1e-6 * max(decline, 0.0))
+}
+
+test "a law is recovered from fluxes that something else has throttled" {
+  law = each(SingleLaw.all)
+  var samples = samples_of(law, :flux, Parameters { flux: 0.9, decline: 2.0, volume: 0.0 })
+  for edit sample in samples {
+    sample.throttle = 1.0 - 0.5 * sample.time
+    sample.reading *= sample.throttle
+  }
+
+  found = Problem { law, quantity: :flux, samples }.minimize().parameters
+  expect found.flux.is_near(0.9, 1e-12) and found.decline.is_near(2.0, 1e-12)
 }
 
 test "any law reaches a minimum on a noisy curve of any other" (
