@@ -73,6 +73,35 @@ pub fn Curve.residuals(self, run: Run) -> List<F64> {
 
 pub fn Curve.squares(self, run: Run) -> F64 { @residuals(run).sum(residual => residual * residual) }
 
+// A combined law's curve. Its two parts have the same resistance.
+pub data Pair { first: Curve, second: Curve }
+
+pub const pairs: List<(SingleLaw, SingleLaw)> = [
+  (:complete_blocking, :standard_blocking),
+  (:intermediate_blocking, :standard_blocking),
+  (:complete_blocking, :cake_filtration),
+  (:intermediate_blocking, :cake_filtration),
+]
+
+pub fn Pair.reading(self, quantity: Quantity, t: F64) -> F64 {
+  j = @first.reading(:flux, 0.0)
+  u = @second.reading(:volume, t) / area_m2 / j
+  match quantity {
+    :flux => @first.reading(:flux, u) * @second.reading(:flux, t) / j
+    :volume => @first.reading(:volume, u)
+  }
+}
+
+// Returns readings that are spread over an hour.
+pub fn Pair.run(self, quantity: Quantity, count: Size = 61) -> Run {
+  var run = @first.run(quantity, count)
+  for edit point in run.points {
+    point.reading = @reading(quantity, F64(point.time_ms) / 1000.0)
+  }
+
+  run
+}
+
 // Adds normal noise, whose standard deviation is a fraction of the largest reading.
 pub fn with_noise(take run: Run, fraction: F64, seed: Int) -> Run {
   var noisy = take run, rng = random.new(seed), largest = 0.0
@@ -144,6 +173,45 @@ pub fn least_squares_by_search(run: Run, law: SingleLaw) -> F64 {
       for times in [seconds, seconds_left] {
         values = times.map(t => if t == 0.0 { 0.0 } else { 50.0 + speed + t.ln() })
         least = least.min_ignoring_nan(squares_with_shape(run, values))
+      }
+    }
+  }
+
+  least
+}
+
+// Returns the least sum of squares that's found for a combined law, over a run that starts at 0. It
+// tries a grid of the second part's severities, with a grid of the first part's for each.
+pub fn least_squares_of_pair(run: Run, first: SingleLaw, second: SingleLaw) -> F64 {
+  seconds = run.points.map(point => F64(point.time_ms) / 1000.0)
+  last = seconds[seconds.size - 1]
+  least_by_severity(slowing => {
+    slower = curve(second, slowing * 3600.0 / last)
+    slowed_last = slower.reading(:volume, last) / area_m2 / slower.reading(:flux, 0.0)
+    least_by_severity(plugging => {
+      shape = Pair { first: curve(first, plugging * 3600.0 / slowed_last), second: slower }
+      squares_with_shape(run, seconds.map(t => shape.reading(run.quantity, t)))
+    })
+  })
+}
+
+// Tries severities from 0.001 to 10 million, and closes in on the best of them.
+fn least_by_severity(squares_at: fn(F64) -> F64) -> F64 {
+  var least = F64.infinity(), best = 0.0
+  for step in -24..=56 {
+    squares = squares_at((10.0).pow(F64(step) / 8.0))
+    if squares < least {
+      least = squares
+      best = F64(step) / 8.0
+    }
+  }
+
+  for halvings in 4..20 {
+    for exponent in [best - (0.5).powi(halvings), best + (0.5).powi(halvings)] {
+      squares = squares_at((10.0).pow(exponent))
+      if squares < least {
+        least = squares
+        best = exponent
       }
     }
   }

@@ -10,7 +10,7 @@ import ./run { Quantity }
 
 // Most fits take fewer than ten steps. These stop one whose best curve is a limit that it never
 // reaches, such as a cake on a membrane that has no resistance.
-const max_steps = 200
+pub const max_steps = 200
 const max_halvings = 40
 
 // A fit has converged when a step would lower the root mean square of its residuals by no more than
@@ -19,7 +19,7 @@ const relative_tolerance = 1e-11
 const absolute_tolerance = 1e-14
 
 // This is so fast that a law's curve stands for its limit, in which the fouling takes no time.
-const limiting_decline = 1e100
+pub const limiting_decline = 1e100
 
 // A rising curve is a falling one that's read backward, from the end of the run. Read forward, a
 // steep one would start with a flux that's too small for a float, or end too near its pole.
@@ -52,8 +52,9 @@ pub data Problem {
   // How far a reading may be off just from having been a float.
   rounding: F64 = 0.0,
   direction: Direction = :forward,
-  // Without this, a search that would go on to a rising curve stops short, and hasn't converged.
-  may_rise: Bool = true,
+  // The law is a part of a combined one, so it may not rise. A search that would go on to a rising
+  // curve stops short, and hasn't converged.
+  is_part: Bool = false,
 }
 
 // Where the search ended, and the residuals and the Jacobian there.
@@ -88,7 +89,7 @@ pub fn Problem.minimize(self) -> Minimum {
   claim @is_truly_reported(result)
 
   var lowest = @unless_limit_is_as_close(@descend_from_dips() else survey_is_empty())
-  if not @may_rise or @rules_out_rising(lowest) { return lowest }
+  if @is_part or @rules_out_rising(lowest) { return lowest }
 
   backward = Problem { ..self, direction: :backward }
   if backward.descend_from_dips() is some(rising) {
@@ -116,7 +117,13 @@ fn Problem.descend_from_dips(self) -> Minimum? {
     if @direction == :backward and at == 0 { continue }
     if trials.get(at - 1) is some(slower) and slower.squares <= trial.squares { continue }
     if trials.get(at + 1) is some(faster) and faster.squares < trial.squares { continue }
-    minima.push(@descend(trial.parameters))
+
+    // A part's survey has gone as far as there was anything to gain.
+    if @is_part and @is_level(trial.squares, trials[trials.size - 1].squares) {
+      minima.push(@stop_at(trial.parameters, @linearize(trial.parameters), has_converged: false))
+    } else {
+      minima.push(@descend(trial.parameters))
+    }
   }
 
   minima.min_by(minimum => minimum.squares())
@@ -220,7 +227,7 @@ fn Problem.residuals(self, parameters: Parameters<F64>) -> List<F64> {
   @samples.map(sample => sample.reading - @predict(parameters, sample))
 }
 
-fn sum_of_squares(residuals: [F64]) -> F64 { residuals.sum(residual => residual * residual) }
+pub fn sum_of_squares(residuals: [F64]) -> F64 { residuals.sum(residual => residual * residual) }
 
 fn Problem.predict<T: Elementary>(self, parameters: Parameters<T>, sample: Sample) -> T {
   offset = sample.time - @direction.origin
@@ -255,7 +262,25 @@ fn Problem.survey(self) -> List<Trial> {
     declines.push(decline)
   }
 
-  declines.filter_map(decline => @best_with_decline(decline))
+  var trials = declines.filter_map(decline => @best_with_decline(decline))
+  if @is_part { @survey_toward_limit(edit trials) }
+  trials
+}
+
+// Adds ever faster trials, for as long as they come closer. A descent can take hundreds of steps to
+// go as far, which is too slow for a part, since that's fitted dozens of times over.
+fn Problem.survey_toward_limit(self, edit trials: List<Trial>) {
+  proved require every trial in trials { stays_finite(@law, trial.parameters.decline) }
+
+  claim every trial in trials { stays_finite(@law, trial.parameters.decline) }
+
+  for _ in 0..max_steps {
+    [before, last] = trials.last_items(2) else return
+    if not @is_closer(last.squares, before.squares) { return }
+    decline = last.parameters.decline.pow(1.25)
+    if decline > limiting_decline or not laws.holds_at(@law, decline) { return }
+    trials.push(@best_with_decline(decline) else return)
+  }
 }
 
 // Once the decline is fixed, a law is linear in its other parameters. This finds the best of those.
@@ -293,6 +318,15 @@ fn Problem.is_negligible_gain(self, squares_before: F64, squares_after: F64) -> 
   before <= @rounding or before - after <= relative_tolerance * before + absolute_tolerance
 }
 
+// A sum that isn't a number is neither closer nor farther, so that it ends a search.
+pub fn Problem.is_closer(self, squares: F64, other_squares: F64) -> Bool {
+  squares < other_squares and not @is_negligible_gain(other_squares, squares)
+}
+
+pub fn Problem.is_level(self, squares: F64, other_squares: F64) -> Bool {
+  not @is_closer(squares, other_squares) and not @is_closer(other_squares, squares)
+}
+
 // Halves the step until it gains a quarter of what the linear problem promises. If any gain would
 // do, a law that fits badly could overshoot back and forth until it ran out of steps.
 fn Problem.take_step(
@@ -307,7 +341,7 @@ fn Problem.take_step(
     fraction = (0.5).powi(halvings)
     next = from + step * fraction
     if not laws.holds_at(@law, next.decline) { continue }
-    if next.decline < 0.0 and not @may_rise { continue }
+    if next.decline < 0.0 and @is_part { continue }
     promised = fraction * (2.0 - fraction) * linearized.explained()
     goal = linearized.total() - 0.25 * promised
     if sum_of_squares(@residuals(next)) <= goal { return next }

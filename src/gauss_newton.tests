@@ -32,14 +32,23 @@ test "a steady flux has no decline at all, and not a rounding error of either si
   expect minimum.has_converged and minimum.parameters.decline == 0.0
 }
 
-test "a search that may not rise stops at the steady curve, and still finds a falling one" {
+test "a combined law's part stops at the steady curve, and still finds a falling one" {
   law = each(SingleLaw.all)
   quantity = each(Quantity.all)
   decline = each(-0.45, -1e-5, 1e-5, 0.3, 30.0)
   samples = samples_of(law, quantity, Parameters { flux: 0.9, decline, volume: 0.0 })
-  minimum = Problem { law, quantity, samples, may_rise: false }.minimize()
+  minimum = Problem { law, quantity, samples, is_part: true }.minimize()
   expect minimum.direction == :forward and minimum.has_converged == (decline > 0.0)
   expect minimum.parameters.decline.is_near(max(decline, 0.0), 1e-6 * max(decline, 0.0))
+}
+
+test "a part is recovered even if its fouling is over long before the second point" {
+  law = each(SingleLaw.standard_blocking, SingleLaw.intermediate_blocking)
+  decline = if law == :standard_blocking { 1e6 } else { each(1e6, 1e20, 1e60) }
+  flux = 1.0 / laws.mean_flux(law, decline)
+  samples = samples_of(law, :volume, Parameters { flux, decline, volume: 0.0 })
+  minimum = Problem { law, quantity: :volume, samples, is_part: true }.minimize()
+  expect minimum.has_converged and minimum.parameters.decline.is_near(decline, 1e-6 * decline)
 }
 
 test "a law is recovered from fluxes that something else has throttled" {

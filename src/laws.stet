@@ -70,3 +70,9 @@ pub fn mean_flux<T: Elementary>(law: SingleLaw, fouling: T) -> T {
     :cake_filtration => 2.0 / (1.0 + (1.0 + 2.0 * x).sqrt())
   }
 }
+
+// Returns how long the initial flux would take to pass what a law has passed by `time`. The first
+// part of a combined law runs on its second part's slowed time.
+pub fn slowed_time<T: Elementary>(law: SingleLaw, decline: T, time: F64) -> T {
+  time * mean_flux(law, decline * time)
+}
