@@ -81,7 +81,7 @@ spec fn is_right_for(analysis: Analysis, measured: Run) -> Bool {
       each_fit.mechanism == Mechanism.all[at]
         and each_fit.is_fairly_judged(measured)
         and (if each_fit.solution is some(found) {
-          found.has_shape_of(measured) and found.has_possible_warnings(each_fit.mechanism)
+          found.has_shape_of(measured, false) and found.has_possible_warnings(each_fit.mechanism)
         })
     })
     and choice.is_lowest_accepted(analysis.choice, analysis.fits)

@@ -102,6 +102,10 @@ pub fn Pair.run(self, quantity: Quantity, count: Size = 61) -> Run {
   run
 }
 
+pub fn Pair.residuals(self, run: Run) -> List<F64> {
+  run.points.map(point => point.reading - @reading(run.quantity, F64(point.time_ms) / 1000.0))
+}
+
 // Adds normal noise, whose standard deviation is a fraction of the largest reading.
 pub fn with_noise(take run: Run, fraction: F64, seed: Int) -> Run {
   var noisy = take run, rng = random.new(seed), largest = 0.0

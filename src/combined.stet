@@ -205,14 +205,30 @@ fn Problem.linearize(self, parameters: Parameters<F64>) -> LeastSquares<4> {
   system
 }
 
-pub fn Problem.predict<T: Elementary>(self, parameters: Parameters<T>, time: F64) -> T {
-  slowed_time = laws.slowed_time(@second, parameters.slowing, time)
-  fouling = parameters.plugging * slowed_time
+fn Problem.predict<T: Elementary>(self, parameters: Parameters<T>, time: F64) -> T {
   match @quantity {
-    :flux =>
-      parameters.flux * laws.flux(@first, fouling) * laws.flux(@second, parameters.slowing * time)
-    :volume => parameters.volume + parameters.flux * slowed_time * laws.mean_flux(@first, fouling)
+    :flux => parameters.flux * @fraction_left(parameters, time)
+    :volume => {
+      slowed_time = laws.slowed_time(@second, parameters.slowing, time)
+      fouling = parameters.plugging * slowed_time
+      parameters.volume + parameters.flux * slowed_time * laws.mean_flux(@first, fouling)
+    }
   }
+}
+
+// Returns the flux as a fraction of the initial flux.
+pub fn Problem.fraction_left<T: Elementary>(self, parameters: Parameters<T>, time: F64) -> T {
+  slowed_time = laws.slowed_time(@second, parameters.slowing, time)
+  laws.flux(@first, parameters.plugging * slowed_time)
+    * laws.flux(@second, parameters.slowing * time)
+}
+
+// Returns the first part's share of the fall in the flux's logarithm, at the end of the run.
+pub fn Problem.plugging_share(self, parameters: Parameters<F64>) -> F64 {
+  if parameters.plugging == 0.0 { return 0.0 }
+  slowed_time = laws.slowed_time(@second, parameters.slowing, 1.0)
+  plugged = laws.log_flux(@first, parameters.plugging * slowed_time)
+  plugged / (plugged + laws.log_flux(@second, parameters.slowing))
 }
 
 fn Problem.part(self, law: SingleLaw, samples: [Sample]) -> gauss_newton.Problem {

@@ -32,7 +32,7 @@ pub fn Fit.is_accepted(self) -> Bool { @rejection is none }
 
 pub fn fit_law(run: Run, law: SingleLaw) -> Fit {
   claim result.mechanism == law.mechanism and result.is_fairly_judged(run)
-  claim if result.solution is some(found) { found.has_shape_of(run) }
+  claim if result.solution is some(found) { found.has_shape_of(run, false) }
   claim if result.solution is some(found) { found.has_possible_warnings(law.mechanism) }
 
   mechanism = law.mechanism

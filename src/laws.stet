@@ -55,6 +55,11 @@ pub fn flux<T: Elementary>(law: SingleLaw, fouling: T) -> T {
   }
 }
 
+// Returns the logarithm of `flux`, even where that's too near 0 or 1 for a float.
+pub fn log_flux(law: SingleLaw, fouling: F64) -> F64 {
+  if law.order == 0.0 { -fouling } else { -(law.order * fouling).log1p() / law.order }
+}
+
 // Returns the filtrate so far, as a fraction of what the initial flux would have passed.
 pub fn mean_flux<T: Elementary>(law: SingleLaw, fouling: T) -> T {
   // Two of the formulas are 0/0 at zero, and near it their derivatives are lost to rounding. Their

@@ -33,6 +33,13 @@ test "the derivative survives where there's almost no fouling" {
   expect dual.derivative(x => mean_flux(law, x), each(-1e-15, 0.0, 1e-15)).is_near(-0.5, 1e-14)
 }
 
+test "the flux's logarithm survives where the flux itself rounds to 1 or to 0" {
+  law = each(SingleLaw.all)
+  fouling = each(foulings)
+  expect log_flux(law, fouling).is_near(flux(law, fouling).ln(), 1e-13)
+  expect log_flux(law, 1e-20) == -1e-20 and log_flux(:complete_blocking, 1e4) == -1e4
+}
+
 test holds_at {
   :complete_blocking, -50.0    => true
   :standard_blocking, -1.9     => true

@@ -1,7 +1,9 @@
 // A law's best curve for a run, in the run's own units.
 
 import math
-import ./gauss_newton { Problem, Sample, Sloped }
+import extra/dual { Dual }
+import ./combined
+import ./gauss_newton { Problem, Sample }
 import ./laws { Mechanism, SingleLaw }
 import ./least_squares { LeastSquares }
 import ./run { Run }
@@ -17,8 +19,13 @@ pub data Estimate { value: F64, standard_error: F64 }
 pub data Solution {
   // The pressure divided by the viscosity and the initial flux, in 1/m.
   resistance: Estimate,
-  // This is in the mechanism's `rate_unit`.
+  // This is in the mechanism's `rate_unit`. In a combined law, it's the first part's.
   rate_constant: Estimate,
+  // This is in the mechanism's `second_rate_unit`. Only a combined law has one.
+  second_rate_constant: Estimate? = none,
+  // The first part's share of the fouling at the last point, from 0 to 1. Only a combined law has
+  // one.
+  plugging_share: F64? = none,
   // In m/s. It's the same parameter as the resistance, in another form.
   initial_flux: Estimate,
   // In m³. Only a run of volumes has one.
@@ -29,7 +36,8 @@ pub data Solution {
   score: F64,
   // How much each residual repeats the one before it, from 0 for fresh errors to nearly 1.
   drift: F64,
-  // This is a blocking law that has under a tenth of its initial flux left at the second point.
+  // This is a blocking or combined law that has under a tenth of its initial flux left at the
+  // second point.
   missed_start: Bool,
   // The number of points less the number of parameters.
   degrees_of_freedom: Size,
@@ -40,52 +48,110 @@ pub data Solution {
 // of `reading`. So it behaves the same for a test cell and for a plant.
 data Scale { seconds: F64, zero: F64, reading: F64 }
 
+// What a search found, in scaled units. Each number has its derivatives over the n parameters.
+data Curve<n> {
+  flux: Dual<F64, n>,
+  volume: Dual<F64, n>,
+  first: Part<n>,
+  second: Part<n>?,
+  residuals: [F64],
+  linearized: LeastSquares<n>,
+  has_converged: Bool,
+  missed_start: Bool,
+}
+
+data Part<n> { law: SingleLaw, decline: Dual<F64, n> }
+
 pub fn solve(run: Run, law: SingleLaw) -> Solution {
   require run.points.size > run.quantity.parameter_count
 
-  claim result.has_shape_of(run) and result.has_possible_warnings(law.mechanism)
+  claim result.has_shape_of(run, false) and result.has_possible_warnings(law.mechanism)
 
   scale = Scale.of(run)
   samples = scale.samples(run)
   minimum = Problem { law, quantity: run.quantity, samples, rounding: scale.rounding() }.minimize()
-
-  count = F64(samples.size)
-  degrees_of_freedom = samples.size - run.quantity.parameter_count
-  squares = minimum.squares()
-  scatter = (squares / count).sqrt()
-  floor = max(smallest_scatter, scale.rounding())
-  errors = Errors {
+  fitted = minimum.read_forward(law)
+  Curve {
+    flux: fitted.flux,
+    volume: fitted.volume,
+    first: Part { law, decline: fitted.decline },
+    second: none,
+    residuals: minimum.residuals,
     linearized: minimum.linearized,
+    has_converged: minimum.has_converged,
+    missed_start: can_miss_start(law)
+      and misses_start(laws.flux(law, fitted.decline.v * samples[1].time)),
+  }.in_units_of(run, scale)
+}
+
+pub fn solve_combined(run: Run, first: SingleLaw, second: SingleLaw) -> Solution {
+  require run.points.size > run.quantity.parameter_count + 1
+
+  claim result.has_shape_of(run, true) and result.drift >= 0.0
+
+  scale = Scale.of(run)
+  samples = scale.samples(run)
+  problem = combined.Problem {
+    first,
+    second,
+    quantity: run.quantity,
+    samples,
+    rounding: scale.rounding(),
+  }
+
+  minimum = problem.minimize()
+  fitted = minimum.parameters.as_variables()
+  found = Curve {
+    flux: fitted.flux,
+    volume: fitted.volume,
+    first: Part { law: first, decline: fitted.plugging },
+    second: Part { law: second, decline: fitted.slowing },
+    residuals: minimum.residuals,
+    linearized: minimum.linearized,
+    has_converged: minimum.has_converged,
+    missed_start: misses_start(problem.fraction_left(minimum.parameters, samples[1].time)),
+  }.in_units_of(run, scale)
+
+  Solution { ..found, plugging_share: problem.plugging_share(minimum.parameters) }
+}
+
+fn Curve.in_units_of(self, run: Run, scale: Scale) -> Solution {
+  require @residuals.size > run.quantity.parameter_count + if @second is none { 0 } else { 1 }
+
+  count = F64(@residuals.size)
+  parameter_count = run.quantity.parameter_count + if @second is none { 0 } else { 1 }
+  degrees_of_freedom = @residuals.size - parameter_count
+  squares = gauss_newton.sum_of_squares(@residuals)
+  scatter = (squares / count).sqrt()
+  floor = scale.floor()
+  errors = Errors {
+    linearized: @linearized,
     of_reading: (squares / F64(degrees_of_freedom)).sqrt(),
   }
 
-  fitted = minimum.read_forward(law)
   flux_unit = match run.quantity {
     :flux => scale.reading
     :volume => scale.reading / scale.seconds / run.area_m2
   }
 
   Solution {
-    resistance: errors.estimate(
-      1.0 / fitted.flux,
-      run.pressure_pa / run.viscosity_pa_s / flux_unit,
+    resistance: errors.estimate(1.0 / @flux, run.pressure_pa / run.viscosity_pa_s / flux_unit),
+    rate_constant: errors.rate_constant(@first, @flux, flux_unit, scale.seconds),
+    second_rate_constant: @second.map(
+      part => errors.rate_constant(part, @flux, flux_unit, scale.seconds)
     ),
-    rate_constant: errors.estimate(
-      fitted.decline / fitted.flux.powi(law.flux_power),
-      1.0 / scale.seconds / flux_unit.powi(law.flux_power),
-    ),
-    initial_flux: errors.estimate(fitted.flux, flux_unit),
+    initial_flux: errors.estimate(@flux, flux_unit),
     initial_volume: match run.quantity {
       :flux => none
-      :volume => errors.estimate(fitted.volume + scale.zero / scale.reading, scale.reading)
+      :volume => errors.estimate(@volume + scale.zero / scale.reading, scale.reading)
     },
-    residuals: minimum.residuals.map(residual => residual * scale.reading),
+    residuals: @residuals.map(residual => residual * scale.reading),
     score: 2.0 * count * (max(scatter, floor).ln() + scale.reading.ln())
-      + F64(run.quantity.parameter_count) * count.ln(),
-    drift: if scatter <= floor { 0.0 } else { drift_of(minimum.residuals) },
-    missed_start: misses_start(law, fitted.decline.v * samples[1].time),
+      + F64(parameter_count) * count.ln(),
+    drift: if scatter <= floor { 0.0 } else { drift_of(@residuals) },
+    missed_start: @missed_start,
     degrees_of_freedom,
-    has_converged: minimum.has_converged,
+    has_converged: @has_converged,
   }
 }
 
@@ -98,12 +164,13 @@ fn drift_of(residuals: [F64]) -> F64 {
   if correlation > 0.0 { correlation } else { 0.0 }
 }
 
-// `fouling` is the curve's at the second point. A blocking law that has done nearly all of its work
-// by then may only be chasing a wild first reading.
-fn misses_start(law: SingleLaw, fouling: F64) -> Bool {
+// `fraction_left` is of the curve's initial flux, at the second point. A blocking law that has done
+// nearly all of its work by then may only be chasing a wild first reading.
+fn misses_start(fraction_left: F64) -> Bool { fraction_left < 0.1 }
+
+fn can_miss_start(law: SingleLaw) -> Bool {
   match law {
-    :complete_blocking | :standard_blocking | :intermediate_blocking =>
-      laws.flux(law, fouling) < 0.1
+    :complete_blocking | :standard_blocking | :intermediate_blocking => true
     // A thick slurry really does lose its flux that fast.
     :cake_filtration => false
   }
@@ -131,6 +198,8 @@ fn Scale.of(run: Run) -> Scale {
 // allows for a reading that was rounded a few times, as when its unit was converted.
 fn Scale.rounding(self) -> F64 { 2.0 * F64.epsilon() * (@zero / @reading).abs() }
 
+fn Scale.floor(self) -> F64 { max(smallest_scatter, @rounding()) }
+
 fn Scale.samples(self, run: Run) -> List<Sample> {
   require run.points.size > 0
 
@@ -145,10 +214,10 @@ fn Scale.samples(self, run: Run) -> List<Sample> {
 fn seconds_between(from_ms: Int, to_ms: Int) -> F64 { F64(i128(to_ms) - i128(from_ms)) / 1000.0 }
 
 // How the scatter of the readings carries over to the parameters.
-data Errors { linearized: LeastSquares<3>, of_reading: F64 }
+data Errors<n> { linearized: LeastSquares<n>, of_reading: F64 }
 
 // Converts a function of the scaled parameters to a real unit, with its standard error.
-fn Errors.estimate(self, scaled: Sloped, unit: F64) -> Estimate {
+fn Errors.estimate(self, scaled: Dual<F64, n>, unit: F64) -> Estimate {
   per_reading = @linearized.standard_error(scaled.d)
   error = if per_reading == F64.infinity() { per_reading } else { per_reading * @of_reading * unit }
   value = scaled.v * unit
@@ -158,12 +227,29 @@ fn Errors.estimate(self, scaled: Sloped, unit: F64) -> Estimate {
   Estimate { value: if has_vanished { F64.nan() } else { value }, standard_error: error }
 }
 
-// Says that a solution accounts for every point, and for the parameters that its run has.
-pub spec fn Solution.has_shape_of(self, run: Run) -> Bool {
-  @residuals.size == run.points.size and match run.quantity {
-    :flux => @degrees_of_freedom == run.points.size - 2 and @initial_volume is none
-    :volume => @degrees_of_freedom == run.points.size - 3 and @initial_volume is not none
-  }
+fn Errors.rate_constant(
+  self,
+  part: Part<n>,
+  flux: Dual<F64, n>,
+  flux_unit: F64,
+  seconds: F64,
+) -> Estimate {
+  power = part.law.flux_power
+  @estimate(part.decline / flux.powi(power), 1.0 / seconds / flux_unit.powi(power))
+}
+
+// Says that a solution accounts for every point, and for the parameters that its run and its law
+// have.
+pub spec fn Solution.has_shape_of(self, run: Run, is_combined: Bool) -> Bool {
+  parameter_count = run.points.size - @degrees_of_freedom
+  @residuals.size == run.points.size
+    and (@second_rate_constant is not none) == is_combined
+    and (@plugging_share is not none) == is_combined
+    and match run.quantity {
+      :flux => parameter_count == (if is_combined { 3 } else { 2 }) and @initial_volume is none
+      :volume =>
+        parameter_count == (if is_combined { 4 } else { 3 }) and @initial_volume is not none
+    }
 }
 
 // A negative drift would add to the support, and a cake never misses the start.

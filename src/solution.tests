@@ -1,4 +1,4 @@
-import ./bench { Curve, is_close }
+import ./bench { Curve, Pair, is_close }
 import ./run { Point, Quantity }
 
 fn curve_of(law: SingleLaw, solution: Solution) -> Curve {
@@ -246,4 +246,82 @@ test "a blocking law misses the start if it leaves under a tenth of the flux at 
 test "a steep rise doesn't miss the start" {
   run = bench.run_of(:flux, [1e-8, 1e-6, 1e-4])
   expect not solve(run, each(SingleLaw.all)).missed_start
+}
+
+fn pair_of(first: SingleLaw, second: SingleLaw, solution: Solution) -> Pair {
+  rate_constant = solution.second_rate_constant?.value else panic("a pair has two rate constants")
+  Pair {
+    first: curve_of(first, solution),
+    second: Curve { law: second, resistance: solution.resistance.value, rate_constant },
+  }
+}
+
+test "a combined law's residuals, score, drift and share are those of the reported curve" {
+  (first, second) = each(bench.pairs)
+  quantity = each(Quantity.all)
+  truth = Pair {
+    first: Curve { ..bench.curve(first, 3.0), initial_volume: 0.01 },
+    second: bench.curve(second, 4.0),
+  }
+
+  var run = truth.run(quantity)
+  for at, edit point in run.points { point.reading += 1e-8 * (0.5 * F64(at)).cos() }
+  found = solve_combined(run, first, second)
+  reported = pair_of(first, second, found)
+  residuals = reported.residuals(run)
+  for at, residual in residuals { expect found.residuals[at].is_near(residual, 1e-15) }
+
+  p = if quantity == :flux { 3 } else { 4 }
+  squares = residuals.sum(residual => residual * residual)
+  expect found.score.is_near(61.0 * (squares / 61.0).ln() + F64(p) * (61.0).ln(), 1e-6)
+  expect found.degrees_of_freedom == 61 - p
+  expect found.drift > 0.5 and found.drift.is_near(bench.drift(run, residuals), 1e-6)
+
+  whole = reported.reading(:flux, 3600.0) / found.initial_flux.value
+  slowed = reported.second.reading(:flux, 3600.0) / found.initial_flux.value
+  expect found.plugging_share is some(share)
+    and share.is_near((whole / slowed).ln() / whole.ln(), 1e-12)
+}
+
+test "a combined law's standard errors match the scatter of repeated runs" {
+  set_time_limit(120s)
+  (first, second) = each(bench.pairs)
+  truth = Pair { first: bench.curve(first, 3.0), second: bench.curve(second, 4.0) }
+  exact = truth.run(each(Quantity.all), 7)
+  solutions =
+    List.filled_by(600, seed => solve_combined(bench.with_noise(exact, 1e-6, seed), first, second))
+  expect matches_scatter(solutions.map(found => found.resistance), truth.first.resistance)
+  expect matches_scatter(solutions.map(found => found.rate_constant), truth.first.rate_constant)
+  expect matches_scatter(
+    solutions.filter_map(found => found.second_rate_constant),
+    truth.second.rate_constant,
+  )
+}
+
+test "the plugging share is 1 with no slowing, and 0 with no plugging or no fouling at all" {
+  (first, second) = each(bench.pairs)
+  (law, severity, share) = each((first, 2.0, 1.0), (second, 2.0, 0.0), (first, -0.3, 0.0))
+  run = bench.curve(law, severity).run(each(Quantity.all))
+  expect solve_combined(run, first, second).plugging_share == share
+}
+
+test "a combined law misses the start by its whole flux, though neither part takes nine tenths" {
+  (first, second) = each(bench.pairs)
+  (fraction_left, is_under_a_tenth) = each((0.101, false), (0.099, true))
+  quantity = each(Quantity.all)
+  slower = bench.curve_falling_to(second, 0.3)
+  slowed_hours = slower.reading(:volume, 3600.0) / bench.area_m2 / 2e-4 / 3600.0
+  plugger = bench.curve_falling_to(first, fraction_left / 0.3)
+  truth = Pair {
+    first: Curve { ..plugger, rate_constant: plugger.rate_constant / slowed_hours },
+    second: slower,
+  }
+
+  points = [0, 3600, 3700, 5000, 9000, 90_000].map(seconds => Point {
+    time_ms: 1_800_000_000_000 + seconds * 1000,
+    reading: truth.reading(quantity, F64(seconds)),
+  })
+
+  found = solve_combined(Run { ..truth.run(quantity), points }, first, second)
+  expect found.missed_start == is_under_a_tenth
 }
