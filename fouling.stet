@@ -11,13 +11,12 @@ import ./src/laws
 import ./src/run
 import ./src/solution
 
-pub type SingleLaw = laws.SingleLaw
-
 pub type Run = run.Run
 pub type Point = run.Point
 pub type Quantity = run.Quantity
 pub type InvalidRun = run.InvalidRun
 pub type Mechanism = laws.Mechanism
+pub type SingleLaw = laws.SingleLaw
 pub type Fit = fit.Fit
 pub type Rejection = fit.Rejection
 pub type Solution = solution.Solution
@@ -27,13 +26,14 @@ pub type Rival = choice.Rival
 pub type Support = choice.Support
 
 pub data Analysis {
-  // There's one for each mechanism, in the order of `Mechanism.all`.
+  // These are in the order of `Mechanism.all`, so the four single laws come first. The combined
+  // ones follow if the run asked for them.
   fits: List<Fit>,
   // This is none if every fit was rejected.
   choice: Choice?,
 }
 
-// Fits every law to a run, and chooses the accepted fit with the lowest score.
+// Fits the laws to a run, and chooses the accepted fit with the lowest score.
 pub fn analyze(measured: Run) -> Analysis fails InvalidRun {
   claim terminates
   claim never panics except [gauss_newton.survey_is_empty]
@@ -42,7 +42,9 @@ pub fn analyze(measured: Run) -> Analysis fails InvalidRun {
   claim if succeeds { is_right_for(result, measured) }
 
   run.validate(measured)
-  fits = laws.SingleLaw.all.map(law => fit.fit_law(measured, law))
+  singles = SingleLaw.all.map(law => fit.fit_law(measured, law))
+  asked = if measured.combined_laws { Mechanism.all[singles.size..] } else { [] }
+  fits = singles + asked.map(mechanism => fit.fit_combined(measured, mechanism, singles))
   chosen = choice.choose(fits)
   Analysis { fits, choice: chosen }
 }
@@ -76,12 +78,13 @@ spec fn is_outcome_for(outcome: Outcome, measured: Run) -> Bool {
 }
 
 spec fn is_right_for(analysis: Analysis, measured: Run) -> Bool {
-  analysis.fits.size == Mechanism.all.size
+  analysis.fits.size == (if measured.combined_laws { 8 } else { 4 })
     and (every at, each_fit in analysis.fits {
       each_fit.mechanism == Mechanism.all[at]
-        and each_fit.is_fairly_judged(measured)
+        and each_fit.is_fairly_judged(measured, analysis.fits[..4])
         and (if each_fit.solution is some(found) {
-          found.has_shape_of(measured, false) and found.has_possible_warnings(each_fit.mechanism)
+          found.has_shape_of(measured, each_fit.mechanism.is_combined())
+            and found.has_possible_warnings(each_fit.mechanism)
         })
     })
     and choice.is_lowest_accepted(analysis.choice, analysis.fits)

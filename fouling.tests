@@ -130,14 +130,18 @@ test "luck seldom gives a wrong law strong support, even in a short run" {
 
 const river_milliliters = [0.0, 66.6, 117.8, 160.7, 198.9, 233.1, 264.8, 293.9, 321.5]
 
-// Returns the choice for a run on README.md's test cell.
-fn choice_for(quantity: Quantity, seconds_apart: Int, readings: [F64]) -> Choice {
+// Returns a run on README.md's test cell.
+fn cell_run(quantity: Quantity, seconds_apart: Int, readings: [F64]) -> Run {
   points = List.filled_by(readings.size, i => Point {
     time_ms: i * seconds_apart * 1000,
     reading: readings[i],
   })
 
-  measured = Run { quantity, points, area_m2: 13.4e-4, pressure_pa: 100_000.0 }
+  Run { quantity, points, area_m2: 13.4e-4, pressure_pa: 100_000.0 }
+}
+
+fn choice_for(quantity: Quantity, seconds_apart: Int, readings: [F64]) -> Choice {
+  measured = cell_run(quantity, seconds_apart, readings)
   analyze(measured).choice else panic("no law was accepted")
 }
 
@@ -460,4 +464,32 @@ test "a sound run at the limits of its numbers is analyzed" {
   points = List.filled_by(4, i => Point { time_ms: times_ms[i], reading: readings[i] })
   measured = Run { quantity: each(Quantity.all), points, area_m2: size, pressure_pa: size }
   expect analyze(measured).fits.all(each_fit => each_fit.solution?.residuals.size == 4)
+}
+
+fn analyze_combined(measured: Run) -> Analysis { analyze(Run { ..measured, combined_laws: true }) }
+
+test "asking for combined laws adds their four fits, and leaves the single ones as they were" {
+  measured = cell_run(:volume, 300, river_milliliters.map(volume => volume * 1e-6))
+  fits = analyze_combined(measured).fits
+  expect fits[..4] == analyze(measured).fits
+  expect fits[4..].map(each_fit => each_fit.mechanism)
+    == [:complete_standard, :intermediate_standard, :complete_cake, :intermediate_cake]
+}
+
+test "a run that's too short for the combined laws gets the choice that it would without them" {
+  (measured, needed) = each(
+    (cell_run(:flux, 60, [2e-4, 1.5e-4, 1.25e-4]), 4),
+    (cell_run(:volume, 300, river_milliliters[..4].map(volume => volume * 1e-6)), 5),
+  )
+  analysis = analyze_combined(measured)
+  expect analysis.fits[4..].all(each_fit => each_fit.rejection == :too_few_points(needed))
+  expect analysis.fits[..4] == analyze(measured).fits
+  expect analysis.choice is some(chosen) and analyze(measured).choice == chosen
+}
+
+test "no combined law adds anything to a rising flux, so there's still no choice" {
+  fluxes = List.filled_by(31, i => 2e-4 * (1.0 + 60.0 * F64(i) / 18_000.0))
+  analysis = analyze_combined(cell_run(:flux, 60, fluxes))
+  expect analysis.fits[4..].all(each_fit => each_fit.rejection == :adds_nothing)
+  expect analysis.choice is none
 }

@@ -10,6 +10,7 @@ fn scoring(mechanism: Mechanism, score: F64, rejection: Rejection? = none) -> Fi
     initial_flux: one,
     initial_volume: none,
     residuals: [0.0, 0.0, 0.0, 0.0],
+    scatter: 0.0,
     score,
     drift: 0.0,
     missed_start: false,

@@ -1,6 +1,7 @@
-// Fits one law to a run, and decides whether the result is accepted.
+// Fits a law to a run, and decides whether the result is accepted.
 
-import ./laws { Mechanism, SingleLaw }
+import ./gauss_newton { relative_tolerance }
+import ./laws { Mechanism, SingleLaw, is_part_of }
 import ./run { Run }
 import ./solution { Estimate, Solution }
 
@@ -13,6 +14,8 @@ pub type Rejection =
   | too_few_points(Int)
   | negative_resistance
   | negative_rate_constant
+  // A combined law is no closer to the readings than one of its parts.
+  | adds_nothing
   | not_converged
   | out_of_range
 
@@ -22,6 +25,7 @@ Rejection is Shown {
       :too_few_points(needed) => "the law needs at least {needed} points"
       :negative_resistance => "the resistance is negative, so the filtrate flows backward"
       :negative_rate_constant => "the rate constant is negative, so the flux is rising"
+      :adds_nothing => "it adds nothing, since one of its parts fits as closely alone"
       :not_converged => "the readings don't settle on one best curve"
       :out_of_range => "a result is too large or too small for a float"
     }
@@ -31,7 +35,7 @@ Rejection is Shown {
 pub fn Fit.is_accepted(self) -> Bool { @rejection is none }
 
 pub fn fit_law(run: Run, law: SingleLaw) -> Fit {
-  claim result.mechanism == law.mechanism and result.is_fairly_judged(run)
+  claim result.mechanism == law.mechanism and result.is_fairly_judged(run, [])
   claim if result.solution is some(found) { found.has_shape_of(run, false) }
   claim if result.solution is some(found) { found.has_possible_warnings(law.mechanism) }
 
@@ -46,10 +50,47 @@ pub fn fit_law(run: Run, law: SingleLaw) -> Fit {
   Fit { mechanism, solution: found, rejection }
 }
 
+// Fits a combined law, and holds it against the single laws' fits of the same run.
+pub fn fit_combined(run: Run, mechanism: Mechanism, singles: [Fit]) -> Fit {
+  require mechanism.is_combined()
+
+  claim result.mechanism == mechanism and result.is_fairly_judged(run, singles)
+  claim if result.solution is some(found) { found.has_shape_of(run, true) }
+  claim if result.solution is some(found) { found.has_possible_warnings(mechanism) }
+
+  needed = run.quantity.parameter_count + 2
+  if run.points.size < needed {
+    return Fit { mechanism, solution: none, rejection: :too_few_points(needed) }
+  }
+
+  second = mechanism.second else panic("a combined law has a second part")
+  found = solution.solve_combined(run, mechanism.first, second)
+  floor = solution.scatter_floor(run)
+  beats_parts = singles.all(
+    single => not mechanism.has_part(single.mechanism) or is_closer(found, single, floor)
+  )
+
+  // With a rate constant of zero, the curve is one of a part's own, and any gain is rounding.
+  is_one_part = found.rate_constant.value == 0.0 or found.second_rate_constant?.value == 0.0
+  rejection = judge(found, adds_nothing: is_one_part or not beats_parts)
+  Fit { mechanism, solution: found, rejection }
+}
+
+fn is_closer(found: Solution, single: Fit, floor: F64) -> Bool {
+  part = single.solution else return false
+  gain = part.scatter - found.scatter
+  found.scatter < part.scatter and gain > floor and gain > relative_tolerance * part.scatter
+}
+
 // Returns the first reason to reject a solution, if there is one.
-fn judge(found: Solution) -> Rejection? {
+fn judge(found: Solution, adds_nothing: Bool = false) -> Rejection? {
   if found.resistance.value < 0.0 { return :negative_resistance }
   if found.rate_constant.value < 0.0 { return :negative_rate_constant }
+  if found.second_rate_constant is some(second) and second.value < 0.0 {
+    return :negative_rate_constant
+  }
+
+  if adds_nothing { return :adds_nothing }
   if not found.has_converged { return :not_converged }
   if not is_in_range(found) { return :out_of_range }
   none
@@ -58,6 +99,8 @@ fn judge(found: Solution) -> Rejection? {
 fn is_in_range(found: Solution) -> Bool {
   is_finite(found.resistance)
     and is_finite(found.rate_constant)
+    and (found.second_rate_constant.map(is_finite) else true)
+    and (found.plugging_share.map(share => share.is_finite()) else true)
     and is_finite(found.initial_flux)
     and (found.initial_volume.map(is_finite) else true)
     and found.residuals.all(residual => residual.is_finite())
@@ -69,10 +112,10 @@ fn is_finite(estimate: Estimate) -> Bool {
 }
 
 // Says that a fit is rejected for the first of its faults, and accepted if it has none.
-pub spec fn Fit.is_fairly_judged(self, run: Run) -> Bool {
+pub spec fn Fit.is_fairly_judged(self, run: Run, singles: [Fit]) -> Bool {
   needed = match run.quantity {
-    :flux => 3
-    :volume => 4
+    :flux => if @mechanism.is_combined() { 4 } else { 3 }
+    :volume => if @mechanism.is_combined() { 5 } else { 4 }
   }
 
   if run.points.size < needed {
@@ -81,22 +124,43 @@ pub spec fn Fit.is_fairly_judged(self, run: Run) -> Bool {
 
   found = @solution else return false
   flows_backward = found.resistance.value < 0.0
-  is_negative = flows_backward or found.rate_constant.value < 0.0
+  is_negative = flows_backward
+    or found.rate_constant.value < 0.0
+    or (found.second_rate_constant is some(second) and second.value < 0.0)
+  is_needless = @mechanism.is_combined() and not adds_something(found, @mechanism, run, singles)
+  is_plausible = not is_negative and not is_needless
   match @rejection {
-    none => not is_negative and found.has_converged and has_only_finite_numbers(found)
+    none => is_plausible and found.has_converged and has_only_finite_numbers(found)
     some(:too_few_points(_)) => false
     some(:negative_resistance) => flows_backward
     some(:negative_rate_constant) => is_negative and not flows_backward
-    some(:not_converged) => not is_negative and not found.has_converged
+    some(:adds_nothing) => not is_negative and is_needless
+    some(:not_converged) => is_plausible and not found.has_converged
     some(:out_of_range) =>
-      not is_negative and found.has_converged and not has_only_finite_numbers(found)
+      is_plausible and found.has_converged and not has_only_finite_numbers(found)
   }
+}
+
+spec fn adds_something(found: Solution, mechanism: Mechanism, run: Run, singles: [Fit]) -> Bool {
+  found.rate_constant.value != 0.0
+    and (if found.second_rate_constant is some(second) { second.value != 0.0 })
+    and run.points.size > 0
+    and every single in singles {
+      if is_part_of(single.mechanism, mechanism) {
+        single.solution is some(part)
+          and found.scatter < part.scatter
+          and part.scatter - found.scatter > solution.scatter_floor(run)
+          and part.scatter - found.scatter > 1e-11 * part.scatter
+      }
+    }
 }
 
 // This shares nothing with `is_in_range`, so that a number which that leaves out fails the proof.
 spec fn has_only_finite_numbers(found: Solution) -> Bool {
   is_known(found.resistance)
     and is_known(found.rate_constant)
+    and (if found.second_rate_constant is some(second) { is_known(second) })
+    and (if found.plugging_share is some(share) { share.is_finite() })
     and is_known(found.initial_flux)
     and (if found.initial_volume is some(volume) { is_known(volume) })
     and (every residual in found.residuals { residual.is_finite() })

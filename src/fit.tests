@@ -95,6 +95,64 @@ test "a negative rate constant that underflows isn't accepted as zero" {
   expect fit_law(run, :cake_filtration).rejection == :out_of_range
 }
 
+fn combined_fit(run: Run, mechanism: Mechanism) -> Fit {
+  fit_combined(run, mechanism, SingleLaw.all.map(law => fit_law(run, law)))
+}
+
+// Returns exact readings of a combined law, at the given severities of its parts.
+fn combined_run(
+  law: Mechanism,
+  quantity: Quantity,
+  first: F64,
+  second: F64,
+  count: Size = 61,
+) -> Run {
+  slower = law.second else panic("the law is a combined one")
+  bench.Pair { first: bench.curve(law.first, first), second: bench.curve(slower, second) }.run(
+    quantity, count,
+  )
+}
+
+test "a combined law needs four fluxes, or five volumes" {
+  law = each(Mechanism.all[4..])
+  (quantity, needed) = each((Quantity.flux, 4), (Quantity.volume, 5))
+  count = each(0..7)
+  fit = combined_fit(combined_run(law, quantity, 1.0, 2.0, count), law)
+  if count < needed {
+    expect fit == Fit { mechanism: law, solution: none, rejection: :too_few_points(needed) }
+  } else {
+    expect fit.is_accepted()
+  }
+}
+
+test "a gain on a part only counts if it's over the floor and rounding, even if the part is rejected" {
+  run = combined_run(:complete_cake, :flux, 1.0, 2.0)
+  noise = each(0.0, 0.2)
+  noisy = bench.with_noise(run, noise, 2)
+  found = solution.solve_combined(noisy, :complete_blocking, :cake_filtration)
+  least = if noise == 0.0 { 1e-12 * 2e-4 } else { 1e-11 * found.scatter }
+  (factor, is_accepted) = each((0.9, false), (1.1, true))
+  var singles = SingleLaw.all.map(law => fit_law(noisy, law))
+  part = each(Mechanism.complete_blocking, Mechanism.cake_filtration)
+  singles[Int(part)].rejection = each(none, some(Rejection.negative_rate_constant))
+  singles[Int(part)].solution = Solution { ..found, scatter: found.scatter + factor * least }
+  expect fit_combined(noisy, :complete_cake, singles).rejection
+    == if is_accepted { none } else { :adds_nothing }
+}
+
+test "a combined law is rejected for a backward flow, and adds nothing if nothing flows" {
+  law = each(Mechanism.all[4..])
+  (factor, rejection) = each((-1.0, Rejection.negative_resistance), (0.0, Rejection.adds_nothing))
+  var run = combined_run(law, each(Quantity.all), 1.0, 2.0)
+  for edit point in run.points { point.reading *= factor }
+  expect combined_fit(run, law).rejection == rejection
+}
+
+test "a combined law that beats its parts only in its limit hasn't converged" {
+  volumes = List.filled_by(20, i => 1.0 - (-0.4 * F64(i).sqrt()).exp())
+  expect combined_fit(bench.run_of(:volume, volumes), :complete_cake).rejection == :not_converged
+}
+
 fn sound_solution() -> Solution {
   solution.solve(bench.curve(:cake_filtration, 1.0).run(:volume), :cake_filtration)
 }
@@ -106,6 +164,10 @@ test "a solution with several faults is rejected for the first of them" {
   expect judge(found) == :out_of_range
   found.has_converged = false
   expect judge(found) == :not_converged
+  expect judge(found, adds_nothing: true) == :adds_nothing
+  negative = Estimate { value: -1e-300, standard_error: 1.0 }
+  expect judge(Solution { ..found, second_rate_constant: negative }, adds_nothing: true)
+    == :negative_rate_constant
   found.rate_constant.value = -1e-300
   expect judge(found) == :negative_rate_constant
   found.resistance.value = -1e-300
@@ -119,6 +181,8 @@ test "any one number that isn't finite puts a solution out of range" {
   sound = sound_solution()
   expect judge(Solution { ..sound, resistance: estimate }) == :out_of_range
   expect judge(Solution { ..sound, rate_constant: estimate }) == :out_of_range
+  expect judge(Solution { ..sound, second_rate_constant: estimate }) == :out_of_range
+  expect judge(Solution { ..sound, plugging_share: bad }) == :out_of_range
   expect judge(Solution { ..sound, initial_flux: estimate }) == :out_of_range
   expect judge(Solution { ..sound, initial_volume: estimate }) == :out_of_range
   expect judge(Solution { ..sound, residuals: [0.0, bad, 0.0] }) == :out_of_range
@@ -131,6 +195,7 @@ test reason_in_words {
   :too_few_points(4)      => "the law needs at least 4 points"
   :negative_resistance    => "the resistance is negative, so the filtrate flows backward"
   :negative_rate_constant => "the rate constant is negative, so the flux is rising"
+  :adds_nothing           => "it adds nothing, since one of its parts fits as closely alone"
   :not_converged          => "the readings don't settle on one best curve"
   :out_of_range           => "a result is too large or too small for a float"
 }

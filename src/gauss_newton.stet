@@ -15,7 +15,7 @@ const max_halvings = 40
 
 // A fit has converged when a step would lower the root mean square of its residuals by no more than
 // this fraction of it plus this amount. Smaller gains can't be told from rounding.
-const relative_tolerance = 1e-11
+pub const relative_tolerance = 1e-11
 const absolute_tolerance = 1e-14
 
 // This is so fast that a law's curve stands for its limit, in which the fouling takes no time.

@@ -1,7 +1,8 @@
-// Hermia's four laws of fouling at constant pressure.
+// Hermia's four laws of fouling at constant pressure, and the pairs of them that can be combined.
 //
-// Each solves dJ/dt = -k J^(1 + order), for a flux J that starts at 1. So in every law, k is the
-// fraction of the flux that's lost per unit of time at the start. It's called the decline here.
+// Each of the four solves dJ/dt = -k J^(1 + order), for a flux J that starts at 1. So in every law,
+// k is the fraction of the flux that's lost per unit of time at the start. It's called the decline
+// here.
 
 import extra/dual { Elementary }
 
@@ -18,12 +19,39 @@ pub table SingleLaw     | order: F64 | flux_power: Int | mechanism: Mechanism {
   cake_filtration       | 2.0        | 2               | :cake_filtration
 }
 
-// What a run can be fitted to, in the order of its fits.
-pub table Mechanism     | first: SingleLaw       | rate_unit: Str {
+// What a run can be fitted to, in the order of its fits. A combined law has a second part, which
+// slows the pores that its first part hasn't plugged.
+pub table Mechanism | first: SingleLaw | rate_unit: Str | second: SingleLaw? = none
+    | second_rate_unit: Str? = none {
   complete_blocking     | :complete_blocking     | "1/s"
   standard_blocking     | :standard_blocking     | "1/m"
   intermediate_blocking | :intermediate_blocking | "1/m"
   cake_filtration       | :cake_filtration       | "s/m²"
+  complete_standard     | :complete_blocking     | "1/s" | :standard_blocking | "1/m"
+  intermediate_standard | :intermediate_blocking | "1/m" | :standard_blocking | "1/m"
+  complete_cake         | :complete_blocking     | "1/s" | :cake_filtration   | "s/m²"
+  intermediate_cake     | :intermediate_blocking | "1/m" | :cake_filtration   | "s/m²"
+}
+
+pub fn Mechanism.is_combined(self) -> Bool { @second is not none }
+
+// Says whether this is a combined law, and the other is one of its two parts.
+pub fn Mechanism.has_part(self, other: Mechanism) -> Bool {
+  claim result == is_part_of(other, self)
+
+  second = @second else return false
+  other == @first.mechanism or other == second.mechanism
+}
+
+// This shares nothing with the table, so that a wrong cell there fails the proof.
+pub spec fn is_part_of(part: Mechanism, whole: Mechanism) -> Bool {
+  match whole {
+    :complete_standard => part is :complete_blocking | :standard_blocking
+    :intermediate_standard => part is :intermediate_blocking | :standard_blocking
+    :complete_cake => part is :complete_blocking | :cake_filtration
+    :intermediate_cake => part is :intermediate_blocking | :cake_filtration
+    :complete_blocking | :standard_blocking | :intermediate_blocking | :cake_filtration => false
+  }
 }
 
 // In these functions, `fouling` is the decline times the time that has passed.

@@ -51,7 +51,10 @@ test holds_at {
 }
 
 test "each rate constant has the unit that README.md gives" {
-  expect Mechanism.all.map(law => "{law.rate_unit}") == ["1/s", "1/m", "1/m", "s/m²"]
+  expect Mechanism.all[..4].map(law => "{law.rate_unit}") == ["1/s", "1/m", "1/m", "s/m²"]
+  law = each(Mechanism.all)
+  expect law.rate_unit == law.first.mechanism.rate_unit
+  expect law.second_rate_unit == law.second?.mechanism.rate_unit
 }
 
 test "each single law is the mechanism of the same name" {

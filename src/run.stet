@@ -19,6 +19,8 @@ pub data Run {
   pressure_pa: F64,
   // The filtrate's viscosity, which only scales the resistance. The default is water's at 20 °C.
   viscosity_pa_s: F64 = 1.002e-3,
+  // Asks for the four combined laws to be fitted too.
+  combined_laws: Bool = false,
 }
 
 // Why a run was refused. A number is the index of the first point that has the fault.

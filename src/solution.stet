@@ -32,6 +32,8 @@ pub data Solution {
   initial_volume: Estimate?,
   // Each reading less the curve's value for it, in the reading's unit.
   residuals: List<F64>,
+  // The root mean square of the residuals.
+  scatter: F64,
   // Schwarz's criterion, n ln(RSS / n) + p ln n. Lower is better, among fits of the same run.
   score: F64,
   // How much each residual repeats the one before it, from 0 for fresh errors to nearly 1.
@@ -146,6 +148,7 @@ fn Curve.in_units_of(self, run: Run, scale: Scale) -> Solution {
       :volume => errors.estimate(@volume + scale.zero / scale.reading, scale.reading)
     },
     residuals: @residuals.map(residual => residual * scale.reading),
+    scatter: scatter * scale.reading,
     score: 2.0 * count * (max(scatter, floor).ln() + scale.reading.ln())
       + F64(parameter_count) * count.ln(),
     drift: if scatter <= floor { 0.0 } else { drift_of(@residuals) },
@@ -153,6 +156,14 @@ fn Curve.in_units_of(self, run: Run, scale: Scale) -> Solution {
     degrees_of_freedom,
     has_converged: @has_converged,
   }
+}
+
+// Returns the scatter under which a run's fits are perfect, in the readings' unit.
+pub fn scatter_floor(run: Run) -> F64 {
+  require run.points.size > 0
+
+  scale = Scale.of(run)
+  scale.floor() * scale.reading
 }
 
 // Give this the scaled residuals. In the readings' own unit, a float may not hold their squares.

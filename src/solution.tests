@@ -36,6 +36,7 @@ test "the residuals and the score are those of the reported curve" (
     expect solution.residuals[at].is_near(residual, 1e-15)
   }
 
+  expect is_close(solution.scatter, (reported.squares(run) / 61.0).sqrt(), 1e-9)
   penalty = (61.0).ln() * if quantity == :flux { 2.0 } else { 3.0 }
   expect solution.score.is_near(61.0 * (reported.squares(run) / 61.0).ln() + penalty, 1e-8)
 }
@@ -275,6 +276,7 @@ test "a combined law's residuals, score, drift and share are those of the report
   squares = residuals.sum(residual => residual * residual)
   expect found.score.is_near(61.0 * (squares / 61.0).ln() + F64(p) * (61.0).ln(), 1e-6)
   expect found.degrees_of_freedom == 61 - p
+    and is_close(found.scatter, (squares / 61.0).sqrt(), 1e-8)
   expect found.drift > 0.5 and found.drift.is_near(bench.drift(run, residuals), 1e-6)
 
   whole = reported.reading(:flux, 3600.0) / found.initial_flux.value
