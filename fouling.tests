@@ -493,3 +493,32 @@ test "no combined law adds anything to a rising flux, so there's still no choice
   expect analysis.fits[4..].all(each_fit => each_fit.rejection == :adds_nothing)
   expect analysis.choice is none
 }
+
+fn score_behind(analysis: Analysis, law: Mechanism) -> F64 {
+  (analysis.fits[Int(law)].solution?.score else F64.nan()) - (analysis.choice?.score else F64.nan())
+}
+
+test "README.md's example gets the same choice when it asks, though complete-cake is close behind" {
+  measured = cell_run(:volume, 300, river_milliliters.map(volume => volume * 1e-6))
+  analysis = analyze_combined(measured)
+  expect analysis.choice == analyze(measured).choice
+  expect analysis.fits[Int(Mechanism.complete_cake)].is_accepted()
+  expect score_behind(analysis, :complete_cake).is_near(0.3, 0.05)
+}
+
+// Returns an hour of fluxes that are too high and too low in turn, by 1% of the initial flux.
+fn zigzag_run(flux_at: fn(F64) -> F64) -> Run {
+  cell_run(:flux, 30, List.filled_by(121, i => flux_at(30.0 * F64(i)) + 2e-6 * (-1.0).powi(i)))
+}
+
+test "intermediate blocking loses a grade to complete-cake, but not to a law that contains it" {
+  measured = zigzag_run(t => 2e-4 / (1.0 + t / 1200.0))
+  analysis = analyze_combined(measured)
+  chosen = analysis.choice else panic("no law was accepted")
+  expect chosen.mechanism == :intermediate_blocking and chosen.support == :moderate
+  expect chosen.rival?.mechanism == :complete_cake and lead_of(chosen).is_near(6.60, 0.005)
+  expect score_behind(analysis, :intermediate_cake).is_near(4.74, 0.005)
+
+  unasked = analyze(measured).choice
+  expect unasked?.mechanism == :intermediate_blocking and unasked?.support == :strong
+}

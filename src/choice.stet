@@ -1,7 +1,7 @@
 // Chooses among the fits of one run, and says how strongly the run supports that choice.
 
 import ./fit { Fit }
-import ./laws { Mechanism }
+import ./laws { Mechanism, is_part_of }
 import ./solution { Solution }
 
 pub type Support = inconclusive | weak | moderate | strong
@@ -10,12 +10,14 @@ pub type Support = inconclusive | weak | moderate | strong
 //
 // A rejected fit can be the rival, and then the lead may be negative. Its law can't be chosen, but
 // a choice isn't well supported just because a curve that fits as well was ruled out.
+//
+// A combined law can always copy its own part, so it's only that part's rival if it scores lower.
 pub data Rival { mechanism: Mechanism, lead: F64 }
 
 pub data Choice {
   mechanism: Mechanism,
   score: F64,
-  // There's a rival unless no other law has a finite score.
+  // There's a rival unless no law that could be one has a finite score.
   rival: Rival?,
   // How much each of the chosen fit's residuals repeats the one before it, from 0 to nearly 1.
   drift: F64,
@@ -50,7 +52,7 @@ pub fn choose(fits: [Fit]) -> Choice? {
   score = best.solution.score
   drift = best.solution.drift
   missed_start = best.solution.missed_start
-  other = lowest_scoring(fits, fit => fit.mechanism != mechanism) else return Choice {
+  other = lowest_scoring(fits, fit => can_rival(fit, mechanism, score)) else return Choice {
     mechanism,
     score,
     rival: none,
@@ -61,7 +63,9 @@ pub fn choose(fits: [Fit]) -> Choice? {
 
   rival = Rival { mechanism: other.mechanism, lead: other.solution.score - score }
   prove every fit in fits {
-    if fit.mechanism != mechanism and fit.solution is some(found) and found.score.is_finite() {
+    if can_rival(fit, mechanism, score)
+        and fit.solution is some(found)
+        and found.score.is_finite() {
       found.score - score >= rival.lead
     }
   } by {
@@ -73,6 +77,11 @@ pub fn choose(fits: [Fit]) -> Choice? {
   is_ahead = score < other.solution.score
   support = if is_ahead { support_for(rival.lead, best.solution) } else { Support.inconclusive }
   Choice { mechanism, score, rival, drift, missed_start, support }
+}
+
+fn can_rival(fit: Fit, chosen: Mechanism, score: F64) -> Bool {
+  if fit.mechanism.has_part(chosen) { return fit.solution is some(found) and found.score < score }
+  fit.mechanism != chosen
 }
 
 data Candidate { at: Size, mechanism: Mechanism, solution: read Solution }
@@ -154,26 +163,34 @@ pub spec fn is_first_of_a_tie(chosen: Choice, fits: [Fit]) -> Bool {
   }
 }
 
-// The rival is the other law with the lowest finite score, whether or not it was accepted.
+// The rival is the lowest-scoring law that counts against the choice, whether or not it was
+// accepted.
 pub spec fn has_right_rival(chosen: Choice, fits: [Fit]) -> Bool {
   rival = chosen.rival
     else return chosen.support == :inconclusive
-      and every fit in fits { fit.mechanism == chosen.mechanism or not has_score(fit) }
+      and every fit in fits { not counts_against(fit, chosen) }
 
-  rival.mechanism != chosen.mechanism and any fit in fits {
+  any fit in fits {
     fit.mechanism == rival.mechanism
+      and counts_against(fit, chosen)
       and fit.solution is some(found)
-      and found.score.is_finite()
       and identical(rival.lead, found.score - chosen.score)
       and others_score_at_least(found.score, chosen, fits)
   }
 }
 
+// Every other law with a finite score counts, except a combined one that contains the choice and
+// doesn't score lower.
+spec fn counts_against(fit: Fit, chosen: Choice) -> Bool {
+  fit.mechanism != chosen.mechanism
+    and fit.solution is some(found)
+    and found.score.is_finite()
+    and not (is_part_of(chosen.mechanism, fit.mechanism) and found.score >= chosen.score)
+}
+
 spec fn others_score_at_least(score: F64, chosen: Choice, fits: [Fit]) -> Bool {
   every fit in fits {
-    if fit.mechanism != chosen.mechanism and has_score(fit) {
-      fit.solution is some(found) and found.score >= score
-    }
+    if counts_against(fit, chosen) { fit.solution is some(found) and found.score >= score }
   }
 }
 
@@ -226,13 +243,18 @@ pub spec fn is_not_raised_by_warnings(chosen: Choice, fits: [Fit]) -> Bool {
 }
 
 // This is the harm to rule out, however the grades are worked out: a choice is said to have support
-// while another law, even a rejected one, fits about as well or better.
+// while another law, even a rejected one, fits about as well or better. A combined law that
+// contains the choice may fit as well, but still not better.
 pub spec fn is_not_overstated(chosen: Choice, fits: [Fit]) -> Bool {
   chosen.support == :inconclusive or every fit in fits {
     if fit.mechanism != chosen.mechanism
         and fit.solution is some(found)
         and found.score.is_finite() {
-      found.score > chosen.score and found.score - chosen.score >= least_lead(chosen.support)
+      if is_part_of(chosen.mechanism, fit.mechanism) {
+        found.score >= chosen.score
+      } else {
+        found.score > chosen.score and found.score - chosen.score >= least_lead(chosen.support)
+      }
     }
   }
 }

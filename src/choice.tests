@@ -133,3 +133,30 @@ test "a rival that missed the start costs the choice nothing" {
     choose([missing_start(scoring(:standard_blocking, 99.0)), scoring(:cake_filtration, 0.0)])
   expect chosen?.missed_start == false and chosen?.support == :strong
 }
+
+test "a combined law is only its own part's rival if it scores lower" {
+  part = each(Mechanism.complete_blocking, Mechanism.cake_filtration)
+  (score, rival, support) = each(
+    (0.1, Mechanism.standard_blocking, Support.strong),
+    (0.0, Mechanism.standard_blocking, Support.strong),
+    (-0.1, Mechanism.complete_cake, Support.inconclusive),
+  )
+  chosen = choose([
+    scoring(part, 0.0),
+    scoring(:standard_blocking, 50.0),
+    scoring(:complete_cake, score, :not_converged),
+  ])
+  expect chosen?.mechanism == part
+    and chosen?.rival?.mechanism == rival
+    and chosen?.support == support
+}
+
+test "any other pair of laws can be rivals, even if they share a part or one adds nothing" {
+  (best, other) = each(
+    (Mechanism.standard_blocking, Mechanism.complete_cake),
+    (Mechanism.complete_cake, Mechanism.cake_filtration),
+    (Mechanism.complete_cake, Mechanism.intermediate_cake),
+  )
+  chosen = choose([scoring(best, 0.0), scoring(other, 1.0, :adds_nothing)])
+  expect chosen?.rival == Rival { mechanism: other, lead: 1.0 }
+}
