@@ -23,6 +23,7 @@ pub type Solution = solution.Solution
 pub type Estimate = solution.Estimate
 pub type Choice = choice.Choice
 pub type Rival = choice.Rival
+pub type MixtureSupport = choice.MixtureSupport
 pub type Support = choice.Support
 
 pub data Analysis {
@@ -95,6 +96,8 @@ spec fn is_right_for(analysis: Analysis, measured: Run) -> Bool {
         and choice.is_graded_by_lead(chosen, analysis.fits)
         and choice.is_not_raised_by_warnings(chosen, analysis.fits)
         and choice.is_not_overstated(chosen, analysis.fits)
+        and choice.has_right_mixture_support(chosen, analysis.fits)
+        and choice.is_mixture_not_overstated(chosen, analysis.fits)
     })
     and never_advises_the_impossible(analysis)
 }

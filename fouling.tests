@@ -501,7 +501,7 @@ fn score_behind(analysis: Analysis, law: Mechanism) -> F64 {
 test "README.md's example gets the same choice when it asks, though complete-cake is close behind" {
   measured = cell_run(:volume, 300, river_milliliters.map(volume => volume * 1e-6))
   analysis = analyze_combined(measured)
-  expect analysis.choice == analyze(measured).choice
+  expect analysis.choice == analyze(measured).choice and analysis.choice?.mixture_support is none
   expect analysis.fits[Int(Mechanism.complete_cake)].is_accepted()
   expect score_behind(analysis, :complete_cake).is_near(0.3, 0.05)
 }
@@ -521,4 +521,72 @@ test "intermediate blocking loses a grade to complete-cake, but not to a law tha
 
   unasked = analyze(measured).choice
   expect unasked?.mechanism == :intermediate_blocking and unasked?.support == :strong
+}
+
+fn mixture_of(chosen: Choice) -> MixtureSupport {
+  chosen.mixture_support else panic("the choice isn't a combined law")
+}
+
+fn solution_of(analysis: Analysis, law: Mechanism) -> Solution {
+  analysis.fits[Int(law)].solution else panic("the run has too few points")
+}
+
+test "volumes that passed for intermediate blocking are plugged pores under a cake" {
+  milliliters = [
+    0.0, 69.1, 123.4, 168.8, 208.1, 242.9, 274.2, 302.7, 328.9, 353.2, 375.8, 397.0, 416.9,
+  ]
+  measured = cell_run(:volume, 300, milliliters.map(volume => volume * 1e-6))
+  unasked = analyze(measured).choice
+  expect unasked?.mechanism == :intermediate_blocking and unasked?.support == :moderate
+
+  analysis = analyze_combined(measured)
+  chosen = analysis.choice else panic("no law was accepted")
+  expect chosen.mechanism == :complete_cake and chosen.support == :strong
+  expect chosen.rival?.mechanism == :intermediate_cake and lead_of(chosen).is_near(37.5, 0.05)
+  expect chosen.drift.is_near(0.18, 0.005)
+
+  found = solution_of(analysis, :complete_cake)
+  expect found.rate_constant.value.is_near(2.006e-4, 0.0005e-4)
+  expect found.second_rate_constant is some(second) and second.value.is_near(2.492e4, 0.0005e4)
+  expect found.plugging_share is some(share) and share.is_near(0.263, 0.0005)
+
+  mixture = mixture_of(chosen)
+  expect mixture.support == :strong and mixture.single == :intermediate_blocking
+  expect mixture.lead.is_near(108.5, 0.05)
+  expect analysis.fits[4..6].all(each_fit => each_fit.rejection == :adds_nothing)
+}
+
+// Returns the curve of a single law that starts at 2e-4 m/s.
+fn with_constant(law: SingleLaw, rate_constant: F64) -> bench.Curve {
+  bench.Curve { ..bench.curve(law, 1.0), rate_constant }
+}
+
+fn complete_cake(plugging: F64, cake: F64) -> bench.Pair {
+  bench.Pair {
+    first: with_constant(:complete_blocking, plugging),
+    second: with_constant(:cake_filtration, cake),
+  }
+}
+
+test "a run can show a mixture strongly, without showing which pair it is" {
+  measured = zigzag_run(t => complete_cake(2e-4, 25_000.0).reading(:flux, t))
+  unasked = analyze(measured).choice
+  expect unasked?.mechanism == :intermediate_blocking and unasked?.support == :strong
+
+  chosen = analyze_combined(measured).choice else panic("no law was accepted")
+  expect chosen.mechanism == :complete_cake and chosen.support == :inconclusive
+  expect chosen.rival?.mechanism == :intermediate_cake and lead_of(chosen).is_near(0.95, 0.005)
+  mixture = mixture_of(chosen)
+  expect mixture.support == :strong and mixture.single == :intermediate_blocking
+  expect mixture.lead.is_near(82.6, 0.05)
+}
+
+test "both grades are inconclusive if a combined law is nine tenths over in the first minute" {
+  (cake, fraction_left, support) =
+    each((1.25e7, 0.120, Support.strong), (2.5e7, 0.086, Support.inconclusive))
+  fluxes = List.filled_by(31, i => complete_cake(5e-3, cake).reading(:flux, 60.0 * F64(i)))
+  expect (fluxes[1] / 2e-4).is_near(fraction_left, 0.0005)
+  chosen = analyze_combined(cell_run(:flux, 60, fluxes)).choice else panic("no law was accepted")
+  expect chosen.mechanism == :complete_cake and chosen.missed_start == (fraction_left < 0.1)
+  expect chosen.support == support and mixture_of(chosen).support == support
 }

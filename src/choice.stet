@@ -14,6 +14,10 @@ pub type Support = inconclusive | weak | moderate | strong
 // A combined law can always copy its own part, so it's only that part's rival if it scores lower.
 pub data Rival { mechanism: Mechanism, lead: F64 }
 
+// How well the readings show two mechanisms at all, whichever pair it is. `single` is the
+// best-scoring single law, even a rejected one, and `lead` is its score less the chosen one's.
+pub data MixtureSupport { single: Mechanism, lead: F64, support: Support }
+
 pub data Choice {
   mechanism: Mechanism,
   score: F64,
@@ -21,10 +25,12 @@ pub data Choice {
   rival: Rival?,
   // How much each of the chosen fit's residuals repeats the one before it, from 0 to nearly 1.
   drift: F64,
-  // The chosen fit is a blocking law's, and has under a tenth of its initial flux left at the
-  // second point. The support is then inconclusive.
+  // The chosen fit is a blocking or combined law's, and has under a tenth of its initial flux left
+  // at the second point. The support is then inconclusive.
   missed_start: Bool,
   support: Support,
+  // A combined choice has this, unless no single law has a finite score.
+  mixture_support: MixtureSupport? = none,
 }
 
 // Returns the accepted fit with the lowest score, or the first of them if there's a tie.
@@ -46,12 +52,15 @@ pub fn choose(fits: [Fit]) -> Choice? {
   claim if result is some(chosen) { is_graded_by_lead(chosen, fits) }
   claim if result is some(chosen) { is_not_raised_by_warnings(chosen, fits) }
   claim if result is some(chosen) { is_not_overstated(chosen, fits) }
+  claim if result is some(chosen) { has_right_mixture_support(chosen, fits) }
+  claim if result is some(chosen) { is_mixture_not_overstated(chosen, fits) }
 
   best = try lowest_scoring(fits, fit => fit.is_accepted())
   mechanism = best.mechanism
   score = best.solution.score
   drift = best.solution.drift
   missed_start = best.solution.missed_start
+  mixture_support = mixture_support_for(best, fits)
   other = lowest_scoring(fits, fit => can_rival(fit, mechanism, score)) else return Choice {
     mechanism,
     score,
@@ -59,6 +68,7 @@ pub fn choose(fits: [Fit]) -> Choice? {
     drift,
     missed_start,
     support: :inconclusive,
+    mixture_support,
   }
 
   rival = Rival { mechanism: other.mechanism, lead: other.solution.score - score }
@@ -76,7 +86,19 @@ pub fn choose(fits: [Fit]) -> Choice? {
 
   is_ahead = score < other.solution.score
   support = if is_ahead { support_for(rival.lead, best.solution) } else { Support.inconclusive }
-  Choice { mechanism, score, rival, drift, missed_start, support }
+  Choice { mechanism, score, rival, drift, missed_start, support, mixture_support }
+}
+
+fn mixture_support_for(best: Candidate, fits: [Fit]) -> MixtureSupport? {
+  proved require 0 < best.solution.degrees_of_freedom <= best.solution.residuals.size
+  proved require best.solution.drift >= 0.0 and best.solution.score.is_finite()
+
+  if not best.mechanism.is_combined() { return none }
+  single = try lowest_scoring(fits, fit => not fit.mechanism.is_combined())
+  lead = single.solution.score - best.solution.score
+  is_ahead = best.solution.score < single.solution.score
+  support = if is_ahead { support_for(lead, best.solution) } else { Support.inconclusive }
+  MixtureSupport { single: single.mechanism, lead, support }
 }
 
 fn can_rival(fit: Fit, chosen: Mechanism, score: F64) -> Bool {
@@ -255,6 +277,50 @@ pub spec fn is_not_overstated(chosen: Choice, fits: [Fit]) -> Bool {
       } else {
         found.score > chosen.score and found.score - chosen.score >= least_lead(chosen.support)
       }
+    }
+  }
+}
+
+// The mixture support is the lead over the single law with the lowest finite score, and is graded
+// just as the lead over the rival is.
+pub spec fn has_right_mixture_support(chosen: Choice, fits: [Fit]) -> Bool {
+  mixture = chosen.mixture_support
+    else return not chosen.mechanism.is_combined()
+      or every fit in fits { fit.mechanism.is_combined() or not has_score(fit) }
+  as_if_rival = Choice {
+    ..chosen,
+    rival: Rival { mechanism: mixture.single, lead: mixture.lead },
+    support: mixture.support,
+  }
+
+  chosen.mechanism.is_combined()
+    and not mixture.single.is_combined()
+    and is_graded_by_lead(as_if_rival, fits)
+    and is_not_raised_by_warnings(as_if_rival, fits)
+    and any fit in fits {
+      fit.mechanism == mixture.single
+        and fit.solution is some(found)
+        and found.score.is_finite()
+        and identical(mixture.lead, found.score - chosen.score)
+        and singles_score_at_least(found.score, fits)
+    }
+}
+
+spec fn singles_score_at_least(score: F64, fits: [Fit]) -> Bool {
+  every fit in fits {
+    if not fit.mechanism.is_combined() and has_score(fit) {
+      fit.solution is some(found) and found.score >= score
+    }
+  }
+}
+
+// This is the other harm to rule out: a membrane gets two cleanings, while one mechanism explains
+// the run about as well or better.
+pub spec fn is_mixture_not_overstated(chosen: Choice, fits: [Fit]) -> Bool {
+  mixture = chosen.mixture_support else return true
+  mixture.support == :inconclusive or every fit in fits {
+    if not fit.mechanism.is_combined() and fit.solution is some(found) and found.score.is_finite() {
+      found.score > chosen.score and found.score - chosen.score >= least_lead(mixture.support)
     }
   }
 }

@@ -160,3 +160,30 @@ test "any other pair of laws can be rivals, even if they share a part or one add
   chosen = choose([scoring(best, 0.0), scoring(other, 1.0, :adds_nothing)])
   expect chosen?.rival == Rival { mechanism: other, lead: 1.0 }
 }
+
+// Half of the points are spare, and a drift of 0.6 leaves a quarter of the evidence.
+fn mixture_support_with_a_close_pair(lead: F64) -> Support? {
+  chosen = try choose([
+    scoring(:complete_blocking, 999.0),
+    drifting(scoring(:cake_filtration, lead, :not_converged), 0.9),
+    drifting(scoring(:complete_cake, 0.0), 0.6),
+    scoring(:intermediate_cake, 0.5),
+  ])
+
+  mixture = try chosen.mixture_support
+  expect chosen.support == :inconclusive
+    and mixture.single == :cake_filtration
+    and mixture.lead == lead
+  mixture.support
+}
+
+test mixture_support_with_a_close_pair {
+  -99.0 => :inconclusive
+  0.0   => :inconclusive
+  15.9  => :inconclusive
+  16.0  => :weak
+  47.9  => :weak
+  48.0  => :moderate
+  79.9  => :moderate
+  80.0  => :strong
+}
