@@ -590,3 +590,83 @@ test "both grades are inconclusive if a combined law is nine tenths over in the 
   expect chosen.mechanism == :complete_cake and chosen.missed_start == (fraction_left < 0.1)
   expect chosen.support == support and mixture_of(chosen).support == support
 }
+
+table typical_constant(law: SingleLaw) -> F64 {
+  :complete_blocking     => 5e-4
+  :standard_blocking     => 2.0
+  :intermediate_blocking => 3.0
+  :cake_filtration       => 25_000.0
+}
+
+// Returns exact readings of any of the eight laws, with its typical constants.
+fn typical_run(law: Mechanism, quantity: Quantity, count: Size, seconds_apart: Int) -> Run {
+  first = with_constant(law.first, typical_constant(law.first))
+  readings = List.filled_by(count, i => {
+    t = F64(i * seconds_apart)
+    reading = match law.second {
+      none => first.reading(quantity, t)
+      some(part) => bench.Pair {
+        first,
+        second: with_constant(part, typical_constant(part)),
+      }.reading(quantity, t)
+    }
+
+    if quantity == :volume { reading * 13.4e-4 / bench.area_m2 } else { reading }
+  })
+
+  cell_run(quantity, seconds_apart, readings)
+}
+
+test "exact readings of each of the eight laws get that law, and its constants to six digits" {
+  law = each(Mechanism.all)
+  analysis = analyze_combined(typical_run(law, each(Quantity.all), 31, 60))
+  expect analysis.choice?.mechanism == law and analysis.choice?.support == :strong
+  found = solution_of(analysis, law)
+  expect bench.is_close(found.initial_flux.value, 2e-4, 1e-7)
+  expect bench.is_close(found.rate_constant.value, typical_constant(law.first), 1e-7)
+  if law.second is some(part) {
+    expect found.second_rate_constant is some(second)
+      and bench.is_close(second.value, typical_constant(part), 1e-7)
+  }
+
+  for each_fit in analysis.fits {
+    if each_fit.mechanism.has_part(law) { expect each_fit.rejection == :adds_nothing }
+  }
+}
+
+test "each combined law has its known volume and plugging share after half an hour" {
+  (law, milliliters, share) = each(
+    (Mechanism.complete_standard, 259.456, 0.518),
+    (Mechanism.intermediate_standard, 261.083, 0.487),
+    (Mechanism.complete_cake, 233.599, 0.429),
+    (Mechanism.intermediate_cake, 233.547, 0.407),
+  )
+  expect (typical_run(law, :volume, 31, 60).points[30].reading * 1e6).is_near(milliliters, 0.0005)
+  found = solution_of(analyze_combined(typical_run(law, each(Quantity.all), 31, 60)), law)
+  expect found.plugging_share is some(reported) and reported.is_near(share, 0.0005)
+}
+
+// Returns the choices for 400 runs of volumes, from four laws alike, with errors of 0.05 mL.
+fn noisy_choices(laws: [Mechanism]) -> List<(Mechanism, Choice)> {
+  List.filled_by(400, seed => {
+    law = laws[seed % 4]
+    var measured = typical_run(law, :volume, 121, 30), rng = random.new(seed)
+    for edit point in measured.points { point.reading += 0.05e-6 * rng.normal() }
+    (law, analyze_combined(measured).choice else panic("no law was accepted"))
+  })
+}
+
+test "a single law keeps strong support against the combined ones, and seldom passes for a mixture" {
+  set_time_limit(240s)
+  choices = noisy_choices(Mechanism.all[..4])
+  expect choices.count(((law, chosen)) => chosen.mechanism == law and chosen.support == :strong)
+    > 360
+  expect choices.count(((_, chosen)) => chosen.mixture_support?.support == :strong) < 8
+}
+
+test "a combined law gets strong support through small independent errors" {
+  set_time_limit(240s)
+  choices = noisy_choices(Mechanism.all[4..])
+  expect choices.count(((law, chosen)) => chosen.mechanism == law and chosen.support == :strong)
+    > 380
+}
