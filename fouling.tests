@@ -290,10 +290,23 @@ test "nor is one closer when the timestamps are uneven, or the readings are poor
   trouble: Trouble,
   seed: Int,
 ) {
-  var rng = random.new(seed), points = List<Point>(), time_ms = 0
+  var rng = random.new(seed)
   truth = bench.curve(source, (10.0).pow(4.0 * rng.float() - 1.0))
+  expect_no_closer_curve(
+    poor_run(quantity, spare, trouble, edit rng, t => truth.reading(quantity, t))
+  )
+}
+
+fn poor_run(
+  quantity: Quantity,
+  spare: Spare,
+  trouble: Trouble,
+  edit rng: random.Rng,
+  reading_at: fn(F64) -> F64,
+) -> Run {
+  var points = List<Point>(), time_ms = 0
   for _ in 0..quantity.parameter_count + spare {
-    points.push(Point { time_ms, reading: truth.reading(quantity, F64(time_ms) / 1000.0) })
+    points.push(Point { time_ms, reading: reading_at(F64(time_ms) / 1000.0) })
     time_ms += (1 + rng.below(9)) * (10).pow(2 + rng.below(4))
   }
 
@@ -320,7 +333,7 @@ test "nor is one closer when the timestamps are uneven, or the readings are poor
     }
   }
 
-  expect_no_closer_curve(Run { ..truth.run(quantity), points })
+  Run { ..bench.run_of(quantity, []), points }
 }
 
 // The closest curve may then do nearly all of its rising or falling within that one gap.
@@ -421,6 +434,7 @@ test "any run is refused or analyzed, and an accepted fit has only finite number
   points: List<Point>,
   area_m2: F64,
   pressure_pa: F64,
+  combined_laws: Bool,
 ) {
   var ordered = points.sorted_by(point => point.time_ms)
   ordered.dedup_by(point => point.time_ms)
@@ -429,6 +443,7 @@ test "any run is refused or analyzed, and an accepted fit has only finite number
     points: ordered,
     area_m2: area_m2.abs(),
     pressure_pa: pressure_pa.abs(),
+    combined_laws,
   }
 
   analysis = analyze(measured) catch _ { return }
@@ -669,4 +684,114 @@ test "a combined law gets strong support through small independent errors" {
   choices = noisy_choices(Mechanism.all[4..])
   expect choices.count(((law, chosen)) => chosen.mechanism == law and chosen.support == :strong)
     > 380
+}
+
+// Draws a combined law, and severities for its parts that range from slight to overwhelming.
+fn random_pair(edit rng: random.Rng) -> bench.Pair {
+  (first, second) = bench.pairs[rng.below(4)]
+  bench.Pair {
+    first: bench.curve(first, (10.0).pow(3.5 * rng.float() - 2.0)),
+    second: bench.curve(second, (10.0).pow(5.0 * rng.float() - 2.0)),
+  }
+}
+
+// This goes by the residuals, and not by the scatter that the package works out from them.
+fn expect_sound_combined_fits(measured: Run) {
+  analysis = analyze_combined(measured)
+  rounding = 1e-12 * measured.points.sum(point => point.reading * point.reading).sqrt()
+  for each_fit in analysis.fits[4..] {
+    law = each_fit.mechanism
+    second = law.second else panic("the last four laws are combined")
+    found = solution_of(analysis, law)
+    least = bench.least_squares_of_pair(measured, law.first, second)
+    expect distance(found) <= least.sqrt() * (1.0 + 1e-9) + rounding
+    if not each_fit.is_accepted() { continue }
+    expect found.rate_constant.value > 0.0 and (found.second_rate_constant?.value else 0.0) > 0.0
+    expect distance(found) < distance(solution_of(analysis, law.first.mechanism))
+    expect distance(found) < distance(solution_of(analysis, second.mechanism))
+  }
+}
+
+fn distance(found: Solution) -> F64 { math.dot(found.residuals, found.residuals).sqrt() }
+
+// The plain search is slow, so these two draw a fixed number of runs.
+test "a combined fit is its law's closest curve, and is only accepted if it beats both parts" {
+  set_time_limit(120s)
+  var rng = random.new(each(0..40))
+  quantity = each(Quantity.all)
+  exact = random_pair(edit rng).run(quantity, quantity.parameter_count + 2 + rng.below(20))
+  expect_sound_combined_fits(
+    bench.with_noise(exact, (10.0).pow(5.0 * rng.float() - 6.0), rng.below(1000))
+  )
+}
+
+test "the same holds when the timestamps are uneven, or the readings are poor" {
+  set_time_limit(120s)
+  var rng = random.new(each(0..8))
+  quantity = each(Quantity.all)
+  truth = random_pair(edit rng)
+  spare = 2 + rng.below(20)
+  expect_sound_combined_fits(
+    poor_run(quantity, spare, each(Trouble.all), edit rng, t => truth.reading(quantity, t))
+  )
+}
+
+// By itself, each part does best with no flux at all after the first point.
+test "a combined fit is found where its cake is far too fast for the timestamps to follow" {
+  expect_sound_combined_fits(bench.run_of(:flux, [
+    1.0, -1e-3, 4e-3, 0.0, -2e-3, -2e-3, -2e-3, -2e-3,
+  ]))
+}
+
+test "rounding never makes a mixture of a single law, even on an old totalizer" (
+  source: SingleLaw,
+  quantity: Quantity,
+  spare: Spare,
+  seed: Int,
+) {
+  var rng = random.new(seed)
+  truth = bench.Curve {
+    ..bench.curve(source, (10.0).pow(2.0 * rng.float() - 1.0)),
+    initial_volume: (10.0).pow(10.0 * rng.float() - 6.0),
+  }
+
+  analysis = analyze_combined(truth.run(quantity, quantity.parameter_count + 1 + spare))
+  expect analysis.choice?.mechanism == source.mechanism
+  for each_fit in analysis.fits {
+    if each_fit.mechanism.has_part(source.mechanism) { expect each_fit.rejection == :adds_nothing }
+  }
+}
+
+test "a mixture is found in any unit, even if a float can't hold the residuals' squares" {
+  var measured =
+    bench.with_noise(typical_run(:complete_standard, each(Quantity.all), 31, 60), 1e-6, 1)
+  plain = analyze_combined(measured).choice else panic("no law was accepted")
+  unit = each(1e-170, 1e170)
+  for edit point in measured.points { point.reading *= unit }
+  chosen = analyze_combined(measured).choice else panic("no law was accepted")
+  expect chosen.mechanism == :complete_standard
+  expect mixture_of(chosen).lead.is_near(mixture_of(plain).lead, 1e-4)
+}
+
+test "a sound run at the limits of its numbers is fitted to the combined laws too" {
+  earliest = Int.min_value()
+  latest = Int.max_value()
+  times_ms = each(
+    [0, 1, 2, 3, 4],
+    [earliest, earliest + 1, earliest + 2, earliest + 3, latest],
+    [earliest, latest - 3, latest - 2, latest - 1, latest],
+    [earliest, -1, 0, 1, latest],
+  )
+  most = F64.max_value()
+  readings = each(
+    [0.0, 0.0, 0.0, 0.0, 0.0],
+    [1.0, 0.5, 0.4, 0.1, 0.05],
+    [most, most, most, most, most],
+    [-most, 0.0, most, -most, 0.0],
+    [0.0, 5e-324, 1e-323, 1e-323, 1e-323],
+    [5e-324, 1.0, 1e-200, most, 1.0],
+  )
+  points = List.filled_by(5, i => Point { time_ms: times_ms[i], reading: readings[i] })
+  analysis = analyze_combined(Run { ..bench.run_of(each(Quantity.all), []), points })
+  expect analysis.fits.map(each_fit => each_fit.solution?.residuals.size) == List.filled(8, some(5))
 }
