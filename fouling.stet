@@ -100,6 +100,9 @@ spec fn is_right_for(analysis: Analysis, measured: Run) -> Bool {
         and choice.is_mixture_not_overstated(chosen, analysis.fits)
     })
     and never_advises_the_impossible(analysis)
+    and every each_fit in analysis.fits {
+      if each_fit.rejection is none { earns_its_parts(each_fit, analysis.fits) }
+    }
 }
 
 // This is the harm to rule out, whatever is marked accepted: a membrane is cleaned for a mechanism
@@ -113,4 +116,19 @@ spec fn never_advises_the_impossible(analysis: Analysis) -> Bool {
         and 0.0 <= found.rate_constant.value < F64.infinity()
     }
   }
+}
+
+// This is the harm that combined laws could add: a second cleaning for a mechanism that isn't
+// there, or that doesn't bring the curve any closer to the readings.
+spec fn earns_its_parts(accepted: Fit, fits: [Fit]) -> Bool {
+  if not accepted.mechanism.is_combined() { return true }
+  accepted.solution is some(found)
+    and 0.0 < found.rate_constant.value < F64.infinity()
+    and found.second_rate_constant is some(second)
+    and 0.0 < second.value < F64.infinity()
+    and every other in fits {
+      if laws.is_part_of(other.mechanism, accepted.mechanism) {
+        other.solution is some(part) and found.scatter < part.scatter
+      }
+    }
 }

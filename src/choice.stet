@@ -93,9 +93,24 @@ fn mixture_support_for(best: Candidate, fits: [Fit]) -> MixtureSupport? {
   proved require 0 < best.solution.degrees_of_freedom <= best.solution.residuals.size
   proved require best.solution.drift >= 0.0 and best.solution.score.is_finite()
 
+  claim is_mixture_support_of(result, best.mechanism, best.solution, fits)
+  claim if result is some(mixture) {
+    singles_are_behind(best.solution.score, mixture.support, fits)
+  }
+
   if not best.mechanism.is_combined() { return none }
   single = try lowest_scoring(fits, fit => not fit.mechanism.is_combined())
   lead = single.solution.score - best.solution.score
+  prove every fit in fits {
+    if not fit.mechanism.is_combined() and fit.solution is some(found) and found.score.is_finite() {
+      found.score - best.solution.score >= lead
+    }
+  } by {
+    if fit.solution is some(found) {
+      lead_grows_with_score(found.score, single.solution.score, best.solution.score)
+    }
+  }
+
   is_ahead = best.solution.score < single.solution.score
   support = if is_ahead { support_for(lead, best.solution) } else { Support.inconclusive }
   MixtureSupport { single: single.mechanism, lead, support }
@@ -281,27 +296,42 @@ pub spec fn is_not_overstated(chosen: Choice, fits: [Fit]) -> Bool {
   }
 }
 
+pub spec fn has_right_mixture_support(chosen: Choice, fits: [Fit]) -> Bool {
+  any fit in fits {
+    is_scored(fit, chosen.mechanism, chosen.score)
+      and fit.solution is some(found)
+      and is_mixture_support_of(chosen.mixture_support, fit.mechanism, found, fits)
+  }
+}
+
 // The mixture support is the lead over the single law with the lowest finite score, and is graded
 // just as the lead over the rival is.
-pub spec fn has_right_mixture_support(chosen: Choice, fits: [Fit]) -> Bool {
-  mixture = chosen.mixture_support
-    else return not chosen.mechanism.is_combined()
+spec fn is_mixture_support_of(
+  reported: MixtureSupport?,
+  law: Mechanism,
+  best: Solution,
+  fits: [Fit],
+) -> Bool {
+  mixture = reported
+    else return not law.is_combined()
       or every fit in fits { fit.mechanism.is_combined() or not has_score(fit) }
-  as_if_rival = Choice {
-    ..chosen,
-    rival: Rival { mechanism: mixture.single, lead: mixture.lead },
-    support: mixture.support,
+  evidence = mixture.lead * spare_fraction(best) * ((1.0 - best.drift) / (1.0 + best.drift))
+  is_graded = if best.missed_start or mixture.lead <= 0.0 {
+    mixture.support == :inconclusive
+  } else {
+    is_grade_of(mixture.support, evidence)
   }
 
-  chosen.mechanism.is_combined()
+  law.is_combined()
     and not mixture.single.is_combined()
-    and is_graded_by_lead(as_if_rival, fits)
-    and is_not_raised_by_warnings(as_if_rival, fits)
+    and is_graded
+    and (mixture.support == :inconclusive
+      or mixture.lead * spare_fraction(best) >= least_lead(mixture.support))
     and any fit in fits {
       fit.mechanism == mixture.single
         and fit.solution is some(found)
         and found.score.is_finite()
-        and identical(mixture.lead, found.score - chosen.score)
+        and identical(mixture.lead, found.score - best.score)
         and singles_score_at_least(found.score, fits)
     }
 }
@@ -317,10 +347,15 @@ spec fn singles_score_at_least(score: F64, fits: [Fit]) -> Bool {
 // This is the other harm to rule out: a membrane gets two cleanings, while one mechanism explains
 // the run about as well or better.
 pub spec fn is_mixture_not_overstated(chosen: Choice, fits: [Fit]) -> Bool {
-  mixture = chosen.mixture_support else return true
-  mixture.support == :inconclusive or every fit in fits {
+  if chosen.mixture_support is some(mixture) {
+    singles_are_behind(chosen.score, mixture.support, fits)
+  }
+}
+
+spec fn singles_are_behind(score: F64, support: Support, fits: [Fit]) -> Bool {
+  support == :inconclusive or every fit in fits {
     if not fit.mechanism.is_combined() and fit.solution is some(found) and found.score.is_finite() {
-      found.score > chosen.score and found.score - chosen.score >= least_lead(mixture.support)
+      found.score > score and found.score - score >= least_lead(support)
     }
   }
 }
