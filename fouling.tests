@@ -738,9 +738,20 @@ test "the same holds when the timestamps are uneven, or the readings are poor" {
 
 // By itself, each part does best with no flux at all after the first point.
 test "a combined fit is found where its cake is far too fast for the timestamps to follow" {
-  expect_sound_combined_fits(bench.run_of(:flux, [
-    1.0, -1e-3, 4e-3, 0.0, -2e-3, -2e-3, -2e-3, -2e-3,
-  ]))
+  points = [
+    (0, 2.79307e-4),
+    (500, -2.68189e-4),
+    (700, 3.28045e-4),
+    (200_700, -1.62572e-4),
+    (290_700, -1.92880e-4),
+    (293_700, 1.90004e-4),
+    (363_700, -5.101e-6),
+    (364_400, 6.9946e-5),
+    (373_400, 1.53092e-4),
+    (374_000, -2.41767e-4),
+  ].map(((time_ms, reading)) => Point { time_ms, reading })
+
+  expect_sound_combined_fits(Run { ..bench.run_of(:flux, []), points })
 }
 
 test "rounding never makes a mixture of a single law, even on an old totalizer" (
