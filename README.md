@@ -1,6 +1,6 @@
 # fouling
 
-A Stet package that reads a falling flux curve. It fits complete, standard and intermediate blocking and cake filtration to constant-pressure runs by Gauss-Newton, and says which mechanism each run supports best, and how strongly.
+A Stet package that reads a falling flux curve. It fits complete, standard and intermediate blocking and cake filtration to constant-pressure runs by Gauss-Newton, and says which mechanism each run supports best, and how strongly. A run can also ask for four combined laws, in which two mechanisms act at once.
 
 ## Using it
 
@@ -28,7 +28,7 @@ This prints `cake_filtration, strong`. demo/main.stet goes on to print every fit
 
 | Call | What it does |
 |-|-|
-| `analyze(run)` | Returns the four `fits` and the `choice`, if there is one. It fails with an `InvalidRun` if the timestamps don't strictly increase, a reading isn't finite, or the area, pressure or viscosity isn't finite and above zero. |
+| `analyze(run)` | Returns the `fits` and the `choice`, if there is one. There are four fits, or eight if the run asks for combined laws. It fails with an `InvalidRun` if the timestamps don't strictly increase, a reading isn't finite, or the area, pressure or viscosity isn't finite and above zero. |
 | `analyze_all(runs)` | Returns `:analyzed(analysis)` or `:refused(reason)` for each run, in order. |
 
 **Units are SI,** apart from the timestamps. A reading is a `:flux` in m/s (L/(m² h) divided by 3.6 million) or the cumulative `:volume` in m³. `viscosity_pa_s` is that of water at 20 °C unless you set it. Time counts from the first point, so begin with the start of filtration if you want the clean membrane's resistance.
@@ -42,13 +42,13 @@ This prints `cake_filtration, strong`. demo/main.stet goes on to print every fit
 | `intermediate_blocking` | J₀ / (1 + K J₀ t) | 1/m |
 | `cake_filtration` | J₀ / √(1 + 2 K J₀² t) | s/m² |
 
-A fit's `solution` has the `resistance` ΔP / (μ J₀), the `rate_constant` K and the `initial_flux` J₀, each with its standard error. Volumes are fitted to the flux's integral plus an `initial_volume`, so a law has p = 2 parameters for fluxes and p = 3 for volumes. The solution also has the `residuals` and the `score`, which is Schwarz's criterion for n points, n ln(RSS / n) + p ln n. Its `drift` and `missed_start` are what the choice reports if that fit is chosen.
+A fit's `solution` has the `resistance` ΔP / (μ J₀), the `rate_constant` K and the `initial_flux` J₀, each with its standard error. Volumes are fitted to the flux's integral plus an `initial_volume`, so a single law has p = 2 parameters for fluxes and p = 3 for volumes. The solution also has the `residuals`, their root mean square or `scatter`, and the `score`, which is Schwarz's criterion for n points, n ln(RSS / n) + p ln n. Its `drift` and `missed_start` are what the choice reports if that fit is chosen.
 
-A fit that isn't accepted has a `rejection`, which prints as a sentence: `too_few_points` (under p + 1), `negative_resistance`, `negative_rate_constant`, `not_converged`, or `out_of_range` for a float. It keeps its solution, unless there were too few points.
+A fit that isn't accepted has a `rejection`, which prints as a sentence: `too_few_points` (under p + 1), `negative_resistance`, `negative_rate_constant`, `adds_nothing` for a combined law, `not_converged`, or `out_of_range` for a float. It keeps its solution, unless there were too few points.
 
 ### The choice
 
-The choice is the accepted fit with the lowest score. Its `rival` is the best-scoring other law, even a rejected one, with the choice's `lead` over it. Unless the choice missed the start, its `support` grades lead × (n − p) / n × (1 − d) / (1 + d), which discounts luck in a short run and the drift d:
+The choice is the accepted fit with the lowest score. Its `rival` is the best-scoring other law, even a rejected one, with the choice's `lead` over it. A combined law can always copy its own part, so it's only that part's rival if it scores lower. Unless the choice missed the start, its `support` grades lead × (n − p) / n × (1 − d) / (1 + d), which discounts luck in a short run and the drift d:
 
 | Under 2 | 2 to 6 | 6 to 10 | 10 or more |
 |-|-|-|-|
@@ -61,24 +61,86 @@ Independent errors give a drift near 0. A drift near 1 means that the residuals 
 - The flux may wander, as with the temperature. Correct the readings for that, or repeat the run with the temperature held steady.
 - The run may follow its law only roughly, or not at all. Look at the residuals before you clean for that mechanism.
 
-**`missed_start`** is true when the chosen law is one of the three blocking laws, and its fitted flux at the second timestamp is under a tenth of its initial flux, in a run of fluxes or of volumes. The choice is then `inconclusive`, whatever its lead. Cake filtration never misses the start, since a thick slurry really does lose its flux that fast.
+**`missed_start`** is true when the chosen law is one of the three blocking laws or a combined law, and its fitted flux at the second timestamp is under a tenth of its initial flux, in a run of fluxes or of volumes. The choice is then `inconclusive`, whatever its lead. Cake filtration alone never misses the start, since a thick slurry really does lose its flux that fast.
 
 If it's true, don't trust the fit's initial flux or resistance, and check the first readings: a logger may have written 0 before it heard from an old totalizer. The package drops no reading, so correct or remove a bad one yourself, and analyze the run again. If they're sound, repeat the run with readings closer together at the start.
 
-**Strong support can still be wrong.** A wild reading can still get a wrong law strong support, and so, rarely, can errors that add up. Support only compares the four laws, and assumes that the readings' errors are of one size. The standard errors also assume that they're independent, and aren't corrected for drift.
+**Strong support can still be wrong.** A wild reading can still get a wrong law strong support, and so, rarely, can errors that add up. Support only compares the laws that were fitted, and assumes that the readings' errors are of one size. The standard errors also assume that they're independent, and aren't corrected for drift.
+
+### Combined laws
+
+Ask for them when the feed may both plug pores and leave a deposit, so that the membrane would need both cleanings. Ask too when a run comes back as intermediate blocking, which is what plugged pores under a cake usually pass for, or when its residuals drift. They take longer, and a single law may get a lower grade, since it has more rivals.
+
+```stet
+import lab/fouling { Point, Run }
+
+fn main() {
+  milliliters = [
+    0.0, 69.1, 123.4, 168.8, 208.1, 242.9, 274.2, 302.7, 328.9, 353.2, 375.8, 397.0, 416.9,
+  ]
+
+  points = List.filled_by(milliliters.size, i => Point {
+    time_ms: i * 300_000,
+    reading: milliliters[i] * 1e-6,
+  })
+
+  run = Run { quantity: :volume, points, area_m2: 13.4e-4, pressure_pa: 100_000.0 }
+  analysis = fouling.analyze(Run { ..run, combined_laws: true })
+  choice = analysis.choice else return
+  Console.print("{choice.mechanism}, {choice.support}")
+  if choice.mixture_support is some(mixture) {
+    Console.print("a mixture rather than {mixture.single}, {mixture.support}")
+  }
+
+  if analysis.fits[Int(choice.mechanism)].solution?.plugging_share is some(share) {
+    Console.print("plugging share {share.to_fixed(3)}")
+  }
+}
+```
+
+Without asking, this run is `intermediate_blocking, moderate`. Here it prints:
+
+```text
+complete_cake, strong
+a mixture rather than intermediate_blocking, strong
+plugging share 0.263
+```
+
+The laws are Bolton, LaCasse and Kuriyel's: `complete_standard`, `intermediate_standard`, `complete_cake` and `intermediate_cake`. Their fits follow the single ones, in that order. A mechanism's `first` part plugs pores, and its `second` slows those that are still open. Let u be the volume per area that the second part alone would pass by time t, divided by J₀. The volume is the first part's at time u, and the flux is J₀ F₁(u) F₂(t), where F is a part's flux divided by J₀.
+
+So p is 3 for fluxes and 4 for volumes. The solution's `rate_constant` is the first part's and its `second_rate_constant` is the other's, each in its single law's unit. The fit is the closest curve with neither of them negative. It `adds_nothing` unless it's closer to the readings than the single fits of both its parts, accepted or not, by more than rounding and the score's floor.
+
+**A combined choice has two grades.** Its `support` says whether the readings show this pair, against every other law. Its `mixture_support` says whether they show two mechanisms at all. That has the best-scoring `single` law, even a rejected one, the choice's `lead` over it, and that lead's `support` by the same formula. A single choice has none.
+
+| Support | Mixture support | What the readings show |
+|-|-|-|
+| high | high | This pair of mechanisms. |
+| low | high | Two mechanisms, but not which pair. The `rival` fits about as well, so count on what the two have in common. |
+| low | low | No clear second mechanism. The `single` law may be enough. |
+
+A combined law misses the start by its whole flux, even if one part is a cake, and then both grades are inconclusive.
+
+**The `plugging_share`** is ln F₁ / ln(F₁ F₂) at the last timestamp. Near 1, plugging caused nearly all of the fall in flux, and near 0 the second part did. It changes with the length of the run and depends on the pair, so if the support is low, look at the rival's share too.
+
+**Combined laws have limits of their own:**
+- Strong support for a single law doesn't rule out a little of a second mechanism.
+- Errors that add up, as when a totalizer sums a flow meter, can pass for a mixture.
+- Cake with standard blocking isn't fitted, and nor is one mechanism after another.
 
 ## What's proved
 
 For every run, in `analyze` and `analyze_all`:
-- A run is refused exactly when it has one of the faults listed above. The reason is a fault that it has, and an index is the first point with that fault. Any other run gets one fit for each law.
+- A run is refused exactly when it has one of the faults listed above. The reason is a fault that it has, and an index is the first point with that fault. Any other run gets one fit for each single law, and one for each combined law exactly when it asks.
 - A fit is rejected for too few points exactly when it has fewer than p + 1. Any other has a solution, with a residual for each point.
-- That fit is accepted exactly when its resistance and rate constant aren't negative, it's marked as converged, and its estimates, standard errors, residuals and score are finite. Otherwise its rejection is the first of those that fails.
+- That fit is accepted exactly when its resistance and rate constants aren't negative, it adds something if it's combined, it's marked as converged, and its estimates, standard errors, share, residuals and score are finite. Otherwise its rejection is the first of those that fails.
+- An accepted combined fit has both rate constants above zero, and a smaller scatter than the single fit of either part. Working out the scatter and its floor is only tested.
 - The chosen mechanism is the first accepted fit with the lowest score, and there's no choice exactly when no fit is accepted. Its resistance and rate constant are finite and not negative.
-- The rival is the other law with the lowest finite score, the lead is the difference in score, and the support follows the table above. So `weak`, `moderate` and `strong` mean that every other finite score is worse by at least 2, 6 and 10.
-- A choice reports its own fit's drift, which is never negative, and whether that fit missed the start, which a cake never does. A choice that missed the start is inconclusive, and none has more support than lead × (n − p) / n alone would give it. Working out the drift, and whether a blocking law missed the start, is only tested.
+- The rival is the other law with the lowest finite score, leaving out a combined law that contains the choice and doesn't score lower. The lead is the difference in score, and the support follows the table above. So `weak`, `moderate` and `strong` mean that every other finite score is worse by at least 2, 6 and 10, apart from those left out.
+- A single choice has no mixture support. A combined one has it if any single law has a finite score, against the lowest of those and by the same table. So its grades mean that every single law's finite score is worse by at least 2, 6 and 10.
+- A choice reports its own fit's drift, which is never negative, and whether that fit missed the start, which a cake alone never does. A choice that missed the start is inconclusive in both grades, and neither is higher than lead × (n − p) / n alone would make it. Working out the drift, and whether a blocking or combined law missed the start, is only tested.
 - The call ends, no index or integer goes out of range, and it can only panic at the one check named below.
 
-Those proofs take a solution's numbers as they come. Of the search that finds them, which works in scaled units, it's proved that:
+Those proofs take a solution's numbers as they come. Of the search that finds a single law's numbers, which works in scaled units, it's proved that:
 - It never returns a curve that reaches its formula's pole during the run. It reads a steep rise backward, from the run's end, and this is proved for the curve as it's read.
 - It only says that it converged if the residuals are those of the curve that it returns, and the linear problem there has a solution. That solution must promise next to no gain, unless the residuals are already within the readings' rounding. Working out the residuals, the rounding and that problem is only tested.
 
@@ -91,11 +153,14 @@ The search must have a place to start, and panics if it has none. No run is know
 The numbers themselves, including the steps that turn the search's result into SI units at the run's first point, and so that a good run's fits are accepted. All of the test data is synthetic. The tests cover:
 - The laws, against Hermia's differential equation.
 - That a fit, accepted or not, is its law's closest curve, against known curves and a plain search of falling and rising ones, with uneven timestamps and poor readings too. The support relies on this.
+- The same for the combined laws, against known curves and a plain search of falling ones, and their plugging shares.
+- That asking for combined laws changes no single fit, and that rounding doesn't make a mixture of a single law.
 - That where a totalizer starts doesn't change the verdict.
 - That a law whose best curve is only a limit is rejected.
 - The residuals and the score, against the reported curve, and the floor under a perfect fit's score.
 - The drift and a missed start, against the reported curve, and on both sides of the floor and of the tenth. The drift is also tried in very large and very small units.
 - How often strong support is right, on 400 runs of each kind. On 601 volumes summed from a meter with 2% noise, under 5% give it to a wrong law if the flux falls by a sixth, and over 95% give it to the right law if the flux falls to 30%. So do over 95% of runs of 301 fluxes that halve, with independent errors of 1%.
-- The standard errors, against the scatter of repeated runs and another program.
+- How often it's right with combined laws, on 121 volumes with independent errors of 0.05 mL. Of 400 runs of single laws, over 90% give it to the right law, and under 2% to a mixture. Of 400 runs of combined laws, over 95% give it to the right law.
+- The standard errors, against the scatter of repeated runs and, for the single laws, another program.
 
-Time and memory grow about in step with the points. A run of 100,000 takes about a second, or a few if a law doesn't converge. One whose fouling barely stands out from its noise takes about twice as long as a clear one. One that's nothing but noise can take ten seconds, and now and then several times that.
+Time and memory grow about in step with the points. A run of 100,000 takes about a second, or a few if a law doesn't converge. One whose fouling barely stands out from its noise takes about twice as long as a clear one. One that's nothing but noise can take ten seconds, and now and then several times that. With combined laws, a run of 10,000 takes two to five seconds, or up to about fifteen if it's nothing but noise, and one of 100,000 takes under a minute if its fouling is clear.
