@@ -105,10 +105,6 @@ fn mixture_support_for(best: Candidate, fits: [Fit]) -> MixtureSupport? {
     if not fit.mechanism.is_combined() and fit.solution is some(found) and found.score.is_finite() {
       found.score - best.solution.score >= lead
     }
-  } by {
-    if fit.solution is some(found) {
-      lead_grows_with_score(found.score, single.solution.score, best.solution.score)
-    }
   }
 
   is_ahead = best.solution.score < single.solution.score
