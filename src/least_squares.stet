@@ -3,8 +3,6 @@
 // Each row is rotated into the triangle of a QR factorization as it arrives. So no rows are stored,
 // and nearly parallel columns keep the digits that the normal equations would lose.
 
-import arrays
-
 // A column whose own part is a smaller fraction of it than this can't be told from rounding.
 const least_independence = 1e-12
 
@@ -91,8 +89,8 @@ pub fn LeastSquares.standard_error(self, weights: [F64; n]) -> F64 {
 
 fn LeastSquares.is_determined(self) -> Bool {
   for i in 0..@unknowns {
-    column = arrays.map(@triangle, row => row[i])
-    is_independent = column[i] > least_independence * sum_of_squares(column).sqrt()
+    length = @triangle.sum(row => row[i] * row[i]).sqrt()
+    is_independent = @triangle[i][i] > least_independence * length
     if not is_independent { return false }
   }
 
