@@ -1,12 +1,12 @@
 # Notes
 
 ## Open questions
-- What does "neither rate constant negative" mean for a combined law when the filtrate flows backward? A standard or intermediate constant then has the opposite sign, so the words would ask for a backward flow that grows. For now the curve is the mirror image of a forward one, as it is for a single law. That fit is rejected for its negative resistance, and may show a negative rate constant.
+- Should a negative fouling resistance reject a fit? It comes of a clean resistance that's above the curve's total at the last timestamp. The ticket doesn't say, and SPEC.md rejects a fit in which "any resistance" is negative. So for now the fit is rejected, with a reason of its own, and still shows the number. A clean resistance that's too high can therefore change the choice, or leave none.
 
 ## Rules that must always hold
 1. A run whose timestamps don't strictly increase is refused, and a sound run never is.
 2. A run with fewer points than a law's parameters plus one is rejected for that law, with the reason.
-3. A fit with a negative resistance or rate constant is marked rejected, and is never chosen.
+3. A fit with a negative resistance or rate constant is marked rejected, and is never chosen. That includes its fouling resistance.
 4. The chosen mechanism has the lowest score of the accepted fits, and there's no choice exactly when none is accepted.
 5. An accepted fit is the least-squares fit of its law, and its residuals, standard errors and score are that curve's. For a combined law, that's among the curves with neither rate constant negative.
 6. A choice is never called well supported when another law fits about as well, or better. The one exception is a combined law that contains the choice, and doesn't score lower.
@@ -16,11 +16,16 @@
 10. An accepted combined fit has both rate constants above zero, and is closer to the readings than either of its parts alone.
 11. A mixture is never supported while a single law fits about as well, or better.
 12. A run that doesn't ask for combined laws is fitted, judged and graded by the four single laws alone. Asking changes none of their fits.
+13. A fit's fouling resistance and the clean resistance add up to its curve's total resistance at the last timestamp, apart from rounding.
+14. Giving a clean resistance changes no fit's curve, residuals or score.
+15. A fit that has a solution has a fouling resistance exactly when its run gives a clean resistance.
 
 ## Other rules
+- A run with several faults is refused for the first of these: its area, pressure, viscosity, clean resistance, timestamps, readings.
 - A rate constant of exactly zero isn't negative, so a steady flux is accepted by every single law. A combined fit with such a constant adds nothing.
 - A single law is rejected if its closest curve is a rising one, even when a falling curve comes nearly as close. So a last reading that's far too high, as in a backwash, can leave a run with no choice. If the rise is too steep for a float, the rejected fit has an initial flux of zero and an infinite resistance.
-- A fit with several faults is rejected for the first of these: its resistance, a rate constant, adding nothing, not converging, a number out of range.
+- A fit with several faults is rejected for the first of these: its resistance, a rate constant, adding nothing, not converging, a number out of range, a negative fouling resistance. So giving a clean resistance never changes the reason of a fit that's rejected without one.
+- A combined fit of a backward flow is the mirror image of a forward one, as a single law's is. It's rejected for its negative resistance, and may show a negative rate constant.
 - If scores tie, the first law in the order complete, standard, intermediate, cake, complete-standard, intermediate-standard, complete-cake, intermediate-cake is chosen. The support is inconclusive, unless the tie is only with a combined law that contains the choice.
 - Residuals under 1e-12 of the largest flux, or of the largest change in volume, count as that much in the score. So do residuals under 2⁻⁵¹ of the first volume, which are only the rounding of a totalizer's readings, and aren't fitted any further. So a perfect fit has a finite score, and perfect fits tie.
 - A fit is perfect, and so has no drift, when the root mean square of its residuals is at or under that floor. That's how the score measures them, so a single residual may be over it.
