@@ -806,3 +806,18 @@ test "a sound run at the limits of its numbers is fitted to the combined laws to
   analysis = analyze_combined(Run { ..bench.run_of(each(Quantity.all), []), points })
   expect analysis.fits.map(each_fit => each_fit.solution?.residuals.size) == List.filled(8, some(5))
 }
+
+fn river_run() -> Run {
+  cell_run(:volume, 300, river_milliliters.map(volume => volume * 1e-6))
+}
+
+fn with_clean(measured: Run, resistance: F64 = 4.5e11) -> Run {
+  Run { ..measured, clean_resistance_per_m: resistance }
+}
+
+test "a bad clean resistance gets its run refused, and the others are still analyzed" {
+  sound = with_clean(river_run())
+  bad = with_clean(sound, each(0.0, -1.0, F64.infinity(), F64.nan()))
+  expect analyze_all([sound, bad, river_run()])
+    == [:analyzed(analyze(sound)), :refused(:bad_clean_resistance), :analyzed(analyze(river_run()))]
+}

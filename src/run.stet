@@ -21,6 +21,8 @@ pub data Run {
   viscosity_pa_s: F64 = 1.002e-3,
   // Asks for the four combined laws to be fitted too.
   combined_laws: Bool = false,
+  // The membrane's resistance to clean water before the run, in 1/m.
+  clean_resistance_per_m: F64? = none,
 }
 
 // Why a run was refused. A number is the index of the first point that has the fault.
@@ -30,6 +32,7 @@ pub type InvalidRun =
   | bad_area
   | bad_pressure
   | bad_viscosity
+  | bad_clean_resistance
 
 InvalidRun is Shown {
   fn text(self) -> Text {
@@ -39,6 +42,7 @@ InvalidRun is Shown {
       :bad_area => "the membrane area must be finite and above zero"
       :bad_pressure => "the pressure must be finite and above zero"
       :bad_viscosity => "the viscosity must be finite and above zero"
+      :bad_clean_resistance => "the clean resistance must be finite and above zero"
     }
   }
 }
@@ -50,6 +54,7 @@ pub spec fn Run.is_sound(self) -> Bool {
     and 0.0 < @area_m2 < F64.infinity()
     and 0.0 < @pressure_pa < F64.infinity()
     and 0.0 < @viscosity_pa_s < F64.infinity()
+    and (if @clean_resistance_per_m is some(clean) { 0.0 < clean < F64.infinity() })
 }
 
 // Says that a run really has a fault, and that an index is the first point with it.
@@ -64,6 +69,8 @@ pub spec fn Run.has_fault(self, fault: InvalidRun) -> Bool {
     :bad_area => not (0.0 < @area_m2 < F64.infinity())
     :bad_pressure => not (0.0 < @pressure_pa < F64.infinity())
     :bad_viscosity => not (0.0 < @viscosity_pa_s < F64.infinity())
+    :bad_clean_resistance =>
+      @clean_resistance_per_m is some(clean) and not (0.0 < clean < F64.infinity())
   }
 }
 
@@ -74,6 +81,10 @@ pub fn validate(run: Run) fails InvalidRun {
   if not is_positive(run.area_m2) { fail :bad_area }
   if not is_positive(run.pressure_pa) { fail :bad_pressure }
   if not is_positive(run.viscosity_pa_s) { fail :bad_viscosity }
+  if run.clean_resistance_per_m is some(clean) and not is_positive(clean) {
+    fail :bad_clean_resistance
+  }
+
   for at in 1..run.points.size {
     if run.points[at].time_ms <= run.points[at - 1].time_ms { fail :time_not_increasing(at) }
   }

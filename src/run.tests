@@ -31,6 +31,15 @@ test "the area, the pressure and the viscosity must be finite and above zero" {
   expect validate(Run { ..run, viscosity_pa_s: bad }) fails :bad_viscosity
 }
 
+test "a clean resistance must be finite and above zero, which is checked just after the viscosity" {
+  expect validate(Run { ..run_at([0, 1, 2]), clean_resistance_per_m: 4.5e11 }) succeeds
+  bad = each(0.0, -1.0, F64.nan(), F64.infinity())
+  run = Run { ..run_at([0, 1, 2]), clean_resistance_per_m: bad }
+  expect validate(run) fails :bad_clean_resistance
+  expect validate(Run { ..run, viscosity_pa_s: 0.0 }) fails :bad_viscosity
+  expect validate(Run { ..run, points: run_at([0, 0, 1]).points }) fails :bad_clean_resistance
+}
+
 fn fault_in_words(fault: InvalidRun) -> Text { "{fault}" }
 
 test fault_in_words {
@@ -39,4 +48,5 @@ test fault_in_words {
   :bad_area               => "the membrane area must be finite and above zero"
   :bad_pressure           => "the pressure must be finite and above zero"
   :bad_viscosity          => "the viscosity must be finite and above zero"
+  :bad_clean_resistance   => "the clean resistance must be finite and above zero"
 }
