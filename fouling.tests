@@ -546,11 +546,16 @@ fn solution_of(analysis: Analysis, law: Mechanism) -> Solution {
   analysis.fits[Int(law)].solution else panic("the run has too few points")
 }
 
-test "volumes that passed for intermediate blocking are plugged pores under a cake" {
+// Returns README.md's example of combined laws, before it asks for them.
+fn mixed_run() -> Run {
   milliliters = [
     0.0, 69.1, 123.4, 168.8, 208.1, 242.9, 274.2, 302.7, 328.9, 353.2, 375.8, 397.0, 416.9,
   ]
-  measured = cell_run(:volume, 300, milliliters.map(volume => volume * 1e-6))
+  cell_run(:volume, 300, milliliters.map(volume => volume * 1e-6))
+}
+
+test "volumes that passed for intermediate blocking are plugged pores under a cake" {
+  measured = mixed_run()
   unasked = analyze(measured).choice
   expect unasked?.mechanism == :intermediate_blocking and unasked?.support == :moderate
 
@@ -820,4 +825,67 @@ test "a bad clean resistance gets its run refused, and the others are still anal
   bad = with_clean(sound, each(0.0, -1.0, F64.infinity(), F64.nan()))
   expect analyze_all([sound, bad, river_run()])
     == [:analyzed(analyze(sound)), :refused(:bad_clean_resistance), :analyzed(analyze(river_run()))]
+}
+
+fn fouling_of(analysis: Analysis, law: Mechanism) -> Estimate {
+  solution_of(analysis, law).fouling_resistance else panic("the run gives no clean resistance")
+}
+
+test "README.md's example has a fouling resistance for each law, if it gives a clean resistance" {
+  analysis = analyze(with_clean(river_run()))
+  expect analysis.choice?.mechanism == :cake_filtration and analysis.choice?.support == :strong
+  expect solution_of(analysis, :cake_filtration).resistance.value.is_near(4.981e11, 0.0005e11)
+  cake = fouling_of(analysis, :cake_filtration)
+  expect cake.value.is_near(1.048e12, 0.0005e12) and cake.standard_error.is_near(1.2e9, 0.05e9)
+  complete = fouling_of(analysis, :complete_blocking)
+  expect complete.value.is_near(1.328e12, 0.0005e12)
+  expect complete.standard_error.is_near(8.3e10, 0.05e10)
+
+  for each_fit in analyze_combined(river_run()).fits {
+    expect each_fit.solution is some(found) and found.fouling_resistance is none
+  }
+}
+
+test "the clean resistance is taken as exact, and the viscosity only scales the total" {
+  plain = fouling_of(analyze(with_clean(river_run())), :cake_filtration)
+  cleaner = fouling_of(analyze(with_clean(river_run(), 2e11)), :cake_filtration)
+  expect cleaner.value.is_near(1.298e12, 0.0005e12)
+  expect cleaner.standard_error == plain.standard_error
+
+  warmer = with_clean(Run { ..river_run(), viscosity_pa_s: 0.89e-3 })
+  expect fouling_of(analyze(warmer), :cake_filtration).value.is_near(1.237e12, 0.0005e12)
+}
+
+test "README.md's example of combined laws has a fouling resistance for each of them" {
+  analysis = analyze_combined(with_clean(mixed_run()))
+  expect analysis.choice?.mechanism == :complete_cake and analysis.choice?.support == :strong
+  chosen = fouling_of(analysis, :complete_cake)
+  expect chosen.value.is_near(1.625e12, 0.0005e12) and chosen.standard_error.is_near(4.1e8, 0.05e8)
+  expect fouling_of(analysis, :intermediate_cake).value.is_near(1.615e12, 0.0005e12)
+  expect fouling_of(analysis, :intermediate_blocking).value.is_near(1.692e12, 0.0005e12)
+}
+
+test "exact fluxes and exact volumes give the same fouling resistance" {
+  analysis = analyze(with_clean(typical_run(:intermediate_blocking, each(Quantity.all), 31, 60)))
+  expect fouling_of(analysis, :intermediate_blocking).value.is_near(5.87924e11, 0.000005e11)
+}
+
+test "the fouling resistance comes from the curve, and not from the last reading" {
+  measured = with_clean(zigzag_run(t => 2e-4 / (1.0 + t / 1200.0)))
+  found = fouling_of(analyze(measured), :intermediate_blocking)
+  expect found.value.is_near(1.546e12, 0.0005e12) and found.standard_error.is_near(7.3e9, 0.05e9)
+  expect (1e5 / 1.002e-3 / measured.points[120].reading - 4.5e11).is_near(1.469e12, 0.0005e12)
+}
+
+test "the fouling resistance's standard error matches its scatter over 400 runs" {
+  estimates = List.filled_by(400, seed => {
+    var measured = typical_run(:cake_filtration, :volume, 121, 30), rng = random.new(seed)
+    for edit point in measured.points { point.reading += 0.05e-6 * rng.normal() }
+    fouling_of(analyze(with_clean(measured)), :cake_filtration)
+  })
+
+  mean = estimates.sum(estimate => estimate.value) / 400.0
+  deviation = (estimates.sum(estimate => (estimate.value - mean).powi(2)) / 399.0).sqrt()
+  mean_error = estimates.sum(estimate => estimate.standard_error) / 400.0
+  expect bench.is_close(deviation, mean_error, 0.15) and mean_error.is_near(1.06e8, 0.01e8)
 }

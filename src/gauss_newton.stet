@@ -81,6 +81,15 @@ pub fn Minimum.read_forward(self, law: SingleLaw) -> Parameters<Sloped> {
   }
 }
 
+// Returns the flux at the end of the run. Going by `read_forward` would lose that of a steep rise.
+pub fn Minimum.final_flux(self, law: SingleLaw) -> Sloped {
+  own = @parameters.as_variables()
+  match @direction {
+    :forward => own.flux * laws.flux(law, own.decline)
+    :backward => own.flux
+  }
+}
+
 // Gauss-Newton only finds the nearest minimum, and samples that are uneven or noisy can have
 // several. So this surveys the declines, descends from each dip, and keeps the lowest result.
 pub fn Problem.minimize(self) -> Minimum {

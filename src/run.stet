@@ -17,11 +17,13 @@ pub data Run {
   area_m2: F64,
   // The pressure across the membrane.
   pressure_pa: F64,
-  // The filtrate's viscosity, which only scales the resistance. The default is water's at 20 °C.
+  // The filtrate's viscosity, which only matters to the resistances. The default is water's at
+  // 20 °C.
   viscosity_pa_s: F64 = 1.002e-3,
   // Asks for the four combined laws to be fitted too.
   combined_laws: Bool = false,
-  // The membrane's resistance to clean water before the run, in 1/m.
+  // The membrane's resistance to clean water before the run, in 1/m. If it's given, each fit
+  // reports a fouling resistance.
   clean_resistance_per_m: F64? = none,
 }
 

@@ -19,6 +19,9 @@ pub data Estimate { value: F64, standard_error: F64 }
 pub data Solution {
   // The pressure divided by the viscosity and the initial flux, in 1/m.
   resistance: Estimate,
+  // The curve's total resistance at the last timestamp less the run's clean resistance, in 1/m.
+  // Only a run that gives a clean resistance has one.
+  fouling_resistance: Estimate? = none,
   // This is in the mechanism's `rate_unit`. In a combined law, it's the first part's.
   rate_constant: Estimate,
   // This is in the mechanism's `second_rate_unit`. Only a combined law has one.
@@ -53,6 +56,7 @@ data Scale { seconds: F64, zero: F64, reading: F64 }
 // What a search found, in scaled units. Each number has its derivatives over the n parameters.
 data Curve<n> {
   flux: Dual<F64, n>,
+  final_flux: Dual<F64, n>,
   volume: Dual<F64, n>,
   first: Part<n>,
   second: Part<n>?,
@@ -75,6 +79,7 @@ pub fn solve(run: Run, law: SingleLaw) -> Solution {
   fitted = minimum.read_forward(law)
   Curve {
     flux: fitted.flux,
+    final_flux: minimum.final_flux(law),
     volume: fitted.volume,
     first: Part { law, decline: fitted.decline },
     second: none,
@@ -105,6 +110,7 @@ pub fn solve_combined(run: Run, first: SingleLaw, second: SingleLaw) -> Solution
   fitted = minimum.parameters.as_variables()
   found = Curve {
     flux: fitted.flux,
+    final_flux: fitted.flux * problem.fraction_left(fitted, 1.0),
     volume: fitted.volume,
     first: Part { law: first, decline: fitted.plugging },
     second: Part { law: second, decline: fitted.slowing },
@@ -136,8 +142,12 @@ fn Curve.in_units_of(self, run: Run, scale: Scale) -> Solution {
     :volume => scale.reading / scale.seconds / run.area_m2
   }
 
+  resistance_unit = run.pressure_pa / run.viscosity_pa_s / flux_unit
   Solution {
-    resistance: errors.estimate(1.0 / @flux, run.pressure_pa / run.viscosity_pa_s / flux_unit),
+    resistance: errors.estimate(1.0 / @flux, resistance_unit),
+    fouling_resistance: run.clean_resistance_per_m.map(
+      clean => errors.fouling_resistance(@final_flux, resistance_unit, clean)
+    ),
     rate_constant: errors.rate_constant(@first, @flux, flux_unit, scale.seconds),
     second_rate_constant: @second.map(
       part => errors.rate_constant(part, @flux, flux_unit, scale.seconds)
@@ -238,6 +248,13 @@ fn Errors.estimate(self, scaled: Dual<F64, n>, unit: F64) -> Estimate {
   Estimate { value: if has_vanished { F64.nan() } else { value }, standard_error: error }
 }
 
+fn Errors.fouling_resistance(self, final_flux: Dual<F64, n>, unit: F64, clean: F64) -> Estimate {
+  // A plugged membrane's flux can be too small to square, so its size is moved into the unit.
+  size = max(final_flux.v.abs(), F64.smallest_normal())
+  total = @estimate(1.0 / (final_flux / size), unit / size)
+  Estimate { ..total, value: total.value - clean }
+}
+
 fn Errors.rate_constant(
   self,
   part: Part<n>,
@@ -254,6 +271,7 @@ fn Errors.rate_constant(
 pub spec fn Solution.has_shape_of(self, run: Run, is_combined: Bool) -> Bool {
   parameter_count = run.points.size - @degrees_of_freedom
   @residuals.size == run.points.size
+    and (@fouling_resistance is not none) == (run.clean_resistance_per_m is not none)
     and (@second_rate_constant is not none) == is_combined
     and (@plugging_share is not none) == is_combined
     and match run.quantity {
