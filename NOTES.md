@@ -30,6 +30,7 @@
 - Residuals under 1e-12 of the largest flux, or of the largest change in volume, count as that much in the score. So do residuals under 2⁻⁵¹ of the first volume, which are only the rounding of a totalizer's readings, and aren't fitted any further. So a perfect fit has a finite score, and perfect fits tie.
 - A fit is perfect, and so has no drift, when the root mean square of its residuals is at or under that floor. That's how the score measures them, so a single residual may be over it.
 - A combined fit's gain on a part is how much it lowers the root mean square of the residuals. It only counts if it's over that floor, and over 1e-11 of the part's own root mean square, since less is rounding.
+- A fouling resistance whose size is at most 1e-12 times the clean resistance is rounding and is reported as 0. On an old totalizer, that fraction is 2⁻⁵¹ of the first volume over the largest change in volume, if that's more. So a membrane that stayed exactly clean is accepted.
 - A combined fit with no plugging has a plugging share of 0, even if there's no fouling at all.
 - A law whose best curve is only a limit is rejected as not converged, and keeps the last curve that was tried, or the limit if that's closer. That happens to cake filtration when the volume levels off faster than any cake allows, and to every law when nothing flows or the flow has stopped by the second point. A combined law whose limit is no closer than one of its parts is rejected for adding nothing, which comes first.
 - A curve whose first slope would take its flux to zero within 1e-100 of the run counts as the limit. A limit's residuals and score are those of the closest such curve, and its parameters mean nothing.

@@ -146,7 +146,7 @@ fn Curve.in_units_of(self, run: Run, scale: Scale) -> Solution {
   Solution {
     resistance: errors.estimate(1.0 / @flux, resistance_unit),
     fouling_resistance: run.clean_resistance_per_m.map(
-      clean => errors.fouling_resistance(@final_flux, resistance_unit, clean)
+      clean => errors.fouling_resistance(@final_flux, resistance_unit, clean, floor)
     ),
     rate_constant: errors.rate_constant(@first, @flux, flux_unit, scale.seconds),
     second_rate_constant: @second.map(
@@ -248,11 +248,25 @@ fn Errors.estimate(self, scaled: Dual<F64, n>, unit: F64) -> Estimate {
   Estimate { value: if has_vanished { F64.nan() } else { value }, standard_error: error }
 }
 
-fn Errors.fouling_resistance(self, final_flux: Dual<F64, n>, unit: F64, clean: F64) -> Estimate {
+// `floor` is the fraction of a resistance that may be only rounding.
+fn Errors.fouling_resistance(
+  self,
+  final_flux: Dual<F64, n>,
+  unit: F64,
+  clean: F64,
+  floor: F64,
+) -> Estimate {
+  size = final_flux.v.abs()
+  if size == 0.0 {
+    return Estimate { value: unit / final_flux.v, standard_error: F64.infinity() }
+  }
+
   // A plugged membrane's flux can be too small to square, so its size is moved into the unit.
-  size = max(final_flux.v.abs(), F64.smallest_normal())
   total = @estimate(1.0 / (final_flux / size), unit / size)
-  Estimate { ..total, value: total.value - clean }
+  added = total.value - clean
+
+  // Rounding mustn't give a membrane that stayed clean a negative resistance.
+  Estimate { ..total, value: if added.abs() <= floor * clean { 0.0 } else { added } }
 }
 
 fn Errors.rate_constant(

@@ -327,3 +327,52 @@ test "a combined law misses the start by its whole flux, though neither part tak
   found = solve_combined(Run { ..truth.run(quantity), points }, first, second)
   expect found.missed_start == is_under_a_tenth
 }
+
+fn fouling_of(run: Run, law: SingleLaw, clean: F64 = 4.5e11) -> Estimate {
+  found = solve(Run { ..run, clean_resistance_per_m: clean }, law)
+  found.fouling_resistance else panic("the run gives a clean resistance")
+}
+
+fn resistance_at(flux: F64) -> F64 { bench.pressure_pa / (bench.viscosity_pa_s * flux) }
+
+test "a membrane that stayed clean has no fouling resistance, even on an old totalizer" {
+  flux = each(7e-5, 1e-4, 2e-4, 3e-4)
+  earlier_total = each(0.0, 12_345.6)
+  volumes = List.filled_by(31, i => earlier_total + flux * bench.area_m2 * 60.0 * F64(i))
+  run = each(bench.run_of(:flux, List.filled(31, flux)), bench.run_of(:volume, volumes))
+  expect fouling_of(run, each(SingleLaw.all), resistance_at(flux)).value == 0.0
+}
+
+test "a fouling resistance that's just over 1e-12 of the clean one counts in full, either way" {
+  clean = resistance_at(2e-4) * (1.0 + each(-2e-12, 2e-12))
+  found = fouling_of(bench.run_of(:flux, [2e-4, 2e-4, 2e-4]), each(SingleLaw.all), clean)
+  expect is_close(found.value, resistance_at(2e-4) - clean, 0.001)
+}
+
+test "a last flux that's too small to square still has a fouling resistance and a standard error" {
+  run = bench.with_noise(bench.curve(:complete_blocking, 500.0).run(:flux, 1001), 1e-4, 1)
+  found = solve(run, :complete_blocking)
+  fouling = fouling_of(run, :complete_blocking)
+  last_flux = curve_of(:complete_blocking, found).reading(:flux, 3600.0)
+  expect is_close(fouling.value, resistance_at(last_flux), 1e-9)
+
+  // The rate constant's error swamps the initial flux's.
+  expect is_close(
+    fouling.standard_error / fouling.value,
+    3600.0 * found.rate_constant.standard_error,
+    0.01,
+  )
+}
+
+test "a last flux that's too small for a float gives an infinite fouling resistance" {
+  run = bench.curve(:complete_blocking, each(700.0, 730.0, 900.0)).run(:flux, 1001)
+  expect fouling_of(bench.with_noise(run, 1e-4, 1), :complete_blocking)
+    == Estimate { value: F64.infinity(), standard_error: F64.infinity() }
+}
+
+test "a rise that starts from too little flux for a float still has its fouling resistance" {
+  run = bench.run_of(:flux, List.filled_by(1001, i => 1e-4 * F64(i - 1000).exp()))
+  found = fouling_of(run, :complete_blocking)
+  expect is_close(found.value, resistance_at(1e-4) - 4.5e11, 1e-9)
+  expect found.standard_error < 1e-9 * found.value
+}
