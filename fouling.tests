@@ -889,3 +889,36 @@ test "the fouling resistance's standard error matches its scatter over 400 runs"
   mean_error = estimates.sum(estimate => estimate.standard_error) / 400.0
   expect bench.is_close(deviation, mean_error, 0.15) and mean_error.is_near(1.06e8, 0.01e8)
 }
+
+// The cake's total goes from 4.98e11 to 1.498e12, and the blocking laws' totals end higher.
+test "a clean resistance only rejects a fit if it's above the curve's total at the end" {
+  expect analyze(with_clean(river_run(), 1.49e12)).choice == analyze(river_run()).choice
+
+  analysis = analyze(with_clean(river_run(), 1.51e12))
+  expect analysis.fits.map(each_fit => each_fit.rejection)
+    == [none, none, none, some(:negative_fouling_resistance)]
+  expect fouling_of(analysis, :cake_filtration).value.is_near(-0.012e12, 0.0005e12)
+  expect analysis.choice is some(chosen)
+    and chosen.rival?.mechanism == :cake_filtration
+    and chosen.support == :inconclusive
+}
+
+test "a clean resistance that's above every curve leaves no choice, among combined laws too" {
+  analysis = analyze_combined(with_clean(mixed_run(), 4.5e12))
+  expect analysis.choice is none
+  expect analysis.fits.map(each_fit => each_fit.rejection)
+    == analyze_combined(mixed_run()).fits
+      .map(each_fit => some(each_fit.rejection else :negative_fouling_resistance))
+}
+
+test "a membrane that stayed exactly clean is accepted by every single law" {
+  steady = with_clean(cell_run(:flux, 60, List.filled(31, 2e-4)), 1e5 / (1.002e-3 * 2e-4))
+  expect analyze(steady).fits.all(each_fit => each_fit.is_accepted())
+}
+
+test "a fouling resistance that's too large for a float rejects its fit" {
+  plugged = bench.with_noise(bench.curve(:complete_blocking, 900.0).run(:flux, 1001), 1e-4, 1)
+  expect analyze(plugged).fits[0].is_accepted()
+  analysis = analyze(with_clean(plugged))
+  expect analysis.fits[0].rejection == :out_of_range and analysis.choice?.support == :inconclusive
+}

@@ -18,6 +18,8 @@ pub type Rejection =
   | adds_nothing
   | not_converged
   | out_of_range
+  // The clean resistance is above the curve's total at the last timestamp.
+  | negative_fouling_resistance
 
 Rejection is Shown {
   fn text(self) -> Text {
@@ -28,6 +30,8 @@ Rejection is Shown {
       :adds_nothing => "it adds nothing, since one of its parts fits as closely alone"
       :not_converged => "the readings don't settle on one best curve"
       :out_of_range => "a result is too large or too small for a float"
+      :negative_fouling_resistance =>
+        "the fouling resistance is negative, so the clean resistance is too high for this curve"
     }
   }
 }
@@ -93,11 +97,18 @@ fn judge(found: Solution, adds_nothing: Bool = false) -> Rejection? {
   if adds_nothing { return :adds_nothing }
   if not found.has_converged { return :not_converged }
   if not is_in_range(found) { return :out_of_range }
+
+  // This comes last, so that a doubtful clean resistance doesn't hide a fault of the curve itself.
+  if found.fouling_resistance is some(fouling) and fouling.value < 0.0 {
+    return :negative_fouling_resistance
+  }
+
   none
 }
 
 fn is_in_range(found: Solution) -> Bool {
   is_finite(found.resistance)
+    and (found.fouling_resistance.map(is_finite) else true)
     and is_finite(found.rate_constant)
     and (found.second_rate_constant.map(is_finite) else true)
     and (found.plugging_share.map(share => share.is_finite()) else true)
@@ -129,8 +140,10 @@ pub spec fn Fit.is_fairly_judged(self, run: Run, singles: [Fit]) -> Bool {
     or (found.second_rate_constant is some(second) and second.value < 0.0)
   is_needless = @mechanism.is_combined() and not adds_something(found, @mechanism, run, singles)
   is_plausible = not is_negative and not is_needless
+  is_usable = is_plausible and found.has_converged and has_only_finite_numbers(found)
+  ends_below_clean = found.fouling_resistance is some(fouling) and fouling.value < 0.0
   match @rejection {
-    none => is_plausible and found.has_converged and has_only_finite_numbers(found)
+    none => is_usable and not ends_below_clean
     some(:too_few_points(_)) => false
     some(:negative_resistance) => flows_backward
     some(:negative_rate_constant) => is_negative and not flows_backward
@@ -138,6 +151,7 @@ pub spec fn Fit.is_fairly_judged(self, run: Run, singles: [Fit]) -> Bool {
     some(:not_converged) => is_plausible and not found.has_converged
     some(:out_of_range) =>
       is_plausible and found.has_converged and not has_only_finite_numbers(found)
+    some(:negative_fouling_resistance) => is_usable and ends_below_clean
   }
 }
 
@@ -158,6 +172,7 @@ spec fn adds_something(found: Solution, mechanism: Mechanism, run: Run, singles:
 // This shares nothing with `is_in_range`, so that a number which that leaves out fails the proof.
 spec fn has_only_finite_numbers(found: Solution) -> Bool {
   is_known(found.resistance)
+    and (if found.fouling_resistance is some(fouling) { is_known(fouling) })
     and is_known(found.rate_constant)
     and (if found.second_rate_constant is some(second) { is_known(second) })
     and (if found.plugging_share is some(share) { share.is_finite() })

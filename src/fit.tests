@@ -160,6 +160,10 @@ fn sound_solution() -> Solution {
 test "a solution with several faults is rejected for the first of them" {
   var found = sound_solution()
   expect judge(found) is none
+  found.fouling_resistance = Estimate { value: 0.0, standard_error: 1.0 }
+  expect judge(found) is none
+  found.fouling_resistance = Estimate { value: -1e-300, standard_error: 1.0 }
+  expect judge(found) == :negative_fouling_resistance
   found.score = F64.nan()
   expect judge(found) == :out_of_range
   found.has_converged = false
@@ -180,6 +184,7 @@ test "any one number that isn't finite puts a solution out of range" {
     each(Estimate { value: bad, standard_error: 1.0 }, Estimate { value: 1.0, standard_error: bad })
   sound = sound_solution()
   expect judge(Solution { ..sound, resistance: estimate }) == :out_of_range
+  expect judge(Solution { ..sound, fouling_resistance: estimate }) == :out_of_range
   expect judge(Solution { ..sound, rate_constant: estimate }) == :out_of_range
   expect judge(Solution { ..sound, second_rate_constant: estimate }) == :out_of_range
   expect judge(Solution { ..sound, plugging_share: bad }) == :out_of_range
@@ -192,10 +197,11 @@ test "any one number that isn't finite puts a solution out of range" {
 fn reason_in_words(rejection: Rejection) -> Text { "{rejection}" }
 
 test reason_in_words {
-  :too_few_points(4)      => "the law needs at least 4 points"
-  :negative_resistance    => "the resistance is negative, so the filtrate flows backward"
-  :negative_rate_constant => "the rate constant is negative, so the flux is rising"
-  :adds_nothing           => "it adds nothing, since one of its parts fits as closely alone"
-  :not_converged          => "the readings don't settle on one best curve"
-  :out_of_range           => "a result is too large or too small for a float"
+  :too_few_points(4)           => "the law needs at least 4 points"
+  :negative_resistance         => "the resistance is negative, so the filtrate flows backward"
+  :negative_rate_constant      => "the rate constant is negative, so the flux is rising"
+  :adds_nothing                => "it adds nothing, since one of its parts fits as closely alone"
+  :not_converged               => "the readings don't settle on one best curve"
+  :out_of_range                => "a result is too large or too small for a float"
+  :negative_fouling_resistance => "the fouling resistance is negative, so the clean resistance is too high for this curve"
 }
