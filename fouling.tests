@@ -435,6 +435,7 @@ test "any run is refused or analyzed, and an accepted fit has only finite number
   area_m2: F64,
   pressure_pa: F64,
   combined_laws: Bool,
+  clean_resistance: F64?,
 ) {
   var ordered = points.sorted_by(point => point.time_ms)
   ordered.dedup_by(point => point.time_ms)
@@ -444,6 +445,7 @@ test "any run is refused or analyzed, and an accepted fit has only finite number
     area_m2: area_m2.abs(),
     pressure_pa: pressure_pa.abs(),
     combined_laws,
+    clean_resistance_per_m: clean_resistance.map(clean => clean.abs()),
   }
 
   analysis = analyze(measured) catch _ { return }
@@ -453,6 +455,7 @@ test "any run is refused or analyzed, and an accepted fit has only finite number
         and found.resistance.value > 0.0
         and found.rate_constant.standard_error.is_finite()
         and found.residuals.size == ordered.size
+        and 0.0 <= (found.fouling_resistance?.value else 0.0) < F64.infinity()
     }
   }
 }
@@ -921,4 +924,36 @@ test "a fouling resistance that's too large for a float rejects its fit" {
   expect analyze(plugged).fits[0].is_accepted()
   analysis = analyze(with_clean(plugged))
   expect analysis.fits[0].rejection == :out_of_range and analysis.choice?.support == :inconclusive
+}
+
+test "a clean resistance leaves every curve as it was, and ends on it, with poor readings too" {
+  var rng = random.new(each(0..8))
+  quantity = each(Quantity.all)
+  truth = random_pair(edit rng)
+  spare = 2 + rng.below(20)
+  measured = poor_run(quantity, spare, each(Trouble.all), edit rng, t => truth.reading(quantity, t))
+  clean = (10.0).pow(11.0 + 2.0 * rng.float())
+  plain = analyze_combined(measured)
+  given = analyze_combined(with_clean(measured, clean))
+  for law in Mechanism.all {
+    found = solution_of(given, law)
+
+    // These are compared as text, since a rejected fit may hold a NaN.
+    expect "{Solution { ..found, fouling_resistance: none }}" == "{solution_of(plain, law)}"
+    if plain.fits[Int(law)].rejection is some(reason) {
+      expect given.fits[Int(law)].rejection == reason
+    }
+
+    // A run of fluxes shows where its curve ends, whatever the parameters.
+    if quantity == :flux {
+      last = measured.points.size - 1
+      last_flux = measured.points[last].reading - found.residuals[last]
+      total = fouling_of(given, law).value + clean
+
+      // A total that's far under the clean resistance loses digits when that's taken from it.
+      rounding = 1e-12 * measured.points.sum(point => point.reading.abs())
+        + F64.epsilon() * (clean / total * last_flux).abs()
+      expect (1e5 / 1.002e-3 / total).is_near(last_flux, rounding)
+    }
+  }
 }

@@ -1,3 +1,4 @@
+import random
 import ./bench { Curve, Pair, is_close }
 import ./run { Point, Quantity }
 
@@ -72,11 +73,15 @@ test "standard errors match the scatter of repeated runs" {
   truth = bench.curve(law, 2.0)
 
   // With so few points, an error that ignored the fitted parameters would be 15% to 30% too small.
-  exact = truth.run(quantity, 7)
+  exact = Run { ..truth.run(quantity, 7), clean_resistance_per_m: 4.5e11 }
   solutions = List.filled_by(600, seed => solve(bench.with_noise(exact, 0.002, seed), law))
   expect matches_scatter(solutions.map(found => found.resistance), truth.resistance)
   expect matches_scatter(solutions.map(found => found.rate_constant), truth.rate_constant)
   expect matches_scatter(solutions.map(found => found.initial_flux), 2e-4)
+  expect matches_scatter(
+    solutions.filter_map(found => found.fouling_resistance),
+    resistance_at(truth.reading(:flux, 3600.0)) - 4.5e11,
+  )
   if quantity == :volume {
     expect matches_scatter(solutions.filter_map(found => found.initial_volume), 0.0)
   }
@@ -289,7 +294,7 @@ test "a combined law's standard errors match the scatter of repeated runs" {
   set_time_limit(120s)
   (first, second) = each(bench.pairs)
   truth = Pair { first: bench.curve(first, 3.0), second: bench.curve(second, 4.0) }
-  exact = truth.run(each(Quantity.all), 7)
+  exact = Run { ..truth.run(each(Quantity.all), 7), clean_resistance_per_m: 4.5e11 }
   solutions =
     List.filled_by(600, seed => solve_combined(bench.with_noise(exact, 1e-6, seed), first, second))
   expect matches_scatter(solutions.map(found => found.resistance), truth.first.resistance)
@@ -297,6 +302,10 @@ test "a combined law's standard errors match the scatter of repeated runs" {
   expect matches_scatter(
     solutions.filter_map(found => found.second_rate_constant),
     truth.second.rate_constant,
+  )
+  expect matches_scatter(
+    solutions.filter_map(found => found.fouling_resistance),
+    resistance_at(truth.reading(:flux, 3600.0)) - 4.5e11,
   )
 }
 
@@ -375,4 +384,55 @@ test "a rise that starts from too little flux for a float still has its fouling 
   found = fouling_of(run, :complete_blocking)
   expect is_close(found.value, resistance_at(1e-4) - 4.5e11, 1e-9)
   expect found.standard_error < 1e-9 * found.value
+}
+
+fn total_at_end(found: Solution, clean: F64) -> F64 {
+  clean + (found.fouling_resistance?.value else panic("the run gives a clean resistance"))
+}
+
+test "the fouling and clean resistances add up to the reported curve's total at the last point" (
+  source: SingleLaw,
+  quantity: Quantity,
+  is_rising: Bool,
+  seed: Int,
+) {
+  var rng = random.new(seed)
+  severity = if is_rising { -0.45 * rng.float() } else { 5.0 * rng.float() }
+  var run = bench.with_noise(bench.curve(source, severity).run(quantity, 13), 0.001, seed)
+  run.points.remove_range(3, 7)
+  for edit point in run.points { point.time_ms += 1_800_000_000_000 }
+  clean = (10.0).pow(10.0 + 3.0 * rng.float())
+  run.clean_resistance_per_m = clean
+
+  for law in SingleLaw.all {
+    found = solve(run, law)
+    last_flux = curve_of(law, found).reading(:flux, 3600.0)
+    expect is_close(total_at_end(found, clean), resistance_at(last_flux), 1e-9)
+  }
+}
+
+test "they add up for a combined law too" {
+  (first, second) = each(bench.pairs)
+  truth = Pair {
+    first: bench.curve(first, each(0.3, 3.0)),
+    second: bench.curve(second, each(0.4, 40.0)),
+  }
+
+  run = bench.with_noise(truth.run(each(Quantity.all)), 1e-5, 1)
+  found = solve_combined(Run { ..run, clean_resistance_per_m: 4.5e11 }, first, second)
+  last_flux = pair_of(first, second, found).reading(:flux, 3600.0)
+  expect is_close(total_at_end(found, 4.5e11), resistance_at(last_flux), 1e-9)
+}
+
+test "a combined fit of a backward flow is the mirror image of the forward one" {
+  (first, second) = each(bench.pairs)
+  truth = Pair { first: bench.curve(first, 3.0), second: bench.curve(second, 4.0) }
+  var run = bench.with_noise(truth.run(each(Quantity.all)), 1e-4, 1)
+  run.clean_resistance_per_m = 4.5e11
+  forward = solve_combined(run, first, second)
+  for edit point in run.points { point.reading = -point.reading }
+  backward = solve_combined(run, first, second)
+  expect backward.residuals == forward.residuals.map(residual => -residual)
+  expect is_close(total_at_end(backward, 4.5e11), -total_at_end(forward, 4.5e11), 1e-12)
+  expect backward.fouling_resistance?.standard_error == forward.fouling_resistance?.standard_error
 }
