@@ -133,3 +133,30 @@ spec fn earns_its_parts(accepted: Fit, fits: [Fit]) -> Bool {
       }
     }
 }
+
+// Whatever the clean resistance, each law gets the same curve, residuals and score.
+pub proof fn clean_resistance_changes_no_fit(measured: Run, clean: F64?, at: Size) {
+  spec other = Run { ..measured, clean_resistance_per_m: clean }
+  claim if analyze(measured) returns plain {
+    if analyze(other) returns given {
+      if at < plain.fits.size and plain.fits[at].solution is some(found) {
+        given.fits[at].solution is some(again) and again.has_curve_of(found)
+      }
+    }
+  }
+
+  if at < 4 and measured.points.size > measured.quantity.parameter_count {
+    solution.clean_resistance_changes_no_curve(measured, clean, SingleLaw.all[at])
+  }
+
+  if 4 <= at < 8
+      and measured.points.size > measured.quantity.parameter_count + 1
+      and Mechanism.all[at].second is some(second) {
+    solution.clean_resistance_changes_no_combined_curve(
+      measured,
+      clean,
+      Mechanism.all[at].first,
+      second,
+    )
+  }
+}

@@ -299,3 +299,38 @@ pub spec fn Solution.has_shape_of(self, run: Run, is_combined: Bool) -> Bool {
 pub spec fn Solution.has_possible_warnings(self, law: Mechanism) -> Bool {
   @drift >= 0.0 and not (law == :cake_filtration and @missed_start)
 }
+
+// Says that two solutions are the same in all but their fouling resistance.
+pub spec fn Solution.has_curve_of(self, other: Solution) -> Bool {
+  identical(self, Solution { ..other, fouling_resistance: @fouling_resistance })
+}
+
+// The search never sees the clean resistance, since the scale and the samples don't depend on it.
+pub proof fn clean_resistance_changes_no_curve(run: Run, clean: F64?, law: SingleLaw) {
+  require run.points.size > run.quantity.parameter_count
+
+  spec other = Run { ..run, clean_resistance_per_m: clean }
+  claim if solve(run, law) returns found {
+    if solve(other, law) returns again { again.has_curve_of(found) }
+  }
+
+  prove identical(Scale.of(other), Scale.of(run))
+  prove identical(Scale.of(run).samples(other), Scale.of(run).samples(run))
+}
+
+pub proof fn clean_resistance_changes_no_combined_curve(
+  run: Run,
+  clean: F64?,
+  first: SingleLaw,
+  second: SingleLaw,
+) {
+  require run.points.size > run.quantity.parameter_count + 1
+
+  spec other = Run { ..run, clean_resistance_per_m: clean }
+  claim if solve_combined(run, first, second) returns found {
+    if solve_combined(other, first, second) returns again { again.has_curve_of(found) }
+  }
+
+  prove identical(Scale.of(other), Scale.of(run))
+  prove identical(Scale.of(run).samples(other), Scale.of(run).samples(run))
+}
