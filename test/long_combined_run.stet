@@ -7,6 +7,7 @@ const count = 10_000
 const initial_flux = 2e-4
 const plugging = 1e-4
 const cake = 25_000.0
+const clean_resistance = 4.5e11
 
 // Returns a reading of complete-cake on one square meter.
 fn reading_at(quantity: Quantity, seconds: F64) -> F64 {
@@ -31,15 +32,18 @@ fn run_of(quantity: Quantity) -> Run {
 }
 
 fn finds_the_law(quantity: Quantity) -> Bool {
-  analysis = fouling.analyze(run_of(quantity))
+  analysis = fouling.analyze(Run { ..run_of(quantity), clean_resistance_per_m: clean_resistance })
   chosen = analysis.choice else return false
   found = analysis.fits[Int(chosen.mechanism)].solution else return false
+  added = 1e5 / 1.002e-3 / reading_at(:flux, F64(count - 1)) - clean_resistance
   chosen.mechanism == :complete_cake
     and chosen.support == :strong
     and chosen.mixture_support?.support == :strong
     and found.rate_constant.value.is_near(plugging, 0.01 * plugging)
     and found.second_rate_constant is some(second)
     and second.value.is_near(cake, 0.01 * cake)
+    and found.fouling_resistance is some(reported)
+    and reported.value.is_near(added, 0.01 * added)
 }
 
 // The closest curves are then limits, which the search is slowest to reach.
