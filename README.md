@@ -28,7 +28,7 @@ This prints `cake_filtration, strong`. demo/main.stet goes on to print every fit
 
 | Call | What it does |
 |-|-|
-| `analyze(run)` | Returns the `fits` and the `choice`, if there is one. There are four fits, or eight if the run asks for combined laws. It fails with an `InvalidRun` if the timestamps don't strictly increase, a reading isn't finite, or the area, pressure or viscosity isn't finite and above zero. |
+| `analyze(run)` | Returns the `fits` and the `choice`, if there is one. There are four fits, or eight if the run asks for combined laws. It fails with an `InvalidRun` if the timestamps don't strictly increase, a reading isn't finite, or the area, pressure, viscosity or a given clean resistance isn't finite and above zero. |
 | `analyze_all(runs)` | Returns `:analyzed(analysis)` or `:refused(reason)` for each run, in order. |
 
 **Units are SI,** apart from the timestamps. A reading is a `:flux` in m/s (L/(m² h) divided by 3.6 million) or the cumulative `:volume` in m³. `viscosity_pa_s` is that of water at 20 °C unless you set it. Time counts from the first point, so begin with the start of filtration if you want the clean membrane's resistance.
@@ -44,7 +44,42 @@ This prints `cake_filtration, strong`. demo/main.stet goes on to print every fit
 
 A fit's `solution` has the `resistance` ΔP / (μ J₀), the `rate_constant` K and the `initial_flux` J₀, each with its standard error. Volumes are fitted to the flux's integral plus an `initial_volume`, so a single law has p = 2 parameters for fluxes and p = 3 for volumes. The solution also has the `residuals`, their root mean square or `scatter`, and the `score`, which is Schwarz's criterion for n points, n ln(RSS / n) + p ln n. Its `drift` and `missed_start` are what the choice reports if that fit is chosen.
 
-A fit that isn't accepted has a `rejection`, which prints as a sentence: `too_few_points` (under p + 1), `negative_resistance`, `negative_rate_constant`, `adds_nothing` for a combined law, `not_converged`, or `out_of_range` for a float. It keeps its solution, unless there were too few points.
+A fit that isn't accepted has a `rejection`, which prints as a sentence: `too_few_points` (under p + 1), `negative_resistance`, `negative_rate_constant`, `adds_nothing` for a combined law, `not_converged`, `out_of_range` for a float, or `negative_fouling_resistance`. It keeps its solution, unless there were too few points.
+
+### The fouling resistance
+
+To learn how much a cleaning has to remove, measure the membrane's resistance with clean water before the run, and give it as `clean_resistance_per_m`, in 1/m. Every solution, single or combined, then has a `fouling_resistance`. Without it, none does.
+
+```stet
+import lab/fouling { Point, Run }
+
+fn main() {
+  milliliters = [0.0, 66.6, 117.8, 160.7, 198.9, 233.1, 264.8, 293.9, 321.5]
+  points = List.filled_by(milliliters.size, i => Point {
+    time_ms: i * 300_000,
+    reading: milliliters[i] * 1e-6,
+  })
+
+  run = Run { quantity: :volume, points, area_m2: 13.4e-4, pressure_pa: 100_000.0 }
+  analysis = fouling.analyze(Run { ..run, clean_resistance_per_m: 4.5e11 })
+  choice = analysis.choice else return
+  if analysis.fits[Int(choice.mechanism)].solution?.fouling_resistance is some(added) {
+    value = (added.value / 1e12).to_fixed(4)
+    error = (added.standard_error / 1e12).to_fixed(4)
+    Console.print("{choice.mechanism} added ({value} ± {error})e12 1/m")
+  }
+}
+```
+
+This prints `cake_filtration added (1.0480 ± 0.0012)e12 1/m`.
+
+The fouling resistance is ΔP / (μ J) less the clean resistance, in 1/m, where J is the fitted curve's flux at the last timestamp. It comes from the curve and not from the last reading, so each law has its own. The fit's `resistance` is still the total at the first timestamp, here 4.981e11. Whatever the membrane had gained by then counts as fouling too.
+
+Its standard error takes the clean resistance as exact, and the law as right. If the support is low, look at the rival's number too.
+
+A clean resistance changes no fit's curve, residuals or score, but **it can get a fit rejected,** and so change the choice or leave none:
+- `negative_fouling_resistance` means that the clean resistance is above the curve's total at the last timestamp. The fit still shows the number. Check the clean resistance's unit, and the viscosity. If the number is within a few standard errors of zero, the membrane may just have stayed clean.
+- `out_of_range` can mean that the curve ends with so little flux that a float can't hold its resistance, as when readings go on long after the membrane is plugged.
 
 ### The choice
 
@@ -131,10 +166,11 @@ A combined law misses the start by its whole flux, even if one part is a cake, a
 
 For every run, in `analyze` and `analyze_all`:
 - A run is refused exactly when it has one of the faults listed above. The reason is a fault that it has, and an index is the first point with that fault. Any other run gets one fit for each single law, and one for each combined law exactly when it asks.
-- A fit is rejected for too few points exactly when it has fewer than p + 1. Any other has a solution, with a residual for each point.
-- That fit is accepted exactly when its resistance and rate constants aren't negative, it adds something if it's combined, it's marked as converged, and its estimates, standard errors, share, residuals and score are finite. Otherwise its rejection is the first of those that fails.
+- A fit is rejected for too few points exactly when it has fewer than p + 1. Any other has a solution, with a residual for each point, and with a fouling resistance exactly when the run gives a clean resistance.
+- Giving or changing a clean resistance changes nothing in any solution but its fouling resistance. Working out that number and its standard error is only tested.
+- A fit that has a solution is accepted exactly when its resistance, rate constants and any fouling resistance aren't negative, it adds something if it's combined, it's marked as converged, and its estimates, standard errors, share, residuals and score are finite. Otherwise its rejection is the first of those that fails, except that a negative fouling resistance comes last.
 - An accepted combined fit has both rate constants above zero, and a smaller scatter than the single fit of either part. Working out the scatter and its floor is only tested.
-- The chosen mechanism is the first accepted fit with the lowest score, and there's no choice exactly when no fit is accepted. Its resistance and rate constant are finite and not negative.
+- The chosen mechanism is the first accepted fit with the lowest score, and there's no choice exactly when no fit is accepted. Its resistance, rate constant and any fouling resistance are finite and not negative.
 - The rival is the other law with the lowest finite score, leaving out a combined law that contains the choice and doesn't score lower. The lead is the difference in score, and the support follows the table above. So `weak`, `moderate` and `strong` mean that every other finite score is worse by at least 2, 6 and 10, apart from those left out.
 - A single choice has no mixture support. A combined one has it if any single law has a finite score, against the lowest of those and by the same table. So its grades mean that every single law's finite score is worse by at least 2, 6 and 10.
 - A choice reports its own fit's drift, which is never negative, and whether that fit missed the start, which a cake alone never does. A choice that missed the start is inconclusive in both grades, and neither is higher than lead × (n − p) / n alone would make it. Working out the drift, and whether a blocking or combined law missed the start, is only tested.
@@ -158,9 +194,10 @@ The numbers themselves, including the steps that turn the search's result into S
 - That where a totalizer starts doesn't change the verdict.
 - That a law whose best curve is only a limit is rejected.
 - The residuals and the score, against the reported curve, and the floor under a perfect fit's score.
+- That the fouling and clean resistances add up to the reported curve's total at the last timestamp, on rising and fully plugged curves too, and that rounding doesn't make a clean membrane's negative.
 - The drift and a missed start, against the reported curve, and on both sides of the floor and of the tenth. The drift is also tried in very large and very small units.
 - How often strong support is right, on 400 runs of each kind. On 601 volumes summed from a meter with 2% noise, under 5% give it to a wrong law if the flux falls by a sixth, and over 95% give it to the right law if the flux falls to 30%. So do over 95% of runs of 301 fluxes that halve, with independent errors of 1%.
 - How often it's right with combined laws, on 121 volumes with independent errors of 0.05 mL. Of 400 runs of single laws, over 90% give it to the right law, and under 2% to a mixture. Of 400 runs of combined laws, over 95% give it to the right law.
-- The standard errors, against the scatter of repeated runs and, for the single laws, another program.
+- The standard errors, against the scatter of repeated runs and, for the single laws' resistances and rate constants, another program.
 
 Time and memory grow about in step with the points. A run of 100,000 takes about a second, or a few if a law doesn't converge. One whose fouling barely stands out from its noise takes about twice as long as a clear one. One that's nothing but noise can take ten seconds, and now and then several times that. With combined laws, a run of 10,000 takes two to five seconds, or up to about fifteen if it's nothing but noise, and one of 100,000 takes under a minute if its fouling is clear.
