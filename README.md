@@ -164,21 +164,30 @@ A combined law misses the start by its whole flux, even if one part is a cake, a
 
 ## What's proved
 
+The proofs cover what's done with each fit's numbers: which runs are refused, which fits are rejected, and how the choice is made and graded. **That the numbers are right is only tested.** That goes for the curve, its standard errors, scatter, score, drift and fouling resistance, and for whether it converged or missed the start. So the choice is proved to have the lowest reported score, but a fit isn't proved to be its law's closest curve.
+
 For every run, in `analyze` and `analyze_all`:
 - A run is refused exactly when it has one of the faults listed above. The reason is a fault that it has, and an index is the first point with that fault. Any other run gets one fit for each single law, and one for each combined law exactly when it asks.
 - A fit is rejected for too few points exactly when it has fewer than p + 1. Any other has a solution, with a residual for each point, and with a fouling resistance exactly when the run gives a clean resistance.
-- Giving or changing a clean resistance changes nothing in any solution but its fouling resistance. Working out that number and its standard error is only tested.
-- A fit that has a solution is accepted exactly when its resistance, rate constants and any fouling resistance aren't negative, it adds something if it's combined, it's marked as converged, and its estimates, standard errors, share, residuals and score are finite. Otherwise its rejection is the first of those that fails, except that a negative fouling resistance comes last.
-- An accepted combined fit has both rate constants above zero, and a smaller scatter than the single fit of either part. Working out the scatter and its floor is only tested.
-- The chosen mechanism is the first accepted fit with the lowest score, and there's no choice exactly when no fit is accepted. Its resistance, rate constant and any fouling resistance are finite and not negative.
-- The rival is the other law with the lowest finite score, leaving out a combined law that contains the choice and doesn't score lower. The lead is the difference in score, and the support follows the table above. So `weak`, `moderate` and `strong` mean that every other finite score is worse by at least 2, 6 and 10, apart from those left out.
-- A single choice has no mixture support. A combined one has it if any single law has a finite score, against the lowest of those and by the same table. So its grades mean that every single law's finite score is worse by at least 2, 6 and 10.
-- A choice reports its own fit's drift, which is never negative, and whether that fit missed the start, which a cake alone never does. A choice that missed the start is inconclusive in both grades, and neither is higher than lead × (n − p) / n alone would make it. Working out the drift, and whether a blocking or combined law missed the start, is only tested.
+- A fit that has a solution is accepted exactly when it passes all of these checks, and is otherwise rejected for the first that it fails:
+  1. Its resistance isn't negative.
+  2. No rate constant is negative.
+  3. If it's combined, it adds something.
+  4. It's marked as converged.
+  5. Its estimates, standard errors, plugging share, residuals and score are finite.
+  6. Its fouling resistance, if it has one, isn't negative.
+- An accepted combined fit has both rate constants above zero, and a smaller scatter than the single fit of either part.
+- The choice is the first accepted fit with the lowest score, and there's no choice exactly when no fit is accepted. Its resistance, rate constant and any fouling resistance are finite and not negative.
+- The rival is the other law with the lowest finite score. A combined law that contains the choice only counts if it scores lower. The lead is the difference in score, and the support follows the table of grades. So `weak`, `moderate` and `strong` mean that every other law that counts scores worse by at least 2, 6 and 10.
+- Only a combined choice has mixture support, and it does whenever a single law has a finite score. It's graded by the same table, against the best-scoring single law. So `weak`, `moderate` and `strong` mean that every finite score of a single law is worse by at least 2, 6 and 10.
+- A choice reports its own fit's drift and missed start, and neither ever raises a grade. A missed start makes both grades inconclusive. The drift is never negative, and cake filtration alone never misses the start.
 - The call ends, no index or integer goes out of range, and it can only panic at the one check named below.
 
-Those proofs take a solution's numbers as they come. Of the search that finds a single law's numbers, which works in scaled units, it's proved that:
-- It never returns a curve that reaches its formula's pole during the run. It reads a steep rise backward, from the run's end, and this is proved for the curve as it's read.
-- It only says that it converged if the residuals are those of the curve that it returns, and the linear problem there has a solution. That solution must promise next to no gain, unless the residuals are already within the readings' rounding. Working out the residuals, the rounding and that problem is only tested.
+In `analyze`, giving or changing a clean resistance changes nothing in any solution but its fouling resistance. It can still get a fit rejected, and so change the choice.
+
+Two things are proved of the search for a single law's curve. They hold in the search's own scaled units, and aren't proved of the search for a combined law:
+- It never returns a rising curve whose formula reaches an infinite flux during the run. A steep rise is fitted backward from the run's end, and this is proved in that direction.
+- It only says that it converged if the residuals are its curve's, and another Gauss-Newton step exists but promises next to no gain, or would only fit the readings' rounding. Working out the residuals, the rounding and the step is only tested. A quite different curve may still be closer.
 
 ## What's checked on every call
 
@@ -188,7 +197,7 @@ The search must have a place to start, and panics if it has none. No run is know
 
 The numbers themselves, including the steps that turn the search's result into SI units at the run's first point, and so that a good run's fits are accepted. All of the test data is synthetic. The tests cover:
 - The laws, against Hermia's differential equation.
-- That a fit, accepted or not, is its law's closest curve, against known curves and a plain search of falling and rising ones, with uneven timestamps and poor readings too. The support relies on this.
+- That a fit, accepted or not, is its law's closest curve, against known curves and a plain search of falling and rising ones, with uneven timestamps and poor readings too. The choice and its support rely on this, and REVIEWS.md has rare runs where it fails.
 - The same for the combined laws, against known curves and a plain search of falling ones, and their plugging shares.
 - That asking for combined laws changes no single fit, and that rounding doesn't make a mixture of a single law.
 - That where a totalizer starts doesn't change the verdict.
