@@ -50,7 +50,7 @@ README.md or NOTES.md allows each of these, but they could hurt a user. Each run
 
 All of it went through a built caller that isn't committed.
 
-- Fits against a separate search of curves that don't rise: all eight laws on 29,000 runs, and the single laws on 800,000 more. They were exact, noisy, rounded, unevenly timed or had a wild reading. Only bugs 1 and 2 came up, and no combined fit missed its closest curve.
+- Fits against a separate search of curves that don't rise: all eight laws on 29,000 runs, the single laws on 600,000 more, and complete blocking alone on another 200,000. They were exact, noisy, rounded, unevenly timed or had a wild reading. Only bugs 1 and 2 came up, and no combined fit missed its closest curve.
 - The score, resistances, rate constants and standard errors of 7,115 accepted fits, against a separate calculation. All agreed.
 - 6,000 steady runs on a clean membrane, some on old totalizers. All but 18 were accepted with no fouling. Those were on very old totalizers, and in the four that were looked at, steps in volume were down at a float's last digit.
 - Totalizers that reset, stick, start late or run backward, a clock that jumps, the widest timestamps, and an empty run. Nothing crashed or hung. With combined laws, 10,000 points took at most 4 s. Without them, 100,000 took at most 11 s.
