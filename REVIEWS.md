@@ -55,3 +55,40 @@ All of it went through a built caller that isn't committed.
 - 6,000 steady runs on a clean membrane, some on old totalizers. All but 18 were accepted with no fouling. Those were on very old totalizers, and in the four that were looked at, steps in volume were down at a float's last digit.
 - Totalizers that reset, stick, start late or run backward, a clock that jumps, the widest timestamps, and an empty run. Nothing crashed or hung. With combined laws, 10,000 points took at most 4 s. Without them, 100,000 took at most 11 s.
 - README.md's three examples print what it says.
+
+## 2027-01-07, a second review, of bccea1a
+
+The code hasn't changed since the review above, so its three bugs are still open. This one found one more, which costs next to nothing. The gaps below matter more, since ordinary runs meet them. The units and defaults are as above.
+
+### Bug
+
+**4. On fluxes that read the same backward, cake filtration can be accepted with K = 0 when that isn't its closest curve.** It was seen in 2 of 58,656 runs of small whole numbers, and never on noisy readings.
+
+Input: at 0, 60, 120 and 180 s, the fluxes are 720, 288, 288 and 720.
+
+Right: by NOTES.md's rule 5, the cake has J₀ = 1.56267e-4 m/s and K = 63,816 s/m², and scores −74.9989, which was confirmed in 50-digit arithmetic. That's the lowest of the four, so it's the choice, as it is when the last flux is 719. Its rising mirror image ties with it, and no curve is closer.
+
+The program accepts the cake with J₀ = 1.4e-4 m/s, K = 0 and a score of −74.9967, and chooses `complete_blocking`. The choice is inconclusive either way.
+
+**Bug 2 isn't only the cake's.** The fluxes 500, 200, 0, 300, 100 and 500, a minute apart, get intermediate blocking rejected as `not_converged`, though it has one best curve, with K near 16 1/m. The choice doesn't change.
+
+### Gaps for the owner to decide
+
+README.md allows each of these, but they could hurt a user. Unless a case says otherwise, it has 121 volumes 30 s apart, J₀ is 2e-4 m/s, the errors are independent with a standard deviation of 0.05 mL, and "the cake" has 25,000 s/m².
+
+- **Two leading zeros on an old totalizer give `complete_blocking, strong`, with no warning.** Add 1 m³ to exact volumes of the cake, and make the first two 0. The drift is 0 and `missed_start` is false, while the initial flux is 19 m/s and the scatter is 51 L in a run that passed half a liter. Three or five zeros do the same, and so do runs of standard or intermediate blocking. With one zero, it's inconclusive and has missed the start, as README.md says. Should a logger that waits one more reading be caught too?
+- **A run that warms by 1 °C passes for a mixture.** Take intermediate blocking that halves in the hour, and multiply its flux by a factor that goes evenly from 1 to 1.025. With combined laws, all of 400 runs had strong mixture support, and 259 were `intermediate_cake, strong`. With no warming, none did. The drift was never over 0.23, since the second part absorbs the warming, so README.md's advice on temperature isn't reached. Should its limits of combined laws name this?
+- **A logger that's left on after the pump stops turns a cake into `complete_blocking, strong`.** Take 3,601 volumes a second apart with errors of 1 mL, of the cake, and let the flow stop at 20 minutes. All of 100 runs got that answer, with a drift of about 0.98. Cut at 20 minutes, all were `cake_filtration, strong`. Should so high a drift cap the support, however large the lead?
+- **Errors in proportion to the flux pass for a mixture.** Take 121 fluxes of standard blocking with 25 1/m, each with an error of 1% of itself. With combined laws, 81 of 400 runs had strong mixture support, and none did with errors of one size. README.md names that assumption, but a meter's error is often a percentage of its reading.
+- **So does a flow that starts a moment after the first reading.** Start the cake 5 s late. With combined laws, all of 400 runs chose `intermediate_cake`, inconclusive, and 70 had strong mixture support. With no delay, 395 were `cake_filtration, strong`, and none had it.
+- **A cake that far outweighs its membrane is often rejected, and a blocking law chosen.** Take 300 mL in the hour with errors of 0.5 mL, and a cake that ends with 1,000 times the membrane's resistance. In 105 of 400 runs the cake was `not_converged`, and the choice was `intermediate_blocking, inconclusive`. Only J₀ is unknown in such a run. Should it still get the cake, and its fouling resistance?
+
+### What was tried
+
+All of it went through a separate program that added the package with `stet add`, and isn't committed. That program also passes `stet prove deps` and `stet release`.
+
+- The single laws' fits and rejections, against a separate search that has rising curves and limits too, on 110,000 runs. Those had every short list of a few whole numbers, for the ties, and runs played backward, very thick cakes, and errors down to a float's last digits. Besides the cases above, three fits that were already rejected fell short of their closest curve, in runs that missed the start.
+- 60,000 runs of combined laws, many with a quick burst of readings and then slow ones, as in bug 1. No fit was farther from the readings than the curve that made them. On 24,000 exact runs of all eight laws, a wrong law only had strong support where it fitted to about the readings' rounding.
+- 8,000 runs mirrored, rescaled, or moved to another clock or totalizer. No curve changed beyond rounding. Five choices did, and the one that was looked at was a tie.
+- The residuals, drift, missed start, plugging share and fouling resistance of 47,000 converged fits, rejected ones too, against their reported curves, over a wide range of areas, pressures and viscosities. All agreed, apart from one rejected fit with a 40,000-fold rise.
+- Backwashes, plateaus, slow starts, held readings, a run pasted twice, and 30,000 runs in one call with bad ones among them. Nothing crashed or hung. With combined laws, 100,000 points took 24 to 70 s with two running at once, and the slowest took 56 s alone.
