@@ -919,11 +919,34 @@ test "a membrane that stayed exactly clean is accepted by every single law" {
   expect analyze(steady).fits.all(each_fit => each_fit.is_accepted())
 }
 
-test "a fouling resistance that's too large for a float rejects its fit" {
+const too_large = Estimate { value: F64.infinity(), standard_error: F64.infinity() }
+
+test "a fouling resistance that's too large for a float doesn't reject its fit" {
   plugged = bench.with_noise(bench.curve(:complete_blocking, 900.0).run(:flux, 1001), 1e-4, 1)
   expect analyze(plugged).fits[0].is_accepted()
   analysis = analyze(with_clean(plugged))
-  expect analysis.fits[0].rejection == :out_of_range and analysis.choice?.support == :inconclusive
+  expect analysis.fits[0].is_accepted() and analysis.choice == analyze(plugged).choice
+}
+
+test "a logger that's left on overnight gets complete blocking, with an infinite resistance" {
+  volumes = List.filled_by(721, i => 13.4e-4 * 2e-4 * 60.0 * (1.0 - (-F64(i)).exp()))
+  measured = with_clean(cell_run(:volume, 60, volumes))
+  analysis = analyze(Run { ..measured, combined_laws: each(false, true) })
+  expect analysis.choice?.mechanism == :complete_blocking and analysis.choice?.support == :strong
+  expect fouling_of(analysis, :complete_blocking) == too_large
+
+  shorter = analyze(with_clean(cell_run(:volume, 60, volumes[..681])))
+  expect fouling_of(shorter, :complete_blocking).value.is_near(1.043e307, 0.0005e307)
+}
+
+test "so does an hour of noisy fluxes, from a membrane that was plugged in the first minute" {
+  set_time_limit(120s)
+  fluxes = List.filled_by(3601, i => 2e-4 * ((-0.2 * F64(i)).exp() + 0.001 * (-1.0).powi(i)))
+  measured = with_clean(cell_run(:flux, 1, fluxes))
+  analysis = analyze(Run { ..measured, combined_laws: each(false, true) })
+  expect analysis.choice?.mechanism == :complete_blocking and analysis.choice?.support == :strong
+  expect solution_of(analysis, :complete_blocking).rate_constant.value.is_near(0.20007, 0.000005)
+  expect fouling_of(analysis, :complete_blocking) == too_large
 }
 
 test "a clean resistance leaves every curve as it was, and ends on it, with poor readings too" {
