@@ -114,7 +114,7 @@ spec fn never_advises_the_impossible(analysis: Analysis) -> Bool {
       each_fit.solution is some(found)
         and 0.0 <= found.resistance.value < F64.infinity()
         and 0.0 <= found.rate_constant.value < F64.infinity()
-        and (if found.fouling_resistance is some(added) { 0.0 <= added.value < F64.infinity() })
+        and (if found.fouling_resistance is some(added) { 0.0 <= added.value })
     }
   }
 }

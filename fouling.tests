@@ -949,6 +949,39 @@ test "so does an hour of noisy fluxes, from a membrane that was plugged in the f
   expect fouling_of(analysis, :complete_blocking) == too_large
 }
 
+// Half of the curves end where the total or its standard error is just leaving a float's range.
+test "a clean resistance only costs a fit its place if it's above the total, however plugged" (
+  quantity: Quantity,
+  is_near_overflow: Bool,
+  seed: Int,
+) {
+  var rng = random.new(seed)
+  severity = if is_near_overflow { 670.0 + 90.0 * rng.float() } else { 2000.0 * rng.float() }
+  exact = bench.curve(:complete_blocking, severity).run(quantity, 201)
+  measured = bench.with_noise(exact, (10.0).pow(-2.0 - 16.0 * rng.float()), seed)
+  clean = (10.0).pow(11.0 + 6.0 * rng.float())
+  given = analyze(with_clean(measured, clean))
+  for at, plain in analyze(measured).fits {
+    if not plain.is_accepted() { continue }
+    found = plain.solution else panic("an accepted fit has a solution")
+    last_flux = bench.Curve {
+      law: plain.mechanism.first,
+      resistance: found.resistance.value,
+      rate_constant: found.rate_constant.value,
+    }.reading(:flux, 3600.0)
+
+    total = 1e5 / 1.002e-3 / last_flux
+    expect given.fits[at].rejection
+      == if clean > total { some(:negative_fouling_resistance) } else { none }
+    added = fouling_of(given, plain.mechanism)
+    expect if total.is_finite() {
+      (added.value + clean).is_near(total, 1e-9 * total) and added.standard_error >= 0.0
+    } else {
+      added == too_large
+    }
+  }
+}
+
 test "a clean resistance leaves every curve as it was, and ends on it, with poor readings too" {
   var rng = random.new(each(0..8))
   quantity = each(Quantity.all)

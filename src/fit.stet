@@ -140,7 +140,7 @@ pub spec fn Fit.is_fairly_judged(self, run: Run, singles: [Fit]) -> Bool {
     or (found.second_rate_constant is some(second) and second.value < 0.0)
   is_needless = @mechanism.is_combined() and not adds_something(found, @mechanism, run, singles)
   is_plausible = not is_negative and not is_needless
-  is_usable = is_plausible and found.has_converged and has_only_finite_numbers(found)
+  is_usable = is_plausible and found.has_converged and has_usable_numbers(found)
   ends_below_clean = found.fouling_resistance is some(fouling) and fouling.value < 0.0
   match @rejection {
     none => is_usable and not ends_below_clean
@@ -150,7 +150,7 @@ pub spec fn Fit.is_fairly_judged(self, run: Run, singles: [Fit]) -> Bool {
     some(:adds_nothing) => not is_negative and is_needless
     some(:not_converged) => is_plausible and not found.has_converged
     some(:out_of_range) =>
-      is_plausible and found.has_converged and not has_only_finite_numbers(found)
+      is_plausible and found.has_converged and not has_usable_numbers(found)
     some(:negative_fouling_resistance) => is_usable and ends_below_clean
   }
 }
@@ -170,9 +170,12 @@ spec fn adds_something(found: Solution, mechanism: Mechanism, run: Run, singles:
 }
 
 // This shares nothing with `is_in_range`, so that a number which that leaves out fails the proof.
-spec fn has_only_finite_numbers(found: Solution) -> Bool {
+// All are finite, but for a fouling resistance or its standard error, which may be positive infinity.
+spec fn has_usable_numbers(found: Solution) -> Bool {
   is_known(found.resistance)
-    and (if found.fouling_resistance is some(fouling) { is_known(fouling) })
+    and (if found.fouling_resistance is some(fouling) {
+      -F64.infinity() < fouling.value and -F64.infinity() < fouling.standard_error
+    })
     and is_known(found.rate_constant)
     and (if found.second_rate_constant is some(second) { is_known(second) })
     and (if found.plugging_share is some(share) { share.is_finite() })
