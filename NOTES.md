@@ -1,7 +1,7 @@
 # Notes
 
 ## Open questions
-- Should a negative fouling resistance reject a fit? It comes of a clean resistance that's above the curve's total at the last timestamp. The ticket doesn't say, and SPEC.md rejects a fit in which "any resistance" is negative. So for now the fit is rejected, with a reason of its own, and still shows the number. A clean resistance that's too high can therefore change the choice, or leave none.
+None.
 
 ## Rules that must always hold
 1. A run whose timestamps don't strictly increase is refused, and a sound run never is.
@@ -16,8 +16,8 @@
 10. An accepted combined fit has both rate constants above zero, and is closer to the readings than either of its parts alone.
 11. A mixture is never supported while a single law fits about as well, or better.
 12. A run that doesn't ask for combined laws is fitted, judged and graded by the four single laws alone. Asking changes none of their fits.
-13. A fit's fouling resistance and the clean resistance add up to its curve's total resistance at the last timestamp, apart from rounding.
-14. Giving a clean resistance changes no fit's curve, residuals or score.
+13. A fit's fouling resistance and the clean resistance add up to its curve's total resistance at the last timestamp, apart from rounding. If that total is too large for a float, the fouling resistance and its standard error are positive infinity.
+14. Giving a clean resistance changes no fit's curve, residuals or score. It only gets a fit rejected when it's above that curve's total resistance at the last timestamp.
 15. A fit that has a solution has a fouling resistance exactly when its run gives a clean resistance.
 
 ## Other rules
@@ -31,6 +31,7 @@
 - A fit is perfect, and so has no drift, when the root mean square of its residuals is at or under that floor. That's how the score measures them, so a single residual may be over it.
 - A combined fit's gain on a part is how much it lowers the root mean square of the residuals. It only counts if it's over that floor, and over 1e-11 of the part's own root mean square, since less is rounding.
 - A fouling resistance whose size is at most 1e-12 times the clean resistance is rounding and is reported as 0. On an old totalizer, that fraction is 2⁻⁵¹ of the first volume over the largest change in volume, if that's more. So a membrane that stayed exactly clean is accepted.
+- A curve whose last flux is under about 5e-324 of the run's own scale has an infinite fouling resistance, however low the pressure.
 - A combined fit with no plugging has a plugging share of 0, even if there's no fouling at all.
 - A law whose best curve is only a limit is rejected as not converged, and keeps the last curve that was tried, or the limit if that's closer. That happens to cake filtration when the volume levels off faster than any cake allows, and to every law when nothing flows or the flow has stopped by the second point. A combined law whose limit is no closer than one of its parts is rejected for adding nothing, which comes first.
 - A curve whose first slope would take its flux to zero within 1e-100 of the run counts as the limit. A limit's residuals and score are those of the closest such curve, and its parameters mean nothing.

@@ -77,9 +77,9 @@ The fouling resistance is ΔP / (μ J) less the clean resistance, in 1/m, where 
 
 Its standard error takes the clean resistance as exact, and the law as right. If the support is low, look at the rival's number too.
 
-A clean resistance changes no fit's curve, residuals or score, but **it can get a fit rejected,** and so change the choice or leave none:
-- `negative_fouling_resistance` means that the clean resistance is above the curve's total at the last timestamp. The fit still shows the number. Check the clean resistance's unit, and the viscosity. If the number is within a few standard errors of zero, the membrane may just have stayed clean.
-- `out_of_range` can mean that the curve ends with so little flux that a float can't hold its resistance, as when readings go on long after the membrane is plugged.
+A fouling resistance that's too large for a float is positive infinity, with an infinite standard error, as when readings go on long after the membrane is plugged. If only its standard error is too large, that alone is infinite. Neither rejects the fit.
+
+A clean resistance changes no fit's curve, residuals or score. But **if it's above a curve's total at the last timestamp, that fit is rejected** for a `negative_fouling_resistance`, which can change the choice or leave none. The fit still shows the number. Check the clean resistance's unit, and the viscosity. If the number is within a few standard errors of zero, the membrane may just have stayed clean.
 
 ### The choice
 
@@ -174,10 +174,10 @@ For every run, in `analyze` and `analyze_all`:
   2. No rate constant is negative.
   3. If it's combined, it adds something.
   4. It's marked as converged.
-  5. Its estimates, standard errors, plugging share, residuals and score are finite.
+  5. Its estimates, standard errors, plugging share, residuals and score are finite, except that the fouling resistance and its standard error may be positive infinity.
   6. Its fouling resistance, if it has one, isn't negative.
 - An accepted combined fit has both rate constants above zero, and a smaller scatter than the single fit of either part.
-- The choice is the first accepted fit with the lowest score, and there's no choice exactly when no fit is accepted. Its resistance, rate constant and any fouling resistance are finite and not negative.
+- The choice is the first accepted fit with the lowest score, and there's no choice exactly when no fit is accepted. Its resistance and rate constant are finite and not negative, and any fouling resistance is zero or more.
 - The rival is the other law with the lowest finite score. A combined law that contains the choice only counts if it scores lower. The lead is the difference in score, and the support follows the table of grades. So `weak`, `moderate` and `strong` mean that every other law that counts scores worse by at least 2, 6 and 10.
 - Only a combined choice has mixture support, and it does whenever a single law has a finite score. It's graded by the same table, against the best-scoring single law. So `weak`, `moderate` and `strong` mean that every finite score of a single law is worse by at least 2, 6 and 10.
 - A choice reports its own fit's drift and missed start, and neither ever raises a grade. A missed start makes both grades inconclusive. The drift is never negative, and cake filtration alone never misses the start.
@@ -204,6 +204,7 @@ The numbers themselves, including the steps that turn the search's result into S
 - That a law whose best curve is only a limit is rejected.
 - The residuals and the score, against the reported curve, and the floor under a perfect fit's score.
 - That the fouling and clean resistances add up to the reported curve's total at the last timestamp, on rising and fully plugged curves too, and that rounding doesn't make a clean membrane's negative.
+- That a clean resistance only gets a fit rejected when it's above that total, however plugged the membrane is.
 - The drift and a missed start, against the reported curve, and on both sides of the floor and of the tenth. The drift is also tried in very large and very small units.
 - How often strong support is right, on 400 runs of each kind. On 601 volumes summed from a meter with 2% noise, under 5% give it to a wrong law if the flux falls by a sixth, and over 95% give it to the right law if the flux falls to 30%. So do over 95% of runs of 301 fluxes that halve, with independent errors of 1%.
 - How often it's right with combined laws, on 121 volumes with independent errors of 0.05 mL. Of 400 runs of single laws, over 90% give it to the right law, and under 2% to a mixture. Of 400 runs of combined laws, over 95% give it to the right law.

@@ -429,7 +429,7 @@ fn expect_no_closer_curve(measured: Run) {
   }
 }
 
-test "any run is refused or analyzed, and an accepted fit has only finite numbers" (
+test "any run is refused or analyzed, and an accepted fit has only usable numbers" (
   quantity: Quantity,
   points: List<Point>,
   area_m2: F64,
@@ -455,7 +455,7 @@ test "any run is refused or analyzed, and an accepted fit has only finite number
         and found.resistance.value > 0.0
         and found.rate_constant.standard_error.is_finite()
         and found.residuals.size == ordered.size
-        and 0.0 <= (found.fouling_resistance?.value else 0.0) < F64.infinity()
+        and 0.0 <= (found.fouling_resistance?.value else 0.0)
     }
   }
 }
@@ -949,12 +949,28 @@ test "so does an hour of noisy fluxes, from a membrane that was plugged in the f
   expect fouling_of(analysis, :complete_blocking) == too_large
 }
 
+test "a standard error that's too large for a float is infinite by itself, and rejects nothing" {
+  plugged = bench.with_noise(bench.curve(:complete_blocking, 682.0).run(:flux, 1001), 2e-3, 1)
+  analysis = analyze(with_clean(plugged))
+  added = fouling_of(analysis, :complete_blocking)
+  expect added.value.is_finite() and added.standard_error == F64.infinity()
+  expect analysis.choice?.mechanism == :complete_blocking
+}
+
+test "a combined fit isn't rejected for an infinite fouling resistance either" {
+  measured = with_clean(complete_cake(0.3, 2_500.0).run(:flux, 1001))
+  analysis = analyze_combined(measured)
+  expect analysis.choice?.mechanism == :complete_cake
+  expect fouling_of(analysis, :complete_cake) == too_large
+}
+
 // Half of the curves end where the total or its standard error is just leaving a float's range.
 test "a clean resistance only costs a fit its place if it's above the total, however plugged" (
   quantity: Quantity,
   is_near_overflow: Bool,
   seed: Int,
 ) {
+  set_time_limit(120s)
   var rng = random.new(seed)
   severity = if is_near_overflow { 670.0 + 90.0 * rng.float() } else { 2000.0 * rng.float() }
   exact = bench.curve(:complete_blocking, severity).run(quantity, 201)

@@ -108,7 +108,7 @@ fn judge(found: Solution, adds_nothing: Bool = false) -> Rejection? {
 
 fn is_in_range(found: Solution) -> Bool {
   is_finite(found.resistance)
-    and (found.fouling_resistance.map(is_finite) else true)
+    and (found.fouling_resistance.map(is_finite_or_too_large) else true)
     and is_finite(found.rate_constant)
     and (found.second_rate_constant.map(is_finite) else true)
     and (found.plugging_share.map(share => share.is_finite()) else true)
@@ -120,6 +120,12 @@ fn is_in_range(found: Solution) -> Bool {
 
 fn is_finite(estimate: Estimate) -> Bool {
   estimate.value.is_finite() and estimate.standard_error.is_finite()
+}
+
+// A membrane that has plugged completely ends with more resistance than a float can hold, and that
+// says nothing against its curve.
+fn is_finite_or_too_large(estimate: Estimate) -> Bool {
+  estimate.value > -F64.infinity() and estimate.standard_error > -F64.infinity()
 }
 
 // Says that a fit is rejected for the first of its faults, and accepted if it has none.
@@ -149,8 +155,7 @@ pub spec fn Fit.is_fairly_judged(self, run: Run, singles: [Fit]) -> Bool {
     some(:negative_rate_constant) => is_negative and not flows_backward
     some(:adds_nothing) => not is_negative and is_needless
     some(:not_converged) => is_plausible and not found.has_converged
-    some(:out_of_range) =>
-      is_plausible and found.has_converged and not has_usable_numbers(found)
+    some(:out_of_range) => is_plausible and found.has_converged and not has_usable_numbers(found)
     some(:negative_fouling_resistance) => is_usable and ends_below_clean
   }
 }
@@ -170,7 +175,8 @@ spec fn adds_something(found: Solution, mechanism: Mechanism, run: Run, singles:
 }
 
 // This shares nothing with `is_in_range`, so that a number which that leaves out fails the proof.
-// All are finite, but for a fouling resistance or its standard error, which may be positive infinity.
+// All are finite, but for a fouling resistance or its standard error, which may be positive
+// infinity.
 spec fn has_usable_numbers(found: Solution) -> Bool {
   is_known(found.resistance)
     and (if found.fouling_resistance is some(fouling) {

@@ -178,13 +178,14 @@ test "a solution with several faults is rejected for the first of them" {
   expect judge(found) == :negative_resistance
 }
 
-test "any one number that isn't finite puts a solution out of range" {
+test "any one number that isn't finite puts a solution out of range, but for the fouling resistance" {
   bad = each(F64.nan(), F64.infinity())
   estimate =
     each(Estimate { value: bad, standard_error: 1.0 }, Estimate { value: 1.0, standard_error: bad })
   sound = sound_solution()
   expect judge(Solution { ..sound, resistance: estimate }) == :out_of_range
-  expect judge(Solution { ..sound, fouling_resistance: estimate }) == :out_of_range
+  expect judge(Solution { ..sound, fouling_resistance: estimate })
+    == if bad.is_nan() { some(:out_of_range) } else { none }
   expect judge(Solution { ..sound, rate_constant: estimate }) == :out_of_range
   expect judge(Solution { ..sound, second_rate_constant: estimate }) == :out_of_range
   expect judge(Solution { ..sound, plugging_share: bad }) == :out_of_range

@@ -20,7 +20,8 @@ pub data Solution {
   // The pressure divided by the viscosity and the initial flux, in 1/m.
   resistance: Estimate,
   // The curve's total resistance at the last timestamp less the run's clean resistance, in 1/m.
-  // Only a run that gives a clean resistance has one.
+  // Only a run that gives a clean resistance has one. If it's too large for a float, both it and
+  // its standard error are infinite.
   fouling_resistance: Estimate? = none,
   // This is in the mechanism's `rate_unit`. In a combined law, it's the first part's.
   rate_constant: Estimate,
@@ -257,7 +258,7 @@ fn Errors.fouling_resistance(
   floor: F64,
 ) -> Estimate {
   size = final_flux.v.abs()
-  if size == 0.0 {
+  if not (unit / size).is_finite() {
     return Estimate { value: unit / final_flux.v, standard_error: F64.infinity() }
   }
 

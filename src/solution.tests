@@ -379,6 +379,14 @@ test "a last flux that's too small for a float gives an infinite fouling resista
     == Estimate { value: F64.infinity(), standard_error: F64.infinity() }
 }
 
+test "so does a curve with no residuals at all, whose standard errors are otherwise zero" {
+  [final_flux] = Dual.variables([1e-300])
+  var linearized = LeastSquares<1>.new(1)
+  linearized.add([1.0], 0.0)
+  expect Errors { linearized, of_reading: 0.0 }.fouling_resistance(final_flux, 5e11, 4.5e11, 1e-12)
+    == Estimate { value: F64.infinity(), standard_error: F64.infinity() }
+}
+
 test "a rise that starts from too little flux for a float still has its fouling resistance" {
   run = bench.run_of(:flux, List.filled_by(1001, i => 1e-4 * F64(i - 1000).exp()))
   found = fouling_of(run, :complete_blocking)
