@@ -1029,3 +1029,44 @@ test "a clean resistance leaves every curve as it was, and ends on it, with poor
     }
   }
 }
+
+// Returns a run of fluxes in L/(m² h).
+fn metered_run(seconds: [Int], fluxes: [F64]) -> Run {
+  points = List.filled_by(fluxes.size, i => Point {
+    time_ms: seconds[i] * 1000,
+    reading: fluxes[i] / 3.6e6,
+  })
+
+  Run { ..cell_run(:flux, 60, []), points }
+}
+
+fn metered_each_minute(fluxes: [F64]) -> Run {
+  metered_run(List.filled_by(fluxes.size, i => 60 * i), fluxes)
+}
+
+fn high_start(first: F64, rest: F64, count: Size) -> Run {
+  metered_each_minute(List.filled_by(count, i => if i == 0 { first } else { rest }))
+}
+
+test "a cake is chosen for one high flux and 39 low ones, though many cakes are nearly as close" {
+  analysis = analyze(high_start(720.0, 182.0, 40))
+  chosen = analysis.choice else panic("no law was accepted")
+  expect chosen.mechanism == :cake_filtration and chosen.support == :inconclusive
+  expect chosen.score.is_near(-852.440, 0.0005) and lead_of(chosen).is_near(2.273, 0.0005)
+  found = solution_of(analysis, :cake_filtration)
+  expect found.initial_flux.value.is_near(1.162e-4, 0.0005e-4)
+  expect found.rate_constant.value.is_near(1.87e5, 0.005e5)
+
+  for rest in [181.0, 183.0] {
+    expect analyze(high_start(720.0, rest, 40)).choice?.mechanism == :cake_filtration
+  }
+}
+
+test "intermediate blocking is accepted where its best curve is barely closer than a steady one" {
+  analysis = analyze(metered_each_minute([500.0, 200.0, 0.0, 300.0, 100.0, 500.0]))
+  expect analysis.fits[Int(Mechanism.intermediate_blocking)].is_accepted()
+  found = solution_of(analysis, :intermediate_blocking)
+  expect found.rate_constant.value.is_near(15.9, 0.05) and found.score.is_near(-114.7011, 0.00005)
+  expect analysis.choice?.mechanism == :cake_filtration
+  expect analysis.choice?.support == :inconclusive
+}
