@@ -415,18 +415,24 @@ test "a choice's drift, missed start and support follow from its fit, on rough r
   expect chosen.support == Support.all[grade]
 }
 
+// A rejected fit counts too, since its score can decide the support for another.
 fn expect_no_closer_curve(measured: Run) {
+  for each_fit in analyze(measured).fits { expect_closest_curve(measured, each_fit) }
+}
+
+fn expect_closest_curve(measured: Run, single: Fit) {
+  found = single.solution else return
+  law = single.mechanism.first
+  squares = found.residuals.sum(residual => residual * residual)
+
   // An exact fit is left with rounding, which another curve may have less of.
   rounding = 1e-26 * measured.points.sum(point => point.reading * point.reading)
-  for each_fit in analyze(measured).fits {
-    // A rejected fit counts too, since its score can decide the support for another.
-    if each_fit.solution is some(found) {
-      squares = found.residuals.sum(residual => residual * residual)
-      expect squares
-        <= bench.least_squares_by_search(measured, each_fit.mechanism.first) * (1.0 + 1e-9)
-          + rounding
-    }
-  }
+  expect squares <= bench.least_squares_by_search(measured, law) * (1.0 + 1e-9) + rounding
+
+  // A law is only called not converged if its limit is as close, and only accepted if it's not.
+  limit = bench.least_squares_of_limit(measured, law)
+  if single.rejection == :not_converged { expect limit <= squares * (1.0 + 1e-9) + rounding }
+  if single.is_accepted() { expect squares < limit }
 }
 
 test "any run is refused or analyzed, and an accepted fit has only usable numbers" (
@@ -1069,4 +1075,27 @@ test "intermediate blocking is accepted where its best curve is barely closer th
   expect found.rate_constant.value.is_near(15.9, 0.05) and found.score.is_near(-114.7011, 0.00005)
   expect analysis.choice?.mechanism == :cake_filtration
   expect analysis.choice?.support == :inconclusive
+}
+
+// Returns 1 or -1 times a power of ten, whose exponent is drawn evenly from a range.
+fn either_way(edit rng: random.Rng, low: F64, high: F64) -> F64 {
+  sign = if rng.below(2) == 0 { 1.0 } else { -1.0 }
+  sign * (10.0).pow(low + (high - low) * rng.float())
+}
+
+test "a law gets its one best curve and converges, however flat or sharp the minimum is" {
+  set_time_limit(120s)
+  law = each(SingleLaw.all)
+  quantity = each(Quantity.all)
+  var rng = random.new(each(0..100))
+  times_ms = List.filled_by(5 + rng.below(8), i => i * 300_000)
+  truth = bench.curve(law, (10.0).pow(2.5 * rng.float() - 1.0))
+  inward = if rng.below(4) == 0 {
+    -1000.0 * rng.float()
+  } else {
+    1.0 + either_way(edit rng, -4.0, -1.0)
+  }
+
+  measured = truth.run_near_bend(quantity, times_ms, inward, either_way(edit rng, -6.0, -2.0))
+  expect_closest_curve(measured, fit.fit_law(measured, law))
 }

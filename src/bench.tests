@@ -125,6 +125,42 @@ pub fn with_summed_noise(run: Run, fraction: F64, seed: Int) -> Run {
   noisy
 }
 
+// Returns readings that are as hard to fit as any. As its rate constant changes, a law's readings
+// trace a bent line. These lie `inward` radii of that bend from a curve, and `along` radii beside
+// it. Near its center, at 1 and 0, many curves are almost equally close. Past it there are several
+// minima, and far outside it there's a sharp one.
+pub fn Curve.run_near_bend(
+  self,
+  quantity: Quantity,
+  times_ms: [Int],
+  inward: F64,
+  along: F64,
+) -> Run {
+  [slower, exact, faster] = [0.999, 1.0, 1.001].map(factor => {
+    nudged = Curve { ..self, rate_constant: factor * @rate_constant }
+    readings = times_ms.map(time_ms => nudged.reading(quantity, F64(time_ms) / 1000.0))
+    if quantity == :volume { centered(readings) } else { readings }
+  }) else panic("there are three factors")
+
+  count = times_ms.size
+  tangent = apart_from(exact, List.filled_by(count, i => (faster[i] - slower[i]) / 2.0))
+  second_differences = List.filled_by(count, i => faster[i] - 2.0 * exact[i] + slower[i])
+  bend = apart_from(tangent, apart_from(exact, second_differences))
+  ratio = (math.dot(tangent, tangent) / math.dot(bend, bend)).sqrt()
+  points = List.filled_by(count, i => Point {
+    time_ms: times_ms[i],
+    reading: exact[i] + ratio * (inward * ratio * bend[i] + along * tangent[i]),
+  })
+
+  Run { quantity, points, area_m2, pressure_pa }
+}
+
+// Returns what's left of `ys` after the closest multiple of `xs` is taken away.
+fn apart_from(xs: [F64], ys: [F64]) -> List<F64> {
+  slope = math.dot(xs, ys) / math.dot(xs, xs)
+  List.filled_by(ys.size, i => ys[i] - slope * xs[i])
+}
+
 // Returns a run with a reading each minute.
 pub fn run_of(quantity: Quantity, readings: [F64]) -> Run {
   points = List.filled_by(readings.size, i => Point { time_ms: i * 60_000, reading: readings[i] })
@@ -177,6 +213,37 @@ pub fn least_squares_by_search(run: Run, law: SingleLaw) -> F64 {
       for times in [seconds, seconds_left] {
         values = times.map(t => if t == 0.0 { 0.0 } else { 50.0 + speed + t.ln() })
         least = least.min_ignoring_nan(squares_with_shape(run, values))
+      }
+    }
+  }
+
+  least
+}
+
+// Returns the least sum of squares of a law's limits, in which all of the fall comes at once at the
+// start, or all of the rise at the end. The run starts at 0.
+pub fn least_squares_of_limit(run: Run, law: SingleLaw) -> F64 {
+  seconds = run.points.map(point => F64(point.time_ms) / 1000.0)
+  last = seconds[seconds.size - 1]
+  var least = F64.infinity()
+  for times in [seconds.map(t => t / last), seconds.map(t => (last - t) / last)] {
+    jump = times.map(t => if t == 0.0 { 1.0 } else { 0.0 })
+    is_cake_volume = law == :cake_filtration and run.quantity == :volume
+    least = min(
+      least,
+      squares_with_shape(run, if is_cake_volume { times.map(t => t.sqrt()) } else { jump }),
+    )
+
+    // NOTES.md counts these as the limit from a severity of 1e100 on. The closest has the size of
+    // jump that a straight-line fit gives, if that's large enough.
+    if law == :intermediate_blocking and run.quantity == :volume {
+      growth = times.map(t => (1e100 * t).log1p())
+      least = min(least, squares_with_shape(run, growth))
+      readings = centered(run.points.map(point => point.reading))
+      own_growth = apart_from(centered(jump), centered(growth))
+      own_jump = apart_from(centered(growth), centered(jump))
+      if math.dot(own_growth, readings) * math.dot(own_jump, readings) < 0.0 {
+        least = min(least, unexplained(own_growth, apart_from(centered(jump), readings)))
       }
     }
   }
