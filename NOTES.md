@@ -8,7 +8,7 @@ None.
 2. A run with fewer points than a law's parameters plus one is rejected for that law, with the reason.
 3. A fit with a negative resistance or rate constant is marked rejected, and is never chosen. That includes its fouling resistance.
 4. The chosen mechanism has the lowest score of the accepted fits, and there's no choice exactly when none is accepted.
-5. An accepted fit is the least-squares fit of its law, and its residuals, standard errors and score are that curve's. For a combined law, that's among the curves with neither rate constant negative.
+5. An accepted fit is the least-squares fit of its law, and its residuals, standard errors and score are that curve's. For a combined law, that's among the curves with neither rate constant negative. A single law that has one best curve gets that curve, and isn't rejected as not converged.
 6. A choice is never called well supported when another law fits about as well, or better. The one exception is a combined law that contains the choice, and doesn't score lower.
 7. No run, however odd, crashes or hangs the program that passed it in.
 8. No choice has more support than its lead, discounted for its drift, allows, and one that missed the start is always inconclusive.

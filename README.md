@@ -201,7 +201,7 @@ The numbers themselves, including the steps that turn the search's result into S
 - The same for the combined laws, against known curves and a plain search of falling ones, and their plugging shares.
 - That asking for combined laws changes no single fit, and that rounding doesn't make a mixture of a single law.
 - That where a totalizer starts doesn't change the verdict.
-- That a law whose best curve is only a limit is rejected.
+- That a law whose best curve is only a limit is rejected, and that no other single law is called not converged, however flat or sharp its minimum.
 - The residuals and the score, against the reported curve, and the floor under a perfect fit's score.
 - That the fouling and clean resistances add up to the reported curve's total at the last timestamp, on rising and fully plugged curves too, and that rounding doesn't make a clean membrane's negative.
 - That a clean resistance only gets a fit rejected when it's above that total, however plugged the membrane is.

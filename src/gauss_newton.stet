@@ -6,10 +6,11 @@ import math
 import extra/dual { Dual, Elementary }
 import ./laws { SingleLaw, stays_finite }
 import ./least_squares { LeastSquares }
+import ./profile { Trial }
 import ./run { Quantity }
 
-// Most fits take fewer than ten steps. These stop one whose best curve is a limit that it never
-// reaches, such as a cake on a membrane that has no resistance.
+// Most fits take fewer than ten steps. These stop one whose minimum is very flat, or whose best
+// curve is a limit that it never reaches, such as a cake on a membrane that has no resistance.
 pub const max_steps = 200
 const max_halvings = 40
 
@@ -122,20 +123,96 @@ fn Problem.descend_from_dips(self) -> Minimum? {
   for at, trial in trials {
     invariant every minimum in minima { @is_truly_reported(minimum) }
 
-    // Both surveys begin with the steady curve, and the forward one has dealt with it.
-    if @direction == :backward and at == 0 { continue }
-    if trials.get(at - 1) is some(slower) and slower.squares <= trial.squares { continue }
-    if trials.get(at + 1) is some(faster) and faster.squares < trial.squares { continue }
+    if not profile.is_dip(trials, at) { continue }
+
+    // Both surveys begin with the steady curve, and the forward one has dealt with a fall from it.
+    is_covered = @direction == :backward and at == 0 and @leads_faster(trial) != true
 
     // A part's survey has gone as far as there was anything to gain.
-    if @is_part and @is_level(trial.squares, trials[trials.size - 1].squares) {
+    if is_covered or (@is_part and @is_on_plateau(trials, at)) {
       minima.push(@stop_at(trial.parameters, @linearize(trial.parameters), has_converged: false))
     } else {
       minima.push(@descend(trial.parameters))
     }
   }
 
-  minima.min_by(minimum => minimum.squares())
+  lowest = try minima.min_by(minimum => minimum.squares())
+  @close_in_on_dips(trials, lowest)
+}
+
+// Says whether a trial is no different from the fastest, so that only rounding can make it a dip.
+fn Problem.is_on_plateau(self, trials: [Trial], at: Size) -> Bool {
+  require at < trials.size
+
+  @is_level(trials[at].squares, trials[trials.size - 1].squares)
+}
+
+// Returns `found`, or the minimum that its descent stopped short of.
+fn Problem.close_in_on_dips(self, trials: [Trial], take found: Minimum) -> Minimum {
+  proved require @is_truly_reported(found)
+  proved require every trial in trials { stays_finite(@law, trial.parameters.decline) }
+
+  claim @is_truly_reported(result)
+
+  var lowest = take found
+  for at in 0..trials.size {
+    invariant @is_truly_reported(lowest)
+
+    if not profile.is_dip(trials, at) or not @may_improve_on(lowest, trials, at) { continue }
+    other = @close_in(trials, at) else continue
+    if @is_closer(other.squares(), lowest.squares())
+        or (@is_level(other.squares(), lowest.squares()) and not lowest.has_converged) {
+      lowest = other
+    }
+  }
+
+  lowest
+}
+
+fn Problem.may_improve_on(self, lowest: Minimum, trials: [Trial], at: Size) -> Bool {
+  require at < trials.size
+
+  if @is_on_plateau(trials, at) { return false }
+  if not profile.surrounds(trials, at, lowest.parameters.decline) { return false }
+  not lowest.has_converged or lowest.is_flat(trials[max(at - 1, 0)..min(at + 2, trials.size)])
+}
+
+// Says whether the squares rise toward some trials by under a tenth of what Gauss-Newton expects.
+// A step then promises far less than there is to gain, so a descent can converge too soon.
+fn Minimum.is_flat(self, nearby: [Trial]) -> Bool {
+  spread = @linearized.standard_error([0.0, 1.0, 0.0])
+  expected =
+    nearby.sum(trial => ((trial.parameters.decline - @parameters.decline) / spread).powi(2))
+  squares = @squares()
+  nearby.sum(trial => trial.squares - squares) < 0.1 * expected
+}
+
+// Finds the minimum between a dip and a neighbor, by bisection. Where the residuals are large, a
+// Gauss-Newton step can be hundreds of times too short or too long, but it still leads the right
+// way.
+fn Problem.close_in(self, trials: [Trial], at: Size) -> Minimum? {
+  proved require at < trials.size and stays_finite(@law, trials[at].parameters.decline)
+
+  claim if result is some(minimum) { @is_truly_reported(minimum) }
+
+  var start = trials[at].parameters
+  is_faster = try @leads_faster(trials[at])
+  neighbor = try trials.get(if is_faster { at + 1 } else { at - 1 })
+  room = neighbor.parameters.decline - start.decline
+  for halvings in 1..=max_halvings {
+    invariant stays_finite(@law, start.decline)
+
+    trial = @best_with_decline(start.decline + room * (0.5).powi(halvings)) else break
+    if @leads_faster(trial) == is_faster { start = trial.parameters }
+  }
+
+  @descend(start)
+}
+
+// Says whether the Gauss-Newton step from a trial adds to its decline, if there is a step.
+fn Problem.leads_faster(self, trial: Trial) -> Bool? {
+  [_, decline, _] = try @linearize(trial.parameters).solution()
+  decline > 0.0
 }
 
 // This saves a run with clear fouling the second survey. No rising curve is nearer to a falling one
@@ -247,9 +324,6 @@ fn Problem.predict<T: Elementary>(self, parameters: Parameters<T>, sample: Sampl
   }
 }
 
-// A curve, and the sum of its squared residuals.
-data Trial { parameters: Parameters<F64>, squares: F64 }
-
 // Tries no decline, and then ever faster ones until the fouling is over well within the gap at the
 // origin. With a factor of 2 between them in place of √2, it would step over some narrow dips.
 fn Problem.survey(self) -> List<Trial> {
@@ -264,10 +338,8 @@ fn Problem.survey(self) -> List<Trial> {
 
   var declines: List<F64> = [0.0]
   for step in -2..160 {
-    invariant every tried in declines { stays_finite(@law, tried) }
-
     decline = (0.5 * F64(step)).exp2()
-    if decline * gap > 100.0 or not laws.holds_at(@law, decline) { break }
+    if decline * gap > 100.0 { break }
     declines.push(decline)
   }
 
@@ -287,7 +359,7 @@ fn Problem.survey_toward_limit(self, edit trials: List<Trial>) {
     [before, last] = trials.last_items(2) else return
     if not @is_closer(last.squares, before.squares) { return }
     decline = last.parameters.decline.pow(1.25)
-    if decline > limiting_decline or not laws.holds_at(@law, decline) { return }
+    if decline > limiting_decline { return }
     trials.push(@best_with_decline(decline) else return)
   }
 }
@@ -295,7 +367,9 @@ fn Problem.survey_toward_limit(self, edit trials: List<Trial>) {
 // Once the decline is fixed, a law is linear in its other parameters. This finds the best of those.
 fn Problem.best_with_decline(self, decline: F64) -> Trial? {
   claim if result is some(trial) { identical(trial.parameters.decline, decline) }
+  claim if result is some(trial) { stays_finite(@law, trial.parameters.decline) }
 
+  if not laws.holds_at(@law, decline) { return none }
   unit_curve = Parameters { flux: 1.0, decline, volume: 0.0 }
   var system = LeastSquares<3>.new(@quantity.parameter_count - 1)
   for sample in @samples {
