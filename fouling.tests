@@ -1099,3 +1099,35 @@ test "a law gets its one best curve and converges, however flat or sharp the min
   measured = truth.run_near_bend(quantity, times_ms, inward, either_way(edit rng, -6.0, -2.0))
   expect_closest_curve(measured, fit.fit_law(measured, law))
 }
+
+test "four quick readings and two late ones get complete blocking's closer curve" {
+  measured = metered_run([0, 1, 2, 3, 600, 1200], [719.5, 710.3, 700.2, 690.7, 11.2, 0.1])
+  analysis = analyze(with_clean(measured))
+  found = solution_of(analysis, :complete_blocking)
+  expect found.rate_constant.value.is_near(0.007489, 0.0000005)
+  expect found.initial_flux.value.is_near(1.98102e-4, 0.000005e-4)
+  expect found.score.is_near(-160.345, 0.0005)
+  expect fouling_of(analysis, :complete_blocking).value.is_near(4.03e15, 0.005e15)
+  chosen = analysis.choice else panic("no law was accepted")
+  expect chosen.mechanism == :complete_blocking and chosen.support == :inconclusive
+  expect chosen.rival?.mechanism == :standard_blocking and lead_of(chosen).is_near(0.112, 0.0005)
+}
+
+test "so do three quick readings and three that are hours later" {
+  analysis =
+    analyze(metered_run([0, 1, 2, 3600, 7200, 10_800], [720.6, 718.3, 715.8, 2.1, 0.1, 0.4]))
+  found = solution_of(analysis, :complete_blocking)
+  expect found.rate_constant.value.is_near(0.001658, 0.0000005)
+  expect found.score.is_near(-181.406, 0.0005)
+  expect analysis.choice?.mechanism == :complete_blocking and analysis.choice?.support == :moderate
+}
+
+test "fluxes that read the same backward get a falling cake, which is closer than a steady one" {
+  analysis = analyze(metered_each_minute([720.0, 288.0, 288.0, 720.0]))
+  found = solution_of(analysis, :cake_filtration)
+  expect found.rate_constant.value.is_near(6.38e4, 0.005e4)
+  expect found.initial_flux.value.is_near(1.563e-4, 0.0005e-4)
+  expect found.score.is_near(-74.9989, 0.00005)
+  expect analysis.choice?.mechanism == :cake_filtration
+  expect analysis.choice?.support == :inconclusive
+}
