@@ -1131,3 +1131,45 @@ test "fluxes that read the same backward get a falling cake, which is closer tha
   expect analysis.choice?.mechanism == :cake_filtration
   expect analysis.choice?.support == :inconclusive
 }
+
+// A burst of readings and a few late ones each call for their own rate constant, which gives a law
+// its tightest bends.
+test "a law gets the closest of several minima, however near or narrow they are" {
+  set_time_limit(120s)
+  law = each(SingleLaw.all)
+  quantity = each(Quantity.all)
+  var rng = random.new(each(0..150))
+  burst = 2 + rng.below(4)
+  gap_ms = (10).pow(1 + rng.below(5))
+  times_ms = List.filled_by(burst + 2 + rng.below(3), i => if i < burst {
+    i * gap_ms
+  } else {
+    (i - burst + 1) * 600_000
+  })
+
+  truth = bench.curve(law, (10.0).pow(2.0 * rng.float()))
+  inward = 1.0 + (10.0).pow(2.5 * rng.float() - 1.5)
+  measured =
+    truth.run_near_bend(quantity, times_ms, inward, inward * either_way(edit rng, -2.0, 0.0))
+  expect_closest_curve(measured, fit.fit_law(measured, law))
+}
+
+// Each rising curve then has a falling mirror image that's just as close. The middle of the run is
+// at the levels where the steady curve gives way to those two.
+test "a flow that reads the same backward gets its closest curve, and never the rising one" {
+  set_time_limit(120s)
+  quantity = each(Quantity.all)
+  count = each(3, 4, 5, 8)
+  middle = 0.005 * F64(each(30..130))
+  readings = match quantity {
+    :flux => List.filled_by(count, i => if i == 0 or i == count - 1 { 1.0 } else { middle })
+    :volume =>
+      List.filled_by(count + 1, i => F64(i) - (1.0 - middle) * F64((i - 1).clamp(0, count - 2)))
+  }
+
+  measured = bench.run_of(quantity, readings.map(reading => 2e-4 * reading))
+  for each_fit in analyze(measured).fits {
+    expect_closest_curve(measured, each_fit)
+    expect each_fit.rejection != :negative_rate_constant
+  }
+}
