@@ -197,7 +197,8 @@ The search must have a place to start, and panics if it has none. No run is know
 
 The numbers themselves, including the steps that turn the search's result into SI units at the run's first point, and so that a good run's fits are accepted. All of the test data is synthetic. The tests cover:
 - The laws, against Hermia's differential equation.
-- That a fit, accepted or not, is its law's closest curve, against known curves and a plain search of falling and rising ones, with uneven timestamps and poor readings too. The choice and its support rely on this, and REVIEWS.md has rare runs where it fails.
+- That a fit, accepted or not, is its law's closest curve, against known curves and a plain search of falling and rising ones, with uneven timestamps and poor readings too, and with readings that are made to have several minima. The choice and its support rely on this.
+- That the falling curve counts when its rising mirror image is just as close.
 - The same for the combined laws, against known curves and a plain search of falling ones, and their plugging shares.
 - That asking for combined laws changes no single fit, and that rounding doesn't make a mixture of a single law.
 - That where a totalizer starts doesn't change the verdict.

@@ -103,6 +103,7 @@ pub fn Problem.minimize(self) -> Minimum {
 
   backward = Problem { ..self, direction: :backward }
   if backward.descend_from_dips() is some(rising) {
+    // In a tie, as on readings that are the same backward, the falling curve counts.
     if not @is_negligible_gain(lowest.squares(), rising.squares()) { lowest = rising }
   }
 
@@ -137,7 +138,41 @@ fn Problem.descend_from_dips(self) -> Minimum? {
   }
 
   lowest = try minima.min_by(minimum => minimum.squares())
-  @close_in_on_dips(trials, lowest)
+  @close_in_on_dips(@filled_in(trials, lowest.squares()), lowest)
+}
+
+// A minimum can be too narrow for a survey to show, or share a dip with another. So this halves
+// each gap that could hide a closer curve than the one with `squares`, until none could.
+fn Problem.filled_in(self, take survey: List<Trial>, squares: F64) -> List<Trial> {
+  proved require every trial in survey { stays_finite(@law, trial.parameters.decline) }
+
+  claim every trial in result { stays_finite(@law, trial.parameters.decline) }
+
+  var trials = take survey, lowest = squares, from: Size = 0
+  for _ in 0..max_steps {
+    at = @next_doubtful_gap(trials, from, lowest) else break
+    position = (trials[at].position + trials[at + 1].position) / 2.0
+    middle = @best_with_decline(position.expm1()) else break
+    trials.insert(at + 1, middle)
+    lowest = min(lowest, middle.squares)
+
+    // The new trial also changes the curvatures near the gaps before this one.
+    from = max(at - 4, 0)
+  }
+
+  trials
+}
+
+fn Problem.next_doubtful_gap(self, trials: [Trial], from: Size, squares: F64) -> Size? {
+  claim if result is some(at) { at < trials.size - 1 }
+
+  for at in from..trials.size - 1 {
+    if @is_closer(profile.bottom(trials, at), squares) and not profile.is_in_bowl(trials, at) {
+      return at
+    }
+  }
+
+  none
 }
 
 // Says whether a trial is no different from the fastest, so that only rounding can make it a dip.
@@ -147,7 +182,8 @@ fn Problem.is_on_plateau(self, trials: [Trial], at: Size) -> Bool {
   @is_level(trials[at].squares, trials[trials.size - 1].squares)
 }
 
-// Returns `found`, or the minimum that its descent stopped short of.
+// Returns `found`, unless a dip holds a closer curve, or the minimum that its descent stopped short
+// of.
 fn Problem.close_in_on_dips(self, trials: [Trial], take found: Minimum) -> Minimum {
   proved require @is_truly_reported(found)
   proved require every trial in trials { stays_finite(@law, trial.parameters.decline) }
@@ -173,7 +209,11 @@ fn Problem.may_improve_on(self, lowest: Minimum, trials: [Trial], at: Size) -> B
   require at < trials.size
 
   if @is_on_plateau(trials, at) { return false }
-  if not profile.surrounds(trials, at, lowest.parameters.decline) { return false }
+  if @is_closer(trials[at].squares, lowest.squares()) { return true }
+  if not profile.surrounds(trials, at, lowest.parameters.decline) {
+    return @is_closer(profile.bottom_around(trials, at), lowest.squares())
+  }
+
   not lowest.has_converged or lowest.is_flat(trials[max(at - 1, 0)..min(at + 2, trials.size)])
 }
 
@@ -325,7 +365,7 @@ fn Problem.predict<T: Elementary>(self, parameters: Parameters<T>, sample: Sampl
 }
 
 // Tries no decline, and then ever faster ones until the fouling is over well within the gap at the
-// origin. With a factor of 2 between them in place of √2, it would step over some narrow dips.
+// origin. Each is √2 times the one before.
 fn Problem.survey(self) -> List<Trial> {
   require @samples.size >= 2
 
@@ -377,7 +417,8 @@ fn Problem.best_with_decline(self, decline: F64) -> Trial? {
   }
 
   [flux, volume, _] = try system.solution()
-  Trial { parameters: Parameters { flux, decline, volume }, squares: system.leftover }
+  parameters = Parameters { flux, decline, volume }
+  Trial { parameters, squares: system.leftover, position: decline.log1p() }
 }
 
 // Returns the linear problem whose solution is the Gauss-Newton step.

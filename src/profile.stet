@@ -1,9 +1,15 @@
 // Reads a survey's trials, in order of decline, for where the closest curve may lie.
+//
+// Gap `at` is the one between trials `at` and `at + 1`.
 
 import ./gauss_newton { Parameters }
 
-// A curve, and the sum of its squared residuals.
-pub data Trial { parameters: Parameters<F64>, squares: F64 }
+// The first gap's curvature is only seen from one side, so it's never trusted over a wider one.
+const widest_first_gap = 0.25
+
+// A curve, and the sum of its squared residuals. `position` is ln(1 + decline), along which the
+// curves change shape at a fairly even pace.
+pub data Trial { parameters: Parameters<F64>, squares: F64, position: F64 }
 
 pub fn is_dip(trials: [Trial], at: Size) -> Bool {
   require at < trials.size
@@ -18,4 +24,58 @@ pub fn surrounds(trials: [Trial], at: Size, decline: F64) -> Bool {
 
   (at == 0 or trials[at - 1].parameters.decline < decline)
     and (at == trials.size - 1 or decline < trials[at + 1].parameters.decline)
+}
+
+// Estimates how low the squares could go in a gap, if they bend twice as sharply there as anywhere
+// near it.
+pub fn bottom(trials: [Trial], at: Size) -> F64 {
+  require at < trials.size - 1
+
+  width = trials[at + 1].position - trials[at].position
+  sag = 2.0 * curvatures_near(trials, at).sharpest * width * width / 8.0
+  max(min(trials[at].squares, trials[at + 1].squares) - sag, 0.0)
+}
+
+// Estimates how low the squares could go on either side of a trial.
+pub fn bottom_around(trials: [Trial], at: Size) -> F64 {
+  require at < trials.size
+
+  var lowest = trials[at].squares
+  for gap in max(at - 1, 0)..min(at + 1, trials.size - 1) {
+    lowest = min(lowest, bottom(trials, gap))
+  }
+
+  lowest
+}
+
+// Says whether the squares roughly follow one parabola around a gap. They then have one minimum
+// there at most, and it shows as a dip.
+pub fn is_in_bowl(trials: [Trial], at: Size) -> Bool {
+  require at < trials.size - 1
+
+  if at == 0 and trials[1].position > widest_first_gap { return false }
+  curvatures = curvatures_near(trials, at)
+  curvatures.sharpest <= 2.0 * curvatures.least
+}
+
+// `least` has its sign, and `sharpest` is a size.
+data Curvatures { least: F64, sharpest: F64 }
+
+// Takes the second derivative of the squares at four trials around a gap. With only the gap's own
+// two, a bottom that has two minima could pass for a parabola's.
+fn curvatures_near(trials: [Trial], at: Size) -> Curvatures {
+  var least = F64.infinity(), sharpest = 0.0
+  first = max(at - 1, 1)
+  for middle in first..min(first + 4, trials.size - 1) {
+    turn = slope(trials[middle], trials[middle + 1]) - slope(trials[middle - 1], trials[middle])
+    curvature = 2.0 * turn / (trials[middle + 1].position - trials[middle - 1].position)
+    least = min(least, curvature)
+    sharpest = max(sharpest, curvature.abs())
+  }
+
+  Curvatures { least, sharpest }
+}
+
+fn slope(from: Trial, to: Trial) -> F64 {
+  (to.squares - from.squares) / (to.position - from.position)
 }
