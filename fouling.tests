@@ -1173,3 +1173,25 @@ test "a flow that reads the same backward gets its closest curve, and never the 
     expect each_fit.rejection != :negative_rate_constant
   }
 }
+
+// Returns volumes from 0, each of which is the one before plus a step.
+fn summed(step: F64, count: Size) -> List<F64> {
+  var volumes: List<F64> = [0.0]
+  for at in 1..count { volumes.push(volumes[at - 1] + step) }
+  volumes
+}
+
+test "a day of one liter a minute, added up second by second, is steady and not rising" {
+  set_time_limit(120s)
+  analysis = analyze(Run { ..cell_run(:volume, 1, summed(1e-3 / 60.0, 86_401)), area_m2: 1.0 })
+  expect analysis.fits.all(each_fit => each_fit.is_accepted())
+  expect analysis.choice?.mechanism == :complete_blocking
+  expect analysis.choice?.support == :inconclusive
+}
+
+test "a flux that really rises by a billionth over that day is rejected" {
+  set_time_limit(120s)
+  volumes = List.filled_by(86_401, i => F64(i) * (1e-3 / 60.0) * (1.0 + 1e-9 * F64(i) / 172_800.0))
+  analysis = analyze(Run { ..cell_run(:volume, 1, volumes), area_m2: 1.0 })
+  expect analysis.fits.all(each_fit => each_fit.rejection == :negative_rate_constant)
+}
