@@ -1195,3 +1195,28 @@ test "a flux that really rises by a billionth over that day is rejected" {
   analysis = analyze(Run { ..cell_run(:volume, 1, volumes), area_m2: 1.0 })
   expect analysis.fits.all(each_fit => each_fit.rejection == :negative_rate_constant)
 }
+
+// The oldest totalizers here have steps that are down at a float's last digit.
+test "every single law is accepted if the steady curve is perfect, and none if the rise is real" (
+  quantity: Quantity,
+  spare: Spare,
+  is_old: Bool,
+  seed: Int,
+) {
+  var rng = random.new(seed)
+  count = quantity.parameter_count + spare
+  earlier_total = if is_old and quantity == :volume { (10.0).pow(15.5 * rng.float()) } else { 0.0 }
+  rise = either_way(edit rng, -1.5, 2.0) * (4e-16 * earlier_total).clamp(1e-12, 0.005)
+  measured = bench.run_of(quantity, List.filled_by(count, i => {
+    t = F64(i) / F64(count - 1)
+    2e-4 * if quantity == :flux { 1.0 + rise * t } else { earlier_total + t + rise * t * t / 2.0 }
+  }))
+
+  // Right at the floor, the package and the bench may round to different sides.
+  floors =
+    (bench.least_squares_of_steady(measured) / F64(count)).sqrt() / bench.scatter_floor(measured)
+  for each_fit in analyze(measured).fits {
+    if floors < 0.999 { expect each_fit.is_accepted() }
+    if floors > 1.001 and rise > 0.0 { expect each_fit.rejection == :negative_rate_constant }
+  }
+}

@@ -169,11 +169,17 @@ pub fn run_of(quantity: Quantity, readings: [F64]) -> Run {
 
 pub fn is_close(a: F64, b: F64, fraction: F64) -> Bool { (a - b).abs() <= fraction * b.abs() }
 
-// Returns the drift of a fit's residuals, by README.md's formula and the floor in NOTES.md.
-pub fn drift(run: Run, residuals: [F64]) -> F64 {
+// Returns the scatter at which a fit is perfect, by NOTES.md.
+pub fn scatter_floor(run: Run) -> F64 {
   zero = if run.quantity == :volume { run.points[0].reading } else { 0.0 }
   var floor = (-51.0).exp2() * zero.abs()
   for point in run.points { floor = max(floor, 1e-12 * (point.reading - zero).abs()) }
+  floor
+}
+
+// Returns the drift of a fit's residuals, by README.md's formula.
+pub fn drift(run: Run, residuals: [F64]) -> F64 {
+  floor = scatter_floor(run)
   squares = residuals.sum(residual => residual * residual)
   if squares <= F64(residuals.size) * floor * floor { return 0.0 }
 
@@ -218,6 +224,17 @@ pub fn least_squares_by_search(run: Run, law: SingleLaw) -> F64 {
   }
 
   least
+}
+
+pub fn least_squares_of_steady(run: Run) -> F64 {
+  first = run.points[0].reading
+  match run.quantity {
+    :flux => centered(run.points.map(point => point.reading - first)).sum(rest => rest * rest)
+    :volume => unexplained(
+      centered(run.points.map(point => F64(point.time_ms))),
+      centered(run.points.map(point => point.reading - first)),
+    )
+  }
 }
 
 // Returns the least sum of squares of a law's limits, in which all of the fall comes at once at the
