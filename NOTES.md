@@ -8,7 +8,7 @@ None.
 2. A run with fewer points than a law's parameters plus one is rejected for that law, with the reason.
 3. A fit with a negative resistance or rate constant is marked rejected, and is never chosen. That includes its fouling resistance.
 4. The chosen mechanism has the lowest score of the accepted fits, and there's no choice exactly when none is accepted.
-5. An accepted fit is the least-squares fit of its law, and its residuals, standard errors and score are that curve's. For a combined law, that's among the curves with neither rate constant negative. A single law that has one best curve gets that curve, and isn't rejected as not converged.
+5. An accepted fit is the least-squares fit of its law, and its residuals, standard errors and score are that curve's. For a combined law, that's among the curves with neither rate constant negative. A single law that has one best curve gets that curve, and isn't rejected as not converged. The one exception is that a perfect steady curve stands in for a closer one that would be rejected, as below.
 6. A choice is never called well supported when another law fits about as well, or better. The one exception is a combined law that contains the choice, and doesn't score lower.
 7. No run, however odd, crashes or hangs the program that passed it in.
 8. No choice has more support than its lead, discounted for its drift, allows, and one that missed the start is always inconclusive.
@@ -23,6 +23,7 @@ None.
 ## Other rules
 - A run with several faults is refused for the first of these: its area, pressure, viscosity, clean resistance, timestamps, readings.
 - A rate constant of exactly zero isn't negative, so a steady flux is accepted by every single law. A combined fit with such a constant adds nothing.
+- When something flows and the steady curve is a perfect fit, by the score's floor, a single law gets that curve in place of a closer one that rises or is only a limit. It keeps a closer one that falls.
 - A single law is rejected if its closest curve is a rising one, even when a falling curve comes nearly as close. So a last reading that's far too high, as in a backwash, can leave a run with no choice. In a tie, as on fluxes that read the same backward, the falling curve counts. If the rise is too steep for a float, the rejected fit has an initial flux of zero and an infinite resistance.
 - A fit with several faults is rejected for the first of these: its resistance, a rate constant, adding nothing, not converging, a number out of range, a negative fouling resistance. So giving a clean resistance never changes the reason of a fit that's rejected without one.
 - A combined fit of a backward flow is the mirror image of a forward one, as a single law's is. It's rejected for its negative resistance, and may show a negative rate constant.

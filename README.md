@@ -187,7 +187,7 @@ In `analyze`, giving or changing a clean resistance changes nothing in any solut
 
 Two things are proved of the search for a single law's curve. They hold in the search's own scaled units, and aren't proved of the search for a combined law:
 - It never returns a rising curve whose formula reaches an infinite flux during the run. A steep rise is fitted backward from the run's end, and this is proved in that direction.
-- It only says that it converged if the residuals are its curve's, and another Gauss-Newton step exists but promises next to no gain, or would only fit the readings' rounding. Working out the residuals, the rounding and the step is only tested. A quite different curve may still be closer.
+- It only says that it converged if the residuals are its curve's, and another Gauss-Newton step exists but promises next to no gain, or would only fit the readings' rounding. A steady curve that's a perfect fit counts too. Working out the residuals, the rounding and the step is only tested. A quite different curve may still be closer.
 
 ## What's checked on every call
 
@@ -201,6 +201,7 @@ The numbers themselves, including the steps that turn the search's result into S
 - That the falling curve counts when its rising mirror image is just as close.
 - The same for the combined laws, against known curves and a plain search of falling ones, and their plugging shares.
 - That asking for combined laws changes no single fit, and that rounding doesn't make a mixture of a single law.
+- That every single law is accepted when the steady curve is a perfect fit, and none when the flux rises by more than that.
 - That where a totalizer starts doesn't change the verdict.
 - That a law whose best curve is only a limit is rejected, and that no other single law is called not converged, however flat or sharp its minimum.
 - The residuals and the score, against the reported curve, and the floor under a perfect fit's score.

@@ -52,6 +52,8 @@ pub data Problem {
   samples: [Sample],
   // How far a reading may be off just from having been a float.
   rounding: F64 = 0.0,
+  // A fit is perfect if the root mean square of its residuals is no more than this.
+  floor: F64 = 0.0,
   direction: Direction = :forward,
   // The law is a part of a combined one, so it may not rise. A search that would go on to a rising
   // curve stops short, and hasn't converged.
@@ -99,7 +101,14 @@ pub fn Problem.minimize(self) -> Minimum {
   claim @is_truly_reported(result)
 
   var lowest = @unless_limit_is_as_close(@descend_from_dips() else survey_is_empty())
-  if @is_part or @rules_out_rising(lowest) { return lowest }
+  if @is_part { return lowest }
+
+  // Whatever beats a perfect fit has only fitted rounding, which mustn't get the law rejected.
+  if @steady_if_perfect() is some(steady) {
+    return if lowest.has_converged and lowest.parameters.decline >= 0.0 { lowest } else { steady }
+  }
+
+  if @rules_out_rising(lowest) { return lowest }
 
   backward = Problem { ..self, direction: :backward }
   if backward.descend_from_dips() is some(rising) {
@@ -253,6 +262,18 @@ fn Problem.close_in(self, trials: [Trial], at: Size) -> Minimum? {
 fn Problem.leads_faster(self, trial: Trial) -> Bool? {
   [_, decline, _] = try @linearize(trial.parameters).solution()
   decline > 0.0
+}
+
+// Returns none if nothing flows, since any decline would then be as perfect.
+fn Problem.steady_if_perfect(self) -> Minimum? {
+  claim if result is some(steady) { @is_truly_reported(steady) }
+
+  parameters = (try @best_with_decline(0.0)).parameters
+  scatter = (sum_of_squares(@residuals(parameters)) / F64(@samples.size)).sqrt()
+  if not (scatter <= @floor) { return none }
+  linearized = @linearize(parameters)
+  if linearized.solution() is none { return none }
+  @stop_at(parameters, linearized, has_converged: true)
 }
 
 // This saves a run with clear fouling the second survey. No rising curve is nearer to a falling one
@@ -482,18 +503,20 @@ fn Problem.take_step(
 
 // Says that a minimum is a curve of the law, with its own Jacobian. If it's called converged, the
 // residuals are that curve's, the samples determine its parameters, and one more step would gain
-// next to nothing or only fit the readings' rounding.
+// next to nothing or only fit the readings' rounding, or else it's a steady curve that's perfect.
 spec fn Problem.is_truly_reported(self, minimum: Minimum) -> Bool {
   its_problem = Problem { ..self, direction: minimum.direction }
   count = F64(@samples.size)
   now = (minimum.linearized.total() / count).sqrt()
   after_step = (minimum.linearized.leftover / count).sqrt()
+  is_perfectly_steady = minimum.parameters.decline == 0.0
+    and (sum_of_squares(minimum.residuals) / count).sqrt() <= @floor
   stays_finite(@law, minimum.parameters.decline)
     and minimum.residuals.size == @samples.size
     and identical(minimum.linearized, its_problem.linearize(minimum.parameters))
     and if minimum.has_converged {
       identical(minimum.residuals, its_problem.residuals(minimum.parameters))
         and minimum.linearized.solution() is not none
-        and (now - after_step <= 1e-11 * now + 1e-14 or now <= @rounding)
+        and (now - after_step <= 1e-11 * now + 1e-14 or now <= @rounding or is_perfectly_steady)
     }
 }

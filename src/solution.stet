@@ -76,7 +76,15 @@ pub fn solve(run: Run, law: SingleLaw) -> Solution {
 
   scale = Scale.of(run)
   samples = scale.samples(run)
-  minimum = Problem { law, quantity: run.quantity, samples, rounding: scale.rounding() }.minimize()
+  problem = Problem {
+    law,
+    quantity: run.quantity,
+    samples,
+    rounding: scale.rounding(),
+    floor: scale.floor(),
+  }
+
+  minimum = problem.minimize()
   fitted = minimum.read_forward(law)
   Curve {
     flux: fitted.flux,
