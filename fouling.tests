@@ -1174,6 +1174,17 @@ test "a flow that reads the same backward gets its closest curve, and never the 
   }
 }
 
+test "the falling curve counts even if rounding lets the search for its mirror image go further" {
+  half = [
+    2e-4, 2.3425313814728323e-5, 2.176050417006379e-5, 1.2231649293128922e-5, 1.5240006194680466e-5,
+    2.0314298082970605e-5,
+  ]
+  readings = half[..] + half.reversed()
+  seconds = [0, 81, 143, 263, 364, 521, 641, 798, 899, 1019, 1081, 1162]
+  points = List.filled_by(12, i => Point { time_ms: seconds[i] * 1000, reading: readings[i] })
+  expect analyze(Run { ..cell_run(:flux, 60, []), points }).fits[0].is_accepted()
+}
+
 // Returns volumes from 0, each of which is the one before plus a step.
 fn summed(step: F64, count: Size) -> List<F64> {
   var volumes: List<F64> = [0.0]
