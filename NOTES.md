@@ -24,7 +24,7 @@ None.
 - A run with several faults is refused for the first of these: its area, pressure, viscosity, clean resistance, timestamps, readings.
 - A rate constant of exactly zero isn't negative, so a steady flux is accepted by every single law. A combined fit with such a constant adds nothing.
 - When something flows and the steady curve is a perfect fit, by the score's floor, a single law gets that curve in place of a closer one that rises or is only a limit. It keeps a closer one that falls.
-- A single law is rejected if its closest curve is a rising one, even when a falling curve comes nearly as close. So a last reading that's far too high, as in a backwash, can leave a run with no choice. In a tie, as on fluxes that read the same backward, the falling curve counts. If the rise is too steep for a float, the rejected fit has an initial flux of zero and an infinite resistance.
+- A single law is rejected if its closest curve is a rising one, even when a falling curve comes nearly as close. So a last reading that's far too high, as in a backwash, can leave a run with no choice. In a tie, as on fluxes that read the same backward, the falling curve counts. Two minima tie if their scatters are within about 1e-10 of each other, as a fraction. If the rise is too steep for a float, the rejected fit has an initial flux of zero and an infinite resistance.
 - A fit with several faults is rejected for the first of these: its resistance, a rate constant, adding nothing, not converging, a number out of range, a negative fouling resistance. So giving a clean resistance never changes the reason of a fit that's rejected without one.
 - A combined fit of a backward flow is the mirror image of a forward one, as a single law's is. It's rejected for its negative resistance, and may show a negative rate constant.
 - If scores tie, the first law in the order complete, standard, intermediate, cake, complete-standard, intermediate-standard, complete-cake, intermediate-cake is chosen. The support is inconclusive, unless the tie is only with a combined law that contains the choice.

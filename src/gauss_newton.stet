@@ -19,6 +19,10 @@ const max_halvings = 40
 pub const relative_tolerance = 1e-11
 const absolute_tolerance = 1e-14
 
+// Two descents to minima that tie can stop a few tolerances apart. So a rising curve's squares have
+// to be lower by this fraction, before it counts over a falling one.
+const tie_margin = 20.0 * relative_tolerance
+
 // This is so fast that a law's curve stands for its limit, in which the fouling takes no time.
 pub const limiting_decline = 1e100
 
@@ -113,7 +117,8 @@ pub fn Problem.minimize(self) -> Minimum {
   backward = Problem { ..self, direction: :backward }
   if backward.descend_from_dips() is some(rising) {
     // In a tie, as on readings that are the same backward, the falling curve counts.
-    if not @is_negligible_gain(lowest.squares(), rising.squares()) { lowest = rising }
+    handicap = if lowest.parameters.decline < 0.0 { 1.0 } else { 1.0 + tie_margin }
+    if not @is_negligible_gain(lowest.squares(), rising.squares() * handicap) { lowest = rising }
   }
 
   backward.unless_limit_is_as_close(lowest)
