@@ -34,5 +34,5 @@ None.
 - A fouling resistance whose size is at most 1e-12 times the clean resistance is rounding and is reported as 0. On an old totalizer, that fraction is 2⁻⁵¹ of the first volume over the largest change in volume, if that's more. So a membrane that stayed exactly clean is accepted.
 - A curve whose last flux is under about 5e-324 of the run's own scale has an infinite fouling resistance, however low the pressure.
 - A combined fit with no plugging has a plugging share of 0, even if there's no fouling at all.
-- A law whose best curve is only a limit is rejected as not converged, and keeps the last curve that was tried, or the limit if that's closer. That happens to cake filtration when the volume levels off faster than any cake allows, and to every law when nothing flows or the flow has stopped by the second point. A combined law whose limit is no closer than one of its parts is rejected for adding nothing, which comes first.
+- Apart from a perfectly steady run, a law whose best curve is only a limit is rejected as not converged, and keeps the last curve that was tried, or the limit if that's closer. That happens to cake filtration when the volume levels off faster than any cake allows, and to every law when nothing flows or the flow has stopped by the second point. A combined law whose limit is no closer than one of its parts is rejected for adding nothing, which comes first.
 - A curve whose first slope would take its flux to zero within 1e-100 of the run counts as the limit. A limit's residuals and score are those of the closest such curve, and its parameters mean nothing.

@@ -44,7 +44,7 @@ This prints `cake_filtration, strong`. demo/main.stet goes on to print every fit
 
 A fit's `solution` has the `resistance` ΔP / (μ J₀), the `rate_constant` K and the `initial_flux` J₀, each with its standard error. Volumes are fitted to the flux's integral plus an `initial_volume`, so a single law has p = 2 parameters for fluxes and p = 3 for volumes. The solution also has the `residuals`, their root mean square or `scatter`, and the `score`, which is Schwarz's criterion for n points, n ln(RSS / n) + p ln n. Its `drift` and `missed_start` are what the choice reports if that fit is chosen.
 
-A fit that isn't accepted has a `rejection`, which prints as a sentence: `too_few_points` (under p + 1), `negative_resistance`, `negative_rate_constant`, `adds_nothing` for a combined law, `not_converged`, `out_of_range` for a float, or `negative_fouling_resistance`. It keeps its solution, unless there were too few points.
+A fit that isn't accepted has a `rejection`, which prints as a sentence: `too_few_points` (under p + 1), `negative_resistance`, `negative_rate_constant`, `adds_nothing` for a combined law, `not_converged`, `out_of_range` for a float, or `negative_fouling_resistance`. It keeps its solution, unless there were too few points. A steady flow is accepted by every single law if the steady curve fits it perfectly, by the score's floor in NOTES.md, even where rounding makes it rise a little.
 
 ### The fouling resistance
 
@@ -100,7 +100,13 @@ Independent errors give a drift near 0. A drift near 1 means that the residuals 
 
 If it's true, don't trust the fit's initial flux or resistance, and check the first readings: a logger may have written 0 before it heard from an old totalizer. The package drops no reading, so correct or remove a bad one yourself, and analyze the run again. If they're sound, repeat the run with readings closer together at the start.
 
-**Strong support can still be wrong.** A wild reading can still get a wrong law strong support, and so, rarely, can errors that add up. Support only compares the laws that were fitted, and assumes that the readings' errors are of one size. The standard errors also assume that they're independent, and aren't corrected for drift.
+**Strong support can still be wrong.** A wild reading can still get a wrong law strong support, and so, rarely, can errors that add up. Support only compares the laws that were fitted, and assumes that the readings' errors are of one size. The standard errors also assume that they're independent, and aren't corrected for drift. Each of these can get a wrong law strong support, and REVIEWS.md has examples:
+- **Several leading zeros on an old totalizer** can pass for complete blocking, with no drift and no missed start. Remove every reading from before the logger heard from the totalizer.
+- **One high first flux,** as from a pump's surge, can pass for a cake. Analyze the run again without it, and distrust a choice that changes.
+- **Readings that go on after the pump stops** can pass for complete blocking, whatever the drift. Cut the run where the pressure came off.
+- **Three rounded readings** can fit a wrong law by luck. Take six or more, and keep all of the meter's digits.
+
+**A thick cake can be missed.** One that ends with hundreds of times its membrane's resistance can be rejected as `not_converged`, since the readings don't show its initial flux. It then shows up as the `rival` with a better score, so the `lead` is negative. Suspect a cake in that case, and repeat the run with readings closer together at the start.
 
 ### Combined laws
 
@@ -160,6 +166,9 @@ A combined law misses the start by its whole flux, even if one part is a cake, a
 **Combined laws have limits of their own:**
 - Strong support for a single law doesn't rule out a little of a second mechanism.
 - Errors that add up, as when a totalizer sums a flow meter, can pass for a mixture.
+- So can a run that warms by a degree, with little drift to warn of it. Hold the temperature steady, or correct the readings to one viscosity first.
+- So can errors in proportion to the flux, as from a meter that's off by a percentage of its reading. Confirm the mixture with weighed volumes, whose errors are of one size.
+- So can a flow that starts after the first reading, even by seconds. Remove the readings from before the flow began.
 - Cake with standard blocking isn't fitted, and nor is one mechanism after another.
 
 ## What's proved

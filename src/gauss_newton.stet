@@ -98,7 +98,8 @@ pub fn Minimum.final_flux(self, law: SingleLaw) -> Sloped {
 }
 
 // Gauss-Newton only finds the nearest minimum, and samples that are uneven or noisy can have
-// several. So this surveys the declines, descends from each dip, and keeps the lowest result.
+// several. So this surveys the declines, descends from each dip, and keeps the lowest result. It
+// then looks between the trials, wherever there could still be a closer curve.
 pub fn Problem.minimize(self) -> Minimum {
   require @samples.size > @quantity.parameter_count and @direction == :forward
 
@@ -116,7 +117,7 @@ pub fn Problem.minimize(self) -> Minimum {
 
   backward = Problem { ..self, direction: :backward }
   if backward.descend_from_dips() is some(rising) {
-    // In a tie, as on readings that are the same backward, the falling curve counts.
+    // In a tie, as on readings that are the same backward, a falling curve counts.
     handicap = if lowest.parameters.decline < 0.0 { 1.0 } else { 1.0 + tie_margin }
     if not @is_negligible_gain(lowest.squares(), rising.squares() * handicap) { lowest = rising }
   }
@@ -219,6 +220,7 @@ fn Problem.close_in_on_dips(self, trials: [Trial], take found: Minimum) -> Minim
   lowest
 }
 
+// Says whether a dip is worth closing in on, which costs as much as a few surveys.
 fn Problem.may_improve_on(self, lowest: Minimum, trials: [Trial], at: Size) -> Bool {
   require at < trials.size
 
