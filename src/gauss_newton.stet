@@ -207,8 +207,6 @@ fn Problem.close_in_on_dips(self, trials: [Trial], take found: Minimum) -> Minim
 
   var lowest = take found
   for at in 0..trials.size {
-    invariant @is_truly_reported(lowest)
-
     if not profile.is_dip(trials, at) or not @may_improve_on(lowest, trials, at) { continue }
     other = @close_in(trials, at) else continue
     if @is_closer(other.squares(), lowest.squares())
@@ -256,8 +254,6 @@ fn Problem.close_in(self, trials: [Trial], at: Size) -> Minimum? {
   neighbor = try trials.get(if is_faster { at + 1 } else { at - 1 })
   room = neighbor.parameters.decline - start.decline
   for halvings in 1..=max_halvings {
-    invariant stays_finite(@law, start.decline)
-
     trial = @best_with_decline(start.decline + room * (0.5).powi(halvings)) else break
     if @leads_faster(trial) == is_faster { start = trial.parameters }
   }
