@@ -297,6 +297,14 @@ test "nor is one closer when the timestamps are uneven, or the readings are poor
   )
 }
 
+test "nor when the last volume is missing, and a descent ends within rounding of its limit" {
+  var rng = random.new(778)
+  truth = bench.curve(:complete_blocking, (10.0).pow(4.0 * rng.float() - 1.0))
+  expect_no_closer_curve(
+    poor_run(:volume, 13, :last_reading_missing, edit rng, t => truth.reading(:volume, t))
+  )
+}
+
 fn poor_run(
   quantity: Quantity,
   spare: Spare,
@@ -425,8 +433,11 @@ fn expect_closest_curve(measured: Run, single: Fit) {
   law = single.mechanism.first
   squares = found.residuals.sum(residual => residual * residual)
 
-  // An exact fit is left with rounding, which another curve may have less of.
+  // An exact fit is left with rounding, which another curve may have less of. Nor does the search
+  // go after a gain in scatter that's under a hundredth of the score's floor.
+  least_gain = 0.01 * bench.scatter_floor(measured)
   rounding = 1e-26 * measured.points.sum(point => point.reading * point.reading)
+    + 2.0 * F64(measured.points.size) * found.scatter * least_gain
   expect squares <= bench.least_squares_by_search(measured, law) * (1.0 + 1e-9) + rounding
 
   // A law is only called not converged if its limit is as close, and only accepted if it's not.
