@@ -9,28 +9,22 @@ None.
 3. A fit with a negative resistance or rate constant is marked rejected, and is never chosen. That includes its fouling resistance.
 4. The chosen mechanism has the lowest score of the accepted fits, and there's no choice exactly when none is accepted.
 5. An accepted fit is the least-squares fit of its law, and its residuals, standard errors and score are that curve's. For a combined law, that's among the curves with neither rate constant negative. A single law that has one best curve gets that curve, and isn't rejected as not converged. The one exception is that a perfect steady curve stands in for a closer one that would be rejected, as below.
-6. A choice is never called well supported when another law fits about as well, or better. The one exception is a combined law that contains the choice, and doesn't score lower.
+6. A choice is never supported while another law fits about as well or better, and nor is a mixture while a single law does. The one exception is a combined law that contains the choice, and doesn't score lower.
 7. No run, however odd, crashes or hangs the program that passed it in.
-8. No choice has more support than its lead, discounted for its drift, allows, and one that missed the start is always inconclusive.
-9. Drift and a missed start only ever lower the support. They drop no reading, and change no fit, rejection or score, nor the chosen mechanism, its rival or its lead. The same goes for the mixture support, as does rule 8.
-10. An accepted combined fit has both rate constants above zero, and is closer to the readings than either of its parts alone.
-11. A mixture is never supported while a single law fits about as well, or better.
-12. A run that doesn't ask for combined laws is fitted, judged and graded by the four single laws alone. Asking changes none of their fits.
-13. A fit's fouling resistance and the clean resistance add up to its curve's total resistance at the last timestamp, apart from rounding. If that total is too large for a float, the fouling resistance and its standard error are positive infinity.
-14. Giving a clean resistance changes no fit's curve, residuals or score. It only gets a fit rejected when it's above that curve's total resistance at the last timestamp.
-15. A fit that has a solution has a fouling resistance exactly when its run gives a clean resistance.
+8. Neither the support nor the mixture support is more than its lead, discounted for the drift, allows, and a missed start makes both inconclusive. Drift and a missed start only ever lower those grades. They drop no reading, and change no fit, rejection or score, nor the chosen mechanism, its rival or a lead.
+9. An accepted combined fit has both rate constants above zero, and is closer to the readings than either of its parts alone.
+10. A run that doesn't ask for combined laws is fitted, judged and graded by the four single laws alone, and their fits are the same whether or not it asks.
+11. A solution has a fouling resistance exactly when its run gives a clean resistance. The two add up to the curve's total resistance at the last timestamp, apart from rounding, and if that total is too large for a float, the fouling resistance and its standard error are positive infinity. A clean resistance changes no curve, residuals or score, and only gets a fit rejected when it's above that total.
 
 ## Other rules
 - A run with several faults is refused for the first of these: its area, pressure, viscosity, clean resistance, timestamps, readings.
 - A rate constant of exactly zero isn't negative, so a steady flux is accepted by every single law. A combined fit with such a constant adds nothing.
 - When something flows and the steady curve is a perfect fit, by the score's floor, a single law gets that curve in place of a closer one that rises or is only a limit. It keeps a closer one that falls.
 - A single law is rejected if its closest curve is a rising one, even when a falling curve comes nearly as close. So a last reading that's far too high, as in a backwash, can leave a run with no choice. In a tie, as on fluxes that read the same backward, the falling curve counts. Two minima tie if their scatters are within about 1e-10 of each other, as a fraction. If the rise is too steep for a float, the rejected fit has an initial flux of zero and an infinite resistance.
-- A fit with several faults is rejected for the first of these: its resistance, a rate constant, adding nothing, not converging, a number out of range, a negative fouling resistance. So giving a clean resistance never changes the reason of a fit that's rejected without one.
+- A fit with several faults is rejected for the first of these: its resistance, a rate constant, adding nothing, not converging, a number out of range, a negative fouling resistance.
 - A combined fit of a backward flow is the mirror image of a forward one, as a single law's is. It's rejected for its negative resistance, and may show a negative rate constant.
 - If scores tie, the first law in the order complete, standard, intermediate, cake, complete-standard, intermediate-standard, complete-cake, intermediate-cake is chosen. The support is inconclusive, unless the tie is only with a combined law that contains the choice.
-- Residuals under 1e-12 of the largest flux, or of the largest change in volume, count as that much in the score. So do residuals under 2⁻⁵¹ of the first volume, which are only the rounding of a totalizer's readings, and aren't fitted any further. So a perfect fit has a finite score, and perfect fits tie.
-- A fit is perfect, and so has no drift, when the root mean square of its residuals is at or under that floor. That's how the score measures them, so a single residual may be over it.
-- A combined fit's gain on a part is how much it lowers the root mean square of the residuals. It only counts if it's over that floor, and over 1e-11 of the part's own root mean square, since less is rounding.
+- The score's floor is 1e-12 of the largest flux or change in volume, or 2⁻⁵¹ of the first volume if that's more. A fit is perfect when its scatter is at or under the floor, even if a single residual is over it. It scores as if its scatter were the floor, so perfect fits tie, and it has no drift. A scatter under the second amount is only the rounding of a totalizer's readings, and isn't fitted any further. A combined fit's gain on a part is how much it lowers the scatter, and only counts if it's over the floor, and over 1e-11 of the part's own scatter.
 - A fouling resistance whose size is at most 1e-12 times the clean resistance is rounding and is reported as 0. On an old totalizer, that fraction is 2⁻⁵¹ of the first volume over the largest change in volume, if that's more. So a membrane that stayed exactly clean is accepted.
 - A curve whose last flux is under about 5e-324 of the run's own scale has an infinite fouling resistance, however low the pressure.
 - A combined fit with no plugging has a plugging share of 0, even if there's no fouling at all.
