@@ -1,6 +1,6 @@
 import math
 import random
-import ./src/bench
+import ./src/bench { mixed_run, river_run }
 import ./src/laws { SingleLaw }
 
 test "the law that made a noisy run is chosen, with strong support" (
@@ -128,36 +128,21 @@ test "luck seldom gives a wrong law strong support, even in a short run" {
   expect misled <= 4
 }
 
-const river_milliliters = [0.0, 66.6, 117.8, 160.7, 198.9, 233.1, 264.8, 293.9, 321.5]
-
-// Returns a run on README.md's test cell.
-fn cell_run(quantity: Quantity, seconds_apart: Int, readings: [F64]) -> Run {
-  points = List.filled_by(readings.size, i => Point {
-    time_ms: i * seconds_apart * 1000,
-    reading: readings[i],
-  })
-
-  Run { quantity, points, area_m2: 13.4e-4, pressure_pa: 100_000.0 }
-}
-
-fn choice_for(quantity: Quantity, seconds_apart: Int, readings: [F64]) -> Choice {
-  measured = cell_run(quantity, seconds_apart, readings)
-  analyze(measured).choice else panic("no law was accepted")
-}
+fn choice_of(analysis: Analysis) -> Choice { analysis.choice else panic("no law was accepted") }
 
 fn lead_of(chosen: Choice) -> F64 { chosen.rival?.lead else panic("the choice has no rival") }
 
 test "README.md's example has no drift, and strong support" {
-  chosen = choice_for(:volume, 300, river_milliliters.map(volume => volume * 1e-6))
+  chosen = choice_of(analyze(river_run()))
   expect chosen.mechanism == :cake_filtration and lead_of(chosen).is_near(48.41, 0.005)
   expect chosen.drift == 0.0 and not chosen.missed_start and chosen.support == :strong
   expect chosen.score.is_near(-285.00, 0.005)
 }
 
 test "a first volume of 0 on an old totalizer misses the start, and is inconclusive" {
-  var volumes = river_milliliters.map(volume => (volume + 10_000.0) * 1e-6)
-  volumes[0] = 0.0
-  chosen = choice_for(:volume, 300, volumes)
+  var measured = river_run()
+  for edit point in measured.points[1..] { point.reading += 0.01 }
+  chosen = choice_of(analyze(measured))
   expect chosen.mechanism == :intermediate_blocking and lead_of(chosen).is_near(16.05, 0.005)
   expect chosen.drift.is_near(0.319, 0.0005)
   expect chosen.missed_start and chosen.support == :inconclusive
@@ -169,7 +154,8 @@ test "exact blocking is inconclusive if it's nine tenths over in the first minut
     (SingleLaw.intermediate_blocking, 10.0, 1.0, true, Support.inconclusive),
     (SingleLaw.cake_filtration, 399.0, 0.5, false, Support.strong),
   )
-  chosen = choice_for(:flux, 60, List.filled_by(31, i => 2e-4 / (1.0 + growth * F64(i)).pow(power)))
+  fluxes = List.filled_by(31, i => 2e-4 / (1.0 + growth * F64(i)).pow(power))
+  chosen = choice_of(analyze(bench.run_of(:flux, fluxes)))
   expect chosen.mechanism == law.mechanism and chosen.drift == 0.0
   expect chosen.missed_start == missed_start and chosen.support == support
 }
@@ -181,7 +167,8 @@ test "volumes that were summed from a noisy meter give the wrong law only weak s
     489.9, 519.3, 547.4, 576.2, 604.2, 632.3, 658.9, 685.3, 711.7, 737.6, 762.0,
   ]
 
-  chosen = choice_for(:volume, 150, milliliters.map(volume => volume * 1e-6))
+  measured = bench.run_of(:volume, bench.from_milliliters(milliliters), seconds_apart: 150)
+  chosen = choice_of(analyze(measured))
   expect chosen.mechanism == :intermediate_blocking and lead_of(chosen).is_near(12.07, 0.005)
   expect chosen.drift.is_near(0.339, 0.0005) and chosen.support == :weak
   expect not chosen.missed_start
@@ -194,7 +181,7 @@ fn choice_with_swing(swing: F64, fraction_left: fn(F64) -> F64) -> Choice {
     2e-4 * fraction_left(t) * (1.0 + swing * (math.tau * t / 3600.0).cos())
   })
 
-  choice_for(:flux, 6, fluxes)
+  choice_of(analyze(bench.run_of(:flux, fluxes, seconds_apart: 6)))
 }
 
 test "a slow swing on slight fouling is inconclusive, though a wrong law leads by far" {
@@ -298,11 +285,19 @@ test "nor is one closer when the timestamps are uneven, or the readings are poor
 }
 
 test "nor when the last volume is missing, and a descent ends within rounding of its limit" {
-  var rng = random.new(778)
-  truth = bench.curve(:complete_blocking, (10.0).pow(4.0 * rng.float() - 1.0))
-  expect_no_closer_curve(
-    poor_run(:volume, 13, :last_reading_missing, edit rng, t => truth.reading(:volume, t))
-  )
+  times_ms = [
+    0, 20_000, 22_000, 22_800, 72_800, 572_800, 581_800, 611_800, 651_800, 652_100, 654_100,
+    654_400, 654_500, 659_500, 959_500, 1_659_500,
+  ]
+
+  readings = [
+    1.5117837241513998, 1.5117900773390822, 1.5117910183803702, 1.5117907705048406,
+    1.5117983473749141, 1.5118021991177413, 1.5118021747614878, 1.5118018164463025,
+    1.5118017213740433, 1.5118018615324076, 1.5118020183429273, 1.5118019895625587,
+    1.5118020632579685, 1.5118019059811725, 1.5118016365473896, 0.0,
+  ]
+
+  expect_no_closer_curve(bench.run_at(:volume, times_ms, readings))
 }
 
 fn poor_run(
@@ -312,36 +307,30 @@ fn poor_run(
   edit rng: random.Rng,
   reading_at: fn(F64) -> F64,
 ) -> Run {
-  var points = List<Point>(), time_ms = 0
-  for _ in 0..quantity.parameter_count + spare {
-    points.push(Point { time_ms, reading: reading_at(F64(time_ms) / 1000.0) })
-    time_ms += (1 + rng.below(9)) * (10).pow(2 + rng.below(4))
+  count = quantity.parameter_count + spare
+  var times_ms = List<Int>(), next_ms = 0
+  for _ in 0..count {
+    times_ms.push(next_ms)
+    next_ms += (1 + rng.below(9)) * (10).pow(2 + rng.below(4))
   }
 
-  largest = max(points[0].reading, points[points.size - 1].reading)
-  count = points.size
+  var readings = times_ms.map(time_ms => reading_at(F64(time_ms) / 1000.0))
+  largest = max(readings[0], readings[count - 1])
   earlier_total = largest * (10.0).pow(6.0 * rng.float() - 1.0)
-  for at, edit point in points {
-    point.reading += 0.01 * largest * rng.normal()
+  for at, edit reading in readings {
+    reading += 0.01 * largest * rng.normal()
+    is_last = at == count - 1
     match trouble {
       :no_trouble => {}
-      :last_reading_jumps => if at == count - 1 { point.reading += 4.0 * largest * rng.float() }
-      :only_noise => point.reading = largest * rng.normal()
-      :coarse_meter => point.reading = (3.0 * point.reading / largest).round() * largest / 3.0
-      :first_reading_missing => point.reading = if at == 0 {
-        0.0
-      } else {
-        point.reading + earlier_total
-      }
-      :last_reading_missing => point.reading = if at == count - 1 {
-        0.0
-      } else {
-        point.reading + earlier_total
-      }
+      :last_reading_jumps => if is_last { reading += 4.0 * largest * rng.float() }
+      :only_noise => reading = largest * rng.normal()
+      :coarse_meter => reading = (3.0 * reading / largest).round() * largest / 3.0
+      :first_reading_missing => reading = if at == 0 { 0.0 } else { reading + earlier_total }
+      :last_reading_missing => reading = if is_last { 0.0 } else { reading + earlier_total }
     }
   }
 
-  Run { ..bench.run_of(quantity, []), points }
+  bench.run_at(quantity, times_ms, readings)
 }
 
 // The closest curve may then do nearly all of its rising or falling within that one gap.
@@ -369,21 +358,17 @@ test "nor when a wild reading is only a moment from its neighbor, at either end 
 }
 
 test "a rising curve isn't lost when the search for it overflows" {
-  points = [
-    (0, -2.536e-7),
-    (50_000, 1.3636e-5),
-    (90_000, 1.9614e-5),
-    (90_200, 1.9791e-5),
-    (490_200, 3.6514e-5),
-    (990_200, 4.0442e-5),
-    (1_890_200, 4.2461e-5),
-    (1_960_200, 4.1304e-5),
-    (1_961_100, 4.2272e-5),
-    (1_961_600, 4.1993e-5),
-    (1_962_600, 1.51013e-4),
-  ].map(((time_ms, reading)) => Point { time_ms, reading })
+  times_ms = [
+    0, 50_000, 90_000, 90_200, 490_200, 990_200, 1_890_200, 1_960_200, 1_961_100, 1_961_600,
+    1_962_600,
+  ]
 
-  expect analyze(Run { ..bench.run_of(:volume, []), points }).choice is none
+  readings = [
+    -2.536e-7, 1.3636e-5, 1.9614e-5, 1.9791e-5, 3.6514e-5, 4.0442e-5, 4.2461e-5, 4.1304e-5,
+    4.2272e-5, 4.1993e-5, 1.51013e-4,
+  ]
+
+  expect analyze(bench.run_at(:volume, times_ms, readings)).choice is none
 }
 
 // This works out README.md's rules again, in SI units, from nothing but the reported curve.
@@ -477,34 +462,10 @@ test "any run is refused or analyzed, and an accepted fit has only usable number
   }
 }
 
-test "a sound run at the limits of its numbers is analyzed" {
-  earliest = Int.min_value()
-  latest = Int.max_value()
-  times_ms = each(
-    [0, 1, 2, 3],
-    [earliest, earliest + 1, earliest + 2, latest],
-    [earliest, latest - 2, latest - 1, latest],
-    [earliest, -1, 0, latest],
-  )
-  most = F64.max_value()
-  readings = each(
-    [0.0, 0.0, 0.0, 0.0],
-    [1.0, 0.5, 0.4, 0.1],
-    [most, most, most, most],
-    [-most, 0.0, most, -most],
-    [0.0, 5e-324, 1e-323, 1e-323],
-    [5e-324, 1.0, 1e-200, most],
-  )
-  size = each(5e-324, 1.0, most)
-  points = List.filled_by(4, i => Point { time_ms: times_ms[i], reading: readings[i] })
-  measured = Run { quantity: each(Quantity.all), points, area_m2: size, pressure_pa: size }
-  expect analyze(measured).fits.all(each_fit => each_fit.solution?.residuals.size == 4)
-}
-
 fn analyze_combined(measured: Run) -> Analysis { analyze(Run { ..measured, combined_laws: true }) }
 
 test "asking for combined laws adds their four fits, and leaves the single ones as they were" {
-  measured = cell_run(:volume, 300, river_milliliters.map(volume => volume * 1e-6))
+  measured = river_run()
   fits = analyze_combined(measured).fits
   expect fits[..4] == analyze(measured).fits
   expect fits[4..].map(each_fit => each_fit.mechanism)
@@ -513,8 +474,8 @@ test "asking for combined laws adds their four fits, and leaves the single ones 
 
 test "a run that's too short for the combined laws gets the choice that it would without them" {
   (measured, needed) = each(
-    (cell_run(:flux, 60, [2e-4, 1.5e-4, 1.25e-4]), 4),
-    (cell_run(:volume, 300, river_milliliters[..4].map(volume => volume * 1e-6)), 5),
+    (bench.run_of(:flux, [2e-4, 1.5e-4, 1.25e-4]), 4),
+    (Run { ..river_run(), points: river_run().points[..4] }, 5),
   )
   analysis = analyze_combined(measured)
   expect analysis.fits[4..].all(each_fit => each_fit.rejection == :too_few_points(needed))
@@ -524,7 +485,7 @@ test "a run that's too short for the combined laws gets the choice that it would
 
 test "no combined law adds anything to a rising flux, so there's still no choice" {
   fluxes = List.filled_by(31, i => 2e-4 * (1.0 + 60.0 * F64(i) / 18_000.0))
-  analysis = analyze_combined(cell_run(:flux, 60, fluxes))
+  analysis = analyze_combined(bench.run_of(:flux, fluxes))
   expect analysis.fits[4..].all(each_fit => each_fit.rejection == :adds_nothing)
   expect analysis.choice is none
 }
@@ -534,7 +495,7 @@ fn score_behind(analysis: Analysis, law: Mechanism) -> F64 {
 }
 
 test "README.md's example gets the same choice when it asks, though complete-cake is close behind" {
-  measured = cell_run(:volume, 300, river_milliliters.map(volume => volume * 1e-6))
+  measured = river_run()
   analysis = analyze_combined(measured)
   expect analysis.choice == analyze(measured).choice and analysis.choice?.mixture_support is none
   expect analysis.fits[Int(Mechanism.complete_cake)].is_accepted()
@@ -543,13 +504,14 @@ test "README.md's example gets the same choice when it asks, though complete-cak
 
 // Returns an hour of fluxes that are too high and too low in turn, by 1% of the initial flux.
 fn zigzag_run(flux_at: fn(F64) -> F64) -> Run {
-  cell_run(:flux, 30, List.filled_by(121, i => flux_at(30.0 * F64(i)) + 2e-6 * (-1.0).powi(i)))
+  fluxes = List.filled_by(121, i => flux_at(30.0 * F64(i)) + 2e-6 * (-1.0).powi(i))
+  bench.run_of(:flux, fluxes, seconds_apart: 30)
 }
 
 test "intermediate blocking loses a grade to complete-cake, but not to a law that contains it" {
   measured = zigzag_run(t => 2e-4 / (1.0 + t / 1200.0))
   analysis = analyze_combined(measured)
-  chosen = analysis.choice else panic("no law was accepted")
+  chosen = choice_of(analysis)
   expect chosen.mechanism == :intermediate_blocking and chosen.support == :moderate
   expect chosen.rival?.mechanism == :complete_cake and lead_of(chosen).is_near(6.60, 0.005)
   expect score_behind(analysis, :intermediate_cake).is_near(4.74, 0.005)
@@ -566,21 +528,13 @@ fn solution_of(analysis: Analysis, law: Mechanism) -> Solution {
   analysis.fits[Int(law)].solution else panic("the run has too few points")
 }
 
-// Returns README.md's example of combined laws, before it asks for them.
-fn mixed_run() -> Run {
-  milliliters = [
-    0.0, 69.1, 123.4, 168.8, 208.1, 242.9, 274.2, 302.7, 328.9, 353.2, 375.8, 397.0, 416.9,
-  ]
-  cell_run(:volume, 300, milliliters.map(volume => volume * 1e-6))
-}
-
 test "volumes that passed for intermediate blocking are plugged pores under a cake" {
   measured = mixed_run()
   unasked = analyze(measured).choice
   expect unasked?.mechanism == :intermediate_blocking and unasked?.support == :moderate
 
   analysis = analyze_combined(measured)
-  chosen = analysis.choice else panic("no law was accepted")
+  chosen = choice_of(analysis)
   expect chosen.mechanism == :complete_cake and chosen.support == :strong
   expect chosen.rival?.mechanism == :intermediate_cake and lead_of(chosen).is_near(37.5, 0.05)
   expect chosen.drift.is_near(0.18, 0.005)
@@ -613,7 +567,7 @@ test "a run can show a mixture strongly, without showing which pair it is" {
   unasked = analyze(measured).choice
   expect unasked?.mechanism == :intermediate_blocking and unasked?.support == :strong
 
-  chosen = analyze_combined(measured).choice else panic("no law was accepted")
+  chosen = choice_of(analyze_combined(measured))
   expect chosen.mechanism == :complete_cake and chosen.support == :inconclusive
   expect chosen.rival?.mechanism == :intermediate_cake and lead_of(chosen).is_near(0.95, 0.005)
   mixture = mixture_of(chosen)
@@ -626,7 +580,7 @@ test "both grades are inconclusive if a combined law is nine tenths over in the 
     each((1.25e7, 0.120, Support.strong), (2.5e7, 0.086, Support.inconclusive))
   fluxes = List.filled_by(31, i => complete_cake(5e-3, cake).reading(:flux, 60.0 * F64(i)))
   expect (fluxes[1] / 2e-4).is_near(fraction_left, 0.0005)
-  chosen = analyze_combined(cell_run(:flux, 60, fluxes)).choice else panic("no law was accepted")
+  chosen = choice_of(analyze_combined(bench.run_of(:flux, fluxes)))
   expect chosen.mechanism == :complete_cake and chosen.missed_start == (fraction_left < 0.1)
   expect chosen.support == support and mixture_of(chosen).support == support
 }
@@ -641,20 +595,10 @@ table typical_constant(law: SingleLaw) -> F64 {
 // Returns exact readings of any of the eight laws, with its typical constants.
 fn typical_run(law: Mechanism, quantity: Quantity, count: Size, seconds_apart: Int) -> Run {
   first = with_constant(law.first, typical_constant(law.first))
-  readings = List.filled_by(count, i => {
-    t = F64(i * seconds_apart)
-    reading = match law.second {
-      none => first.reading(quantity, t)
-      some(part) => bench.Pair {
-        first,
-        second: with_constant(part, typical_constant(part)),
-      }.reading(quantity, t)
-    }
-
-    if quantity == :volume { reading * 13.4e-4 / bench.area_m2 } else { reading }
-  })
-
-  cell_run(quantity, seconds_apart, readings)
+  times_ms = List.filled_by(count, i => i * seconds_apart * 1000)
+  part = law.second else return first.run_at(quantity, times_ms)
+  second = with_constant(part, typical_constant(part))
+  bench.Pair { first, second }.run_at(quantity, times_ms)
 }
 
 test "exact readings of each of the eight laws get that law, and its constants to six digits" {
@@ -692,7 +636,7 @@ fn noisy_choices(laws: [Mechanism]) -> List<(Mechanism, Choice)> {
     law = laws[seed % 4]
     var measured = typical_run(law, :volume, 121, 30), rng = random.new(seed)
     for edit point in measured.points { point.reading += 0.05e-6 * rng.normal() }
-    (law, analyze_combined(measured).choice else panic("no law was accepted"))
+    (law, choice_of(analyze_combined(measured)))
   })
 }
 
@@ -763,20 +707,13 @@ test "the same holds when the timestamps are uneven, or the readings are poor" {
 
 // By itself, each part does best with no flux at all after the first point.
 test "a combined fit is found where its cake is far too fast for the timestamps to follow" {
-  points = [
-    (0, 2.79307e-4),
-    (500, -2.68189e-4),
-    (700, 3.28045e-4),
-    (200_700, -1.62572e-4),
-    (290_700, -1.92880e-4),
-    (293_700, 1.90004e-4),
-    (363_700, -5.101e-6),
-    (364_400, 6.9946e-5),
-    (373_400, 1.53092e-4),
-    (374_000, -2.41767e-4),
-  ].map(((time_ms, reading)) => Point { time_ms, reading })
+  times_ms = [0, 500, 700, 200_700, 290_700, 293_700, 363_700, 364_400, 373_400, 374_000]
+  readings = [
+    2.79307e-4, -2.68189e-4, 3.28045e-4, -1.62572e-4, -1.92880e-4, 1.90004e-4, -5.101e-6, 6.9946e-5,
+    1.53092e-4, -2.41767e-4,
+  ]
 
-  expect_sound_combined_fits(Run { ..bench.run_of(:flux, []), points })
+  expect_sound_combined_fits(bench.run_at(:flux, times_ms, readings))
 }
 
 test "rounding never makes a mixture of a single law, even on an old totalizer" (
@@ -801,23 +738,28 @@ test "rounding never makes a mixture of a single law, even on an old totalizer" 
 test "a mixture is found in any unit, even if a float can't hold the residuals' squares" {
   var measured =
     bench.with_noise(typical_run(:complete_standard, each(Quantity.all), 31, 60), 1e-6, 1)
-  plain = analyze_combined(measured).choice else panic("no law was accepted")
+  plain = choice_of(analyze_combined(measured))
   unit = each(1e-170, 1e170)
   for edit point in measured.points { point.reading *= unit }
-  chosen = analyze_combined(measured).choice else panic("no law was accepted")
+  chosen = choice_of(analyze_combined(measured))
   expect chosen.mechanism == :complete_standard
   expect mixture_of(chosen).lead.is_near(mixture_of(plain).lead, 1e-4)
 }
 
-test "a sound run at the limits of its numbers is fitted to the combined laws too" {
+// Each law gets as few volumes as it can take.
+test "a sound run at the limits of its numbers is fitted to every law that it asks for" {
+  (combined_laws, count, fit_count) = each((false, 4, 4), (true, 5, 8))
   earliest = Int.min_value()
   latest = Int.max_value()
-  times_ms = each(
-    [0, 1, 2, 3, 4],
-    [earliest, earliest + 1, earliest + 2, earliest + 3, latest],
-    [earliest, latest - 3, latest - 2, latest - 1, latest],
-    [earliest, -1, 0, 1, latest],
+
+  // The timestamps between the first and the last are a millisecond apart.
+  (first_ms, second_ms, last_ms) = each(
+    (0, 1, count - 1),
+    (earliest, earliest + 1, latest),
+    (earliest, latest - (count - 2), latest),
+    (earliest, -1, latest),
   )
+  times_ms = [first_ms] + List.filled_by(count - 2, i => second_ms + i) + [last_ms]
   most = F64.max_value()
   readings = each(
     [0.0, 0.0, 0.0, 0.0, 0.0],
@@ -827,13 +769,11 @@ test "a sound run at the limits of its numbers is fitted to the combined laws to
     [0.0, 5e-324, 1e-323, 1e-323, 1e-323],
     [5e-324, 1.0, 1e-200, most, 1.0],
   )
-  points = List.filled_by(5, i => Point { time_ms: times_ms[i], reading: readings[i] })
-  analysis = analyze_combined(Run { ..bench.run_of(each(Quantity.all), []), points })
-  expect analysis.fits.map(each_fit => each_fit.solution?.residuals.size) == List.filled(8, some(5))
-}
-
-fn river_run() -> Run {
-  cell_run(:volume, 300, river_milliliters.map(volume => volume * 1e-6))
+  (area_m2, pressure_pa) =
+    each((5e-324, 5e-324), (1.0, 1.0), (most, most), (bench.area_m2, bench.pressure_pa))
+  measured = bench.run_at(each(Quantity.all), times_ms, readings[..count])
+  fits = analyze(Run { ..measured, area_m2, pressure_pa, combined_laws }).fits
+  expect fits.size == fit_count and fits.all(each_fit => each_fit.solution?.residuals.size == count)
 }
 
 fn with_clean(measured: Run, resistance: F64 = 4.5e11) -> Run {
@@ -932,7 +872,7 @@ test "a clean resistance that's above every curve leaves no choice, among combin
 }
 
 test "a membrane that stayed exactly clean is accepted by every single law" {
-  steady = with_clean(cell_run(:flux, 60, List.filled(31, 2e-4)), 1e5 / (1.002e-3 * 2e-4))
+  steady = with_clean(bench.run_of(:flux, List.filled(31, 2e-4)), 1e5 / (1.002e-3 * 2e-4))
   expect analyze(steady).fits.all(each_fit => each_fit.is_accepted())
 }
 
@@ -947,19 +887,19 @@ test "a fouling resistance that's too large for a float doesn't reject its fit" 
 
 test "a logger that's left on overnight gets complete blocking, with an infinite resistance" {
   volumes = List.filled_by(721, i => 13.4e-4 * 2e-4 * 60.0 * (1.0 - (-F64(i)).exp()))
-  measured = with_clean(cell_run(:volume, 60, volumes))
+  measured = with_clean(bench.run_of(:volume, volumes))
   analysis = analyze(Run { ..measured, combined_laws: each(false, true) })
   expect analysis.choice?.mechanism == :complete_blocking and analysis.choice?.support == :strong
   expect fouling_of(analysis, :complete_blocking) == too_large
 
-  shorter = analyze(with_clean(cell_run(:volume, 60, volumes[..681])))
+  shorter = analyze(with_clean(bench.run_of(:volume, volumes[..681])))
   expect fouling_of(shorter, :complete_blocking).value.is_near(1.043e307, 0.0005e307)
 }
 
 test "so does an hour of noisy fluxes, from a membrane that was plugged in the first minute" {
   set_time_limit(120s)
   fluxes = List.filled_by(3601, i => 2e-4 * ((-0.2 * F64(i)).exp() + 0.001 * (-1.0).powi(i)))
-  measured = with_clean(cell_run(:flux, 1, fluxes))
+  measured = with_clean(bench.run_of(:flux, fluxes, seconds_apart: 1))
   analysis = analyze(Run { ..measured, combined_laws: each(false, true) })
   expect analysis.choice?.mechanism == :complete_blocking and analysis.choice?.support == :strong
   expect solution_of(analysis, :complete_blocking).rate_constant.value.is_near(0.20007, 0.000005)
@@ -1047,27 +987,14 @@ test "a clean resistance leaves every curve as it was, and ends on it, with poor
   }
 }
 
-// Returns a run of fluxes in L/(m² h).
-fn metered_run(seconds: [Int], fluxes: [F64]) -> Run {
-  points = List.filled_by(fluxes.size, i => Point {
-    time_ms: seconds[i] * 1000,
-    reading: fluxes[i] / 3.6e6,
-  })
-
-  Run { ..cell_run(:flux, 60, []), points }
-}
-
-fn metered_each_minute(fluxes: [F64]) -> Run {
-  metered_run(List.filled_by(fluxes.size, i => 60 * i), fluxes)
-}
-
 fn high_start(first: F64, rest: F64, count: Size) -> Run {
-  metered_each_minute(List.filled_by(count, i => if i == 0 { first } else { rest }))
+  fluxes = List.filled_by(count, i => if i == 0 { first } else { rest })
+  bench.run_of(:flux, bench.from_liters_per_m2_hour(fluxes))
 }
 
 test "a cake is chosen for one high flux and 39 low ones, though many cakes are nearly as close" {
   analysis = analyze(high_start(720.0, 182.0, 40))
-  chosen = analysis.choice else panic("no law was accepted")
+  chosen = choice_of(analysis)
   expect chosen.mechanism == :cake_filtration and chosen.support == :inconclusive
   expect chosen.score.is_near(-852.440, 0.0005) and lead_of(chosen).is_near(2.273, 0.0005)
   found = solution_of(analysis, :cake_filtration)
@@ -1080,7 +1007,8 @@ test "a cake is chosen for one high flux and 39 low ones, though many cakes are 
 }
 
 test "intermediate blocking is accepted where its best curve is barely closer than a steady one" {
-  analysis = analyze(metered_each_minute([500.0, 200.0, 0.0, 300.0, 100.0, 500.0]))
+  fluxes = bench.from_liters_per_m2_hour([500.0, 200.0, 0.0, 300.0, 100.0, 500.0])
+  analysis = analyze(bench.run_of(:flux, fluxes))
   expect analysis.fits[Int(Mechanism.intermediate_blocking)].is_accepted()
   found = solution_of(analysis, :intermediate_blocking)
   expect found.rate_constant.value.is_near(15.9, 0.05) and found.score.is_near(-114.7011, 0.00005)
@@ -1112,21 +1040,24 @@ test "a law gets its one best curve and converges, however flat or sharp the min
 }
 
 test "four quick readings and two late ones get complete blocking's closer curve" {
-  measured = metered_run([0, 1, 2, 3, 600, 1200], [719.5, 710.3, 700.2, 690.7, 11.2, 0.1])
+  times_ms = bench.from_seconds([0, 1, 2, 3, 600, 1200])
+  fluxes = bench.from_liters_per_m2_hour([719.5, 710.3, 700.2, 690.7, 11.2, 0.1])
+  measured = bench.run_at(:flux, times_ms, fluxes)
   analysis = analyze(with_clean(measured))
   found = solution_of(analysis, :complete_blocking)
   expect found.rate_constant.value.is_near(0.007489, 0.0000005)
   expect found.initial_flux.value.is_near(1.98102e-4, 0.000005e-4)
   expect found.score.is_near(-160.345, 0.0005)
   expect fouling_of(analysis, :complete_blocking).value.is_near(4.03e15, 0.005e15)
-  chosen = analysis.choice else panic("no law was accepted")
+  chosen = choice_of(analysis)
   expect chosen.mechanism == :complete_blocking and chosen.support == :inconclusive
   expect chosen.rival?.mechanism == :standard_blocking and lead_of(chosen).is_near(0.112, 0.0005)
 }
 
 test "so do three quick readings and three that are hours later" {
-  analysis =
-    analyze(metered_run([0, 1, 2, 3600, 7200, 10_800], [720.6, 718.3, 715.8, 2.1, 0.1, 0.4]))
+  times_ms = bench.from_seconds([0, 1, 2, 3600, 7200, 10_800])
+  fluxes = bench.from_liters_per_m2_hour([720.6, 718.3, 715.8, 2.1, 0.1, 0.4])
+  analysis = analyze(bench.run_at(:flux, times_ms, fluxes))
   found = solution_of(analysis, :complete_blocking)
   expect found.rate_constant.value.is_near(0.001658, 0.0000005)
   expect found.score.is_near(-181.406, 0.0005)
@@ -1134,7 +1065,8 @@ test "so do three quick readings and three that are hours later" {
 }
 
 test "fluxes that read the same backward get a falling cake, which is closer than a steady one" {
-  analysis = analyze(metered_each_minute([720.0, 288.0, 288.0, 720.0]))
+  fluxes = bench.from_liters_per_m2_hour([720.0, 288.0, 288.0, 720.0])
+  analysis = analyze(bench.run_of(:flux, fluxes))
   found = solution_of(analysis, :cake_filtration)
   expect found.rate_constant.value.is_near(6.38e4, 0.005e4)
   expect found.initial_flux.value.is_near(1.563e-4, 0.0005e-4)
@@ -1192,8 +1124,7 @@ test "the falling curve counts even if rounding lets the search for its mirror i
   ]
   readings = half[..] + half.reversed()
   seconds = [0, 81, 143, 263, 364, 521, 641, 798, 899, 1019, 1081, 1162]
-  points = List.filled_by(12, i => Point { time_ms: seconds[i] * 1000, reading: readings[i] })
-  expect analyze(Run { ..cell_run(:flux, 60, []), points }).fits[0].is_accepted()
+  expect analyze(bench.run_at(:flux, bench.from_seconds(seconds), readings)).fits[0].is_accepted()
 }
 
 // Returns volumes from 0, each of which is the one before plus a step.
@@ -1205,7 +1136,8 @@ fn summed(step: F64, count: Size) -> List<F64> {
 
 test "a day of one liter a minute, added up second by second, is steady and not rising" {
   set_time_limit(120s)
-  analysis = analyze(Run { ..cell_run(:volume, 1, summed(1e-3 / 60.0, 86_401)), area_m2: 1.0 })
+  volumes = summed(1e-3 / 60.0, 86_401)
+  analysis = analyze(Run { ..bench.run_of(:volume, volumes, seconds_apart: 1), area_m2: 1.0 })
   expect analysis.fits.all(each_fit => each_fit.is_accepted())
   expect analysis.choice?.mechanism == :complete_blocking
   expect analysis.choice?.support == :inconclusive
@@ -1214,7 +1146,7 @@ test "a day of one liter a minute, added up second by second, is steady and not 
 test "a flux that really rises by a billionth over that day is rejected" {
   set_time_limit(120s)
   volumes = List.filled_by(86_401, i => F64(i) * (1e-3 / 60.0) * (1.0 + 1e-9 * F64(i) / 172_800.0))
-  analysis = analyze(Run { ..cell_run(:volume, 1, volumes), area_m2: 1.0 })
+  analysis = analyze(Run { ..bench.run_of(:volume, volumes, seconds_apart: 1), area_m2: 1.0 })
   expect analysis.fits.all(each_fit => each_fit.rejection == :negative_rate_constant)
 }
 

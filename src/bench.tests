@@ -6,9 +6,44 @@ import random
 import ./laws { SingleLaw }
 import ./run { Point, Quantity, Run }
 
-pub const area_m2 = 0.002
+// This is README.md's test cell.
+pub const area_m2 = 13.4e-4
 pub const pressure_pa = 1e5
 pub const viscosity_pa_s = 1.002e-3
+
+// Returns a run on the test cell. Every other way to make a run goes through this one.
+pub fn run_at(quantity: Quantity, times_ms: [Int], readings: [F64]) -> Run {
+  require times_ms.size == readings.size
+
+  points = List.filled_by(readings.size, i => Point { time_ms: times_ms[i], reading: readings[i] })
+  Run { quantity, points, area_m2, pressure_pa }
+}
+
+// Returns a run whose readings are evenly spaced.
+pub fn run_of(quantity: Quantity, readings: [F64], seconds_apart: Int = 60) -> Run {
+  run_at(quantity, List.filled_by(readings.size, i => i * seconds_apart * 1000), readings)
+}
+
+pub fn from_seconds(times: [Int]) -> List<Int> { times.map(time => time * 1000) }
+
+pub fn from_milliliters(volumes: [F64]) -> List<F64> { volumes.map(volume => volume * 1e-6) }
+
+pub fn from_liters_per_m2_hour(fluxes: [F64]) -> List<F64> { fluxes.map(flux => flux / 3.6e6) }
+
+// Returns README.md's first example, which is a cake.
+pub fn river_run() -> Run {
+  milliliters = [0.0, 66.6, 117.8, 160.7, 198.9, 233.1, 264.8, 293.9, 321.5]
+  run_of(:volume, from_milliliters(milliliters), seconds_apart: 300)
+}
+
+// Returns README.md's example of combined laws, before it asks for them.
+pub fn mixed_run() -> Run {
+  milliliters = [
+    0.0, 69.1, 123.4, 168.8, 208.1, 242.9, 274.2, 302.7, 328.9, 353.2, 375.8, 397.0, 416.9,
+  ]
+
+  run_of(:volume, from_milliliters(milliliters), seconds_apart: 300)
+}
 
 pub data Curve { law: SingleLaw, resistance: F64, rate_constant: F64, initial_volume: F64 = 0.0 }
 
@@ -59,12 +94,15 @@ pub fn Curve.reading(self, quantity: Quantity, t: F64) -> F64 {
 
 // Returns readings that are spread over an hour.
 pub fn Curve.run(self, quantity: Quantity, count: Size = 61) -> Run {
-  points = List.filled_by(count, i => {
-    time_ms = i * 3_600_000 / max(count - 1, 1)
-    Point { time_ms, reading: @reading(quantity, F64(time_ms) / 1000.0) }
-  })
+  @run_at(quantity, over_an_hour(count))
+}
 
-  Run { quantity, points, area_m2, pressure_pa }
+fn over_an_hour(count: Size) -> List<Int> {
+  List.filled_by(count, i => i * 3_600_000 / max(count - 1, 1))
+}
+
+pub fn Curve.run_at(self, quantity: Quantity, times_ms: [Int]) -> Run {
+  run_at(quantity, times_ms, times_ms.map(time_ms => @reading(quantity, F64(time_ms) / 1000.0)))
 }
 
 pub fn Curve.residuals(self, run: Run) -> List<F64> {
@@ -94,12 +132,11 @@ pub fn Pair.reading(self, quantity: Quantity, t: F64) -> F64 {
 
 // Returns readings that are spread over an hour.
 pub fn Pair.run(self, quantity: Quantity, count: Size = 61) -> Run {
-  var run = @first.run(quantity, count)
-  for edit point in run.points {
-    point.reading = @reading(quantity, F64(point.time_ms) / 1000.0)
-  }
+  @run_at(quantity, over_an_hour(count))
+}
 
-  run
+pub fn Pair.run_at(self, quantity: Quantity, times_ms: [Int]) -> Run {
+  run_at(quantity, times_ms, times_ms.map(time_ms => @reading(quantity, F64(time_ms) / 1000.0)))
 }
 
 pub fn Pair.residuals(self, run: Run) -> List<F64> {
@@ -147,24 +184,15 @@ pub fn Curve.run_near_bend(
   second_differences = List.filled_by(count, i => faster[i] - 2.0 * exact[i] + slower[i])
   bend = apart_from(tangent, apart_from(exact, second_differences))
   ratio = (math.dot(tangent, tangent) / math.dot(bend, bend)).sqrt()
-  points = List.filled_by(count, i => Point {
-    time_ms: times_ms[i],
-    reading: exact[i] + ratio * (inward * ratio * bend[i] + along * tangent[i]),
-  })
-
-  Run { quantity, points, area_m2, pressure_pa }
+  run_at(quantity, times_ms, List.filled_by(count, i => {
+    exact[i] + ratio * (inward * ratio * bend[i] + along * tangent[i])
+  }))
 }
 
 // Returns what's left of `ys` after the closest multiple of `xs` is taken away.
 fn apart_from(xs: [F64], ys: [F64]) -> List<F64> {
   slope = math.dot(xs, ys) / math.dot(xs, xs)
   List.filled_by(ys.size, i => ys[i] - slope * xs[i])
-}
-
-// Returns a run with a reading each minute.
-pub fn run_of(quantity: Quantity, readings: [F64]) -> Run {
-  points = List.filled_by(readings.size, i => Point { time_ms: i * 60_000, reading: readings[i] })
-  Run { quantity, points, area_m2, pressure_pa }
 }
 
 pub fn is_close(a: F64, b: F64, fraction: F64) -> Bool { (a - b).abs() <= fraction * b.abs() }

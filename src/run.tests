@@ -1,7 +1,6 @@
-fn run_at(times_ms: [Int]) -> Run {
-  points = times_ms.map(time_ms => Point { time_ms, reading: 1e-4 })
-  Run { quantity: :flux, points, area_m2: 0.01, pressure_pa: 1e5 }
-}
+import ./bench
+
+fn run_at(times_ms: [Int]) -> Run { bench.run_at(:flux, times_ms, times_ms.map(_ => 1e-4)) }
 
 test "timestamps must strictly increase" {
   expect validate(run_at([-5, 0, 1])) succeeds

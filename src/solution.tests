@@ -1,6 +1,6 @@
 import random
 import ./bench { Curve, Pair, is_close }
-import ./run { Point, Quantity }
+import ./run { Quantity }
 
 fn curve_of(law: SingleLaw, solution: Solution) -> Curve {
   Curve {
@@ -144,9 +144,7 @@ test "a run of volumes has the same results as in another program" {
     (SingleLaw.intermediate_blocking, 5.758687e11, 1.389597e10, 4.348521, 0.1612316, -236.592419),
     (SingleLaw.cake_filtration, 4.980998e11, 1.281748e9, 41748.70, 97.76600, -284.999002),
   )
-  milliliters = [0.0, 66.6, 117.8, 160.7, 198.9, 233.1, 264.8, 293.9, 321.5]
-  points = List.filled_by(9, i => Point { time_ms: i * 300_000, reading: milliliters[i] * 1e-6 })
-  found = solve(Run { quantity: :volume, points, area_m2: 13.4e-4, pressure_pa: 1e5 }, law)
+  found = solve(bench.river_run(), law)
   expect is_close(found.resistance.value, resistance, 1e-5)
   expect is_close(found.resistance.standard_error, resistance_error, 1e-5)
   expect is_close(found.rate_constant.value, rate, 1e-5)
@@ -158,30 +156,19 @@ test "uneven timestamps are fitted, even when the fouling is over in a moment of
   law = each(SingleLaw.all)
   quantity = each(Quantity.all)
   truth = bench.curve(law, 1e5)
-  points = [0, 1, 10, 30, 100, 1000, 60_000, 86_400_000].map(time_ms => Point {
-    time_ms,
-    reading: truth.reading(quantity, F64(time_ms) / 1000.0),
-  })
-
-  found = solve(Run { ..truth.run(quantity), points }, law)
+  found = solve(truth.run_at(quantity, [0, 1, 10, 30, 100, 1000, 60_000, 86_400_000]), law)
   expect found.has_converged
   expect is_close(found.resistance.value, truth.resistance, 1e-6)
   expect is_close(found.rate_constant.value, truth.rate_constant, 1e-6)
 }
 
 test "the lower of two minima is found, though its dip is narrow" {
-  points = [
-    (0, -8.528e-11),
-    (1235, 4.741e-7),
-    (570_749, 1.15334e-5),
-    (798_980, 1.17019e-5),
-    (799_342, 1.17009e-5),
-    (1_760_143, 1.19401e-5),
-    (1_761_585, 1.19401e-5),
-    (1_768_022, 1.19424e-5),
-  ].map(((time_ms, reading)) => Point { time_ms, reading })
+  times_ms = [0, 1235, 570_749, 798_980, 799_342, 1_760_143, 1_761_585, 1_768_022]
+  readings = [
+    -8.528e-11, 4.741e-7, 1.15334e-5, 1.17019e-5, 1.17009e-5, 1.19401e-5, 1.19401e-5, 1.19424e-5,
+  ]
 
-  run = Run { ..bench.run_of(:volume, []), points }
+  run = bench.run_at(:volume, times_ms, readings)
   found = curve_of(:complete_blocking, solve(run, :complete_blocking))
   expect found.squares(run) <= bench.least_squares_by_search(run, :complete_blocking)
 }
@@ -239,12 +226,9 @@ test "a blocking law misses the start if it leaves under a tenth of the flux at 
   truth = bench.curve_falling_to(law, fraction_left)
 
   // The gaps are uneven, and the clock doesn't start at zero.
-  points = [0, 3600, 3700, 5000, 9000, 90_000].map(seconds => Point {
-    time_ms: 1_800_000_000_000 + seconds * 1000,
-    reading: truth.reading(quantity, F64(seconds)),
-  })
-
-  found = solve(Run { ..truth.run(quantity), points }, law)
+  var run = truth.run_at(quantity, bench.from_seconds([0, 3600, 3700, 5000, 9000, 90_000]))
+  for edit point in run.points { point.time_ms += 1_800_000_000_000 }
+  found = solve(run, law)
   expect found.missed_start == (is_under_a_tenth and law != :cake_filtration)
 }
 
@@ -328,12 +312,9 @@ test "a combined law misses the start by its whole flux, though neither part tak
     second: slower,
   }
 
-  points = [0, 3600, 3700, 5000, 9000, 90_000].map(seconds => Point {
-    time_ms: 1_800_000_000_000 + seconds * 1000,
-    reading: truth.reading(quantity, F64(seconds)),
-  })
-
-  found = solve_combined(Run { ..truth.run(quantity), points }, first, second)
+  var run = truth.run_at(quantity, bench.from_seconds([0, 3600, 3700, 5000, 9000, 90_000]))
+  for edit point in run.points { point.time_ms += 1_800_000_000_000 }
+  found = solve_combined(run, first, second)
   expect found.missed_start == is_under_a_tenth
 }
 
