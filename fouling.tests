@@ -270,7 +270,7 @@ type Trouble =
   | first_reading_missing
   | last_reading_missing
 
-test "nor is one closer when the timestamps are uneven, or the readings are poor" (
+test "a fit is its law's closest curve when the timestamps are uneven, or the readings are poor" (
   source: SingleLaw,
   quantity: Quantity,
   spare: Spare,
@@ -284,7 +284,7 @@ test "nor is one closer when the timestamps are uneven, or the readings are poor
   )
 }
 
-test "nor when the last volume is missing, and a descent ends within rounding of its limit" {
+test "a fit is its law's closest curve when a descent ends within rounding of its limit" {
   times_ms = [
     0, 20_000, 22_000, 22_800, 72_800, 572_800, 581_800, 611_800, 651_800, 652_100, 654_100,
     654_400, 654_500, 659_500, 959_500, 1_659_500,
@@ -334,7 +334,7 @@ fn poor_run(
 }
 
 // The closest curve may then do nearly all of its rising or falling within that one gap.
-test "nor when a wild reading is only a moment from its neighbor, at either end of the run" (
+test "a fit is its law's closest curve when a wild end reading is a moment from its neighbor" (
   source: SingleLaw,
   quantity: Quantity,
   spare: Spare,
@@ -694,7 +694,7 @@ test "a combined fit is its law's closest curve, and is only accepted if it beat
   )
 }
 
-test "the same holds when the timestamps are uneven, or the readings are poor" {
+test "a combined fit is closest, and has to beat both parts, on uneven or poor readings" {
   set_time_limit(120s)
   var rng = random.new(each(0..8))
   quantity = each(Quantity.all)
@@ -896,7 +896,7 @@ test "a logger that's left on overnight gets complete blocking, with an infinite
   expect fouling_of(shorter, :complete_blocking).value.is_near(1.043e307, 0.0005e307)
 }
 
-test "so does an hour of noisy fluxes, from a membrane that was plugged in the first minute" {
+test "noisy fluxes that are plugged in a minute get complete blocking, with an infinite resistance" {
   set_time_limit(120s)
   fluxes = List.filled_by(3601, i => 2e-4 * ((-0.2 * F64(i)).exp() + 0.001 * (-1.0).powi(i)))
   measured = with_clean(bench.run_of(:flux, fluxes, seconds_apart: 1))
@@ -914,7 +914,7 @@ test "a standard error that's too large for a float is infinite by itself, and r
   expect analysis.choice?.mechanism == :complete_blocking
 }
 
-test "a combined fit isn't rejected for an infinite fouling resistance either" {
+test "a combined fit isn't rejected for an infinite fouling resistance" {
   measured = with_clean(complete_cake(0.3, 2_500.0).run(:flux, 1001))
   analysis = analyze_combined(measured)
   expect analysis.choice?.mechanism == :complete_cake
@@ -1054,7 +1054,7 @@ test "four quick readings and two late ones get complete blocking's closer curve
   expect chosen.rival?.mechanism == :standard_blocking and lead_of(chosen).is_near(0.112, 0.0005)
 }
 
-test "so do three quick readings and three that are hours later" {
+test "three quick readings and three that are hours later get complete blocking's closer curve" {
   times_ms = bench.from_seconds([0, 1, 2, 3600, 7200, 10_800])
   fluxes = bench.from_liters_per_m2_hour([720.6, 718.3, 715.8, 2.1, 0.1, 0.4])
   analysis = analyze(bench.run_at(:flux, times_ms, fluxes))
@@ -1143,7 +1143,7 @@ test "a day of one liter a minute, added up second by second, is steady and not 
   expect analysis.choice?.support == :inconclusive
 }
 
-test "a flux that really rises by a billionth over that day is rejected" {
+test "a flux that really rises by a billionth over a day is rejected" {
   set_time_limit(120s)
   volumes = List.filled_by(86_401, i => F64(i) * (1e-3 / 60.0) * (1.0 + 1e-9 * F64(i) / 172_800.0))
   analysis = analyze(Run { ..bench.run_of(:volume, volumes, seconds_apart: 1), area_m2: 1.0 })

@@ -360,7 +360,7 @@ test "a last flux that's too small for a float gives an infinite fouling resista
     == Estimate { value: F64.infinity(), standard_error: F64.infinity() }
 }
 
-test "so does a curve with no residuals at all, whose standard errors are otherwise zero" {
+test "an infinite fouling resistance has an infinite standard error, even with no residuals at all" {
   [final_flux] = Dual.variables([1e-300])
   var linearized = LeastSquares<1>.new(1)
   linearized.add([1.0], 0.0)
@@ -400,7 +400,7 @@ test "the fouling and clean resistances add up to the reported curve's total at 
   }
 }
 
-test "they add up for a combined law too" {
+test "the fouling and clean resistances add up to a combined curve's total at the last point" {
   (first, second) = each(bench.pairs)
   truth = Pair {
     first: bench.curve(first, each(0.3, 3.0)),
