@@ -1,7 +1,10 @@
 import math
 import random
 import ./src/bench { mixed_run, river_run }
-import ./src/laws { SingleLaw }
+import ./tests/helpers {
+  Spare, Trouble, analyze_combined, choice_of, complete_cake, either_way, fouling_of, lead_of,
+  poor_run, random_pair, solution_of, typical_constant, typical_run, with_clean, zigzag_run,
+}
 
 test "the law that made a noisy run is chosen, with strong support" (
   law: SingleLaw,
@@ -128,10 +131,6 @@ test "luck seldom gives a wrong law strong support, even in a short run" {
   expect misled <= 4
 }
 
-fn choice_of(analysis: Analysis) -> Choice { analysis.choice else panic("no law was accepted") }
-
-fn lead_of(chosen: Choice) -> F64 { chosen.rival?.lead else panic("the choice has no rival") }
-
 test "README.md's example has no drift, and strong support" {
   chosen = choice_of(analyze(river_run()))
   expect chosen.mechanism == :cake_filtration and lead_of(chosen).is_near(48.41, 0.005)
@@ -245,8 +244,6 @@ test "each of several runs gets its own outcome, even if one is refused" {
   expect analyze_all([]).is_empty()
 }
 
-type Spare = Int where 1 <= it <= 30
-
 test "no curve that a plain search finds is closer than a law's fit" (
   source: SingleLaw,
   quantity: Quantity,
@@ -259,16 +256,6 @@ test "no curve that a plain search finds is closer than a law's fit" (
   measured = bench.with_noise(truth.run(quantity, quantity.parameter_count + spare), noise, seed)
   expect_no_closer_curve(measured)
 }
-
-// The last reading may have been taken during a backwash, and a loose wire gives only noise. A
-// logger writes 0 when it has no reading, which is far from the others if a totalizer is old.
-type Trouble =
-  | no_trouble
-  | last_reading_jumps
-  | only_noise
-  | coarse_meter
-  | first_reading_missing
-  | last_reading_missing
 
 test "a fit is its law's closest curve when the timestamps are uneven, or the readings are poor" (
   source: SingleLaw,
@@ -298,39 +285,6 @@ test "a fit is its law's closest curve when a descent ends within rounding of it
   ]
 
   expect_no_closer_curve(bench.run_at(:volume, times_ms, readings))
-}
-
-fn poor_run(
-  quantity: Quantity,
-  spare: Spare,
-  trouble: Trouble,
-  edit rng: random.Rng,
-  reading_at: fn(F64) -> F64,
-) -> Run {
-  count = quantity.parameter_count + spare
-  var times_ms = List<Int>(), next_ms = 0
-  for _ in 0..count {
-    times_ms.push(next_ms)
-    next_ms += (1 + rng.below(9)) * (10).pow(2 + rng.below(4))
-  }
-
-  var readings = times_ms.map(time_ms => reading_at(F64(time_ms) / 1000.0))
-  largest = max(readings[0], readings[count - 1])
-  earlier_total = largest * (10.0).pow(6.0 * rng.float() - 1.0)
-  for at, edit reading in readings {
-    reading += 0.01 * largest * rng.normal()
-    is_last = at == count - 1
-    match trouble {
-      :no_trouble => {}
-      :last_reading_jumps => if is_last { reading += 4.0 * largest * rng.float() }
-      :only_noise => reading = largest * rng.normal()
-      :coarse_meter => reading = (3.0 * reading / largest).round() * largest / 3.0
-      :first_reading_missing => reading = if at == 0 { 0.0 } else { reading + earlier_total }
-      :last_reading_missing => reading = if is_last { 0.0 } else { reading + earlier_total }
-    }
-  }
-
-  bench.run_at(quantity, times_ms, readings)
 }
 
 // The closest curve may then do nearly all of its rising or falling within that one gap.
@@ -462,8 +416,6 @@ test "any run is refused or analyzed, and an accepted fit has only usable number
   }
 }
 
-fn analyze_combined(measured: Run) -> Analysis { analyze(Run { ..measured, combined_laws: true }) }
-
 test "asking for combined laws adds their four fits, and leaves the single ones as they were" {
   measured = river_run()
   fits = analyze_combined(measured).fits
@@ -502,12 +454,6 @@ test "README.md's example gets the same choice when it asks, though complete-cak
   expect score_behind(analysis, :complete_cake).is_near(0.3, 0.05)
 }
 
-// Returns an hour of fluxes that are too high and too low in turn, by 1% of the initial flux.
-fn zigzag_run(flux_at: fn(F64) -> F64) -> Run {
-  fluxes = List.filled_by(121, i => flux_at(30.0 * F64(i)) + 2e-6 * (-1.0).powi(i))
-  bench.run_of(:flux, fluxes, seconds_apart: 30)
-}
-
 test "intermediate blocking loses a grade to complete-cake, but not to a law that contains it" {
   measured = zigzag_run(t => 2e-4 / (1.0 + t / 1200.0))
   analysis = analyze_combined(measured)
@@ -522,10 +468,6 @@ test "intermediate blocking loses a grade to complete-cake, but not to a law tha
 
 fn mixture_of(chosen: Choice) -> MixtureSupport {
   chosen.mixture_support else panic("the choice isn't a combined law")
-}
-
-fn solution_of(analysis: Analysis, law: Mechanism) -> Solution {
-  analysis.fits[Int(law)].solution else panic("the run has too few points")
 }
 
 test "volumes that passed for intermediate blocking are plugged pores under a cake" {
@@ -550,18 +492,6 @@ test "volumes that passed for intermediate blocking are plugged pores under a ca
   expect analysis.fits[4..6].all(each_fit => each_fit.rejection == :adds_nothing)
 }
 
-// Returns the curve of a single law that starts at 2e-4 m/s.
-fn with_constant(law: SingleLaw, rate_constant: F64) -> bench.Curve {
-  bench.Curve { ..bench.curve(law, 1.0), rate_constant }
-}
-
-fn complete_cake(plugging: F64, cake: F64) -> bench.Pair {
-  bench.Pair {
-    first: with_constant(:complete_blocking, plugging),
-    second: with_constant(:cake_filtration, cake),
-  }
-}
-
 test "a run can show a mixture strongly, without showing which pair it is" {
   measured = zigzag_run(t => complete_cake(2e-4, 25_000.0).reading(:flux, t))
   unasked = analyze(measured).choice
@@ -583,22 +513,6 @@ test "both grades are inconclusive if a combined law is nine tenths over in the 
   chosen = choice_of(analyze_combined(bench.run_of(:flux, fluxes)))
   expect chosen.mechanism == :complete_cake and chosen.missed_start == (fraction_left < 0.1)
   expect chosen.support == support and mixture_of(chosen).support == support
-}
-
-table typical_constant(law: SingleLaw) -> F64 {
-  :complete_blocking     => 5e-4
-  :standard_blocking     => 2.0
-  :intermediate_blocking => 3.0
-  :cake_filtration       => 25_000.0
-}
-
-// Returns exact readings of any of the eight laws, with its typical constants.
-fn typical_run(law: Mechanism, quantity: Quantity, count: Size, seconds_apart: Int) -> Run {
-  first = with_constant(law.first, typical_constant(law.first))
-  times_ms = List.filled_by(count, i => i * seconds_apart * 1000)
-  part = law.second else return first.run_at(quantity, times_ms)
-  second = with_constant(part, typical_constant(part))
-  bench.Pair { first, second }.run_at(quantity, times_ms)
 }
 
 test "exact readings of each of the eight laws get that law, and its constants to six digits" {
@@ -653,15 +567,6 @@ test "a combined law gets strong support through small independent errors" {
   choices = noisy_choices(Mechanism.all[4..])
   expect choices.count(((law, chosen)) => chosen.mechanism == law and chosen.support == :strong)
     > 380
-}
-
-// Draws a combined law, and severities for its parts that range from slight to overwhelming.
-fn random_pair(edit rng: random.Rng) -> bench.Pair {
-  (first, second) = bench.pairs[rng.below(4)]
-  bench.Pair {
-    first: bench.curve(first, (10.0).pow(3.5 * rng.float() - 2.0)),
-    second: bench.curve(second, (10.0).pow(5.0 * rng.float() - 2.0)),
-  }
 }
 
 // This goes by the residuals, and not by the scatter that the package works out from them.
@@ -776,19 +681,11 @@ test "a sound run at the limits of its numbers is fitted to every law that it as
   expect fits.size == fit_count and fits.all(each_fit => each_fit.solution?.residuals.size == count)
 }
 
-fn with_clean(measured: Run, resistance: F64 = 4.5e11) -> Run {
-  Run { ..measured, clean_resistance_per_m: resistance }
-}
-
 test "a bad clean resistance gets its run refused, and the others are still analyzed" {
   sound = with_clean(river_run())
   bad = with_clean(sound, each(0.0, -1.0, F64.infinity(), F64.nan()))
   expect analyze_all([sound, bad, river_run()])
     == [:analyzed(analyze(sound)), :refused(:bad_clean_resistance), :analyzed(analyze(river_run()))]
-}
-
-fn fouling_of(analysis: Analysis, law: Mechanism) -> Estimate {
-  solution_of(analysis, law).fouling_resistance else panic("the run gives no clean resistance")
 }
 
 test "README.md's example has a fouling resistance for each law, if it gives a clean resistance" {
@@ -1014,12 +911,6 @@ test "intermediate blocking is accepted where its best curve is barely closer th
   expect found.rate_constant.value.is_near(15.9, 0.05) and found.score.is_near(-114.7011, 0.00005)
   expect analysis.choice?.mechanism == :cake_filtration
   expect analysis.choice?.support == :inconclusive
-}
-
-// Returns 1 or -1 times a power of ten, whose exponent is drawn evenly from a range.
-fn either_way(edit rng: random.Rng, low: F64, high: F64) -> F64 {
-  sign = if rng.below(2) == 0 { 1.0 } else { -1.0 }
-  sign * (10.0).pow(low + (high - low) * rng.float())
 }
 
 test "a law gets its one best curve and converges, however flat or sharp the minimum is" {
