@@ -1,12 +1,10 @@
 // Analyzes runs of 100,000 points in a built program, where rounding has the most room to add up.
 
-import fouling { Mechanism, Point, Quantity, Run }
-import random
+import fouling { Quantity }
+import ./plant { initial_flux, is_within }
 
 const count = 100_000
-const initial_flux = 2e-4
 const rate_constant = 0.1
-const clean_resistance = 4.5e11
 
 // Returns a reading of intermediate blocking on one square meter.
 fn reading_at(quantity: Quantity, seconds: F64) -> F64 {
@@ -17,28 +15,20 @@ fn reading_at(quantity: Quantity, seconds: F64) -> F64 {
   }
 }
 
-fn run_of(quantity: Quantity, reading: fn(F64) -> F64) -> Run {
-  points = List.filled_by(count, i => Point { time_ms: i * 1000, reading: reading(F64(i)) })
-  Run { quantity, points, area_m2: 1.0, pressure_pa: 1e5, clean_resistance_per_m: clean_resistance }
-}
-
 fn finds_the_law(quantity: Quantity) -> Bool {
-  var rng = random.new(1)
-  noise = 0.005 * reading_at(quantity, F64(count))
-  run = run_of(quantity, seconds => reading_at(quantity, seconds) + noise * rng.normal())
-  analysis = fouling.analyze(run)
-  chosen = analysis.choice else return false
-  found = analysis.fits[Int(chosen.mechanism)].solution else return false
-  added = 1e5 / 1.002e-3 / reading_at(:flux, F64(count - 1)) - clean_resistance
-  chosen.mechanism == Mechanism.intermediate_blocking
-    and chosen.support == :strong
-    and found.rate_constant.value.is_near(rate_constant, 1e-3 * rate_constant)
-    and found.fouling_resistance is some(reported)
-    and reported.value.is_near(added, 1e-3 * added)
+  run = plant.run_of(quantity, count, 0.005, seconds => reading_at(quantity, seconds))
+  (chosen, found) = plant.strong_choice(run) else return false
+  added = plant.fouling_resistance_at(reading_at(:flux, F64(count - 1)))
+  chosen.mechanism == :intermediate_blocking
+    and is_within(1e-3, found.rate_constant, rate_constant)
+    and is_within(1e-3, found.fouling_resistance, added)
 }
 
 fn accepts_a_steady_flux(quantity: Quantity) -> Bool {
-  run = run_of(quantity, seconds => initial_flux * if quantity == :flux { 1.0 } else { seconds })
+  run = plant.run_of(quantity, count, 0.0, seconds => {
+    initial_flux * if quantity == :flux { 1.0 } else { seconds }
+  })
+
   analysis = fouling.analyze(run)
   analysis.fits.all(fit => fit.is_accepted()) and analysis.choice?.support == :inconclusive
 }
