@@ -1,7 +1,7 @@
 // Every run is either refused or analyzed, whatever else is in its call. The tests of what an
 // analysis says are in tests/, with a file for each subject.
 
-import ./src/bench { river_run }
+import ./src/bench { mixed_run, river_run }
 import ./tests/helpers { with_clean }
 
 test "a run whose timestamps repeat is refused" {
@@ -10,12 +10,49 @@ test "a run whose timestamps repeat is refused" {
   expect analyze(measured) fails :time_not_increasing(9)
 }
 
+test "a run with several faults is refused for the first of them" {
+  var measured = Run {
+    ..bench.run_at(:flux, bench.from_seconds([0, 60, 60, 180]), [2e-4, F64.nan(), 1e-4, 9e-5]),
+    area_m2: 0.0,
+    pressure_pa: 0.0,
+    viscosity_pa_s: 0.0,
+    clean_resistance_per_m: 0.0,
+  }
+
+  expect analyze(measured) fails :bad_area
+  measured.area_m2 = bench.area_m2
+  expect analyze(measured) fails :bad_pressure
+  measured.pressure_pa = bench.pressure_pa
+  expect analyze(measured) fails :bad_viscosity
+  measured.viscosity_pa_s = bench.viscosity_pa_s
+  expect analyze(measured) fails :bad_clean_resistance
+  measured.clean_resistance_per_m = 4.5e11
+  expect analyze(measured) fails :time_not_increasing(2)
+  measured.points[2].time_ms = 120_000
+  expect analyze(measured) fails :reading_not_finite(1)
+}
+
 test "each of several runs gets its own outcome, even if one is refused" {
   cake = bench.curve(:cake_filtration, 2.0).run(:volume)
   plugged = bench.curve(:complete_blocking, 2.0).run(:flux)
   expect analyze_all([cake, Run { ..cake, area_m2: 0.0 }, plugged])
     == [:analyzed(analyze(cake)), :refused(:bad_area), :analyzed(analyze(plugged))]
   expect analyze_all([]).is_empty()
+}
+
+test "each run in a call has its own options, and its clock can start anywhere" {
+  asking = Run { ..with_clean(mixed_run()), combined_laws: true }
+  var later = copy asking
+  for edit point in later.points { point.time_ms += 1_800_000_000_000 }
+  outcomes = analyze_all([asking, later, mixed_run()])
+  [:analyzed(first), :analyzed(second), :analyzed(plain)] =
+    outcomes else panic("the runs are sound")
+
+  expect first == second and first.fits.size == 8
+  expect first.choice?.mechanism == :complete_cake and first.choice?.support == :strong
+  expect plain.fits.size == 4
+  expect plain.fits.all(each_fit => each_fit.solution?.fouling_resistance is none)
+  expect plain.choice?.mechanism == :intermediate_blocking and plain.choice?.support == :moderate
 }
 
 test "a bad clean resistance gets its run refused, and the others are still analyzed" {

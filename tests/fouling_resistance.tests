@@ -5,7 +5,7 @@ import /fouling { Estimate, Mechanism, Quantity, Run, Solution, analyze }
 import /src/bench { mixed_run, river_run }
 import ./helpers {
   Trouble, analyze_combined, complete_cake, fouling_of, poor_run, random_pair, solution_of,
-  typical_run, with_clean, zigzag_run,
+  typical_run, with_clean, with_constant, zigzag_run,
 }
 
 const too_large = Estimate { value: F64.infinity(), standard_error: F64.infinity() }
@@ -42,6 +42,21 @@ test "the clean resistance is taken as exact, and the viscosity only scales the 
 
   warmer = with_clean(Run { ..river_run(), viscosity_pa_s: 0.89e-3 })
   expect fouling_of(analyze(warmer), :cake_filtration).value.is_near(1.237e12, 0.0005e12)
+}
+
+test "twice the pressure and clean resistance double a combined fit's fouling resistance" {
+  plain = analyze_combined(with_clean(mixed_run(), 4.5e11))
+  doubled = analyze_combined(with_clean(Run { ..mixed_run(), pressure_pa: 200_000.0 }, 9e11))
+  expect doubled.choice == plain.choice
+
+  before = solution_of(plain, :complete_cake)
+  found = solution_of(doubled, :complete_cake)
+  expect found.rate_constant == before.rate_constant
+  expect found.second_rate_constant == before.second_rate_constant
+
+  added = fouling_of(doubled, :complete_cake).value
+  expect added == 2.0 * fouling_of(plain, :complete_cake).value
+  expect added.is_near(3.250e12, 0.0005e12)
 }
 
 test "exact fluxes and exact volumes give the same fouling resistance" {
@@ -195,6 +210,18 @@ test "a standard error that's too large for a float is infinite by itself, and r
   added = fouling_of(analysis, :complete_blocking)
   expect added.value.is_finite() and added.standard_error == F64.infinity()
   expect analysis.choice?.mechanism == :complete_blocking
+}
+
+test "a last flux that's too small for a float has an infinite resistance, however low the pressure" {
+  [shorter, longer] = [721, 761].map(count => {
+    times_ms = List.filled_by(count, i => i * 60_000)
+    measured = with_constant(:complete_blocking, 1.0 / 60.0).run_at(:volume, times_ms)
+    analyze(with_clean(Run { ..measured, pressure_pa: 1e-290 }, 1e-290))
+  }) else panic("there are two runs")
+
+  expect fouling_of(shorter, :complete_blocking).value.is_near(2.455e29, 0.0005e29)
+  expect fouling_of(longer, :complete_blocking) == too_large
+  expect shorter.fits[0].is_accepted() and longer.fits[0].is_accepted()
 }
 
 test "a combined fit isn't rejected for an infinite fouling resistance" {

@@ -3,7 +3,7 @@
 import random
 import /fouling { Quantity, Run, SingleLaw, analyze }
 import /src/bench
-import ./helpers { Spare, either_way }
+import ./helpers { Spare, either_way, solution_of }
 
 table Severity | value: F64 {
   steady       | 0.0
@@ -45,6 +45,23 @@ test "a flux that really rises by a billionth over a day is rejected" {
   volumes = List.filled_by(86_401, i => F64(i) * (1e-3 / 60.0) * (1.0 + 1e-9 * F64(i) / 172_800.0))
   analysis = analyze(Run { ..bench.run_of(:volume, volumes, seconds_apart: 1), area_m2: 1.0 })
   expect analysis.fits.all(each_fit => each_fit.rejection == :negative_rate_constant)
+}
+
+test "a perfect steady curve gives way to a closer one that falls, but not to one that rises" {
+  change = each(-2e-12, 2e-12)
+  fluxes = List.filled_by(31, i => 2e-4 * (1.0 + change * F64(i) / 30.0))
+  analysis = analyze(bench.run_of(:flux, fluxes))
+  expect analysis.fits.all(each_fit => each_fit.is_accepted())
+  expect analysis.choice?.mechanism == :complete_blocking
+  expect analysis.choice?.support == :inconclusive
+
+  constants = SingleLaw.all.map(law => solution_of(analysis, law.mechanism).rate_constant.value)
+  if change < 0.0 {
+    expect constants.all(constant => constant > 0.0)
+    expect bench.is_close(constants[0], 1.11e-15, 0.01)
+  } else {
+    expect constants.all(constant => constant == 0.0)
+  }
 }
 
 // The oldest totalizers here have steps that are down at a float's last digit.
