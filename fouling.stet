@@ -6,7 +6,7 @@ must only panic explicitly
 
 import ./src/choice
 import ./src/fit
-import ./src/gauss_newton
+import ./src/search/gauss_newton
 import ./src/laws
 import ./src/run
 import ./src/solution

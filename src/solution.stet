@@ -2,10 +2,10 @@
 
 import math
 import extra/dual { Dual }
-import ./combined
-import ./gauss_newton { Problem, Sample }
+import ./search/combined
+import ./search/gauss_newton { Problem, Sample }
 import ./laws { Mechanism, SingleLaw }
-import ./least_squares { LeastSquares }
+import ./search/least_squares { LeastSquares }
 import ./run { Run }
 
 // Residuals that are a smaller fraction of the readings than this are rounding, and all score the

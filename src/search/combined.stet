@@ -7,9 +7,9 @@
 
 import extra/dual { Dual, Elementary }
 import ./gauss_newton { Sample, limiting_decline, max_steps }
-import ./laws { SingleLaw }
+import ../laws { SingleLaw }
 import ./least_squares { LeastSquares }
-import ./run { Quantity }
+import ../run { Quantity }
 
 // The flux and the filtrate volume at the start, and each part's decline. A run of fluxes leaves
 // the volume at 0.

@@ -1,4 +1,4 @@
-import ./bench
+import ../bench
 
 // Returns 41 even samples of a curve.
 fn samples_of(problem: Problem, truth: Parameters<F64>) -> List<Sample> {

@@ -4,10 +4,10 @@
 
 import math
 import extra/dual { Dual, Elementary }
-import ./laws { SingleLaw, stays_finite }
+import ../laws { SingleLaw, stays_finite }
 import ./least_squares { LeastSquares }
 import ./profile { Trial }
-import ./run { Quantity }
+import ../run { Quantity }
 
 // Most fits take fewer than ten steps. These stop one whose minimum is very flat, or whose best
 // curve is a limit that it never reaches, such as a cake on a membrane that has no resistance.
