@@ -1,6 +1,6 @@
 // Fits a law to a run, and decides whether the result is accepted.
 
-import ./search/gauss_newton { relative_tolerance }
+import ./search/tolerance { relative_tolerance }
 import ./laws { Mechanism, SingleLaw, is_part_of }
 import ./run { Run }
 import ./solution { Estimate, Solution }

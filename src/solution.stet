@@ -6,11 +6,8 @@ import ./search/combined
 import ./search/gauss_newton { Problem, Sample }
 import ./laws { Mechanism, SingleLaw }
 import ./search/least_squares { LeastSquares }
+import ./search/tolerance
 import ./run { Run }
-
-// Residuals that are a smaller fraction of the readings than this are rounding, and all score the
-// same. Otherwise a perfect fit would score minus infinity, and luck would rank two of them.
-const smallest_scatter = 1e-12
 
 // The standard error is infinite if the run doesn't determine the value.
 pub data Estimate { value: F64, standard_error: F64 }
@@ -80,8 +77,7 @@ pub fn solve(run: Run, law: SingleLaw) -> Solution {
     law,
     quantity: run.quantity,
     samples,
-    rounding: scale.rounding(),
-    floor: scale.floor(),
+    reading_rounding: scale.reading_rounding(),
   }
 
   minimum = problem.minimize()
@@ -112,7 +108,7 @@ pub fn solve_combined(run: Run, first: SingleLaw, second: SingleLaw) -> Solution
     second,
     quantity: run.quantity,
     samples,
-    rounding: scale.rounding(),
+    reading_rounding: scale.reading_rounding(),
   }
 
   minimum = problem.minimize()
@@ -140,7 +136,7 @@ fn Curve.in_units_of(self, run: Run, scale: Scale) -> Solution {
   degrees_of_freedom = @residuals.size - parameter_count
   squares = gauss_newton.sum_of_squares(@residuals)
   scatter = (squares / count).sqrt()
-  floor = scale.floor()
+  floor = scale.perfect_scatter()
   errors = Errors {
     linearized: @linearized,
     of_reading: (squares / F64(degrees_of_freedom)).sqrt(),
@@ -182,7 +178,7 @@ pub fn scatter_floor(run: Run) -> F64 {
   require run.points.size > 0
 
   scale = Scale.of(run)
-  scale.floor() * scale.reading
+  scale.perfect_scatter() * scale.reading
 }
 
 // Give this the scaled residuals. In the readings' own unit, a float may not hold their squares.
@@ -226,9 +222,9 @@ fn Scale.of(run: Run) -> Scale {
 
 // Taking away a totalizer's zero doesn't bring back the digits that it cost each reading. This
 // allows for a reading that was rounded a few times, as when its unit was converted.
-fn Scale.rounding(self) -> F64 { 2.0 * F64.epsilon() * (@zero / @reading).abs() }
+fn Scale.reading_rounding(self) -> F64 { 2.0 * F64.epsilon() * (@zero / @reading).abs() }
 
-fn Scale.floor(self) -> F64 { max(smallest_scatter, @rounding()) }
+fn Scale.perfect_scatter(self) -> F64 { tolerance.perfect_scatter(@reading_rounding()) }
 
 fn Scale.samples(self, run: Run) -> List<Sample> {
   require run.points.size > 0

@@ -9,6 +9,7 @@ import extra/dual { Dual, Elementary }
 import ./gauss_newton { Sample, limiting_decline, max_steps }
 import ../laws { SingleLaw }
 import ./least_squares { LeastSquares }
+import ./tolerance { Tolerance }
 import ../run { Quantity }
 
 // The flux and the filtrate volume at the start, and each part's decline. A run of fluxes leaves
@@ -27,7 +28,11 @@ pub data Problem {
   quantity: Quantity,
   samples: [Sample],
   // How far a reading may be off just from having been a float.
-  rounding: F64 = 0.0,
+  reading_rounding: F64 = 0.0,
+}
+
+fn Problem.tolerance(self) -> Tolerance {
+  Tolerance { sample_count: @samples.size, reading_rounding: @reading_rounding }
 }
 
 // Where the search ended, and the residuals and the Jacobian there.
@@ -159,8 +164,7 @@ fn Problem.outlook(self, curve: Minimum) -> Outlook {
   if curve.parameters.plugging == 0.0 { return :unplugged }
   if not curve.has_converged { return :unknown }
   [_, _, slowing, _] = curve.linearized.solution() else return :unknown
-  promises_gain =
-    @part(@first, @samples).is_closer(curve.linearized.leftover, curve.linearized.total())
+  promises_gain = @tolerance().is_closer(curve.linearized.leftover, curve.linearized.total())
   if promises_gain { :step(slowing) } else { :settled }
 }
 
@@ -232,13 +236,19 @@ pub fn Problem.plugging_share(self, parameters: Parameters<F64>) -> F64 {
 }
 
 fn Problem.part(self, law: SingleLaw, samples: [Sample]) -> gauss_newton.Problem {
-  gauss_newton.Problem { law, quantity: @quantity, samples, rounding: @rounding, is_part: true }
+  gauss_newton.Problem {
+    law,
+    quantity: @quantity,
+    samples,
+    reading_rounding: @reading_rounding,
+    is_part: true,
+  }
 }
 
 fn Problem.is_closer(self, trial: Trial, other: Trial) -> Bool {
-  @part(@first, @samples).is_closer(trial.squares, other.squares)
+  @tolerance().is_closer(trial.squares, other.squares)
 }
 
 fn Problem.is_level(self, trial: Trial, other: Trial) -> Bool {
-  @part(@first, @samples).is_level(trial.squares, other.squares)
+  @tolerance().is_level(trial.squares, other.squares)
 }

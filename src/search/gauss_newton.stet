@@ -7,17 +7,13 @@ import extra/dual { Dual, Elementary }
 import ../laws { SingleLaw, stays_finite }
 import ./least_squares { LeastSquares }
 import ./profile { Trial }
+import ./tolerance { Tolerance, perfect_scatter, relative_tolerance }
 import ../run { Quantity }
 
 // Most fits take fewer than ten steps. These stop one whose minimum is very flat, or whose best
 // curve is a limit that it never reaches, such as a cake on a membrane that has no resistance.
 pub const max_steps = 200
 const max_halvings = 40
-
-// A fit has converged when a step would lower the root mean square of its residuals by no more than
-// this fraction of it plus this amount. Smaller gains can't be told from rounding.
-pub const relative_tolerance = 1e-11
-const absolute_tolerance = 1e-14
 
 // Two descents to minima that tie can stop a few tolerances apart. So a rising curve's squares have
 // to be lower by this fraction, before it counts over a falling one.
@@ -55,13 +51,15 @@ pub data Problem {
   quantity: Quantity,
   samples: [Sample],
   // How far a reading may be off just from having been a float.
-  rounding: F64 = 0.0,
-  // A fit is perfect if the root mean square of its residuals is no more than this.
-  floor: F64 = 0.0,
+  reading_rounding: F64 = 0.0,
   direction: Direction = :forward,
   // The law is a part of a combined one, so it may not rise. A search that would go on to a rising
   // curve stops short, and hasn't converged.
   is_part: Bool = false,
+}
+
+fn Problem.tolerance(self) -> Tolerance {
+  Tolerance { sample_count: @samples.size, reading_rounding: @reading_rounding }
 }
 
 // Where the search ended, and the residuals and the Jacobian there.
@@ -119,7 +117,9 @@ pub fn Problem.minimize(self) -> Minimum {
   if backward.descend_from_dips() is some(rising) {
     // In a tie, as on readings that are the same backward, a falling curve counts.
     handicap = if lowest.parameters.decline < 0.0 { 1.0 } else { 1.0 + tie_margin }
-    if not @is_negligible_gain(lowest.squares(), rising.squares() * handicap) { lowest = rising }
+    if not @tolerance().is_negligible_gain(lowest.squares(), rising.squares() * handicap) {
+      lowest = rising
+    }
   }
 
   backward.unless_limit_is_as_close(lowest)
@@ -182,7 +182,8 @@ fn Problem.next_doubtful_gap(self, trials: [Trial], from: Size, squares: F64) ->
   claim if result is some(at) { at < trials.size - 1 }
 
   for at in from..trials.size - 1 {
-    if @is_closer(profile.bottom(trials, at), squares) and not profile.is_in_bowl(trials, at) {
+    if @tolerance().is_closer(profile.bottom(trials, at), squares)
+        and not profile.is_in_bowl(trials, at) {
       return at
     }
   }
@@ -194,7 +195,7 @@ fn Problem.next_doubtful_gap(self, trials: [Trial], from: Size, squares: F64) ->
 fn Problem.is_on_plateau(self, trials: [Trial], at: Size) -> Bool {
   require at < trials.size
 
-  @is_level(trials[at].squares, trials[trials.size - 1].squares)
+  @tolerance().is_level(trials[at].squares, trials[trials.size - 1].squares)
 }
 
 // Returns `found`, unless a dip holds a closer curve, or the minimum that its descent stopped short
@@ -209,8 +210,8 @@ fn Problem.close_in_on_dips(self, trials: [Trial], take found: Minimum) -> Minim
   for at in 0..trials.size {
     if not profile.is_dip(trials, at) or not @may_improve_on(lowest, trials, at) { continue }
     other = @close_in(trials, at) else continue
-    if @is_closer(other.squares(), lowest.squares())
-        or (@is_level(other.squares(), lowest.squares()) and not lowest.has_converged) {
+    if @tolerance().is_closer(other.squares(), lowest.squares())
+        or (@tolerance().is_level(other.squares(), lowest.squares()) and not lowest.has_converged) {
       lowest = other
     }
   }
@@ -223,9 +224,9 @@ fn Problem.may_improve_on(self, lowest: Minimum, trials: [Trial], at: Size) -> B
   require at < trials.size
 
   if @is_on_plateau(trials, at) { return false }
-  if @is_closer(trials[at].squares, lowest.squares()) { return true }
+  if @tolerance().is_closer(trials[at].squares, lowest.squares()) { return true }
   if not profile.surrounds(trials, at, lowest.parameters.decline) {
-    return @is_closer(profile.bottom_around(trials, at), lowest.squares())
+    return @tolerance().is_closer(profile.bottom_around(trials, at), lowest.squares())
   }
 
   not lowest.has_converged or lowest.is_flat(trials[max(at - 1, 0)..min(at + 2, trials.size)])
@@ -273,7 +274,7 @@ fn Problem.steady_if_perfect(self) -> Minimum? {
 
   parameters = (try @best_with_decline(0.0)).parameters
   scatter = (sum_of_squares(@residuals(parameters)) / F64(@samples.size)).sqrt()
-  if not (scatter <= @floor) { return none }
+  if not (scatter <= perfect_scatter(@reading_rounding)) { return none }
   linearized = @linearize(parameters)
   if linearized.solution() is none { return none }
   @stop_at(parameters, linearized, has_converged: true)
@@ -296,8 +297,8 @@ fn Problem.unless_limit_is_as_close(self, minimum: Minimum) -> Minimum {
   claim @is_truly_reported(result)
 
   limit = @limit() else return minimum
-  if not @is_negligible_gain(limit.squares(), minimum.squares()) { return minimum }
-  if @is_negligible_gain(minimum.squares(), limit.squares()) {
+  if not @tolerance().is_negligible_gain(limit.squares(), minimum.squares()) { return minimum }
+  if @tolerance().is_negligible_gain(minimum.squares(), limit.squares()) {
     return Minimum { ..minimum, has_converged: false }
   }
 
@@ -350,7 +351,7 @@ fn Problem.descend(self, start: Parameters<F64>) -> Minimum {
   var parameters = start, linearized = @linearize(parameters)
   for _ in 0..max_steps {
     [flux, decline, volume] = linearized.solution() else break
-    if @is_negligible_gain(linearized.total(), linearized.leftover) {
+    if @tolerance().is_negligible_gain(linearized.total(), linearized.leftover) {
       return @stop_at(parameters, linearized, has_converged: true)
     }
 
@@ -421,7 +422,7 @@ fn Problem.survey_toward_limit(self, edit trials: List<Trial>) {
 
   for _ in 0..max_steps {
     [before, last] = trials.last_items(2) else return
-    if not @is_closer(last.squares, before.squares) { return }
+    if not @tolerance().is_closer(last.squares, before.squares) { return }
     decline = last.parameters.decline.pow(1.25)
     if decline > limiting_decline { return }
     trials.push(@best_with_decline(decline) else return)
@@ -455,24 +456,6 @@ fn Problem.linearize(self, parameters: Parameters<F64>) -> LeastSquares<3> {
   }
 
   system
-}
-
-// Compares two sums of squared residuals. A loss is a negligible gain too, and so is any gain on
-// residuals that are only the readings' rounding.
-fn Problem.is_negligible_gain(self, squares_before: F64, squares_after: F64) -> Bool {
-  count = F64(@samples.size)
-  before = (squares_before / count).sqrt()
-  after = (squares_after / count).sqrt()
-  before <= @rounding or before - after <= relative_tolerance * before + absolute_tolerance
-}
-
-// A sum that isn't a number is neither closer nor farther, so that it ends a search.
-pub fn Problem.is_closer(self, squares: F64, other_squares: F64) -> Bool {
-  squares < other_squares and not @is_negligible_gain(other_squares, squares)
-}
-
-pub fn Problem.is_level(self, squares: F64, other_squares: F64) -> Bool {
-  not @is_closer(squares, other_squares) and not @is_closer(other_squares, squares)
 }
 
 // Halves the step until it gains a quarter of what the linear problem promises. If any gain would
@@ -513,13 +496,15 @@ spec fn Problem.is_truly_reported(self, minimum: Minimum) -> Bool {
   now = (minimum.linearized.total() / count).sqrt()
   after_step = (minimum.linearized.leftover / count).sqrt()
   is_perfectly_steady = minimum.parameters.decline == 0.0
-    and (sum_of_squares(minimum.residuals) / count).sqrt() <= @floor
+    and (sum_of_squares(minimum.residuals) / count).sqrt() <= max(1e-12, @reading_rounding)
   stays_finite(@law, minimum.parameters.decline)
     and minimum.residuals.size == @samples.size
     and identical(minimum.linearized, its_problem.linearize(minimum.parameters))
     and if minimum.has_converged {
       identical(minimum.residuals, its_problem.residuals(minimum.parameters))
         and minimum.linearized.solution() is not none
-        and (now - after_step <= 1e-11 * now + 1e-14 or now <= @rounding or is_perfectly_steady)
+        and (now - after_step <= 1e-11 * now + 1e-14
+          or now <= @reading_rounding
+          or is_perfectly_steady)
     }
 }

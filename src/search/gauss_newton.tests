@@ -28,8 +28,14 @@ test "a steady flux has no decline at all, and not a rounding error of either si
   law = each(SingleLaw.all)
   quantity = each(Quantity.all)
   samples = samples_of(law, quantity, Parameters { flux: 0.7, decline: 0.0, volume: 0.0 })
-  minimum = Problem { law, quantity, samples }.minimize()
+  problem = Problem { law, quantity, samples }
+  minimum = problem.minimize()
   expect minimum.has_converged and minimum.parameters.decline == 0.0
+
+  // The descents get there by themselves, before a perfect steady curve can stand in.
+  expect problem.descend_from_dips() is some(lowest)
+    and lowest.has_converged
+    and lowest.parameters.decline == 0.0
 }
 
 test "a combined law's part stops at the steady curve, and still finds a falling one" {
