@@ -3,7 +3,8 @@
 import math
 import extra/dual { Dual }
 import ./search/combined
-import ./search/gauss_newton { Problem, Sample }
+import ./search/curves { Problem, Sample, sum_of_squares }
+import ./search/gauss_newton
 import ./laws { Mechanism, SingleLaw }
 import ./search/least_squares { LeastSquares }
 import ./search/tolerance
@@ -80,7 +81,7 @@ pub fn solve(run: Run, law: SingleLaw) -> Solution {
     reading_rounding: scale.reading_rounding(),
   }
 
-  minimum = problem.minimize()
+  minimum = gauss_newton.minimize(problem)
   fitted = minimum.read_forward(law)
   Curve {
     flux: fitted.flux,
@@ -134,7 +135,7 @@ fn Curve.in_units_of(self, run: Run, scale: Scale) -> Solution {
   count = F64(@residuals.size)
   parameter_count = run.quantity.parameter_count + if @second is none { 0 } else { 1 }
   degrees_of_freedom = @residuals.size - parameter_count
-  squares = gauss_newton.sum_of_squares(@residuals)
+  squares = sum_of_squares(@residuals)
   scatter = (squares / count).sqrt()
   floor = scale.perfect_scatter()
   errors = Errors {

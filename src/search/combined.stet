@@ -6,7 +6,8 @@
 // they trade off against each other along a narrow, bent valley.
 
 import extra/dual { Dual, Elementary }
-import ./gauss_newton { Sample, limiting_decline, max_steps }
+import ./curves { Sample, limiting_decline, sum_of_squares }
+import ./gauss_newton { max_steps }
 import ../laws { SingleLaw }
 import ./least_squares { LeastSquares }
 import ./tolerance { Tolerance }
@@ -66,7 +67,7 @@ pub fn Problem.minimize(self) -> Minimum {
 
   // The valley runs from the first part's own best curve to the second's. A curve only displaces
   // those if it's really closer.
-  alone = @part(@second, @samples).minimize().parameters.decline
+  alone = gauss_newton.minimize(@part(@second, @samples)).parameters.decline
   var lowest = Landing { trial: @trial(0.0), is_settled: true }
   @keep_closer(edit lowest, Landing { trial: @trial(alone), is_settled: true })
 
@@ -157,7 +158,7 @@ fn Problem.trial(self, slowing: F64) -> Trial {
   require @samples.size > @quantity.parameter_count
 
   curve = @best_with_slowing(slowing)
-  Trial { slowing, squares: gauss_newton.sum_of_squares(curve.residuals), outlook: @outlook(curve) }
+  Trial { slowing, squares: sum_of_squares(curve.residuals), outlook: @outlook(curve) }
 }
 
 fn Problem.outlook(self, curve: Minimum) -> Outlook {
@@ -179,7 +180,7 @@ fn Problem.best_with_slowing(self, slowing: F64) -> Minimum {
     throttle: laws.flux(@second, slowing * sample.time),
   })
 
-  found = @part(@first, slowed).minimize()
+  found = gauss_newton.minimize(@part(@first, slowed))
   parameters = Parameters {
     flux: match @quantity {
       :flux => found.parameters.flux
@@ -235,8 +236,8 @@ pub fn Problem.plugging_share(self, parameters: Parameters<F64>) -> F64 {
   plugged / (plugged + laws.log_flux(@second, parameters.slowing))
 }
 
-fn Problem.part(self, law: SingleLaw, samples: [Sample]) -> gauss_newton.Problem {
-  gauss_newton.Problem {
+fn Problem.part(self, law: SingleLaw, samples: [Sample]) -> curves.Problem {
+  curves.Problem {
     law,
     quantity: @quantity,
     samples,

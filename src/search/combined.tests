@@ -60,7 +60,7 @@ test "a search doesn't converge on plugging under a cake that has no membrane to
     samples,
   }.minimize()
 
-  expect not minimum.has_converged and gauss_newton.sum_of_squares(minimum.residuals) < 1e-24
+  expect not minimum.has_converged and sum_of_squares(minimum.residuals) < 1e-24
 }
 
 test "a search ends, and doesn't converge, if nothing flows or the samples aren't numbers" {
@@ -92,6 +92,6 @@ test "no curve that a plain search finds is closer, whichever pair made the read
   })
 
   residuals = Problem { first, second, quantity, samples }.minimize().residuals
-  expect gauss_newton.sum_of_squares(residuals)
+  expect sum_of_squares(residuals)
     <= 1e6 * bench.least_squares_of_pair(run, first, second) * (1.0 + 1e-9)
 }

@@ -1,4 +1,7 @@
 import random
+import ../laws { SingleLaw }
+import ../run { Quantity }
+import ./curves { Direction, Sample }
 
 fn samples_of(law: SingleLaw, quantity: Quantity, truth: Parameters<F64>) -> List<Sample> {
   problem = Problem { law, quantity, samples: [] }
@@ -17,7 +20,7 @@ test "each law recovers its own parameters, from a rising flux to a collapsing o
   decline = each(-0.45, -0.01, 1e-5, 0.1, 2.0, 30.0, 300.0)
   truth = Parameters { flux: 0.9, decline, volume: if quantity == :volume { 0.1 } else { 0.0 } }
   samples = samples_of(law, quantity, truth)
-  minimum = Problem { law, quantity, samples }.minimize()
+  minimum = minimize(Problem { law, quantity, samples })
   error = minimum.parameters - truth
   expect minimum.has_converged
   expect error.flux.abs() < 1e-8 and error.volume.abs() < 1e-8
@@ -29,11 +32,11 @@ test "a steady flux has no decline at all, and not a rounding error of either si
   quantity = each(Quantity.all)
   samples = samples_of(law, quantity, Parameters { flux: 0.7, decline: 0.0, volume: 0.0 })
   problem = Problem { law, quantity, samples }
-  minimum = problem.minimize()
+  minimum = minimize(problem)
   expect minimum.has_converged and minimum.parameters.decline == 0.0
 
   // The descents get there by themselves, before a perfect steady curve can stand in.
-  expect problem.descend_from_dips() is some(lowest)
+  expect descend_from_dips(problem) is some(lowest)
     and lowest.has_converged
     and lowest.parameters.decline == 0.0
 }
@@ -43,7 +46,7 @@ test "a combined law's part stops at the steady curve, and still finds a falling
   quantity = each(Quantity.all)
   decline = each(-0.45, -1e-5, 1e-5, 0.3, 30.0)
   samples = samples_of(law, quantity, Parameters { flux: 0.9, decline, volume: 0.0 })
-  minimum = Problem { law, quantity, samples, is_part: true }.minimize()
+  minimum = minimize(Problem { law, quantity, samples, is_part: true })
   expect minimum.direction == :forward and minimum.has_converged == (decline > 0.0)
   expect minimum.parameters.decline.is_near(max(decline, 0.0), 1e-6 * max(decline, 0.0))
 }
@@ -53,7 +56,7 @@ test "a part is recovered even if its fouling is over long before the second poi
   decline = if law == :standard_blocking { 1e6 } else { each(1e6, 1e20, 1e60) }
   flux = 1.0 / laws.mean_flux(law, decline)
   samples = samples_of(law, :volume, Parameters { flux, decline, volume: 0.0 })
-  minimum = Problem { law, quantity: :volume, samples, is_part: true }.minimize()
+  minimum = minimize(Problem { law, quantity: :volume, samples, is_part: true })
   expect minimum.has_converged and minimum.parameters.decline.is_near(decline, 1e-6 * decline)
 }
 
@@ -65,7 +68,7 @@ test "a law is recovered from fluxes that something else has throttled" {
     sample.reading *= sample.throttle
   }
 
-  found = Problem { law, quantity: :flux, samples }.minimize().parameters
+  found = minimize(Problem { law, quantity: :flux, samples }).parameters
   expect found.flux.is_near(0.9, 1e-12) and found.decline.is_near(2.0, 1e-12)
 }
 
@@ -88,12 +91,12 @@ fn expect_minimum(source: SingleLaw, law: SingleLaw, quantity: Quantity, seed: I
   var samples = samples_of(source, quantity, truth)
   for edit sample in samples { sample.reading += 0.003 * rng.normal() }
   problem = Problem { law, quantity, samples }
-  minimum = problem.minimize()
+  minimum = minimize(problem)
   if not minimum.has_converged {
     expect (source, law, quantity) == (:complete_blocking, :cake_filtration, :volume)
     limit = problem.best_with_decline(1e100) else panic("a square root isn't a constant")
     expect minimum.squares().is_near(limit.squares, 1e-10 * limit.squares)
-    expect problem.survey().all(trial => trial.squares > limit.squares)
+    expect survey(problem).all(trial => trial.squares > limit.squares)
     return
   }
 
@@ -112,7 +115,7 @@ test "a curve that's found backward is reported as if it had been found forward"
   var samples = samples_of(law, quantity, truth), rng = random.new(1)
   for edit sample in samples { sample.reading += 0.003 * rng.normal() }
   [forward, backward] = Direction.all.map(direction => {
-    minimum = Problem { law, quantity, samples, direction }.descend(truth * 0.1)
+    minimum = descend(Problem { law, quantity, samples, direction }, truth * 0.1)
     expect minimum.has_converged
     found = minimum.read_forward(law)
     [found.flux, found.decline, found.volume][..quantity.parameter_count].map(
@@ -129,7 +132,7 @@ test "a search doesn't converge when nothing flows, since any decline would fit"
   law = each(SingleLaw.all)
   quantity = each(Quantity.all)
   samples = samples_of(law, quantity, Parameters { flux: 0.0, decline: 0.0, volume: 0.0 })
-  expect not Problem { law, quantity, samples }.minimize().has_converged
+  expect not minimize(Problem { law, quantity, samples }).has_converged
 }
 
 fn evenly_spaced(readings: [F64]) -> List<Sample> {
@@ -141,7 +144,7 @@ fn evenly_spaced(readings: [F64]) -> List<Sample> {
 test "a descent that stops short of a minimum hasn't converged, though it has a next step" {
   samples = evenly_spaced([1.0, -0.01, 0.01, 0.0])
   problem = Problem { law: each(SingleLaw.all), quantity: :flux, samples }
-  minimum = problem.descend(Parameters { flux: 1.0, decline: 10.0, volume: 0.0 })
+  minimum = descend(problem, Parameters { flux: 1.0, decline: 10.0, volume: 0.0 })
   expect minimum.linearized.solution() is not none
   expect not minimum.has_converged
 }
@@ -152,7 +155,7 @@ test "a step doesn't cross the pole of a law, though the formula fits better bey
   samples = samples_of(law, :flux, beyond)
   problem = Problem { law, quantity: :flux, samples }
   from = Parameters { ..beyond, decline: 0.0 }
-  next = problem.take_step(from, beyond - from, problem.linearize(from))
+  next = take_step(problem, from, beyond - from, problem.linearize(from))
   expect next is some(parameters) and parameters.decline * law.order > -1.0
 }
 
@@ -161,7 +164,7 @@ test "a curve gives way to its law's limit, if the limit is closer" {
   problem = Problem { law: each(SingleLaw.all), quantity: :flux, samples }
   parameters = Parameters { flux: 1.0, decline: 3.0, volume: 0.0 }
   loose = problem.stop_at(parameters, problem.linearize(parameters), has_converged: false)
-  kept = problem.unless_limit_is_as_close(loose)
+  kept = unless_limit_is_as_close(problem, loose)
   expect not kept.has_converged and squares(problem, kept.parameters) < 1e-30
 }
 
@@ -169,6 +172,6 @@ test "a curve gives way to its law's limit, if the limit is closer" {
 test "a survey goes on until the fouling is over within the first gap, however short" {
   gap = each(0.3, 1e-6, 5e-20)
   samples = [0.0, gap, 1.0].map(time => Sample { time, reading: 1.0 - time })
-  trials = Problem { law: each(SingleLaw.all), quantity: :flux, samples }.survey()
+  trials = survey(Problem { law: each(SingleLaw.all), quantity: :flux, samples })
   expect trials.last() is some(fastest) and fastest.parameters.decline * gap > 50.0
 }

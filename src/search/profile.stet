@@ -2,14 +2,10 @@
 //
 // Gap `at` is the one between trials `at` and `at + 1`.
 
-import ./gauss_newton { Parameters }
+import ./curves { Trial }
 
 // The first gap's curvature is only seen from one side, so it's never trusted over a wider one.
 const widest_first_gap = 0.25
-
-// A curve, and the sum of its squared residuals. `position` is ln(1 + decline), along which the
-// curves change shape at a fairly even pace.
-pub data Trial { parameters: Parameters<F64>, squares: F64, position: F64 }
 
 pub fn is_dip(trials: [Trial], at: Size) -> Bool {
   require at < trials.size

@@ -1,3 +1,5 @@
+import ./curves { Parameters }
+
 // Returns trials at even steps from 0.
 fn trials_of(count: Size, step: F64, squares_at: fn(F64) -> F64) -> List<Trial> {
   List.filled_by(count, i => {
