@@ -6,7 +6,7 @@ must only panic explicitly
 
 import ./src/choice
 import ./src/fit
-import ./src/search/gauss_newton
+import ./src/search/single
 import ./src/laws
 import ./src/run
 import ./src/solution
@@ -37,7 +37,7 @@ pub data Analysis {
 // Fits the laws to a run, and chooses the accepted fit with the lowest score.
 pub fn analyze(measured: Run) -> Analysis fails InvalidRun {
   claim terminates
-  claim never panics except [gauss_newton.survey_is_empty]
+  claim never panics except [single.survey_is_empty]
   claim succeeds == measured.is_sound()
   claim if fails InvalidRun(fault) { measured.has_fault(fault) }
   claim if succeeds { is_right_for(result, measured) }
@@ -55,7 +55,7 @@ pub type Outcome = analyzed(Analysis) | refused(InvalidRun)
 // Analyzes each run by itself, so that one bad run doesn't cost the others their results.
 pub fn analyze_all(runs: [Run]) -> List<Outcome> {
   claim terminates
-  claim never panics except [gauss_newton.survey_is_empty]
+  claim never panics except [single.survey_is_empty]
   claim result.size == runs.size
   claim every at, outcome in result { is_outcome_for(outcome, runs[at]) }
 

@@ -4,7 +4,7 @@ import math
 import extra/dual { Dual }
 import ./search/combined
 import ./search/curves { Problem, Sample, sum_of_squares }
-import ./search/gauss_newton
+import ./search/single
 import ./laws { Mechanism, SingleLaw }
 import ./search/least_squares { LeastSquares }
 import ./search/tolerance
@@ -81,7 +81,7 @@ pub fn solve(run: Run, law: SingleLaw) -> Solution {
     reading_rounding: scale.reading_rounding(),
   }
 
-  minimum = gauss_newton.minimize(problem)
+  minimum = single.minimize(problem)
   fitted = minimum.read_forward(law)
   Curve {
     flux: fitted.flux,

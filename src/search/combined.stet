@@ -1,7 +1,7 @@
 // Finds the parameters with which a combined law best fits a run, with neither decline negative.
 //
 // The first part plugs pores, and the second slows those that are still open. Once the slowing is
-// fixed, what's left is the first part's own law on a slower clock, which gauss_newton can fit. So
+// fixed, what's left is the first part's own law on a slower clock, which single.stet can fit. So
 // this only has to search along the slowing. Stepping in both declines at once would stall, since
 // they trade off against each other along a narrow, bent valley.
 
@@ -10,6 +10,7 @@ import ./curves { Sample, limiting_decline, sum_of_squares }
 import ./gauss_newton { max_steps }
 import ../laws { SingleLaw }
 import ./least_squares { LeastSquares }
+import ./single
 import ./tolerance { Tolerance }
 import ../run { Quantity }
 
@@ -67,7 +68,7 @@ pub fn Problem.minimize(self) -> Minimum {
 
   // The valley runs from the first part's own best curve to the second's. A curve only displaces
   // those if it's really closer.
-  alone = gauss_newton.minimize(@part(@second, @samples)).parameters.decline
+  alone = single.minimize(@part(@second, @samples)).parameters.decline
   var lowest = Landing { trial: @trial(0.0), is_settled: true }
   @keep_closer(edit lowest, Landing { trial: @trial(alone), is_settled: true })
 
@@ -180,7 +181,7 @@ fn Problem.best_with_slowing(self, slowing: F64) -> Minimum {
     throttle: laws.flux(@second, slowing * sample.time),
   })
 
-  found = gauss_newton.minimize(@part(@first, slowed))
+  found = single.minimize(@part(@first, slowed))
   parameters = Parameters {
     flux: match @quantity {
       :flux => found.parameters.flux

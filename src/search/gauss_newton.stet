@@ -1,87 +1,18 @@
 // Finds the parameters with which a law best fits a run, by Gauss-Newton.
 
-import math
 import ../laws { stays_finite }
 import ./curves { Minimum, Parameters, Problem, Trial, limiting_decline, sum_of_squares }
 import ./least_squares { LeastSquares }
 import ./profile
-import ./tolerance { perfect_scatter, relative_tolerance }
 
 // Most fits take fewer than ten steps. These stop one whose minimum is very flat, or whose best
 // curve is a limit that it never reaches, such as a cake on a membrane that has no resistance.
 pub const max_steps = 200
 const max_halvings = 40
 
-// Two descents to minima that tie can stop a few tolerances apart. So a rising curve's squares have
-// to be lower by this fraction, before it counts over a falling one.
-const tie_margin = 20.0 * relative_tolerance
-
-// Gauss-Newton only finds the nearest minimum, and samples that are uneven or noisy can have
-// several. So this surveys the declines, descends from each dip, and keeps the lowest result. It
-// then looks between the trials, wherever there could still be a closer curve.
-pub fn minimize(problem: Problem) -> Minimum {
-  require problem.samples.size > problem.quantity.parameter_count and problem.direction == :forward
-
-  claim problem.is_truly_reported(result)
-
-  var lowest = unless_limit_is_as_close(problem, descend_from_dips(problem) else survey_is_empty())
-  if problem.is_part { return lowest }
-
-  // Whatever beats a perfect fit has only fitted rounding, which mustn't get the law rejected.
-  if steady_if_perfect(problem) is some(steady) {
-    return if lowest.has_converged and lowest.parameters.decline >= 0.0 { lowest } else { steady }
-  }
-
-  if rules_out_rising(problem, lowest) { return lowest }
-
-  backward = Problem { ..problem, direction: :backward }
-  if descend_from_dips(backward) is some(rising) {
-    // In a tie, as on readings that are the same backward, a falling curve counts.
-    handicap = if lowest.parameters.decline < 0.0 { 1.0 } else { 1.0 + tie_margin }
-    if not problem.tolerance().is_negligible_gain(lowest.squares(), rising.squares() * handicap) {
-      lowest = rising
-    }
-  }
-
-  unless_limit_is_as_close(backward, lowest)
-}
-
-// The trial with no decline is never missing, since the samples span some time. That isn't proved,
-// so this is the one panic that the package's claims allow.
-pub fn survey_is_empty() -> never { panic("a survey has a lowest trial") }
-
-fn descend_from_dips(problem: Problem) -> Minimum? {
-  require problem.samples.size >= 2
-
-  claim if result is some(lowest) { problem.is_truly_reported(lowest) }
-
-  trials = survey(problem)
-  var minima = List<Minimum>()
-  for at, trial in trials {
-    invariant every minimum in minima { problem.is_truly_reported(minimum) }
-
-    if not profile.is_dip(trials, at) { continue }
-
-    // Both surveys begin with the steady curve, and the forward one has dealt with a fall from it.
-    is_covered = problem.direction == :backward and at == 0 and leads_faster(problem, trial) != true
-
-    // A part's survey has gone as far as there was anything to gain.
-    if is_covered or (problem.is_part and is_on_plateau(problem, trials, at)) {
-      minima.push(
-        problem.stop_at(trial.parameters, problem.linearize(trial.parameters), has_converged: false)
-      )
-    } else {
-      minima.push(descend(problem, trial.parameters))
-    }
-  }
-
-  lowest = try minima.min_by(minimum => minimum.squares())
-  close_in_on_dips(problem, filled_in(problem, trials, lowest.squares()), lowest)
-}
-
 // A minimum can be too narrow for a survey to show, or share a dip with another. So this halves
 // each gap that could hide a closer curve than the one with `squares`, until none could.
-fn filled_in(problem: Problem, take surveyed: List<Trial>, squares: F64) -> List<Trial> {
+pub fn filled_in(problem: Problem, take surveyed: List<Trial>, squares: F64) -> List<Trial> {
   proved require every trial in surveyed { stays_finite(problem.law, trial.parameters.decline) }
 
   claim every trial in result { stays_finite(problem.law, trial.parameters.decline) }
@@ -115,7 +46,7 @@ fn next_doubtful_gap(problem: Problem, trials: [Trial], from: Size, squares: F64
 }
 
 // Says whether a trial is no different from the fastest, so that only rounding can make it a dip.
-fn is_on_plateau(problem: Problem, trials: [Trial], at: Size) -> Bool {
+pub fn is_on_plateau(problem: Problem, trials: [Trial], at: Size) -> Bool {
   require at < trials.size
 
   problem.tolerance().is_level(trials[at].squares, trials[trials.size - 1].squares)
@@ -123,7 +54,7 @@ fn is_on_plateau(problem: Problem, trials: [Trial], at: Size) -> Bool {
 
 // Returns `found`, unless a dip holds a closer curve, or the minimum that its descent stopped short
 // of.
-fn close_in_on_dips(problem: Problem, trials: [Trial], take found: Minimum) -> Minimum {
+pub fn close_in_on_dips(problem: Problem, trials: [Trial], take found: Minimum) -> Minimum {
   proved require problem.is_truly_reported(found)
   proved require every trial in trials { stays_finite(problem.law, trial.parameters.decline) }
 
@@ -190,92 +121,12 @@ fn close_in(problem: Problem, trials: [Trial], at: Size) -> Minimum? {
 }
 
 // Says whether the Gauss-Newton step from a trial adds to its decline, if there is a step.
-fn leads_faster(problem: Problem, trial: Trial) -> Bool? {
+pub fn leads_faster(problem: Problem, trial: Trial) -> Bool? {
   [_, decline, _] = try problem.linearize(trial.parameters).solution()
   decline > 0.0
 }
 
-// Returns none if nothing flows, since any decline would then be as perfect.
-fn steady_if_perfect(problem: Problem) -> Minimum? {
-  claim if result is some(steady) { problem.is_truly_reported(steady) }
-
-  parameters = (try problem.best_with_decline(0.0)).parameters
-  scatter = (sum_of_squares(problem.residuals(parameters)) / F64(problem.samples.size)).sqrt()
-  if not (scatter <= perfect_scatter(problem.reading_rounding)) { return none }
-  linearized = problem.linearize(parameters)
-  if linearized.solution() is none { return none }
-  problem.stop_at(parameters, linearized, has_converged: true)
-}
-
-// This saves a run with clear fouling the second survey. No rising curve is nearer to a falling one
-// than the best steady curve is. So by the triangle inequality, none can beat a falling curve whose
-// residuals are a third of the steady curve's.
-fn rules_out_rising(problem: Problem, minimum: Minimum) -> Bool {
-  steady = problem.best_with_decline(0.0) else return false
-  minimum.parameters.decline >= 0.0 and 9.0 * minimum.squares() <= steady.squares
-}
-
-// A descent toward the limit gains less and less, until it looks as if it has converged. So a curve
-// only counts as a minimum if it's closer than the limit. If the limit is the closer one, it's
-// returned, since a rejected law's score still counts against the support for another.
-fn unless_limit_is_as_close(problem: Problem, minimum: Minimum) -> Minimum {
-  proved require problem.is_truly_reported(minimum)
-
-  claim problem.is_truly_reported(result)
-
-  limit = limit_of(problem) else return minimum
-  if not problem.tolerance().is_negligible_gain(limit.squares(), minimum.squares()) {
-    return minimum
-  }
-
-  if problem.tolerance().is_negligible_gain(minimum.squares(), limit.squares()) {
-    return Minimum { ..minimum, has_converged: false }
-  }
-
-  limit
-}
-
-// Returns the curve at `limiting_decline`, with the residuals of the closest curve that's at least
-// that fast.
-fn limit_of(problem: Problem) -> Minimum? {
-  claim if result is some(limit) { problem.is_truly_reported(limit) and not limit.has_converged }
-
-  parameters = (try problem.best_with_decline(limiting_decline)).parameters
-  var limit = problem.stop_at(parameters, problem.linearize(parameters), has_converged: false)
-
-  // The other curves no longer change shape by now, but this one grows as the logarithm of the
-  // fouling. A faster decline adds a jump at the origin, and in the end leaves only the jump.
-  if problem.law == :intermediate_blocking and problem.quantity == :volume {
-    for has_growth in [true, false] {
-      residuals = residuals_with_jump(problem, has_growth) else continue
-      if sum_of_squares(residuals) < limit.squares() { limit.residuals = residuals }
-    }
-  }
-
-  limit
-}
-
-// Fits a volume that jumps at the origin, and may grow as intermediate blocking's does at
-// `limiting_decline`. Returns none if the jump opposes the growth, which is a slower curve.
-fn residuals_with_jump(problem: Problem, has_growth: Bool) -> List<F64>? {
-  claim if result is some(residuals) { residuals.size == problem.samples.size }
-
-  var system = LeastSquares<3>.new(if has_growth { 3 } else { 2 })
-  for sample in problem.samples { system.add(jump_terms(problem, sample.time), sample.reading) }
-  weights = try system.solution()
-  [_, jump, growth] = weights
-  if jump * growth < 0.0 { return none }
-  problem.samples.map(
-    sample => sample.reading - math.dot(weights, jump_terms(problem, sample.time))
-  )
-}
-
-fn jump_terms(problem: Problem, time: F64) -> [F64; 3] {
-  elapsed = (time - problem.direction.origin).abs()
-  [1.0, if elapsed == 0.0 { 0.0 } else { 1.0 }, (limiting_decline * elapsed).log1p()]
-}
-
-fn descend(problem: Problem, start: Parameters<F64>) -> Minimum {
+pub fn descend(problem: Problem, start: Parameters<F64>) -> Minimum {
   proved require stays_finite(problem.law, start.decline)
 
   claim problem.is_truly_reported(result)
@@ -297,7 +148,7 @@ fn descend(problem: Problem, start: Parameters<F64>) -> Minimum {
 
 // Tries no decline, and then ever faster ones until the fouling is over well within the gap at the
 // origin. Each is √2 times the one before.
-fn survey(problem: Problem) -> List<Trial> {
+pub fn survey(problem: Problem) -> List<Trial> {
   require problem.samples.size >= 2
 
   claim every trial in result { stays_finite(problem.law, trial.parameters.decline) }

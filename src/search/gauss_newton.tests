@@ -1,112 +1,7 @@
 import random
 import ../laws { SingleLaw }
 import ../run { Quantity }
-import ./curves { Direction, Sample }
-
-fn samples_of(law: SingleLaw, quantity: Quantity, truth: Parameters<F64>) -> List<Sample> {
-  problem = Problem { law, quantity, samples: [] }
-  List
-    .filled_by(41, i => F64(i) / 40.0)
-    .map(time => Sample { time, reading: problem.predict(truth, Sample { time, reading: 0.0 }) })
-}
-
-fn squares(problem: Problem, parameters: Parameters<F64>) -> F64 {
-  problem.residuals(parameters).sum(residual => residual * residual)
-}
-
-test "each law recovers its own parameters, from a rising flux to a collapsing one" {
-  law = each(SingleLaw.all)
-  quantity = each(Quantity.all)
-  decline = each(-0.45, -0.01, 1e-5, 0.1, 2.0, 30.0, 300.0)
-  truth = Parameters { flux: 0.9, decline, volume: if quantity == :volume { 0.1 } else { 0.0 } }
-  samples = samples_of(law, quantity, truth)
-  minimum = minimize(Problem { law, quantity, samples })
-  error = minimum.parameters - truth
-  expect minimum.has_converged
-  expect error.flux.abs() < 1e-8 and error.volume.abs() < 1e-8
-  expect (error.decline / decline).abs() < 1e-6
-}
-
-test "a steady flux has no decline at all, and not a rounding error of either sign" {
-  law = each(SingleLaw.all)
-  quantity = each(Quantity.all)
-  samples = samples_of(law, quantity, Parameters { flux: 0.7, decline: 0.0, volume: 0.0 })
-  problem = Problem { law, quantity, samples }
-  minimum = minimize(problem)
-  expect minimum.has_converged and minimum.parameters.decline == 0.0
-
-  // The descents get there by themselves, before a perfect steady curve can stand in.
-  expect descend_from_dips(problem) is some(lowest)
-    and lowest.has_converged
-    and lowest.parameters.decline == 0.0
-}
-
-test "a combined law's part stops at the steady curve, and still finds a falling one" {
-  law = each(SingleLaw.all)
-  quantity = each(Quantity.all)
-  decline = each(-0.45, -1e-5, 1e-5, 0.3, 30.0)
-  samples = samples_of(law, quantity, Parameters { flux: 0.9, decline, volume: 0.0 })
-  minimum = minimize(Problem { law, quantity, samples, is_part: true })
-  expect minimum.direction == :forward and minimum.has_converged == (decline > 0.0)
-  expect minimum.parameters.decline.is_near(max(decline, 0.0), 1e-6 * max(decline, 0.0))
-}
-
-test "a part is recovered even if its fouling is over long before the second point" {
-  law = each(SingleLaw.standard_blocking, SingleLaw.intermediate_blocking)
-  decline = if law == :standard_blocking { 1e6 } else { each(1e6, 1e20, 1e60) }
-  flux = 1.0 / laws.mean_flux(law, decline)
-  samples = samples_of(law, :volume, Parameters { flux, decline, volume: 0.0 })
-  minimum = minimize(Problem { law, quantity: :volume, samples, is_part: true })
-  expect minimum.has_converged and minimum.parameters.decline.is_near(decline, 1e-6 * decline)
-}
-
-test "a law is recovered from fluxes that something else has throttled" {
-  law = each(SingleLaw.all)
-  var samples = samples_of(law, :flux, Parameters { flux: 0.9, decline: 2.0, volume: 0.0 })
-  for edit sample in samples {
-    sample.throttle = 1.0 - 0.5 * sample.time
-    sample.reading *= sample.throttle
-  }
-
-  found = minimize(Problem { law, quantity: :flux, samples }).parameters
-  expect found.flux.is_near(0.9, 1e-12) and found.decline.is_near(2.0, 1e-12)
-}
-
-test "any law reaches a minimum on a noisy curve of any other" (
-  source: SingleLaw,
-  law: SingleLaw,
-  quantity: Quantity,
-  seed: Int,
-) {
-  expect_minimum(source, law, quantity, seed)
-}
-
-test "a cake reaches its limit instead, if noise makes plugged pores level off fast enough" {
-  expect_minimum(:complete_blocking, :cake_filtration, :volume, 262_400)
-}
-
-fn expect_minimum(source: SingleLaw, law: SingleLaw, quantity: Quantity, seed: Int) {
-  var rng = random.new(seed)
-  truth = Parameters { flux: 1.0, decline: 3.0 * rng.float(), volume: 0.0 }
-  var samples = samples_of(source, quantity, truth)
-  for edit sample in samples { sample.reading += 0.003 * rng.normal() }
-  problem = Problem { law, quantity, samples }
-  minimum = minimize(problem)
-  if not minimum.has_converged {
-    expect (source, law, quantity) == (:complete_blocking, :cake_filtration, :volume)
-    limit = problem.best_with_decline(1e100) else panic("a square root isn't a constant")
-    expect minimum.squares().is_near(limit.squares, 1e-10 * limit.squares)
-    expect survey(problem).all(trial => trial.squares > limit.squares)
-    return
-  }
-
-  // The search stops when a step would gain under 2e-11 of the squares, so a little may be left.
-  least = squares(problem, minimum.parameters) * (1.0 - 1e-10)
-  for _ in 0..20 {
-    nudge = Parameters { flux: rng.normal(), decline: rng.normal(), volume: rng.normal() }
-    expect squares(problem, minimum.parameters + nudge * 1e-4) > least
-  }
-}
+import ./curves { Direction, Sample, evenly_spaced, samples_of }
 
 test "a curve that's found backward is reported as if it had been found forward" {
   law = each(SingleLaw.all)
@@ -128,18 +23,6 @@ test "a curve that's found backward is reported as if it had been found forward"
   }
 }
 
-test "a search doesn't converge when nothing flows, since any decline would fit" {
-  law = each(SingleLaw.all)
-  quantity = each(Quantity.all)
-  samples = samples_of(law, quantity, Parameters { flux: 0.0, decline: 0.0, volume: 0.0 })
-  expect not minimize(Problem { law, quantity, samples }).has_converged
-}
-
-fn evenly_spaced(readings: [F64]) -> List<Sample> {
-  last = F64(readings.size - 1)
-  List.filled_by(readings.size, i => Sample { time: F64(i) / last, reading: readings[i] })
-}
-
 // No flux is negative, so a faster decline always comes closer to the second reading.
 test "a descent that stops short of a minimum hasn't converged, though it has a next step" {
   samples = evenly_spaced([1.0, -0.01, 0.01, 0.0])
@@ -157,15 +40,6 @@ test "a step doesn't cross the pole of a law, though the formula fits better bey
   from = Parameters { ..beyond, decline: 0.0 }
   next = take_step(problem, from, beyond - from, problem.linearize(from))
   expect next is some(parameters) and parameters.decline * law.order > -1.0
-}
-
-test "a curve gives way to its law's limit, if the limit is closer" {
-  samples = evenly_spaced([1.0, 0.0, 0.0, 0.0])
-  problem = Problem { law: each(SingleLaw.all), quantity: :flux, samples }
-  parameters = Parameters { flux: 1.0, decline: 3.0, volume: 0.0 }
-  loose = problem.stop_at(parameters, problem.linearize(parameters), has_converged: false)
-  kept = unless_limit_is_as_close(problem, loose)
-  expect not kept.has_converged and squares(problem, kept.parameters) < 1e-30
 }
 
 // Two timestamps can be as little as 5e-20 of a run apart.
