@@ -1,7 +1,7 @@
 import random
 import ../laws { SingleLaw }
 import ../run { Quantity }
-import ./curves { Direction, Sample, evenly_spaced, samples_of }
+import ./curves { Direction, evenly_spaced, samples_of }
 
 test "a curve that's found backward is reported as if it had been found forward" {
   law = each(SingleLaw.all)
@@ -40,12 +40,4 @@ test "a step doesn't cross the pole of a law, though the formula fits better bey
   from = Parameters { ..beyond, decline: 0.0 }
   next = take_step(problem, from, beyond - from, problem.linearize(from))
   expect next is some(parameters) and parameters.decline * law.order > -1.0
-}
-
-// Two timestamps can be as little as 5e-20 of a run apart.
-test "a survey goes on until the fouling is over within the first gap, however short" {
-  gap = each(0.3, 1e-6, 5e-20)
-  samples = [0.0, gap, 1.0].map(time => Sample { time, reading: 1.0 - time })
-  trials = survey(Problem { law: each(SingleLaw.all), quantity: :flux, samples })
-  expect trials.last() is some(fastest) and fastest.parameters.decline * gap > 50.0
 }

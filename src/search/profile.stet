@@ -3,6 +3,7 @@
 // Gap `at` is the one between trials `at` and `at + 1`.
 
 import ./curves { Trial }
+import ./tolerance { Tolerance }
 
 // The first gap's curvature is only seen from one side, so it's never trusted over a wider one.
 const widest_first_gap = 0.25
@@ -12,6 +13,13 @@ pub fn is_dip(trials: [Trial], at: Size) -> Bool {
 
   if trials.get(at - 1) is some(slower) and slower.squares <= trials[at].squares { return false }
   not (trials.get(at + 1) is some(faster) and faster.squares < trials[at].squares)
+}
+
+// Says whether a trial is no different from the fastest, so that only rounding can make it a dip.
+pub fn is_on_plateau(trials: [Trial], at: Size, tolerance: Tolerance) -> Bool {
+  require at < trials.size
+
+  tolerance.is_level(trials[at].squares, trials[trials.size - 1].squares)
 }
 
 // Says whether a decline lies between a trial's neighbors, or past the trial where it has none.

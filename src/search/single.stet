@@ -1,10 +1,12 @@
 // Finds the parameters with which a single law best fits a run. This has the order of the search,
 // and the modules beside it have its steps.
 
+import ./bisection
 import ./curves { Minimum, Problem, sum_of_squares }
-import ./gauss_newton { close_in_on_dips, filled_in, is_on_plateau, survey }
+import ./gauss_newton
 import ./limit { unless_limit_is_as_close }
 import ./profile
+import ./survey
 import ./tolerance { perfect_scatter, relative_tolerance }
 
 // Two descents to minima that tie can stop a few tolerances apart. So a rising curve's squares have
@@ -46,7 +48,7 @@ fn descend_from_dips(problem: Problem) -> Minimum? {
 
   claim if result is some(lowest) { problem.is_truly_reported(lowest) }
 
-  trials = survey(problem)
+  trials = survey.first_trials(problem)
   var minima = List<Minimum>()
   for at, trial in trials {
     invariant every minimum in minima { problem.is_truly_reported(minimum) }
@@ -59,7 +61,7 @@ fn descend_from_dips(problem: Problem) -> Minimum? {
       and gauss_newton.leads_faster(problem, trial) != true
 
     // A part's survey has gone as far as there was anything to gain.
-    if is_covered or (problem.is_part and is_on_plateau(problem, trials, at)) {
+    if is_covered or (problem.is_part and profile.is_on_plateau(trials, at, problem.tolerance())) {
       minima.push(
         problem.stop_at(trial.parameters, problem.linearize(trial.parameters), has_converged: false)
       )
@@ -69,7 +71,7 @@ fn descend_from_dips(problem: Problem) -> Minimum? {
   }
 
   lowest = try minima.min_by(minimum => minimum.squares())
-  close_in_on_dips(problem, filled_in(problem, trials, lowest.squares()), lowest)
+  bisection.close_in_on_dips(problem, survey.filled_in(problem, trials, lowest.squares()), lowest)
 }
 
 // The trial with no decline is never missing, since the samples span some time. That isn't proved,

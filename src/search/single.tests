@@ -92,7 +92,7 @@ fn expect_minimum(source: SingleLaw, law: SingleLaw, quantity: Quantity, seed: I
     expect (source, law, quantity) == (:complete_blocking, :cake_filtration, :volume)
     limit = problem.best_with_decline(1e100) else panic("a square root isn't a constant")
     expect minimum.squares().is_near(limit.squares, 1e-10 * limit.squares)
-    expect survey(problem).all(trial => trial.squares > limit.squares)
+    expect survey.first_trials(problem).all(trial => trial.squares > limit.squares)
     return
   }
 
