@@ -7,12 +7,18 @@
 
 import extra/dual { Dual, Elementary }
 import ./curves { Sample, limiting_decline, sum_of_squares }
-import ./gauss_newton { max_steps }
 import ../laws { SingleLaw }
 import ./least_squares { LeastSquares }
 import ./single
 import ./tolerance { Tolerance }
 import ../run { Quantity }
+
+// A descent that takes more steps than this hasn't settled.
+const max_steps = 200
+
+// Even the shortest first gap ends a survey in under a hundred slowings, so this never cuts one
+// short.
+const max_surveyed_slowings = 200
 
 // The flux and the filtrate volume at the start, and each part's decline. A run of fluxes leaves
 // the volume at 0.
@@ -100,7 +106,7 @@ fn Problem.survey(self, alone: F64) -> List<Trial> {
   var slowings = List.filled_by(9, eighths => alone * F64(eighths) / 8.0)
   gap = @samples[1].time
   var next = 0.5
-  for _ in 0..max_steps {
+  for _ in 0..max_surveyed_slowings {
     if next * gap > 1e12 { break }
     slowings.push(next)
 

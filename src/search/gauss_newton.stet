@@ -4,9 +4,11 @@ import ../laws { stays_finite }
 import ./curves { Minimum, Parameters, Problem, Trial, sum_of_squares }
 import ./least_squares { LeastSquares }
 
-// Most fits take fewer than ten steps. These stop one whose minimum is very flat, or whose best
+// Most descents take fewer than ten steps. This stops one whose minimum is very flat, or whose best
 // curve is a limit that it never reaches, such as a cake on a membrane that has no resistance.
-pub const max_steps = 200
+const max_steps = 200
+
+// A step that still gains too little at about 1e-12 of its length ends the descent.
 const max_halvings = 40
 
 pub fn descend(problem: Problem, start: Parameters<F64>) -> Minimum {

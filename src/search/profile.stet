@@ -8,6 +8,10 @@ import ./tolerance { Tolerance }
 // The first gap's curvature is only seen from one side, so it's never trusted over a wider one.
 const widest_first_gap = 0.25
 
+// A gap is judged by the curvatures at this many trials around it. With only its own two, a bottom
+// that has two minima could pass for a parabola's.
+const curvature_count = 4
+
 pub fn is_dip(trials: [Trial], at: Size) -> Bool {
   require at < trials.size
 
@@ -62,15 +66,18 @@ pub fn is_in_bowl(trials: [Trial], at: Size) -> Bool {
   curvatures.sharpest <= 2.0 * curvatures.least
 }
 
+// A new trial in gap `at` also changes the curvatures near the gaps before it. The first gap looks
+// furthest ahead, since all of its curvatures are on one side.
+pub fn first_gap_changed_by_halving(at: Size) -> Size { max(at - curvature_count, 0) }
+
 // `least` has its sign, and `sharpest` is a size.
 data Curvatures { least: F64, sharpest: F64 }
 
-// Takes the second derivative of the squares at four trials around a gap. With only the gap's own
-// two, a bottom that has two minima could pass for a parabola's.
+// Takes the second derivative of the squares at the trials around a gap.
 fn curvatures_near(trials: [Trial], at: Size) -> Curvatures {
   var least = F64.infinity(), sharpest = 0.0
   first = max(at - 1, 1)
-  for middle in first..min(first + 4, trials.size - 1) {
+  for middle in first..min(first + curvature_count, trials.size - 1) {
     turn = slope(trials[middle], trials[middle + 1]) - slope(trials[middle - 1], trials[middle])
     curvature = 2.0 * turn / (trials[middle + 1].position - trials[middle - 1].position)
     least = min(least, curvature)

@@ -26,3 +26,13 @@ test "a gap's bottom is under a parabola's minimum in it, and over that minimum 
   expect bottom(trials, 4) < 5.0 and bottom_around(trials, each(4, 5)) < 5.0
   expect bottom(trials, 2) > 5.0 and bottom(trials, 6) > 5.0
 }
+
+test "halving a gap changes none of the earlier gaps that a survey doesn't look at again" {
+  at = each(0..11)
+  trials = trials_of(12, 1.0, x => 500.0 + x * x)
+  var halved = copy trials
+  halved.insert(at + 1, Trial { ..trials[at], position: F64(at) + 0.5, squares: 400.0 })
+  unchanged = first_gap_changed_by_halving(at)
+  expect List.filled_by(unchanged, gap => bottom(halved, gap))
+    == List.filled_by(unchanged, gap => bottom(trials, gap))
+}
