@@ -74,7 +74,7 @@ pub fn Problem.minimize(self) -> Minimum {
 
   // The valley runs from the first part's own best curve to the second's. A curve only displaces
   // those if it's really closer.
-  alone = single.minimize(@part(@second, @samples)).parameters.decline
+  alone = single.minimize_part(@part(@second, @samples)).parameters.decline
   var lowest = Landing { trial: @trial(0.0), is_settled: true }
   @keep_closer(edit lowest, Landing { trial: @trial(alone), is_settled: true })
 
@@ -187,7 +187,7 @@ fn Problem.best_with_slowing(self, slowing: F64) -> Minimum {
     throttle: laws.flux(@second, slowing * sample.time),
   })
 
-  found = single.minimize(@part(@first, slowed))
+  found = single.minimize_part(@part(@first, slowed))
   parameters = Parameters {
     flux: match @quantity {
       :flux => found.parameters.flux
@@ -244,13 +244,7 @@ pub fn Problem.plugging_share(self, parameters: Parameters<F64>) -> F64 {
 }
 
 fn Problem.part(self, law: SingleLaw, samples: [Sample]) -> curves.Problem {
-  curves.Problem {
-    law,
-    quantity: @quantity,
-    samples,
-    reading_rounding: @reading_rounding,
-    is_part: true,
-  }
+  curves.Problem { law, quantity: @quantity, samples, reading_rounding: @reading_rounding }
 }
 
 fn Problem.is_closer(self, trial: Trial, other: Trial) -> Bool {

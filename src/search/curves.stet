@@ -42,9 +42,8 @@ pub data Problem {
   // How far a reading may be off just from having been a float.
   reading_rounding: F64 = 0.0,
   direction: Direction = :forward,
-  // The law is a part of a combined one, so it may not rise. A search that would go on to a rising
-  // curve stops short, and hasn't converged.
-  is_part: Bool = false,
+  // A descent that would go on to a lower decline stops short, and hasn't converged.
+  least_decline: F64 = -F64.infinity(),
 }
 
 pub fn Problem.tolerance(self) -> Tolerance {
@@ -143,24 +142,27 @@ pub fn Problem.stop_at(
   Minimum { direction: @direction, parameters, residuals, linearized, has_converged }
 }
 
-// Says that a minimum is a curve of the law, with its own Jacobian. If it's called converged, the
-// residuals are that curve's, the samples determine its parameters, and one more step would gain
-// next to nothing or only fit the readings' rounding, or else it's a steady curve that's perfect.
+// Says that a minimum is the law's own curve, and is only called converged if one more step would
+// gain next to nothing, or only fit the readings' rounding.
 pub spec fn Problem.is_truly_reported(self, minimum: Minimum) -> Bool {
-  its_problem = Problem { ..self, direction: minimum.direction }
   count = F64(@samples.size)
   now = (minimum.linearized.total() / count).sqrt()
   after_step = (minimum.linearized.leftover / count).sqrt()
-  is_perfectly_steady = minimum.parameters.decline == 0.0
-    and (sum_of_squares(minimum.residuals) / count).sqrt() <= max(1e-12, @reading_rounding)
+  @is_own_curve(minimum)
+    and if minimum.has_converged {
+      now - after_step <= 1e-11 * now + 1e-14 or now <= @reading_rounding
+    }
+}
+
+// Says that a minimum is a curve of the law, with its own Jacobian. If it's called converged, the
+// residuals are that curve's, and the samples determine its parameters.
+pub spec fn Problem.is_own_curve(self, minimum: Minimum) -> Bool {
+  its_problem = Problem { ..self, direction: minimum.direction }
   stays_finite(@law, minimum.parameters.decline)
     and minimum.residuals.size == @samples.size
     and identical(minimum.linearized, its_problem.linearize(minimum.parameters))
     and if minimum.has_converged {
       identical(minimum.residuals, its_problem.residuals(minimum.parameters))
         and minimum.linearized.solution() is not none
-        and (now - after_step <= 1e-11 * now + 1e-14
-          or now <= @reading_rounding
-          or is_perfectly_steady)
     }
 }

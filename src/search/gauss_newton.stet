@@ -45,7 +45,7 @@ fn take_step(
     fraction = (0.5).powi(halvings)
     next = from + step * fraction
     if not laws.holds_at(problem.law, next.decline) { continue }
-    if next.decline < 0.0 and problem.is_part { continue }
+    if next.decline < problem.least_decline { continue }
     promised = fraction * (2.0 - fraction) * linearized.explained()
     goal = linearized.total() - 0.25 * promised
     if sum_of_squares(problem.residuals(next)) <= goal { return next }

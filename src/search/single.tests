@@ -25,9 +25,8 @@ test "a steady flux has no decline at all, and not a rounding error of either si
   expect minimum.has_converged and minimum.parameters.decline == 0.0
 
   // The descents get there by themselves, before a perfect steady curve can stand in.
-  expect descend_from_dips(problem) is some(lowest)
-    and lowest.has_converged
-    and lowest.parameters.decline == 0.0
+  lowest = search_forward(problem)
+  expect lowest.has_converged and lowest.parameters.decline == 0.0
 }
 
 test "a search doesn't converge when nothing flows, since any decline would fit" {
@@ -42,7 +41,7 @@ test "a combined law's part stops at the steady curve, and still finds a falling
   quantity = each(Quantity.all)
   decline = each(-0.45, -1e-5, 1e-5, 0.3, 30.0)
   samples = samples_of(law, quantity, Parameters { flux: 0.9, decline, volume: 0.0 })
-  minimum = minimize(Problem { law, quantity, samples, is_part: true })
+  minimum = minimize_part(Problem { law, quantity, samples })
   expect minimum.direction == :forward and minimum.has_converged == (decline > 0.0)
   expect minimum.parameters.decline.is_near(max(decline, 0.0), 1e-6 * max(decline, 0.0))
 }
@@ -52,7 +51,7 @@ test "a part is recovered even if its fouling is over long before the second poi
   decline = if law == :standard_blocking { 1e6 } else { each(1e6, 1e20, 1e60) }
   flux = 1.0 / laws.mean_flux(law, decline)
   samples = samples_of(law, :volume, Parameters { flux, decline, volume: 0.0 })
-  minimum = minimize(Problem { law, quantity: :volume, samples, is_part: true })
+  minimum = minimize_part(Problem { law, quantity: :volume, samples })
   expect minimum.has_converged and minimum.parameters.decline.is_near(decline, 1e-6 * decline)
 }
 

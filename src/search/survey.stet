@@ -35,14 +35,12 @@ pub fn first_trials(problem: Problem) -> List<Trial> {
     declines.push(decline)
   }
 
-  var trials = declines.filter_map(decline => problem.best_with_decline(decline))
-  if problem.is_part { extend_toward_limit(problem, edit trials) }
-  trials
+  declines.filter_map(decline => problem.best_with_decline(decline))
 }
 
 // Adds ever faster trials, for as long as they come closer. A descent can take hundreds of steps to
 // go as far, which is too slow for a part, since that's fitted dozens of times over.
-fn extend_toward_limit(problem: Problem, edit trials: List<Trial>) {
+pub fn extend_toward_limit(problem: Problem, edit trials: List<Trial>) {
   proved require every trial in trials { stays_finite(problem.law, trial.parameters.decline) }
 
   claim every trial in trials { stays_finite(problem.law, trial.parameters.decline) }
