@@ -145,18 +145,8 @@ pub proof fn clean_resistance_changes_no_fit(measured: Run, clean: F64?, at: Siz
     }
   }
 
-  if at < 4 and measured.points.size > measured.quantity.parameter_count {
-    solution.clean_resistance_changes_no_curve(measured, clean, SingleLaw.all[at])
-  }
-
-  if 4 <= at < 8
-      and measured.points.size > measured.quantity.parameter_count + 1
-      and Mechanism.all[at].second is some(second) {
-    solution.clean_resistance_changes_no_combined_curve(
-      measured,
-      clean,
-      Mechanism.all[at].first,
-      second,
-    )
+  if Mechanism.all.get(at) is some(law)
+      and measured.points.size >= laws.points_needed(law, measured.quantity) {
+    solution.clean_resistance_changes_no_curve(measured, clean, law)
   }
 }

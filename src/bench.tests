@@ -3,7 +3,7 @@
 
 import math
 import random
-import ./laws { SingleLaw }
+import ./laws { Mechanism, SingleLaw }
 import ./run { Point, Quantity, Run }
 
 // This is README.md's test cell.
@@ -114,11 +114,12 @@ pub fn Curve.squares(self, run: Run) -> F64 { @residuals(run).sum(residual => re
 // A combined law's curve. Its two parts have the same resistance.
 pub data Pair { first: Curve, second: Curve }
 
-pub const pairs: List<(SingleLaw, SingleLaw)> = [
-  (:complete_blocking, :standard_blocking),
-  (:intermediate_blocking, :standard_blocking),
-  (:complete_blocking, :cake_filtration),
-  (:intermediate_blocking, :cake_filtration),
+// Each combined law, with its two parts.
+pub const pairs: List<(Mechanism, SingleLaw, SingleLaw)> = [
+  (:complete_standard, :complete_blocking, :standard_blocking),
+  (:intermediate_standard, :intermediate_blocking, :standard_blocking),
+  (:complete_cake, :complete_blocking, :cake_filtration),
+  (:intermediate_cake, :intermediate_blocking, :cake_filtration),
 ]
 
 pub fn Pair.reading(self, quantity: Quantity, t: F64) -> F64 {

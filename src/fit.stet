@@ -44,12 +44,12 @@ pub fn fit_law(run: Run, law: SingleLaw) -> Fit {
   claim if result.solution is some(found) { found.has_possible_warnings(law.mechanism) }
 
   mechanism = law.mechanism
-  needed = run.quantity.parameter_count + 1
+  needed = laws.points_needed(mechanism, run.quantity)
   if run.points.size < needed {
     return Fit { mechanism, solution: none, rejection: :too_few_points(needed) }
   }
 
-  found = solution.solve(run, law)
+  found = solution.solve(run, mechanism)
   rejection = judge(found)
   Fit { mechanism, solution: found, rejection }
 }
@@ -62,13 +62,12 @@ pub fn fit_combined(run: Run, mechanism: Mechanism, singles: [Fit]) -> Fit {
   claim if result.solution is some(found) { found.has_shape_of(run, true) }
   claim if result.solution is some(found) { found.has_possible_warnings(mechanism) }
 
-  needed = run.quantity.parameter_count + 2
+  needed = laws.points_needed(mechanism, run.quantity)
   if run.points.size < needed {
     return Fit { mechanism, solution: none, rejection: :too_few_points(needed) }
   }
 
-  second = mechanism.second else panic("a combined law has a second part")
-  found = solution.solve_combined(run, mechanism.first, second)
+  found = solution.solve(run, mechanism)
   floor = solution.scatter_floor(run)
   beats_parts = singles.all(
     single => not mechanism.has_part(single.mechanism) or is_closer(found, single, floor)

@@ -129,7 +129,7 @@ test "a gain on a part only counts if it's over the floor and rounding, even if 
   run = combined_run(:complete_cake, :flux, 1.0, 2.0)
   noise = each(0.0, 0.2)
   noisy = bench.with_noise(run, noise, 2)
-  found = solution.solve_combined(noisy, :complete_blocking, :cake_filtration)
+  found = solution.solve(noisy, :complete_cake)
   least = if noise == 0.0 { 1e-12 * 2e-4 } else { 1e-11 * found.scatter }
   (factor, is_accepted) = each((0.9, false), (1.1, true))
   var singles = SingleLaw.all.map(law => fit_law(noisy, law))

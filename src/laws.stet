@@ -5,6 +5,7 @@
 // here.
 
 import extra/dual { Elementary }
+import ./run { Quantity }
 
 // The order is 2 - n, where n is Hermia's exponent. A law's rate constant is its decline divided by
 // the initial flux to the power `flux_power`, as in Bolton, LaCasse and Kuriyel (2006).
@@ -34,6 +35,19 @@ pub table Mechanism | first: SingleLaw | rate_unit: Str | second: SingleLaw? = n
 }
 
 pub fn Mechanism.is_combined(self) -> Bool { @second is not none }
+
+pub fn parameter_count(mechanism: Mechanism, quantity: Quantity) -> Int {
+  if mechanism.is_combined() {
+    quantity.combined_parameter_count()
+  } else {
+    quantity.parameter_count
+  }
+}
+
+// A fit needs one point to spare, or its residuals would say nothing about the readings' errors.
+pub fn points_needed(mechanism: Mechanism, quantity: Quantity) -> Int {
+  parameter_count(mechanism, quantity) + 1
+}
 
 // Says whether this is a combined law, and the other is one of its two parts.
 pub fn Mechanism.has_part(self, other: Mechanism) -> Bool {

@@ -1,12 +1,18 @@
 // A constant-pressure run as the caller measured it, and what makes one unusable.
 
-// What a run's readings are.
+// What a run's readings are, and how many parameters a single law has for them.
 pub table Quantity | parameter_count: Int {
   // The flow through a square meter of membrane, in m/s. Divide L/(m² h) by 3.6 million.
   flux             | 2
   // The filtrate so far, in m³, counted from any zero. That zero is the third parameter.
   volume           | 3
 }
+
+// A combined law has a second rate constant.
+internal fn Quantity.combined_parameter_count(self) -> Int { @parameter_count + 1 }
+
+// A single law is linear in all of its parameters but the rate constant.
+internal fn Quantity.linear_parameter_count(self) -> Int { @parameter_count - 1 }
 
 // The time may be counted from any zero, such as the start of the run or of 1970.
 pub data Point { time_ms: Int, reading: F64 }

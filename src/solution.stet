@@ -59,7 +59,8 @@ data Curve<n> {
   volume: Dual<F64, n>,
   first: Part<n>,
   second: Part<n>?,
-  residuals: [F64],
+  plugging_share: F64?,
+  residuals: List<F64>,
   linearized: LeastSquares<n>,
   has_converged: Bool,
   missed_start: Bool,
@@ -67,20 +68,40 @@ data Curve<n> {
 
 data Part<n> { law: SingleLaw, decline: Dual<F64, n> }
 
-pub fn solve(run: Run, law: SingleLaw) -> Solution {
-  require run.points.size > run.quantity.parameter_count
+pub fn solve(run: Run, mechanism: Mechanism) -> Solution {
+  require run.points.size >= laws.points_needed(mechanism, run.quantity)
 
-  claim result.has_shape_of(run, false) and result.has_possible_warnings(law.mechanism)
+  claim result.has_shape_of(run, mechanism.is_combined())
+    and result.has_possible_warnings(mechanism)
 
   scale = Scale.of(run)
+  quantity = run.quantity
   samples = scale.samples(run)
-  problem = Problem {
-    law,
-    quantity: run.quantity,
-    samples,
-    reading_rounding: scale.reading_rounding(),
-  }
+  reading_rounding = scale.reading_rounding()
+  parameter_count = laws.parameter_count(mechanism, quantity)
+  match mechanism.second {
+    none => {
+      problem = Problem { law: mechanism.first, quantity, samples, reading_rounding }
+      single_curve(problem).in_units_of(run, scale, parameter_count)
+    }
+    some(second) => {
+      problem = combined.Problem {
+        first: mechanism.first,
+        second,
+        quantity,
+        samples,
+        reading_rounding,
+      }
 
+      combined_curve(problem).in_units_of(run, scale, parameter_count)
+    }
+  }
+}
+
+fn single_curve(problem: Problem) -> Curve<3> {
+  require problem.samples.size > problem.quantity.parameter_count and problem.direction == :forward
+
+  law = problem.law
   minimum = single.minimize(problem)
   fitted = minimum.read_forward(law)
   Curve {
@@ -89,51 +110,38 @@ pub fn solve(run: Run, law: SingleLaw) -> Solution {
     volume: fitted.volume,
     first: Part { law, decline: fitted.decline },
     second: none,
-    residuals: minimum.residuals,
+    plugging_share: none,
+    residuals: take minimum.residuals,
     linearized: minimum.linearized,
     has_converged: minimum.has_converged,
     missed_start: can_miss_start(law)
-      and misses_start(laws.flux(law, fitted.decline.v * samples[1].time)),
-  }.in_units_of(run, scale)
+      and misses_start(laws.flux(law, fitted.decline.v * problem.samples[1].time)),
+  }
 }
 
-pub fn solve_combined(run: Run, first: SingleLaw, second: SingleLaw) -> Solution {
-  require run.points.size > run.quantity.parameter_count + 1
-
-  claim result.has_shape_of(run, true) and result.drift >= 0.0
-
-  scale = Scale.of(run)
-  samples = scale.samples(run)
-  problem = combined.Problem {
-    first,
-    second,
-    quantity: run.quantity,
-    samples,
-    reading_rounding: scale.reading_rounding(),
-  }
+fn combined_curve(problem: combined.Problem) -> Curve<4> {
+  require problem.samples.size > problem.quantity.combined_parameter_count()
 
   minimum = problem.minimize()
   fitted = minimum.parameters.as_variables()
-  found = Curve {
+  Curve {
     flux: fitted.flux,
     final_flux: fitted.flux * problem.fraction_left(fitted, 1.0),
     volume: fitted.volume,
-    first: Part { law: first, decline: fitted.plugging },
-    second: Part { law: second, decline: fitted.slowing },
-    residuals: minimum.residuals,
+    first: Part { law: problem.first, decline: fitted.plugging },
+    second: Part { law: problem.second, decline: fitted.slowing },
+    plugging_share: problem.plugging_share(minimum.parameters),
+    residuals: take minimum.residuals,
     linearized: minimum.linearized,
     has_converged: minimum.has_converged,
-    missed_start: misses_start(problem.fraction_left(minimum.parameters, samples[1].time)),
-  }.in_units_of(run, scale)
-
-  Solution { ..found, plugging_share: problem.plugging_share(minimum.parameters) }
+    missed_start: misses_start(problem.fraction_left(minimum.parameters, problem.samples[1].time)),
+  }
 }
 
-fn Curve.in_units_of(self, run: Run, scale: Scale) -> Solution {
-  require @residuals.size > run.quantity.parameter_count + if @second is none { 0 } else { 1 }
+fn Curve.in_units_of(self, run: Run, scale: Scale, parameter_count: Size) -> Solution {
+  require @residuals.size > parameter_count
 
   count = F64(@residuals.size)
-  parameter_count = run.quantity.parameter_count + if @second is none { 0 } else { 1 }
   degrees_of_freedom = @residuals.size - parameter_count
   squares = sum_of_squares(@residuals)
   scatter = (squares / count).sqrt()
@@ -158,6 +166,7 @@ fn Curve.in_units_of(self, run: Run, scale: Scale) -> Solution {
     second_rate_constant: @second.map(
       part => errors.rate_constant(part, @flux, flux_unit, scale.seconds)
     ),
+    plugging_share: @plugging_share,
     initial_flux: errors.estimate(@flux, flux_unit),
     initial_volume: match run.quantity {
       :flux => none
@@ -312,29 +321,12 @@ pub spec fn Solution.has_curve_of(self, other: Solution) -> Bool {
 }
 
 // The search never sees the clean resistance, since the scale and the samples don't depend on it.
-pub proof fn clean_resistance_changes_no_curve(run: Run, clean: F64?, law: SingleLaw) {
-  require run.points.size > run.quantity.parameter_count
+pub proof fn clean_resistance_changes_no_curve(run: Run, clean: F64?, law: Mechanism) {
+  require run.points.size >= laws.points_needed(law, run.quantity)
 
   spec other = Run { ..run, clean_resistance_per_m: clean }
   claim if solve(run, law) returns found {
     if solve(other, law) returns again { again.has_curve_of(found) }
-  }
-
-  prove identical(Scale.of(other), Scale.of(run))
-  prove identical(Scale.of(run).samples(other), Scale.of(run).samples(run))
-}
-
-pub proof fn clean_resistance_changes_no_combined_curve(
-  run: Run,
-  clean: F64?,
-  first: SingleLaw,
-  second: SingleLaw,
-) {
-  require run.points.size > run.quantity.parameter_count + 1
-
-  spec other = Run { ..run, clean_resistance_per_m: clean }
-  claim if solve_combined(run, first, second) returns found {
-    if solve_combined(other, first, second) returns again { again.has_curve_of(found) }
   }
 
   prove identical(Scale.of(other), Scale.of(run))

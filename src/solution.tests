@@ -15,7 +15,7 @@ test "an exact run gives back its resistance and rate constant" {
   law = each(SingleLaw.all)
   quantity = each(Quantity.all)
   truth = bench.curve(law, each(0.05, 2.0, 40.0))
-  solution = solve(truth.run(quantity), law)
+  solution = solve(truth.run(quantity), law.mechanism)
   expect solution.has_converged and solution.score.is_finite()
   expect is_close(solution.resistance.value, truth.resistance, 1e-9)
   expect is_close(solution.rate_constant.value, truth.rate_constant, 1e-8)
@@ -30,7 +30,7 @@ test "the residuals and the score are those of the reported curve" (
   seed: Int,
 ) {
   run = bench.with_noise(bench.curve(source, 2.0).run(quantity), 0.005, seed)
-  solution = solve(run, law)
+  solution = solve(run, law.mechanism)
   reported = curve_of(law, solution)
   expect solution.residuals.size == 61
   for at, residual in reported.residuals(run) {
@@ -48,13 +48,14 @@ test "a perfect fit scores as if its residuals were 1e-12 of the largest flux or
     (bench.run_of(:flux, [3e-4, 3e-4, 3e-4, 3e-4, 3e-4]), 3e-4, 2.0 * (5.0).ln()),
     (bench.run_of(:volume, [100.0, 102.0, 104.0, 106.0, 108.0]), 8.0, 3.0 * (5.0).ln()),
   )
-  expect solve(run, law).score.is_near(5.0 * (1e-12 * largest).powi(2).ln() + penalty, 1e-9)
+  expect solve(run, law.mechanism).score
+    .is_near(5.0 * (1e-12 * largest).powi(2).ln() + penalty, 1e-9)
 }
 
 test "on an old totalizer, a perfect fit scores as if its residuals were 2⁻⁵¹ of the first volume" {
   run = bench.run_of(:volume, List.filled_by(5, i => 1e6 + F64(i)))
   expected = 5.0 * (1e6 * (-51.0).exp2()).powi(2).ln() + 3.0 * (5.0).ln()
-  expect solve(run, each(SingleLaw.all)).score.is_near(expected, 1e-9)
+  expect solve(run, each(SingleLaw.all).mechanism).score.is_near(expected, 1e-9)
 }
 
 test "residuals that are just over 1e-12 of the largest flux count in full" {
@@ -64,7 +65,8 @@ test "residuals that are just over 1e-12 of the largest flux count in full" {
     point.reading += 2e-4 * if at % 2 == 0 { 2e-12 } else { -2e-12 }
   }
 
-  expect solve(run, law).score.is_near(61.0 * (2e-4 * 2e-12).powi(2).ln() + 2.0 * (61.0).ln(), 0.2)
+  expect solve(run, law.mechanism).score
+    .is_near(61.0 * (2e-4 * 2e-12).powi(2).ln() + 2.0 * (61.0).ln(), 0.2)
 }
 
 test "standard errors match the scatter of repeated runs" {
@@ -74,7 +76,8 @@ test "standard errors match the scatter of repeated runs" {
 
   // With so few points, an error that ignored the fitted parameters would be 15% to 30% too small.
   exact = Run { ..truth.run(quantity, 7), clean_resistance_per_m: 4.5e11 }
-  solutions = List.filled_by(600, seed => solve(bench.with_noise(exact, 0.002, seed), law))
+  solutions =
+    List.filled_by(600, seed => solve(bench.with_noise(exact, 0.002, seed), law.mechanism))
   expect matches_scatter(solutions.map(found => found.resistance), truth.resistance)
   expect matches_scatter(solutions.map(found => found.rate_constant), truth.rate_constant)
   expect matches_scatter(solutions.map(found => found.initial_flux), 2e-4)
@@ -99,7 +102,7 @@ test "neither the clock nor the totalizer has to start at zero" {
   truth = Curve { ..bench.curve(law, 2.0), initial_volume: 75.0 }
   var run = truth.run(:volume)
   for edit point in run.points { point.time_ms += start_ms }
-  found = curve_of(law, solve(run, law))
+  found = curve_of(law, solve(run, law.mechanism))
   expect is_close(found.resistance, truth.resistance, 1e-8)
   expect is_close(found.rate_constant, truth.rate_constant, 1e-8)
   expect is_close(found.initial_volume, 75.0, 1e-14)
@@ -116,13 +119,13 @@ test "the pressure and the viscosity only scale the resistance" {
 test "the area means nothing to a flux, and twice the area passes twice the volume" {
   law = each(SingleLaw.all)
   fluxes = bench.with_noise(bench.curve(law, 2.0).run(:flux), 0.005, 1)
-  expect solve(Run { ..fluxes, area_m2: 35.0 }, law) == solve(fluxes, law)
+  expect solve(Run { ..fluxes, area_m2: 35.0 }, law.mechanism) == solve(fluxes, law.mechanism)
 
   volumes = bench.with_noise(bench.curve(law, 2.0).run(:volume), 0.005, 1)
   var doubled = Run { ..volumes, area_m2: 2.0 * volumes.area_m2 }
   for edit point in doubled.points { point.reading *= 2.0 }
-  expect solve(doubled, law).resistance == solve(volumes, law).resistance
-  expect solve(doubled, law).rate_constant == solve(volumes, law).rate_constant
+  expect solve(doubled, law.mechanism).resistance == solve(volumes, law.mechanism).resistance
+  expect solve(doubled, law.mechanism).rate_constant == solve(volumes, law.mechanism).rate_constant
 }
 
 // A rejected fit can be the rival, so its score matters too.
@@ -133,7 +136,7 @@ test "a backward flow is fitted as closely as the same flow forward, however sma
   for edit point in forward.points { point.reading *= factor }
   var backward = copy forward
   for edit point in backward.points { point.reading = -point.reading }
-  expect solve(backward, law).score.is_near(solve(forward, law).score, 1e-6)
+  expect solve(backward, law.mechanism).score.is_near(solve(forward, law.mechanism).score, 1e-6)
 }
 
 // These were worked out apart from the package, with 60 digits, by normal equations in R and K.
@@ -144,7 +147,7 @@ test "a run of volumes has the same results as in another program" {
     (SingleLaw.intermediate_blocking, 5.758687e11, 1.389597e10, 4.348521, 0.1612316, -236.592419),
     (SingleLaw.cake_filtration, 4.980998e11, 1.281748e9, 41748.70, 97.76600, -284.999002),
   )
-  found = solve(bench.river_run(), law)
+  found = solve(bench.river_run(), law.mechanism)
   expect is_close(found.resistance.value, resistance, 1e-5)
   expect is_close(found.resistance.standard_error, resistance_error, 1e-5)
   expect is_close(found.rate_constant.value, rate, 1e-5)
@@ -156,7 +159,8 @@ test "uneven timestamps are fitted, even when the fouling is over in a moment of
   law = each(SingleLaw.all)
   quantity = each(Quantity.all)
   truth = bench.curve(law, 1e5)
-  found = solve(truth.run_at(quantity, [0, 1, 10, 30, 100, 1000, 60_000, 86_400_000]), law)
+  found =
+    solve(truth.run_at(quantity, [0, 1, 10, 30, 100, 1000, 60_000, 86_400_000]), law.mechanism)
   expect found.has_converged
   expect is_close(found.resistance.value, truth.resistance, 1e-6)
   expect is_close(found.rate_constant.value, truth.rate_constant, 1e-6)
@@ -188,7 +192,7 @@ test "the drift is that of the reported curve's residuals, whatever the time bet
 ) {
   var run = bench.with_noise(bench.curve(source, 2.0).run(quantity), 0.005, seed)
   run.points.remove_range(10, 30)
-  found = solve(run, law)
+  found = solve(run, law.mechanism)
   expect found.drift.is_near(bench.drift(run, curve_of(law, found).residuals(run)), 1e-9)
 }
 
@@ -196,10 +200,10 @@ test "the drift is the same in any unit, even if a float can't hold the residual
   law = each(SingleLaw.all)
   var run = bench.curve(law, 2.0).run(each(Quantity.all))
   for at, edit point in run.points { point.reading *= 1.0 + 0.01 * (0.5 * F64(at)).cos() }
-  plain = solve(run, law).drift
+  plain = solve(run, law.mechanism).drift
   unit = each(1e-290, 1e-160, 1e-20, 1e20, 1e160, 1e300)
   for edit point in run.points { point.reading *= unit }
-  expect plain > 0.5 and solve(run, law).drift.is_near(plain, 1e-6)
+  expect plain > 0.5 and solve(run, law.mechanism).drift.is_near(plain, 1e-6)
 }
 
 // The wave's root mean square is about 0.7 of its height. So at 1.2 times the floor, its crests are
@@ -215,7 +219,7 @@ test "a wave in the residuals is only drift if it's over the score's floor" {
   (height, is_perfect) = each((0.0, true), (1.2, true), (1.7, false))
   var run = copy exact
   for at, edit point in run.points { point.reading += height * floor * (0.5 * F64(at)).cos() }
-  drift = solve(run, law).drift
+  drift = solve(run, law.mechanism).drift
   expect if is_perfect { drift == 0.0 } else { drift > 0.7 }
 }
 
@@ -228,14 +232,14 @@ test "a blocking law misses the start if it leaves under a tenth of the flux at 
   // The gaps are uneven, and the clock doesn't start at zero.
   var run = truth.run_at(quantity, bench.from_seconds([0, 3600, 3700, 5000, 9000, 90_000]))
   for edit point in run.points { point.time_ms += 1_800_000_000_000 }
-  found = solve(run, law)
+  found = solve(run, law.mechanism)
   expect found.missed_start == (is_under_a_tenth and law != :cake_filtration)
 }
 
 // The search reads this curve backward, as one that falls steeply.
 test "a steep rise doesn't miss the start" {
   run = bench.run_of(:flux, [1e-8, 1e-6, 1e-4])
-  expect not solve(run, each(SingleLaw.all)).missed_start
+  expect not solve(run, each(SingleLaw.all).mechanism).missed_start
 }
 
 fn pair_of(first: SingleLaw, second: SingleLaw, solution: Solution) -> Pair {
@@ -247,7 +251,7 @@ fn pair_of(first: SingleLaw, second: SingleLaw, solution: Solution) -> Pair {
 }
 
 test "a combined law's residuals, score, drift and share are those of the reported curve" {
-  (first, second) = each(bench.pairs)
+  (law, first, second) = each(bench.pairs)
   quantity = each(Quantity.all)
   truth = Pair {
     first: Curve { ..bench.curve(first, 3.0), initial_volume: 0.01 },
@@ -256,7 +260,7 @@ test "a combined law's residuals, score, drift and share are those of the report
 
   var run = truth.run(quantity)
   for at, edit point in run.points { point.reading += 1e-8 * (0.5 * F64(at)).cos() }
-  found = solve_combined(run, first, second)
+  found = solve(run, law)
   reported = pair_of(first, second, found)
   residuals = reported.residuals(run)
   for at, residual in residuals { expect found.residuals[at].is_near(residual, 1e-15) }
@@ -276,11 +280,10 @@ test "a combined law's residuals, score, drift and share are those of the report
 
 test "a combined law's standard errors match the scatter of repeated runs" {
   set_time_limit(120s)
-  (first, second) = each(bench.pairs)
+  (law, first, second) = each(bench.pairs)
   truth = Pair { first: bench.curve(first, 3.0), second: bench.curve(second, 4.0) }
   exact = Run { ..truth.run(each(Quantity.all), 7), clean_resistance_per_m: 4.5e11 }
-  solutions =
-    List.filled_by(600, seed => solve_combined(bench.with_noise(exact, 1e-6, seed), first, second))
+  solutions = List.filled_by(600, seed => solve(bench.with_noise(exact, 1e-6, seed), law))
   expect matches_scatter(solutions.map(found => found.resistance), truth.first.resistance)
   expect matches_scatter(solutions.map(found => found.rate_constant), truth.first.rate_constant)
   expect matches_scatter(
@@ -294,14 +297,14 @@ test "a combined law's standard errors match the scatter of repeated runs" {
 }
 
 test "the plugging share is 1 with no slowing, and 0 with no plugging or no fouling at all" {
-  (first, second) = each(bench.pairs)
-  (law, severity, share) = each((first, 2.0, 1.0), (second, 2.0, 0.0), (first, -0.3, 0.0))
-  run = bench.curve(law, severity).run(each(Quantity.all))
-  expect solve_combined(run, first, second).plugging_share == share
+  (law, first, second) = each(bench.pairs)
+  (source, severity, share) = each((first, 2.0, 1.0), (second, 2.0, 0.0), (first, -0.3, 0.0))
+  run = bench.curve(source, severity).run(each(Quantity.all))
+  expect solve(run, law).plugging_share == share
 }
 
 test "a combined law misses the start by its whole flux, though neither part takes nine tenths" {
-  (first, second) = each(bench.pairs)
+  (law, first, second) = each(bench.pairs)
   (fraction_left, is_under_a_tenth) = each((0.101, false), (0.099, true))
   quantity = each(Quantity.all)
   slower = bench.curve_falling_to(second, 0.3)
@@ -314,12 +317,12 @@ test "a combined law misses the start by its whole flux, though neither part tak
 
   var run = truth.run_at(quantity, bench.from_seconds([0, 3600, 3700, 5000, 9000, 90_000]))
   for edit point in run.points { point.time_ms += 1_800_000_000_000 }
-  found = solve_combined(run, first, second)
+  found = solve(run, law)
   expect found.missed_start == is_under_a_tenth
 }
 
 fn fouling_of(run: Run, law: SingleLaw, clean: F64 = 4.5e11) -> Estimate {
-  found = solve(Run { ..run, clean_resistance_per_m: clean }, law)
+  found = solve(Run { ..run, clean_resistance_per_m: clean }, law.mechanism)
   found.fouling_resistance else panic("the run gives a clean resistance")
 }
 
@@ -394,33 +397,33 @@ test "the fouling and clean resistances add up to the reported curve's total at 
   run.clean_resistance_per_m = clean
 
   for law in SingleLaw.all {
-    found = solve(run, law)
+    found = solve(run, law.mechanism)
     last_flux = curve_of(law, found).reading(:flux, 3600.0)
     expect is_close(total_at_end(found, clean), resistance_at(last_flux), 1e-9)
   }
 }
 
 test "the fouling and clean resistances add up to a combined curve's total at the last point" {
-  (first, second) = each(bench.pairs)
+  (law, first, second) = each(bench.pairs)
   truth = Pair {
     first: bench.curve(first, each(0.3, 3.0)),
     second: bench.curve(second, each(0.4, 40.0)),
   }
 
   run = bench.with_noise(truth.run(each(Quantity.all)), 1e-5, 1)
-  found = solve_combined(Run { ..run, clean_resistance_per_m: 4.5e11 }, first, second)
+  found = solve(Run { ..run, clean_resistance_per_m: 4.5e11 }, law)
   last_flux = pair_of(first, second, found).reading(:flux, 3600.0)
   expect is_close(total_at_end(found, 4.5e11), resistance_at(last_flux), 1e-9)
 }
 
 test "a combined fit of a backward flow is the mirror image of the forward one" {
-  (first, second) = each(bench.pairs)
+  (law, first, second) = each(bench.pairs)
   truth = Pair { first: bench.curve(first, 3.0), second: bench.curve(second, 4.0) }
   var run = bench.with_noise(truth.run(each(Quantity.all)), 1e-4, 1)
   run.clean_resistance_per_m = 4.5e11
-  forward = solve_combined(run, first, second)
+  forward = solve(run, law)
   for edit point in run.points { point.reading = -point.reading }
-  backward = solve_combined(run, first, second)
+  backward = solve(run, law)
   expect backward.residuals == forward.residuals.map(residual => -residual)
   expect is_close(total_at_end(backward, 4.5e11), -total_at_end(forward, 4.5e11), 1e-12)
   expect backward.fouling_resistance?.standard_error == forward.fouling_resistance?.standard_error

@@ -45,7 +45,7 @@ pub fn zigzag_run(flux_at: fn(F64) -> F64) -> Run {
 
 // Draws a combined law, and severities for its parts that range from slight to overwhelming.
 pub fn random_pair(edit rng: random.Rng) -> bench.Pair {
-  (first, second) = bench.pairs[rng.below(4)]
+  (_, first, second) = bench.pairs[rng.below(4)]
   bench.Pair {
     first: bench.curve(first, (10.0).pow(3.5 * rng.float() - 2.0)),
     second: bench.curve(second, (10.0).pow(5.0 * rng.float() - 2.0)),

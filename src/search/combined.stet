@@ -68,7 +68,7 @@ type Outlook =
 data Landing { trial: Trial, is_settled: Bool }
 
 pub fn Problem.minimize(self) -> Minimum {
-  require @samples.size > @quantity.parameter_count + 1
+  require @samples.size > @quantity.combined_parameter_count()
 
   claim result.residuals.size == @samples.size
 
@@ -208,7 +208,7 @@ fn Problem.best_with_slowing(self, slowing: F64) -> Minimum {
 
 fn Problem.linearize(self, parameters: Parameters<F64>) -> LeastSquares<4> {
   variables = parameters.as_variables()
-  var system = LeastSquares<4>.new(@quantity.parameter_count + 1)
+  var system = LeastSquares<4>.new(@quantity.combined_parameter_count())
   for sample in @samples {
     predicted = @predict(variables, sample.time)
     system.add(predicted.d, sample.reading - predicted.v)

@@ -20,7 +20,8 @@ fn minimum_for(
 
 test "each combined law recovers its own parameters, from mild fouling to heavy" {
   (plugging, slowing) = each((0.05, 0.02), (0.9, 1.8), (8.0, 0.3), (0.5, 20.0), (30.0, 300.0))
-  minimum = minimum_for(each(bench.pairs), each(Quantity.all), plugging, slowing)
+  (_, first, second) = each(bench.pairs)
+  minimum = minimum_for((first, second), each(Quantity.all), plugging, slowing)
   expect minimum.has_converged and bench.is_close(minimum.parameters.flux, 0.9, 1e-7)
   expect bench.is_close(minimum.parameters.plugging, plugging, 1e-5)
   expect bench.is_close(minimum.parameters.slowing, slowing, 1e-5)
@@ -43,7 +44,8 @@ test "a little plugging is found beside much standard blocking" {
 
 test "a part's own curve gets none of the other part, and a rising one gets none of either" {
   (plugging, slowing) = each((2.0, 0.0), (0.0, 2.0), (0.0, 0.0), (-0.2, -0.1))
-  minimum = minimum_for(each(bench.pairs), each(Quantity.all), plugging, slowing)
+  (_, first, second) = each(bench.pairs)
+  minimum = minimum_for((first, second), each(Quantity.all), plugging, slowing)
   expect minimum.has_converged
   expect minimum.parameters.plugging.is_near(max(plugging, 0.0), 1e-9 * max(plugging, 0.0))
   expect minimum.parameters.slowing.is_near(max(slowing, 0.0), 1e-9 * max(slowing, 0.0))
@@ -64,7 +66,7 @@ test "a search doesn't converge on plugging under a cake that has no membrane to
 }
 
 test "a search ends, and doesn't converge, if nothing flows or the samples aren't numbers" {
-  (first, second) = each(bench.pairs)
+  (_, first, second) = each(bench.pairs)
   reading = each(0.0, F64.nan())
   samples = List.filled_by(200, i => Sample { time: F64(i) / 199.0, reading })
   expect not Problem {
@@ -77,8 +79,8 @@ test "a search ends, and doesn't converge, if nothing flows or the samples aren'
 
 test "no curve that a plain search finds is closer, whichever pair made the readings" {
   set_time_limit(120s)
-  (source_first, source_second) = each(bench.pairs)
-  (first, second) = each(bench.pairs)
+  (_, source_first, source_second) = each(bench.pairs)
+  (_, first, second) = each(bench.pairs)
   quantity = each(Quantity.all)
   truth = bench.Pair {
     first: bench.curve(source_first, 1.5),

@@ -110,7 +110,7 @@ pub fn Problem.best_with_decline(self, decline: F64) -> Trial? {
 
   if not laws.holds_at(@law, decline) { return none }
   unit_curve = Parameters { flux: 1.0, decline, volume: 0.0 }
-  var system = LeastSquares<3>.new(@quantity.parameter_count - 1)
+  var system = LeastSquares<3>.new(@quantity.linear_parameter_count())
   for sample in @samples {
     system.add([@predict(unit_curve, sample), 1.0, 0.0], sample.reading)
   }
