@@ -43,9 +43,9 @@ pub fn analyze(measured: Run) -> Analysis fails InvalidRun {
   claim if succeeds { is_right_for(result, measured) }
 
   run.validate(measured)
-  singles = SingleLaw.all.map(law => fit.fit_law(measured, law))
+  singles = SingleLaw.all.map(law => fit.fit_law(measured, law.mechanism, []))
   asked = if measured.combined_laws { Mechanism.all[singles.size..] } else { [] }
-  fits = singles + asked.map(mechanism => fit.fit_combined(measured, mechanism, singles))
+  fits = singles + asked.map(mechanism => fit.fit_law(measured, mechanism, singles))
   chosen = choice.choose(fits)
   Analysis { fits, choice: chosen }
 }

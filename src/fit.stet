@@ -1,7 +1,7 @@
 // Fits a law to a run, and decides whether the result is accepted.
 
 import ./search/tolerance { relative_tolerance }
-import ./laws { Mechanism, SingleLaw, is_part_of }
+import ./laws { Mechanism, is_part_of }
 import ./run { Run }
 import ./solution { Estimate, Solution }
 
@@ -38,28 +38,11 @@ Rejection is Shown {
 
 pub fn Fit.is_accepted(self) -> Bool { @rejection is none }
 
-pub fn fit_law(run: Run, law: SingleLaw) -> Fit {
-  claim result.mechanism == law.mechanism and result.is_fairly_judged(run, [])
-  claim if result.solution is some(found) { found.has_shape_of(run, false) }
-  claim if result.solution is some(found) { found.has_possible_warnings(law.mechanism) }
-
-  mechanism = law.mechanism
-  needed = laws.points_needed(mechanism, run.quantity)
-  if run.points.size < needed {
-    return Fit { mechanism, solution: none, rejection: :too_few_points(needed) }
-  }
-
-  found = solution.solve(run, mechanism)
-  rejection = judge(found)
-  Fit { mechanism, solution: found, rejection }
-}
-
-// Fits a combined law, and holds it against the single laws' fits of the same run.
-pub fn fit_combined(run: Run, mechanism: Mechanism, singles: [Fit]) -> Fit {
-  require mechanism.is_combined()
-
+// A combined law is held against its parts' fits of the same run, which have to be in `singles`. A
+// single law needs none.
+pub fn fit_law(run: Run, mechanism: Mechanism, singles: [Fit]) -> Fit {
   claim result.mechanism == mechanism and result.is_fairly_judged(run, singles)
-  claim if result.solution is some(found) { found.has_shape_of(run, true) }
+  claim if result.solution is some(found) { found.has_shape_of(run, mechanism.is_combined()) }
   claim if result.solution is some(found) { found.has_possible_warnings(mechanism) }
 
   needed = laws.points_needed(mechanism, run.quantity)
@@ -68,15 +51,18 @@ pub fn fit_combined(run: Run, mechanism: Mechanism, singles: [Fit]) -> Fit {
   }
 
   found = solution.solve(run, mechanism)
-  floor = solution.scatter_floor(run)
-  beats_parts = singles.all(
-    single => not mechanism.has_part(single.mechanism) or is_closer(found, single, floor)
-  )
+  adds_nothing = mechanism.is_combined() and not beats_its_parts(found, mechanism, run, singles)
+  rejection = judge(found, adds_nothing)
+  Fit { mechanism, solution: found, rejection }
+}
+
+fn beats_its_parts(found: Solution, mechanism: Mechanism, run: Run, singles: [Fit]) -> Bool {
+  require run.points.size > 0
 
   // With a rate constant of zero, the curve is one of a part's own, and any gain is rounding.
-  is_one_part = found.rate_constant.value == 0.0 or found.second_rate_constant?.value == 0.0
-  rejection = judge(found, adds_nothing: is_one_part or not beats_parts)
-  Fit { mechanism, solution: found, rejection }
+  if found.rate_constant.value == 0.0 or found.second_rate_constant?.value == 0.0 { return false }
+  floor = solution.scatter_floor(run)
+  singles.all(single => not mechanism.has_part(single.mechanism) or is_closer(found, single, floor))
 }
 
 fn is_closer(found: Solution, single: Fit, floor: F64) -> Bool {

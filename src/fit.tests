@@ -1,11 +1,14 @@
 import ./bench
+import ./laws { SingleLaw }
 import ./run { Quantity }
+
+pub fn single_fit(run: Run, law: SingleLaw) -> Fit { fit_law(run, law.mechanism, []) }
 
 test "fluxes need three points, and volumes four" {
   law = each(SingleLaw.all)
   (quantity, needed) = each((Quantity.flux, 3), (Quantity.volume, 4))
   count = each(0..6)
-  fit = fit_law(bench.curve(law, 1.0).run(quantity, count), law)
+  fit = single_fit(bench.curve(law, 1.0).run(quantity, count), law)
   if count < needed {
     expect fit
       == Fit { mechanism: law.mechanism, solution: none, rejection: :too_few_points(needed) }
@@ -16,14 +19,14 @@ test "fluxes need three points, and volumes four" {
 
 test "a rising flux is rejected, and its fit still shows the negative rate constant" {
   law = each(SingleLaw.all)
-  fit = fit_law(bench.curve(each(SingleLaw.all), -0.3).run(each(Quantity.all)), law)
+  fit = single_fit(bench.curve(each(SingleLaw.all), -0.3).run(each(Quantity.all)), law)
   expect fit.rejection == :negative_rate_constant
   expect fit.solution is some(found) and found.rate_constant.value < 0.0
 }
 
 test "a rise that's too steep for a float keeps its rate constant, and starts from no flux" {
   readings = List.filled_by(1001, i => 1e-4 * F64(i - 1000).exp())
-  fit = fit_law(bench.run_of(:flux, readings), :complete_blocking)
+  fit = single_fit(bench.run_of(:flux, readings), :complete_blocking)
   expect fit.rejection == :negative_rate_constant
   expect fit.solution is some(found)
     and bench.is_close(found.rate_constant.value, -1.0 / 60.0, 1e-9)
@@ -35,7 +38,7 @@ test "a flow that goes backward is rejected for its negative resistance" {
   law = each(SingleLaw.all)
   var run = bench.curve(law, 1.0).run(each(Quantity.all))
   for edit point in run.points { point.reading = -point.reading }
-  fit = fit_law(run, law)
+  fit = single_fit(run, law)
   expect fit.rejection == :negative_resistance
   expect fit.solution is some(found) and found.resistance.value < 0.0
 }
@@ -45,14 +48,14 @@ test "a steady flux is accepted, since a rate constant of zero isn't negative" {
     bench.run_of(:flux, [1e-4, 1e-4, 1e-4]),
     bench.run_of(:volume, [0.0, 0.1, 0.2, 0.3, 0.4]),
   )
-  fit = fit_law(run, each(SingleLaw.all))
+  fit = single_fit(run, each(SingleLaw.all))
   expect fit.is_accepted()
   expect fit.solution?.rate_constant.value == 0.0
 }
 
 test "a run in which nothing flows is rejected, with infinite standard errors" {
   run = each(bench.run_of(:flux, [0.0, 0.0, 0.0]), bench.run_of(:volume, [5.0, 5.0, 5.0, 5.0]))
-  fit = fit_law(run, each(SingleLaw.all))
+  fit = single_fit(run, each(SingleLaw.all))
   expect fit.rejection == :not_converged
   expect fit.solution?.rate_constant.standard_error == F64.infinity()
 }
@@ -64,39 +67,39 @@ test "a flow that stops before the second point is rejected by every law" {
     bench.run_of(:flux, [1e-4, -1e-6, 1e-6, 0.0]),
     bench.run_of(:volume, [0.0, 1.0, 1.0, 1.0, 1.0]),
   )
-  expect fit_law(run, each(SingleLaw.all)).rejection == :not_converged
+  expect single_fit(run, each(SingleLaw.all)).rejection == :not_converged
 }
 
 test "a search that levels off on its way to a limit isn't accepted" {
   run = bench.run_of(:flux, [1e-4, 0.0, 1e-6, 0.0, 0.0, 0.0, 0.0, 0.0])
-  expect fit_law(run, :complete_blocking).rejection == :not_converged
+  expect single_fit(run, :complete_blocking).rejection == :not_converged
 }
 
 test "a flow that has all but stopped by the second point is still accepted" {
   law = each(SingleLaw.all)
   run = bench.run_of(:flux, [1e-4, 1e-13, 0.0, 0.0])
-  expect fit_law(run, law).is_accepted()
+  expect single_fit(run, law).is_accepted()
 }
 
 test "a cake is rejected when the volume levels off faster than any cake allows" {
   run = bench.run_of(:volume, [0.0, 0.8, 0.95, 0.99, 1.0, 1.0])
-  expect fit_law(run, :cake_filtration).rejection == :not_converged
-  expect fit_law(run, :complete_blocking).is_accepted()
+  expect single_fit(run, :cake_filtration).rejection == :not_converged
+  expect single_fit(run, :complete_blocking).is_accepted()
 }
 
 test "a resistance that overflows is rejected" {
   law = each(SingleLaw.all)
   run = Run { ..bench.curve(law, 1.0).run(:flux), pressure_pa: 1e308 }
-  expect fit_law(run, law).rejection == :out_of_range
+  expect single_fit(run, law).rejection == :out_of_range
 }
 
 test "a negative rate constant that underflows isn't accepted as zero" {
   run = bench.run_of(:flux, [1.0e200, 1.1e200, 1.2e200])
-  expect fit_law(run, :cake_filtration).rejection == :out_of_range
+  expect single_fit(run, :cake_filtration).rejection == :out_of_range
 }
 
 fn combined_fit(run: Run, mechanism: Mechanism) -> Fit {
-  fit_combined(run, mechanism, SingleLaw.all.map(law => fit_law(run, law)))
+  fit_law(run, mechanism, SingleLaw.all.map(law => single_fit(run, law)))
 }
 
 // Returns exact readings of a combined law, at the given severities of its parts.
@@ -132,11 +135,11 @@ test "a gain on a part only counts if it's over the floor and rounding, even if 
   found = solution.solve(noisy, :complete_cake)
   least = if noise == 0.0 { 1e-12 * 2e-4 } else { 1e-11 * found.scatter }
   (factor, is_accepted) = each((0.9, false), (1.1, true))
-  var singles = SingleLaw.all.map(law => fit_law(noisy, law))
+  var singles = SingleLaw.all.map(law => single_fit(noisy, law))
   part = each(Mechanism.complete_blocking, Mechanism.cake_filtration)
   singles[Int(part)].rejection = each(none, some(Rejection.negative_rate_constant))
   singles[Int(part)].solution = Solution { ..found, scatter: found.scatter + factor * least }
-  expect fit_combined(noisy, :complete_cake, singles).rejection
+  expect fit_law(noisy, :complete_cake, singles).rejection
     == if is_accepted { none } else { :adds_nothing }
 }
 

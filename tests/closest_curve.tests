@@ -143,7 +143,7 @@ test "a law gets the closest of several minima, however near or narrow they are"
   inward = 1.0 + (10.0).pow(2.5 * rng.float() - 1.5)
   measured =
     truth.run_near_bend(quantity, times_ms, inward, inward * either_way(edit rng, -2.0, 0.0))
-  expect_closest_curve(measured, fit.fit_law(measured, law))
+  expect_closest_curve(measured, fit.single_fit(measured, law))
 }
 
 test "four quick readings and two late ones get complete blocking's closer curve" {
@@ -185,7 +185,7 @@ test "a law gets its one best curve and converges, however flat or sharp the min
   }
 
   measured = truth.run_near_bend(quantity, times_ms, inward, either_way(edit rng, -6.0, -2.0))
-  expect_closest_curve(measured, fit.fit_law(measured, law))
+  expect_closest_curve(measured, fit.single_fit(measured, law))
 }
 
 test "a cake is chosen for one high flux and 39 low ones, though many cakes are nearly as close" {
