@@ -20,18 +20,30 @@ pub table SingleLaw     | order: F64 | flux_power: Int | mechanism: Mechanism {
   cake_filtration       | 2.0        | 2               | :cake_filtration
 }
 
+// The unit of each single law's rate constant.
+const complete_unit = "1/s"
+const standard_unit = "1/m"
+const intermediate_unit = "1/m"
+const cake_unit = "s/m²"
+
 // What a run can be fitted to, in the order of its fits. A combined law has a second part, which
 // slows the pores that its first part hasn't plugged.
 pub table Mechanism | first: SingleLaw | rate_unit: Str | second: SingleLaw? = none
     | second_rate_unit: Str? = none {
-  complete_blocking     | :complete_blocking     | "1/s"
-  standard_blocking     | :standard_blocking     | "1/m"
-  intermediate_blocking | :intermediate_blocking | "1/m"
-  cake_filtration       | :cake_filtration       | "s/m²"
-  complete_standard     | :complete_blocking     | "1/s" | :standard_blocking | "1/m"
-  intermediate_standard | :intermediate_blocking | "1/m" | :standard_blocking | "1/m"
-  complete_cake         | :complete_blocking     | "1/s" | :cake_filtration   | "s/m²"
-  intermediate_cake     | :intermediate_blocking | "1/m" | :cake_filtration   | "s/m²"
+  complete_blocking     | :complete_blocking     | complete_unit
+  standard_blocking     | :standard_blocking     | standard_unit
+  intermediate_blocking | :intermediate_blocking | intermediate_unit
+  cake_filtration       | :cake_filtration       | cake_unit
+  complete_standard     | :complete_blocking     | complete_unit     | :standard_blocking | standard_unit
+  intermediate_standard | :intermediate_blocking | intermediate_unit | :standard_blocking | standard_unit
+  complete_cake         | :complete_blocking     | complete_unit     | :cake_filtration   | cake_unit
+  intermediate_cake     | :intermediate_blocking | intermediate_unit | :cake_filtration   | cake_unit
+}
+
+// A part has its single law's unit. Callers read the units as columns, which can't be computed.
+claim every mechanism: Mechanism {
+  mechanism.rate_unit == mechanism.first.mechanism.rate_unit
+    and mechanism.second_rate_unit == mechanism.second?.mechanism.rate_unit
 }
 
 pub fn Mechanism.is_combined(self) -> Bool { @second is not none }
