@@ -62,10 +62,14 @@ fn beats_its_parts(found: Solution, mechanism: Mechanism, run: Run, singles: [Fi
   // With a rate constant of zero, the curve is one of a part's own, and any gain is rounding.
   if found.rate_constant.value == 0.0 or found.second_rate_constant?.value == 0.0 { return false }
   floor = solution.scatter_floor(run)
-  singles.all(single => not mechanism.has_part(single.mechanism) or is_closer(found, single, floor))
+  singles.all(
+    single => not mechanism.has_part(single.mechanism) or gains_on_part(found, single, floor)
+  )
 }
 
-fn is_closer(found: Solution, single: Fit, floor: F64) -> Bool {
+// This asks for more than the search does when it calls a curve closer. The gain also has to be
+// over the score's floor.
+fn gains_on_part(found: Solution, single: Fit, floor: F64) -> Bool {
   part = single.solution else return false
   gain = part.scatter - found.scatter
   found.scatter < part.scatter and gain > floor and gain > relative_tolerance * part.scatter
@@ -93,7 +97,7 @@ fn judge(found: Solution, adds_nothing: Bool = false) -> Rejection? {
 
 fn is_in_range(found: Solution) -> Bool {
   is_finite(found.resistance)
-    and (found.fouling_resistance.map(is_finite_or_too_large) else true)
+    and (found.fouling_resistance.map(is_finite_or_plus_infinity) else true)
     and is_finite(found.rate_constant)
     and (found.second_rate_constant.map(is_finite) else true)
     and (found.plugging_share.map(share => share.is_finite()) else true)
@@ -108,9 +112,11 @@ fn is_finite(estimate: Estimate) -> Bool {
 }
 
 // A membrane that has plugged completely ends with more resistance than a float can hold, and that
-// says nothing against its curve.
-fn is_finite_or_too_large(estimate: Estimate) -> Bool {
-  estimate.value > -F64.infinity() and estimate.standard_error > -F64.infinity()
+// says nothing against its curve. NaN and minus infinity are still out of range.
+fn is_finite_or_plus_infinity(estimate: Estimate) -> Bool {
+  [estimate.value, estimate.standard_error].all(
+    number => number.is_finite() or number == F64.infinity()
+  )
 }
 
 // Says that a fit is rejected for the first of its faults, and accepted if it has none.
