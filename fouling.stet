@@ -88,17 +88,7 @@ spec fn is_right_for(analysis: Analysis, measured: Run) -> Bool {
             and found.has_possible_warnings(each_fit.mechanism)
         })
     })
-    and choice.is_lowest_accepted(analysis.choice, analysis.fits)
-    and (if analysis.choice is some(chosen) {
-      choice.is_first_of_a_tie(chosen, analysis.fits)
-        and choice.has_right_rival(chosen, analysis.fits)
-        and choice.has_warnings_of_its_fit(chosen, analysis.fits)
-        and choice.is_graded_by_lead(chosen, analysis.fits)
-        and choice.is_not_raised_by_warnings(chosen, analysis.fits)
-        and choice.is_not_overstated(chosen, analysis.fits)
-        and choice.has_right_mixture_support(chosen, analysis.fits)
-        and choice.is_mixture_not_overstated(chosen, analysis.fits)
-    })
+    and choice.is_right_choice(analysis.choice, analysis.fits)
     and never_advises_the_impossible(analysis)
     and every each_fit in analysis.fits {
       if each_fit.rejection is none { earns_its_parts(each_fit, analysis.fits) }

@@ -45,71 +45,66 @@ pub fn choose(fits: [Fit]) -> Choice? {
     }
   }
 
-  claim is_lowest_accepted(result, fits)
-  claim if result is some(chosen) { is_first_of_a_tie(chosen, fits) }
-  claim if result is some(chosen) { has_right_rival(chosen, fits) }
-  claim if result is some(chosen) { has_warnings_of_its_fit(chosen, fits) }
-  claim if result is some(chosen) { is_graded_by_lead(chosen, fits) }
-  claim if result is some(chosen) { is_not_raised_by_warnings(chosen, fits) }
-  claim if result is some(chosen) { is_not_overstated(chosen, fits) }
-  claim if result is some(chosen) { has_right_mixture_support(chosen, fits) }
-  claim if result is some(chosen) { is_mixture_not_overstated(chosen, fits) }
+  claim is_right_choice(result, fits)
 
   best = try lowest_scoring(fits, fit => fit.is_accepted())
-  mechanism = best.mechanism
   score = best.solution.score
-  drift = best.solution.drift
-  missed_start = best.solution.missed_start
-  mixture_support = mixture_support_for(best, fits)
-  other = lowest_scoring(fits, fit => can_rival(fit, mechanism, score)) else return Choice {
-    mechanism,
-    score,
-    rival: none,
-    drift,
-    missed_start,
-    support: :inconclusive,
-    mixture_support,
+  over_rival = lead_over(best.solution, fits, fit => can_rival(fit, best.mechanism, score))
+  over_single = if best.mechanism.is_combined() {
+    lead_over(best.solution, fits, fit => not fit.mechanism.is_combined())
+  } else {
+    none
   }
 
-  rival = Rival { mechanism: other.mechanism, lead: other.solution.score - score }
+  Choice {
+    mechanism: best.mechanism,
+    score,
+    rival: over_rival.map(lead => Rival { mechanism: lead.over, lead: lead.amount }),
+    drift: best.solution.drift,
+    missed_start: best.solution.missed_start,
+    support: over_rival?.support else :inconclusive,
+    mixture_support: over_single.map(lead => MixtureSupport {
+      single: lead.over,
+      lead: lead.amount,
+      support: lead.support,
+    }),
+  }
+}
+
+data Lead { over: Mechanism, amount: F64, support: Support }
+
+// Returns the chosen solution's lead over the best-scoring fit that competes, with its grade.
+fn lead_over(best: Solution, fits: [Fit], competes: pure fn(Fit) -> Bool) -> Lead? {
+  proved require 0 < best.degrees_of_freedom <= best.residuals.size
+  proved require best.drift >= 0.0 and best.score.is_finite()
+
+  claim every fit in fits {
+    if competes(fit) and fit.solution is some(found) and found.score.is_finite() {
+      result is some(lead)
+        and (lead.support == :inconclusive or is_behind(found.score, best.score, lead.support))
+    }
+  }
+
+  claim if result is some(lead) {
+    follows_table_of_grades(lead.support, lead.amount, best)
+      and is_earned_without_warnings(lead.support, lead.amount, best)
+  }
+
+  other = try lowest_scoring(fits, competes)
+  amount = other.solution.score - best.score
   prove every fit in fits {
-    if can_rival(fit, mechanism, score)
-        and fit.solution is some(found)
-        and found.score.is_finite() {
-      found.score - score >= rival.lead
+    if competes(fit) and fit.solution is some(found) and found.score.is_finite() {
+      found.score - best.score >= amount
     }
   } by {
     if fit.solution is some(found) {
-      lead_grows_with_score(found.score, other.solution.score, score)
+      lead_grows_with_score(found.score, other.solution.score, best.score)
     }
   }
 
-  is_ahead = score < other.solution.score
-  support = if is_ahead { support_for(rival.lead, best.solution) } else { Support.inconclusive }
-  Choice { mechanism, score, rival, drift, missed_start, support, mixture_support }
-}
-
-fn mixture_support_for(best: Candidate, fits: [Fit]) -> MixtureSupport? {
-  proved require 0 < best.solution.degrees_of_freedom <= best.solution.residuals.size
-  proved require best.solution.drift >= 0.0 and best.solution.score.is_finite()
-
-  claim is_mixture_support_of(result, best.mechanism, best.solution, fits)
-  claim if result is some(mixture) {
-    singles_are_behind(best.solution.score, mixture.support, fits)
-  }
-
-  if not best.mechanism.is_combined() { return none }
-  single = try lowest_scoring(fits, fit => not fit.mechanism.is_combined())
-  lead = single.solution.score - best.solution.score
-  prove every fit in fits {
-    if not fit.mechanism.is_combined() and fit.solution is some(found) and found.score.is_finite() {
-      found.score - best.solution.score >= lead
-    }
-  }
-
-  is_ahead = best.solution.score < single.solution.score
-  support = if is_ahead { support_for(lead, best.solution) } else { Support.inconclusive }
-  MixtureSupport { single: single.mechanism, lead, support }
+  is_ahead = best.score < other.solution.score
+  support = if is_ahead { support_for(amount, best) } else { Support.inconclusive }
+  Lead { over: other.mechanism, amount, support }
 }
 
 fn can_rival(fit: Fit, chosen: Mechanism, score: F64) -> Bool {
@@ -176,7 +171,19 @@ fn support_for(lead: F64, chosen: Solution) -> Support {
 
 // The claims above are written in terms of these definitions, which are never compiled.
 
-pub spec fn is_lowest_accepted(choice: Choice?, fits: [Fit]) -> Bool {
+pub spec fn is_right_choice(choice: Choice?, fits: [Fit]) -> Bool {
+  is_lowest_accepted(choice, fits)
+    and if choice is some(chosen) {
+      is_first_of_a_tie(chosen, fits)
+        and has_right_rival(chosen, fits)
+        and has_right_support(chosen, fits)
+        and is_not_overstated(chosen, fits)
+        and has_right_mixture_support(chosen, fits)
+        and is_mixture_not_overstated(chosen, fits)
+    }
+}
+
+spec fn is_lowest_accepted(choice: Choice?, fits: [Fit]) -> Bool {
   chosen = choice else return every fit in fits { fit.rejection is not none }
   (any fit in fits {
     fit.rejection is none and is_scored(fit, chosen.mechanism, chosen.score)
@@ -186,7 +193,7 @@ pub spec fn is_lowest_accepted(choice: Choice?, fits: [Fit]) -> Bool {
     }
 }
 
-pub spec fn is_first_of_a_tie(chosen: Choice, fits: [Fit]) -> Bool {
+spec fn is_first_of_a_tie(chosen: Choice, fits: [Fit]) -> Bool {
   any at, fit in fits {
     is_scored(fit, chosen.mechanism, chosen.score) and every earlier in fits[..at] {
       if earlier.rejection is none {
@@ -198,7 +205,7 @@ pub spec fn is_first_of_a_tie(chosen: Choice, fits: [Fit]) -> Bool {
 
 // The rival is the lowest-scoring law that counts against the choice, whether or not it was
 // accepted.
-pub spec fn has_right_rival(chosen: Choice, fits: [Fit]) -> Bool {
+spec fn has_right_rival(chosen: Choice, fits: [Fit]) -> Bool {
   rival = chosen.rival
     else return chosen.support == :inconclusive
       and every fit in fits { not counts_against(fit, chosen) }
@@ -227,28 +234,24 @@ spec fn others_score_at_least(score: F64, chosen: Choice, fits: [Fit]) -> Bool {
   }
 }
 
-pub spec fn has_warnings_of_its_fit(chosen: Choice, fits: [Fit]) -> Bool {
+// A choice reports its own fit's drift and missed start, and its support is graded with those.
+spec fn has_right_support(chosen: Choice, fits: [Fit]) -> Bool {
   any fit in fits {
     fit.mechanism == chosen.mechanism
       and fit.solution is some(found)
       and identical(chosen.drift, found.drift)
       and chosen.missed_start == found.missed_start
+      and if chosen.rival is some(rival) {
+        follows_table_of_grades(chosen.support, rival.lead, found)
+          and is_earned_without_warnings(chosen.support, rival.lead, found)
+      }
   }
 }
 
-// This is README.md's table of grades.
-pub spec fn is_graded_by_lead(chosen: Choice, fits: [Fit]) -> Bool {
-  if chosen.missed_start { return chosen.support == :inconclusive }
-  rival = chosen.rival else return true
-  if rival.lead <= 0.0 { return chosen.support == :inconclusive }
-  any fit in fits {
-    fit.mechanism == chosen.mechanism
-      and fit.solution is some(found)
-      and is_grade_of(
-        chosen.support,
-        rival.lead * spare_fraction(found) * ((1.0 - chosen.drift) / (1.0 + chosen.drift)),
-      )
-  }
+// This is README.md's table of grades, for the support and the mixture support alike.
+spec fn follows_table_of_grades(support: Support, lead: F64, best: Solution) -> Bool {
+  if best.missed_start or lead <= 0.0 { return support == :inconclusive }
+  is_grade_of(support, lead * spare_fraction(best) * ((1.0 - best.drift) / (1.0 + best.drift)))
 }
 
 spec fn spare_fraction(found: Solution) -> F64 {
@@ -264,21 +267,17 @@ spec fn is_grade_of(support: Support, evidence: F64) -> Bool {
   }
 }
 
-// Whatever its drift, and whether or not it missed the start, a choice never has more support than
-// its lead and its spare points alone would give it.
-pub spec fn is_not_raised_by_warnings(chosen: Choice, fits: [Fit]) -> Bool {
-  chosen.support == :inconclusive or any fit in fits {
-    fit.mechanism == chosen.mechanism
-      and fit.solution is some(found)
-      and chosen.rival is some(rival)
-      and rival.lead * spare_fraction(found) >= least_lead(chosen.support)
-  }
+// The table only restates the formula, and would still hold if the drift's discount raised a grade,
+// as a negative drift would. This rules that out without the formula: the lead and the spare points
+// alone are enough for the grade.
+spec fn is_earned_without_warnings(support: Support, lead: F64, best: Solution) -> Bool {
+  support == :inconclusive or lead * spare_fraction(best) >= least_lead(support)
 }
 
 // This is the harm to rule out, however the grades are worked out: a choice is said to have support
 // while another law, even a rejected one, fits about as well or better. A combined law that
 // contains the choice may fit as well, but still not better.
-pub spec fn is_not_overstated(chosen: Choice, fits: [Fit]) -> Bool {
+spec fn is_not_overstated(chosen: Choice, fits: [Fit]) -> Bool {
   chosen.support == :inconclusive or every fit in fits {
     if fit.mechanism != chosen.mechanism
         and fit.solution is some(found)
@@ -286,13 +285,13 @@ pub spec fn is_not_overstated(chosen: Choice, fits: [Fit]) -> Bool {
       if is_part_of(chosen.mechanism, fit.mechanism) {
         found.score >= chosen.score
       } else {
-        found.score > chosen.score and found.score - chosen.score >= least_lead(chosen.support)
+        is_behind(found.score, chosen.score, chosen.support)
       }
     }
   }
 }
 
-pub spec fn has_right_mixture_support(chosen: Choice, fits: [Fit]) -> Bool {
+spec fn has_right_mixture_support(chosen: Choice, fits: [Fit]) -> Bool {
   any fit in fits {
     is_scored(fit, chosen.mechanism, chosen.score)
       and fit.solution is some(found)
@@ -311,18 +310,10 @@ spec fn is_mixture_support_of(
   mixture = reported
     else return not law.is_combined()
       or every fit in fits { fit.mechanism.is_combined() or not has_score(fit) }
-  evidence = mixture.lead * spare_fraction(best) * ((1.0 - best.drift) / (1.0 + best.drift))
-  is_graded = if best.missed_start or mixture.lead <= 0.0 {
-    mixture.support == :inconclusive
-  } else {
-    is_grade_of(mixture.support, evidence)
-  }
-
   law.is_combined()
     and not mixture.single.is_combined()
-    and is_graded
-    and (mixture.support == :inconclusive
-      or mixture.lead * spare_fraction(best) >= least_lead(mixture.support))
+    and follows_table_of_grades(mixture.support, mixture.lead, best)
+    and is_earned_without_warnings(mixture.support, mixture.lead, best)
     and any fit in fits {
       fit.mechanism == mixture.single
         and fit.solution is some(found)
@@ -342,18 +333,17 @@ spec fn singles_score_at_least(score: F64, fits: [Fit]) -> Bool {
 
 // This is the other harm to rule out: a membrane gets two cleanings, while one mechanism explains
 // the run about as well or better.
-pub spec fn is_mixture_not_overstated(chosen: Choice, fits: [Fit]) -> Bool {
-  if chosen.mixture_support is some(mixture) {
-    singles_are_behind(chosen.score, mixture.support, fits)
+spec fn is_mixture_not_overstated(chosen: Choice, fits: [Fit]) -> Bool {
+  mixture = chosen.mixture_support else return true
+  mixture.support == :inconclusive or every fit in fits {
+    if not fit.mechanism.is_combined() and fit.solution is some(found) and found.score.is_finite() {
+      is_behind(found.score, chosen.score, mixture.support)
+    }
   }
 }
 
-spec fn singles_are_behind(score: F64, support: Support, fits: [Fit]) -> Bool {
-  support == :inconclusive or every fit in fits {
-    if not fit.mechanism.is_combined() and fit.solution is some(found) and found.score.is_finite() {
-      found.score > score and found.score - score >= least_lead(support)
-    }
-  }
+spec fn is_behind(score: F64, chosen_score: F64, support: Support) -> Bool {
+  score > chosen_score and score - chosen_score >= least_lead(support)
 }
 
 spec fn least_lead(support: Support) -> F64 {
