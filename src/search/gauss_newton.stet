@@ -9,7 +9,7 @@ import ./least_squares { LeastSquares }
 const max_steps = 200
 
 // A step that still gains too little at about 1e-12 of its length ends the descent.
-const max_halvings = 40
+const step_fractions: List<F64> = List.filled_by(40, halvings => (0.5).powi(halvings))
 
 pub fn descend(problem: Problem, start: Parameters<F64>) -> Minimum {
   proved require stays_finite(problem.law, start.decline)
@@ -41,8 +41,7 @@ fn take_step(
 ) -> Parameters<F64>? {
   claim if result is some(next) { stays_finite(problem.law, next.decline) }
 
-  for halvings in 0..max_halvings {
-    fraction = (0.5).powi(halvings)
+  for fraction in step_fractions {
     next = from + step * fraction
     if not laws.holds_at(problem.law, next.decline) { continue }
     if next.decline < problem.least_decline { continue }
