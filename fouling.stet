@@ -6,9 +6,9 @@ must only panic explicitly
 
 import ./src/choice
 import ./src/fit
-import ./src/search/single
 import ./src/laws
 import ./src/run
+import ./src/search/single
 import ./src/solution
 
 pub type Run = run.Run

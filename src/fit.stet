@@ -1,8 +1,8 @@
 // Fits a law to a run, and decides whether the result is accepted.
 
-import ./search/tolerance { relative_tolerance }
 import ./laws { Mechanism, is_part_of }
 import ./run { Run }
+import ./search/tolerance { relative_tolerance }
 import ./solution { Estimate, Solution }
 
 // A fit is accepted if it has no rejection. A rejected one keeps its solution, to show what went

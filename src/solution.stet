@@ -2,13 +2,13 @@
 
 import math
 import extra/dual { Dual }
+import ./laws { Mechanism, SingleLaw }
+import ./run { Run }
 import ./search/combined
 import ./search/curves { Problem, Sample, sum_of_squares }
-import ./search/single
-import ./laws { Mechanism, SingleLaw }
 import ./search/least_squares { LeastSquares }
+import ./search/single
 import ./search/tolerance
-import ./run { Run }
 
 // The standard error is infinite if the run doesn't determine the value.
 pub data Estimate { value: F64, standard_error: F64 }

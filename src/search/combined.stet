@@ -6,12 +6,12 @@
 // they trade off against each other along a narrow, bent valley.
 
 import extra/dual { Dual, Elementary }
-import ./curves { Sample, limiting_decline, sum_of_squares }
 import ../laws { SingleLaw }
+import ../run { Quantity }
+import ./curves { Sample, limiting_decline, sum_of_squares }
 import ./least_squares { LeastSquares }
 import ./single
 import ./tolerance { Tolerance }
-import ../run { Quantity }
 
 // A descent that takes more steps than this hasn't settled.
 const max_steps = 200
