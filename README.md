@@ -1,10 +1,12 @@
 # fouling
 
-A Stet package that reads a falling flux curve. It fits complete, standard and intermediate blocking and cake filtration to constant-pressure runs by Gauss-Newton, and says which mechanism each run supports best, and how strongly. A run can also ask for four combined laws, in which two mechanisms act at once.
+This Stet package tells you why a membrane's flux is falling: whether its pores are being plugged, narrowed or covered by a cake. Each calls for a different cleaning.
 
-## Using it
+You give it the timed volumes or fluxes of a constant-pressure run. It fits complete, standard and intermediate blocking and cake filtration by Gauss-Newton, and says which the run supports best, and how strongly. It can also fit two mechanisms at once, and say how much resistance the fouling added.
 
-Add this folder to your program with `stet add DIR lab/fouling`.
+## Analyzing a run
+
+Add this folder to your program with `stet add DIR lab/fouling`. Put this in the program's src/main.stet, and start it with `stet run`.
 
 ```stet
 import lab/fouling { Point, Run }
@@ -24,16 +26,25 @@ fn main() {
 }
 ```
 
-This prints `cake_filtration, strong`. demo/main.stet goes on to print every fit of three runs.
+It prints `cake_filtration, strong`. To see every fit of three runs, use `stet run demo/main.stet` in this folder. Read the [limits](#limits) before you act on an answer.
 
-| Call | What it does |
-|-|-|
-| `analyze(run)` | Returns the `fits` and the `choice`, if there is one. There are four fits, or eight if the run asks for combined laws. It fails with an `InvalidRun` if the timestamps don't strictly increase, a reading isn't finite, or the area, pressure, viscosity or a given clean resistance isn't finite and above zero. |
-| `analyze_all(runs)` | Returns `:analyzed(analysis)` or `:refused(reason)` for each run, in order. |
+## What's proved, and what's only tested
 
-**Units are SI,** apart from the timestamps. A reading is a `:flux` in m/s (L/(m² h) divided by 3.6 million) or the cumulative `:volume` in m³. `viscosity_pa_s` is that of water at 20 °C unless you set it. Time counts from the first point, so begin with the start of filtration if you want the clean membrane's resistance.
+What the package does with each fit's numbers is proved, for every run:
+- A faulty run is refused, and a sound one never is.
+- A fit with a negative resistance or rate constant is rejected, and never chosen.
+- The choice is the accepted fit with the lowest score, and there's no choice exactly when no fit is accepted.
+- The choice never has more support than its lead over its rival allows.
 
-### Fits
+**That the numbers are right is only tested,** on synthetic data. That goes for each curve, its standard errors, scatter, score, drift and fouling resistance, and for whether it converged or missed the start. So a fit isn't proved to be its law's closest curve. The [full lists](#the-proofs-and-tests-in-detail) are at the end.
+
+## Runs
+
+`analyze(run)` returns the `fits` and the `choice`, if there is one. It fails with an `InvalidRun` if the timestamps don't strictly increase, a reading isn't finite, or the area, pressure, viscosity or a given clean resistance isn't finite and above zero. `analyze_all(runs)` returns `:analyzed(analysis)` or `:refused(reason)` for each run, in order.
+
+Units are SI, apart from the timestamps. A reading is a `:flux` in m/s (L/(m² h) divided by 3.6 million) or the cumulative `:volume` in m³. `viscosity_pa_s` is that of water at 20 °C unless you set it. Time counts from the first point, so begin with the start of filtration if you want the clean membrane's resistance.
+
+## Fits
 
 | Mechanism | Flux at time t | Unit of K |
 |-|-|-|
@@ -42,75 +53,29 @@ This prints `cake_filtration, strong`. demo/main.stet goes on to print every fit
 | `intermediate_blocking` | J₀ / (1 + K J₀ t) | 1/m |
 | `cake_filtration` | J₀ / √(1 + 2 K J₀² t) | s/m² |
 
-A fit's `solution` has the `resistance` ΔP / (μ J₀), the `rate_constant` K and the `initial_flux` J₀, each with its standard error. Volumes are fitted to the flux's integral plus an `initial_volume`, so a single law has p = 2 parameters for fluxes and p = 3 for volumes. The solution also has the `residuals`, their root mean square or `scatter`, and the `score`, which is Schwarz's criterion for n points, n ln(RSS / n) + p ln n. Its `drift` and `missed_start` are what the choice reports if that fit is chosen.
+A fit's `solution` has the `resistance` ΔP / (μ J₀), the `rate_constant` K and the `initial_flux` J₀, each with its standard error. Volumes are fitted to the flux's integral plus an `initial_volume`, so a single law has p = 2 parameters for fluxes and p = 3 for volumes. The solution also has the `residuals`, their root mean square or `scatter`, and the `score`. That's Schwarz's criterion for n points, n ln(RSS / n) + p ln n, and lower is better.
 
-A fit that isn't accepted has a `rejection`, which prints as a sentence: `too_few_points` (under p + 1), `negative_resistance`, `negative_rate_constant`, `adds_nothing` for a combined law, `not_converged`, `out_of_range` for a float, or `negative_fouling_resistance`. It keeps its solution, unless there were too few points. A steady flow is accepted by every single law if the steady curve fits it perfectly, by the score's floor in NOTES.md, even where rounding makes it rise a little.
+A fit that isn't accepted has a `rejection`, which prints as a sentence. It's the first of these that applies: `too_few_points` (under p + 1), `negative_resistance`, `negative_rate_constant`, `adds_nothing` for a combined law, `not_converged`, `out_of_range` for a float, and `negative_fouling_resistance`. The fit keeps its solution, unless there were too few points.
 
-### The fouling resistance
+**A fit is perfect** when its scatter is at or under the score's floor. The floor is 1e-12 of the largest flux or change in volume, or 2⁻⁵¹ of the first volume if that's more. A perfect fit scores as if its scatter were the floor, so perfect fits with as many parameters tie. If a steady flow fits perfectly, every single law accepts it, even where rounding makes it rise a little.
 
-To learn how much a cleaning has to remove, measure the membrane's resistance with clean water before the run, and give it as `clean_resistance_per_m`, in 1/m. Every solution, single or combined, then has a `fouling_resistance`. Without it, none does.
+## The choice
 
-```stet
-import lab/fouling { Point, Run }
-
-fn main() {
-  milliliters = [0.0, 66.6, 117.8, 160.7, 198.9, 233.1, 264.8, 293.9, 321.5]
-  points = List.filled_by(milliliters.size, i => Point {
-    time_ms: i * 300_000,
-    reading: milliliters[i] * 1e-6,
-  })
-
-  run = Run { quantity: :volume, points, area_m2: 13.4e-4, pressure_pa: 100_000.0 }
-  analysis = fouling.analyze(Run { ..run, clean_resistance_per_m: 4.5e11 })
-  choice = analysis.choice else return
-  if analysis.fits[Int(choice.mechanism)].solution?.fouling_resistance is some(added) {
-    value = (added.value / 1e12).to_fixed(4)
-    error = (added.standard_error / 1e12).to_fixed(4)
-    Console.print("{choice.mechanism} added ({value} ± {error})e12 1/m")
-  }
-}
-```
-
-This prints `cake_filtration added (1.0480 ± 0.0012)e12 1/m`.
-
-The fouling resistance is ΔP / (μ J) less the clean resistance, in 1/m, where J is the fitted curve's flux at the last timestamp. It comes from the curve and not from the last reading, so each law has its own. The fit's `resistance` is still the total at the first timestamp, here 4.981e11. Whatever the membrane had gained by then counts as fouling too.
-
-Its standard error takes the clean resistance as exact, and the law as right. If the support is low, look at the rival's number too.
-
-A fouling resistance that's too large for a float is positive infinity, with an infinite standard error, as when readings go on long after the membrane is plugged. If only its standard error is too large, that alone is infinite. Neither rejects the fit.
-
-A clean resistance changes no fit's curve, residuals or score. But **if it's above a curve's total at the last timestamp, that fit is rejected** for a `negative_fouling_resistance`, which can change the choice or leave none. The fit still shows the number. Check the clean resistance's unit, and the viscosity. If the number is within a few standard errors of zero, the membrane may just have stayed clean.
-
-### The choice
-
-The choice is the accepted fit with the lowest score. Its `rival` is the best-scoring other law, even a rejected one, with the choice's `lead` over it. A combined law can always copy its own part, so it's only that part's rival if it scores lower. Unless the choice missed the start, its `support` grades lead × (n − p) / n × (1 − d) / (1 + d), which discounts luck in a short run and the drift d:
+The choice is the accepted fit with the lowest score. Its `rival` is the best-scoring other law, even a rejected one, with the choice's `lead` over it. Its `support` grades lead × (n − p) / n × (1 − d) / (1 + d), which discounts luck in a short run and the drift d:
 
 | Under 2 | 2 to 6 | 6 to 10 | 10 or more |
 |-|-|-|-|
 | `inconclusive` | `weak` | `moderate` | `strong` |
 
-**`drift`** says how much each residual of the chosen fit repeats the one before it. It's the sum of the products of neighboring residuals, whatever the time between them, divided by the sum of the squares of all of them. It's 0 if that's negative, or if the fit is perfect, with residuals at or under the score's floor in NOTES.md. It doesn't depend on the readings' unit.
+Each solution has two warnings, and the choice repeats those of its own fit.
 
-Independent errors give a drift near 0. A drift near 1 means that the residuals move in long waves, so the points aren't fresh evidence. If it has cost the choice its support:
-- The errors may add up, as when a totalizer sums a flow meter. Pass the meter's fluxes instead.
-- The flux may wander, as with the temperature. Correct the readings for that, or repeat the run with the temperature held steady.
-- The run may follow its law only roughly, or not at all. Look at the residuals before you clean for that mechanism.
+**`drift`** says how much each residual repeats the one before it. It's the sum of the products of neighboring residuals, whatever the time between them, divided by the sum of all their squares. It's 0 if that's negative, or if the fit is perfect. Independent errors give a drift near 0, and long waves give one near 1.
 
-**`missed_start`** is true when the chosen law is one of the three blocking laws or a combined law, and its fitted flux at the second timestamp is under a tenth of its initial flux, in a run of fluxes or of volumes. The choice is then `inconclusive`, whatever its lead. Cake filtration alone never misses the start, since a thick slurry really does lose its flux that fast.
+**`missed_start`** is true when the fitted flux at the second timestamp is under a tenth of the initial flux. The choice is then `inconclusive`, whatever its lead. Cake filtration alone never misses the start, since a thick slurry really does lose its flux that fast.
 
-If it's true, don't trust the fit's initial flux or resistance, and check the first readings: a logger may have written 0 before it heard from an old totalizer. The package drops no reading, so correct or remove a bad one yourself, and analyze the run again. If they're sound, repeat the run with readings closer together at the start.
+## Combined laws and the fouling resistance
 
-**Strong support can still be wrong.** A wild reading can still get a wrong law strong support, and so, rarely, can errors that add up. Support only compares the laws that were fitted, and assumes that the readings' errors are of one size. The standard errors also assume that they're independent, and aren't corrected for drift. Each of these can get a wrong law strong support, and REVIEWS.md has examples:
-- **Several leading zeros on an old totalizer** can pass for complete blocking, with no drift and no missed start. Remove every reading from before the logger heard from the totalizer.
-- **One high first flux,** as from a pump's surge, can pass for a cake. Analyze the run again without it, and distrust a choice that changes.
-- **Readings that go on after the pump stops** can pass for complete blocking, whatever the drift. Cut the run where the pressure came off.
-- **Three rounded readings** can fit a wrong law by luck. Take six or more, and keep all of the meter's digits.
-
-**A thick cake can be missed.** One that ends with hundreds of times its membrane's resistance can be rejected as `not_converged`, since the readings don't show its initial flux. It then shows up as the `rival` with a better score, so the `lead` is negative. Suspect a cake in that case, and repeat the run with readings closer together at the start.
-
-### Combined laws
-
-Ask for them when the feed may both plug pores and leave a deposit, so that the membrane would need both cleanings. Ask too when a run comes back as intermediate blocking, which is what plugged pores under a cake usually pass for, or when its residuals drift. They take longer, and a single law may get a lower grade, since it has more rivals.
+A run can ask for either of these. This example asks for both.
 
 ```stet
 import lab/fouling { Point, Run }
@@ -126,99 +91,124 @@ fn main() {
   })
 
   run = Run { quantity: :volume, points, area_m2: 13.4e-4, pressure_pa: 100_000.0 }
-  analysis = fouling.analyze(Run { ..run, combined_laws: true })
+  analysis = fouling.analyze(Run { ..run, combined_laws: true, clean_resistance_per_m: 4.5e11 })
   choice = analysis.choice else return
   Console.print("{choice.mechanism}, {choice.support}")
   if choice.mixture_support is some(mixture) {
     Console.print("a mixture rather than {mixture.single}, {mixture.support}")
   }
 
-  if analysis.fits[Int(choice.mechanism)].solution?.plugging_share is some(share) {
-    Console.print("plugging share {share.to_fixed(3)}")
+  found = analysis.fits[Int(choice.mechanism)].solution else return
+  if found.plugging_share is some(share) { Console.print("plugging share {share.to_fixed(3)}") }
+  if found.fouling_resistance is some(added) {
+    Console.print("fouling resistance {(added.value / 1e12).to_fixed(3)}e12 1/m")
   }
 }
 ```
 
-Without asking, this run is `intermediate_blocking, moderate`. Here it prints:
+Without combined laws, this run is `intermediate_blocking, moderate`. Here it prints:
 
 ```text
 complete_cake, strong
 a mixture rather than intermediate_blocking, strong
 plugging share 0.263
+fouling resistance 1.625e12 1/m
 ```
+
+### Combined laws
+
+Ask for them when the feed may both plug pores and leave a deposit, when the residuals drift, or when a run comes back as intermediate blocking, which is what plugged pores under a cake usually pass for. A single law may then get a lower grade, since it has more rivals.
 
 The laws are Bolton, LaCasse and Kuriyel's: `complete_standard`, `intermediate_standard`, `complete_cake` and `intermediate_cake`. Their fits follow the single ones, in that order. A mechanism's `first` part plugs pores, and its `second` slows those that are still open. Let u be the volume per area that the second part alone would pass by time t, divided by J₀. The volume is the first part's at time u, and the flux is J₀ F₁(u) F₂(t), where F is a part's flux divided by J₀.
 
-So p is 3 for fluxes and 4 for volumes. The solution's `rate_constant` is the first part's and its `second_rate_constant` is the other's, each in its single law's unit. The fit is the closest curve with neither of them negative. It `adds_nothing` unless it's closer to the readings than the single fits of both its parts, accepted or not, by more than rounding and the score's floor.
+The solution gains a `second_rate_constant`, so p is one higher, and each constant has its single law's unit. The fit is the closest curve with neither of them negative. It `adds_nothing` unless it's closer to the readings than the single fits of both its parts, accepted or not, by more than rounding and the score's floor. A combined law can always copy its own part, so it's only that part's rival if it scores lower.
 
-**A combined choice has two grades.** Its `support` says whether the readings show this pair, against every other law. Its `mixture_support` says whether they show two mechanisms at all. That has the best-scoring `single` law, even a rejected one, the choice's `lead` over it, and that lead's `support` by the same formula. A single choice has none.
+A combined choice has two grades, and a missed start makes both inconclusive. Its `support` says whether the readings show this pair. Its `mixture_support` says whether they show two mechanisms at all, by grading its `lead` over the best-scoring `single` law, even a rejected one, in the same way.
 
-| Support | Mixture support | What the readings show |
+| Support | Mixture support | What to conclude |
 |-|-|-|
-| high | high | This pair of mechanisms. |
-| low | high | Two mechanisms, but not which pair. The `rival` fits about as well, so count on what the two have in common. |
-| low | low | No clear second mechanism. The `single` law may be enough. |
+| high | high | The readings show this pair. |
+| low | high | They show two mechanisms, but not which pair. Count on what the choice and its `rival` have in common. |
+| low | low | They show no clear second mechanism, and the `single` law may be enough. |
 
-A combined law misses the start by its whole flux, even if one part is a cake, and then both grades are inconclusive.
+The `plugging_share` is ln F₁ / ln(F₁ F₂) at the last timestamp, so it changes with the length of the run. Near 1, plugging caused nearly all of the fall in flux, and near 0 the second part did.
 
-**The `plugging_share`** is ln F₁ / ln(F₁ F₂) at the last timestamp. Near 1, plugging caused nearly all of the fall in flux, and near 0 the second part did. It changes with the length of the run and depends on the pair, so if the support is low, look at the rival's share too.
+### The fouling resistance
 
-**Combined laws have limits of their own:**
-- Strong support for a single law doesn't rule out a little of a second mechanism.
-- Errors that add up, as when a totalizer sums a flow meter, can pass for a mixture.
-- So can a run that warms by a degree, with little drift to warn of it. Hold the temperature steady, or correct the readings to one viscosity first.
-- So can errors in proportion to the flux, as from a meter that's off by a percentage of its reading. Confirm the mixture with weighed volumes, whose errors are of one size.
-- So can a flow that starts after the first reading, even by seconds. Remove the readings from before the flow began.
-- Cake with standard blocking isn't fitted, and nor is one mechanism after another.
+To learn how much a cleaning has to remove, measure the membrane's resistance with clean water before the run, and give it as `clean_resistance_per_m`. Every solution then has a `fouling_resistance`, in 1/m. It's ΔP / (μ J) less the clean resistance, where J is the fitted curve's flux at the last timestamp. So whatever the membrane had gained before the first timestamp counts too.
 
-## What's proved
+If it's too large for a float, as when readings go on long after the membrane is plugged, it and its standard error are positive infinity. If only the standard error is too large, that alone is infinite. Neither rejects the fit. A clean resistance changes no curve, residuals or score, but a fit is rejected if its fouling resistance is negative.
 
-The proofs cover what's done with each fit's numbers: which runs are refused, which fits are rejected, and how the choice is made and graded. **That the numbers are right is only tested.** That goes for the curve, its standard errors, scatter, score, drift and fouling resistance, and for whether it converged or missed the start. So the choice is proved to have the lowest reported score, but a fit isn't proved to be its law's closest curve.
+## Limits
 
-For every run, in `analyze` and `analyze_all`:
-- A run is refused exactly when it has one of the faults listed above. The reason is a fault that it has, and an index is the first point with that fault. Any other run gets one fit for each single law, and one for each combined law exactly when it asks.
+**Strong support can still be wrong.** It only compares the laws that were fitted, and assumes that the readings' errors are of one size.
+
+| What can mislead it | What to do |
+|-|-|
+| Several leading zeros on an old totalizer can pass for complete blocking, with no drift and no missed start. | Remove every reading from before the logger heard from the totalizer. |
+| One high first flux, as from a pump's surge, can pass for a cake. Other wild readings can mislead too, and the package drops none. | Analyze the run again without that reading, and distrust a choice that changes. |
+| Readings that go on after the pump stops can pass for complete blocking, whatever the drift. | Cut the run where the pressure came off. |
+| Three rounded readings can fit a wrong law by luck. | Take six or more, and keep all of the meter's digits. |
+| Errors that add up, as when a totalizer sums a flow meter, cause drift. They can pass for a mixture or, rarely, a wrong law. | Pass the meter's fluxes instead. |
+| A changing temperature causes drift. Warming by one degree can pass for a mixture, with little drift to warn of it. | Hold the temperature steady, or correct the readings to one viscosity. |
+| Errors in proportion to the flux can pass for a mixture. | Confirm the mixture with weighed volumes. |
+| A flow that starts even seconds after the first reading can pass for a mixture. | Remove the readings from before the flow began. |
+| Cake with standard blocking isn't fitted, and nor is one mechanism after another. | Look at the residuals before you clean, especially if they drift. Analyze a run's stages separately. |
+| Strong support for a single law doesn't rule out a little of a second mechanism. | Ask for combined laws, and look at the fits that contain it. |
+
+Some answers are missing, weak or less exact than they look.
+
+| What can happen | What to do |
+|-|-|
+| A fit that missed the start can't be trusted for its initial flux or resistance. | Check the first readings for a logger's 0. If they're sound, repeat the run with readings closer together at the start. |
+| A cake with hundreds of times its membrane's resistance can be rejected as `not_converged`. It's then the `rival`, with a negative `lead`. | Suspect a cake, and repeat the run with readings closer together at the start. |
+| A last reading that's far too high, as in a backwash, can leave no choice. | Remove that reading. |
+| A clean resistance above a curve's last total rejects that fit, which can change the choice or leave none. On a steady flow that was summed into volumes, rounding can be enough. | Check its unit, and the viscosity. If the fouling resistance is tiny, or within a few standard errors of zero, the membrane may just have stayed clean. |
+| A combined fit can be accepted, though not chosen, for a gain that's only where its part's search stopped. | Go by the choice and its mixture support. |
+| Standard errors take the law as right, the clean resistance as exact and the readings' errors as independent. | If there's drift, repeat the run to see how much the numbers vary. |
+| The fouling resistance and the plugging share depend on the law. | If the support is low, look at the rival's numbers too. |
+
+Time and memory grow about in step with the points, so thin a long run if it's too slow. A run of 100,000 takes about a second, or a few if its fouling is faint or a law doesn't converge. One that's nothing but noise can take ten seconds, and now and then several times that. With combined laws, 10,000 points take two to five seconds, or up to about fifteen if they're only noise, and 100,000 take under a minute if the fouling is clear.
+
+## The proofs and tests in detail
+
+Run them with `stet prove --thorough` and `stet test --thorough --scripts`.
+
+### Proved
+
+These hold for every run, in `analyze` and `analyze_all`:
+- A run is refused exactly when it has a fault that's listed under [Runs](#runs). The reason is a fault that it has, and an index is the first point with that fault. Any other run gets four fits, or eight if it asks for combined laws.
 - A fit is rejected for too few points exactly when it has fewer than p + 1. Any other has a solution, with a residual for each point, and with a fouling resistance exactly when the run gives a clean resistance.
-- A fit that has a solution is accepted exactly when it passes all of these checks, and is otherwise rejected for the first that it fails:
-  1. Its resistance isn't negative.
-  2. No rate constant is negative.
-  3. If it's combined, it adds something.
-  4. It's marked as converged.
-  5. Its estimates, standard errors, plugging share, residuals and score are finite, except that the fouling resistance and its standard error may be positive infinity.
-  6. Its fouling resistance, if it has one, isn't negative.
+- A fit is rejected for the first reason that applies to its reported numbers, and accepted if none does. An accepted fit's estimates, standard errors, plugging share, residuals and score are finite, except that the fouling resistance and its standard error may be positive infinity.
 - An accepted combined fit has both rate constants above zero, and a smaller scatter than the single fit of either part.
-- The choice is the first accepted fit with the lowest score, and there's no choice exactly when no fit is accepted. Its resistance and rate constant are finite and not negative, and any fouling resistance is zero or more.
-- The rival is the other law with the lowest finite score. A combined law that contains the choice only counts if it scores lower. The lead is the difference in score, and the support follows the table of grades. So `weak`, `moderate` and `strong` mean that every other law that counts scores worse by at least 2, 6 and 10.
-- Only a combined choice has mixture support, and it does whenever a single law has a finite score. It's graded by the same table, against the best-scoring single law. So `weak`, `moderate` and `strong` mean that every finite score of a single law is worse by at least 2, 6 and 10.
+- The choice is the first accepted fit with the lowest score. Its rival, leads and grades are as described above, among the laws with finite scores. So `weak`, `moderate` and `strong` mean that every law that could be the rival scores worse by at least 2, 6 and 10. For mixture support, which only a combined choice has, every single law does.
 - A choice reports its own fit's drift and missed start, and neither ever raises a grade. A missed start makes both grades inconclusive. The drift is never negative, and cake filtration alone never misses the start.
 - The call ends, no index or integer goes out of range, and it can only panic at the one check named below.
 
-In `analyze`, giving or changing a clean resistance changes nothing in any solution but its fouling resistance. It can still get a fit rejected, and so change the choice.
+In `analyze`, giving or changing a clean resistance changes nothing in any solution but its fouling resistance.
 
-Two things are proved of the search for a single law's curve. They hold in the search's own scaled units, and aren't proved of the search for a combined law:
+Two things are proved of the search for a single law's curve, in its own scaled units, and not of a combined law's:
 - It never returns a rising curve whose formula reaches an infinite flux during the run. A steep rise is fitted backward from the run's end, and this is proved in that direction.
-- It only says that it converged if the residuals are its curve's, and another Gauss-Newton step exists but promises next to no gain, or would only fit the readings' rounding. A steady curve that's a perfect fit counts too. Working out the residuals, the rounding and the step is only tested. A quite different curve may still be closer.
+- It only says that it converged if the residuals are its curve's, and another Gauss-Newton step exists but promises next to no gain, or would only fit the readings' rounding. A steady curve that's a perfect fit counts too. Working out the residuals, the rounding and the step is only tested.
 
-## What's checked on every call
+### Checked on every call
 
 The search must have a place to start, and panics if it has none. No run is known to cause that, and the tests include the most extreme timestamps and readings.
 
-## What's only tested
+### Only tested
 
-The numbers themselves, including the steps that turn the search's result into SI units at the run's first point, and so that a good run's fits are accepted. All of the test data is synthetic. The tests cover:
-- The laws, against Hermia's differential equation.
-- That a fit, accepted or not, is its law's closest curve, against known curves and a plain search of falling and rising ones, with uneven timestamps and poor readings too, and with readings that are made to have several minima. The choice and its support rely on this.
-- That the falling curve counts when its rising mirror image is just as close.
-- The same for the combined laws, against known curves and a plain search of falling ones, and their plugging shares.
-- That asking for combined laws changes no single fit, and that rounding doesn't make a mixture of a single law.
-- That every single law is accepted when the steady curve is a perfect fit, and none when the flux rises by more than that.
-- That where a totalizer starts doesn't change the verdict.
-- That a law whose best curve is only a limit is rejected, and that no other single law is called not converged, however flat or sharp its minimum.
-- The residuals and the score, against the reported curve, and the floor under a perfect fit's score.
-- That the fouling and clean resistances add up to the reported curve's total at the last timestamp, on rising and fully plugged curves too, and that rounding doesn't make a clean membrane's negative.
-- That a clean resistance only gets a fit rejected when it's above that total, however plugged the membrane is.
-- The drift and a missed start, against the reported curve, and on both sides of the floor and of the tenth. The drift is also tried in very large and very small units.
-- How often strong support is right, on 400 runs of each kind. On 601 volumes summed from a meter with 2% noise, under 5% give it to a wrong law if the flux falls by a sixth, and over 95% give it to the right law if the flux falls to 30%. So do over 95% of runs of 301 fluxes that halve, with independent errors of 1%.
-- How often it's right with combined laws, on 121 volumes with independent errors of 0.05 mL. Of 400 runs of single laws, over 90% give it to the right law, and under 2% to a mixture. Of 400 runs of combined laws, over 95% give it to the right law.
-- The standard errors, against the scatter of repeated runs and, for the single laws' resistances and rate constants, another program.
+- The laws are tested against Hermia's differential equation.
+- Fits of all eight laws are tested against known curves and a plain search, with uneven timestamps, poor readings and several minima too. A single law is only called not converged when its best curve is a limit.
+- The residuals, score, drift, missed start, plugging share and fouling resistance are worked out again from the reported curve, in SI units.
+- The standard errors are tested against the scatter of repeated runs and, for the single laws' resistances and rate constants, another program.
+- Rounding doesn't reject a perfect steady flow as rising, or make a mixture of a single law. Where a totalizer starts doesn't change the verdict, and asking for combined laws changes no single fit.
 
-Time and memory grow about in step with the points. A run of 100,000 takes about a second, or a few if a law doesn't converge. One whose fouling barely stands out from its noise takes about twice as long as a clear one. One that's nothing but noise can take ten seconds, and now and then several times that. With combined laws, a run of 10,000 takes two to five seconds, or up to about fifteen if it's nothing but noise, and one of 100,000 takes under a minute if its fouling is clear.
+The tests also count how often strong support is right, on 400 runs of each kind:
+
+| Runs | Strong support |
+|-|-|
+| 601 volumes summed from a meter with 2% noise, as the flux falls by a sixth | Under 5% give it to a wrong law. |
+| The same, as the flux falls to 30% | Over 95% give it to the right law. |
+| 301 fluxes that halve, with independent errors of 1% | Over 95% give it to the right law. |
+| 121 volumes of a single law, with errors of 0.05 mL, and combined laws asked for | Over 90% give it to the right law, and under 2% to a mixture. |
+| The same, of a combined law | Over 95% give it to the right law. |
