@@ -19,12 +19,10 @@ None.
 ## Other rules
 - A run with several faults is refused for the first of these: its area, pressure, viscosity, clean resistance, timestamps, readings.
 - A rate constant of exactly zero isn't negative, so a steady flux is accepted by every single law. A combined fit with such a constant adds nothing.
-- When something flows and the steady curve is a perfect fit, by the score's floor, a single law gets that curve in place of a closer one that rises or is only a limit. It keeps a closer one that falls.
-- A single law is rejected if its closest curve is a rising one, even when a falling curve comes nearly as close. So a last reading that's far too high, as in a backwash, can leave a run with no choice. In a tie, as on fluxes that read the same backward, the falling curve counts. Two minima tie if their scatters are within about 1e-10 of each other, as a fraction. If the rise is too steep for a float, the rejected fit has an initial flux of zero and an infinite resistance.
-- A fit with several faults is rejected for the first of these: its resistance, a rate constant, adding nothing, not converging, a number out of range, a negative fouling resistance.
+- When something flows and the steady curve is a perfect fit, a single law gets that curve in place of a closer one that rises or is only a limit. It keeps a closer one that falls.
+- A single law is rejected if its closest curve is a rising one, even when a falling curve comes nearly as close. In a tie, as on fluxes that read the same backward, the falling curve counts. Two minima tie if their scatters are within about 1e-10 of each other, as a fraction. If the rise is too steep for a float, the rejected fit has an initial flux of zero and an infinite resistance.
 - A combined fit of a backward flow is the mirror image of a forward one, as a single law's is. It's rejected for its negative resistance, and may show a negative rate constant.
-- If scores tie, the first law in the order complete, standard, intermediate, cake, complete-standard, intermediate-standard, complete-cake, intermediate-cake is chosen. The support is inconclusive, unless the tie is only with a combined law that contains the choice.
-- The score's floor is 1e-12 of the largest flux or change in volume, or 2⁻⁵¹ of the first volume if that's more. A fit is perfect when its scatter is at or under the floor, even if a single residual is over it. It scores as if its scatter were the floor, so perfect fits tie, and it has no drift. A scatter under the second amount is only the rounding of a totalizer's readings, and isn't fitted any further. A combined fit's gain on a part is how much it lowers the scatter, and only counts if it's over the floor, and over 1e-11 of the part's own scatter.
+- A scatter of at most 2⁻⁵¹ of the first volume is only the rounding of a totalizer's readings, and isn't fitted any further. A combined fit's gain on a part is how much it lowers the scatter, and only counts if it's over the score's floor, and over 1e-11 of the part's own scatter.
 - A fouling resistance whose size is at most 1e-12 times the clean resistance is rounding and is reported as 0. On an old totalizer, that fraction is 2⁻⁵¹ of the first volume over the largest change in volume, if that's more. So a membrane that stayed exactly clean is accepted.
 - A curve whose last flux is under about 5e-324 of the run's own scale has an infinite fouling resistance, however low the pressure.
 - A combined fit with no plugging has a plugging share of 0, even if there's no fouling at all.

@@ -61,7 +61,7 @@ A fit that isn't accepted has a `rejection`, which prints as a sentence. It's th
 
 ## The choice
 
-The choice is the accepted fit with the lowest score. Its `rival` is the best-scoring other law, even a rejected one, with the choice's `lead` over it. Its `support` grades lead × (n − p) / n × (1 − d) / (1 + d), which discounts luck in a short run and the drift d:
+The choice is the accepted fit with the lowest score. The fits are in the order of the table above, and the first wins a tie. The choice's `rival` is the best-scoring other law, even a rejected one, with the choice's `lead` over it. Its `support` grades lead × (n − p) / n × (1 − d) / (1 + d), which discounts luck in a short run and the drift d:
 
 | Under 2 | 2 to 6 | 6 to 10 | 10 or more |
 |-|-|-|-|

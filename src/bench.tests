@@ -198,7 +198,7 @@ fn apart_from(xs: [F64], ys: [F64]) -> List<F64> {
 
 pub fn is_close(a: F64, b: F64, fraction: F64) -> Bool { (a - b).abs() <= fraction * b.abs() }
 
-// Returns the scatter at which a fit is perfect, by NOTES.md.
+// Returns the scatter at which a fit is perfect, by README.md.
 pub fn scatter_floor(run: Run) -> F64 {
   zero = if run.quantity == :volume { run.points[0].reading } else { 0.0 }
   var floor = (-51.0).exp2() * zero.abs()
