@@ -96,10 +96,6 @@ fn lead_over(best: Solution, fits: [Fit], competes: pure fn(Fit) -> Bool) -> Lea
     if competes(fit) and fit.solution is some(found) and found.score.is_finite() {
       found.score - best.score >= amount
     }
-  } by {
-    if fit.solution is some(found) {
-      lead_grows_with_score(found.score, other.solution.score, best.score)
-    }
   }
 
   is_ahead = best.score < other.solution.score
@@ -359,13 +355,6 @@ spec fn has_score(fit: Fit) -> Bool { fit.solution is some(found) and found.scor
 
 spec fn is_scored(fit: Fit, mechanism: Mechanism, score: F64) -> Bool {
   fit.mechanism == mechanism and fit.solution is some(found) and found.score == score
-}
-
-// Rounding keeps differences in order.
-proof fn lead_grows_with_score(higher: F64, lower: F64, chosen: F64) {
-  claim if chosen.is_finite() and lower.is_finite() and higher.is_finite() and higher >= lower {
-    higher - chosen >= lower - chosen
-  }
 }
 
 // Rounding can't make a discounted amount larger than it was.
