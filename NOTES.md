@@ -18,7 +18,7 @@ None.
 
 ## Other rules
 - A run with several faults is refused for the first of these: its area, pressure, viscosity, clean resistance, timestamps, readings.
-- A rate constant of exactly zero isn't negative, so a steady flux is accepted by every single law. A combined fit with such a constant adds nothing.
+- A rate constant of exactly zero isn't negative, but a combined fit that has one adds nothing.
 - When something flows and the steady curve is a perfect fit, a single law gets that curve in place of a closer one that rises or is only a limit. It keeps a closer one that falls.
 - A single law is rejected if its closest curve is a rising one, even when a falling curve comes nearly as close. In a tie, as on fluxes that read the same backward, the falling curve counts. Two minima tie if their scatters are within about 1e-10 of each other, as a fraction. If the rise is too steep for a float, the rejected fit has an initial flux of zero and an infinite resistance.
 - A combined fit of a backward flow is the mirror image of a forward one, as a single law's is. It's rejected for its negative resistance, and may show a negative rate constant.

@@ -36,7 +36,7 @@ What the package does with each fit's numbers is proved, for every run:
 - The choice is the accepted fit with the lowest score, and there's no choice exactly when no fit is accepted.
 - The choice never has more support than its lead over its rival allows.
 
-**That the numbers are right is only tested,** on synthetic data. That goes for each curve, its standard errors, scatter, score, drift and fouling resistance, and for whether it converged or missed the start. So a fit isn't proved to be its law's closest curve. The [full lists](#the-proofs-and-tests-in-detail) are at the end.
+**That the numbers are right is only tested,** on synthetic data. That goes for each curve, its standard errors, scatter, score, drift and fouling resistance, for whether it converged or missed the start, and for the score's floor. So a fit isn't proved to be its law's closest curve. The [full lists](#the-proofs-and-tests-in-detail) are at the end.
 
 ## Runs
 
